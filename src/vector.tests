@@ -1,0 +1,13 @@
+expect toward(90.0).distance_to(Vector { east: 1.0, north: 0.0 }) < 1e-12
+expect Vector { east: -1.0, north: 0.0 }.bearing() == 270.0
+expect Vector { east: 3.0, north: 4.0 }.along(toward(0.0)) == 4.0
+expect Vector { east: 3.0, north: 4.0 }.right_of(toward(0.0)) == 3.0
+
+test "a turn goes the shorter way, even across north" {
+  expect turn_between(350.0, 10.0) == 20.0
+  expect turn_between(10.0, 350.0) == -20.0
+}
+
+test "a bearing survives a round trip through its vector" (bearing: Bearing) {
+  expect turn_between(toward(bearing).bearing(), bearing).abs() < 1e-9
+}
