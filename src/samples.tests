@@ -1,7 +1,9 @@
 // Aircraft, maps and weather that the tests share.
 
 import ./aircraft { Performance }
-import ./vector { Vector }
+import ./terrain { Elevation, Terrain }
+import ./vector { Bearing, Vector }
+import ./weather { Weather, WindReading, WindSpeed }
 
 pub const glider = Performance {
   airspeed: 28.0,
@@ -14,3 +16,25 @@ pub const glider = Performance {
 }
 
 pub fn at(east: F64, north: F64) -> Vector { Vector { east, north } }
+
+// Returns a map that's 12 km on each side.
+pub fn map_of(height: fn(Vector) -> F64) -> Terrain {
+  heights = List.filled_by(61 * 61, index => {
+    Elevation(height(at(F64(index % 61), F64(index / 61)) * 200.0))
+  })
+
+  Terrain { columns: 61, rows: 61, spacing: 200.0, heights }
+}
+
+pub fn plain() -> Terrain { map_of(_ => 1500.0) }
+
+// Returns the plain with a sheer ridge, 500 m high, from 6 km to 7 km east.
+pub fn ridge() -> Terrain {
+  map_of(place => if 6000.0 <= place.east <= 7000.0 { 2000.0 } else { 1500.0 })
+}
+
+pub const calm = Weather { readings: [], gusts: 0.0 }
+
+pub fn blowing(from: Bearing, speed: WindSpeed, gusts: WindSpeed = 0.0) -> Weather {
+  Weather { readings: [WindReading { at: at(0.0, 0.0), from, speed }], gusts }
+}

@@ -1,0 +1,36 @@
+import ./samples { at, blowing, calm, glider, plain, ridge }
+import ./terrain { Terrain }
+import ./weather { Weather }
+
+fn eastward(terrain: Terrain, weather: Weather, from: F64, to: F64) -> Route {
+  survey(Airspace(terrain, 60.0, [glider]), Wind(weather), glider, at(from, 0.0), at(to, 0.0))
+}
+
+fn seconds_for_8400_metres(weather: Weather) -> F64? {
+  eastward(plain(), weather, 0.0, 8400.0).seconds.map(seconds => seconds.round())
+}
+
+expect seconds_for_8400_metres(calm) == 300.0
+expect seconds_for_8400_metres(blowing(90.0, 14.0)) == 600.0
+expect seconds_for_8400_metres(blowing(270.0, 14.0)) == 200.0
+expect seconds_for_8400_metres(blowing(0.0, 16.8)) == 375.0
+expect seconds_for_8400_metres(blowing(90.0, 30.0)) is none
+
+test "a distant ridge is cleared by climbing on the way" {
+  route = eastward(ridge(), blowing(90.0, 10.0), 0.0, 12_000.0)
+  expect (route.lowest_start, route.highest, route.lowest_arrival) == (1560.0, 2060.0, 1560.0)
+  expect route.effort(glider, 1560.0, 1560.0)
+    == Effort { seconds: route.seconds else 0.0, climb: 500.0 }
+}
+
+test "a tailwind leaves less time to climb" {
+  expect eastward(ridge(), blowing(270.0, 14.0), 0.0, 12_000.0).lowest_start > 1700.0
+}
+
+test "circling on both sides of a close ridge counts toward the effort" {
+  effort =
+    eastward(ridge(), calm, 5000.0, 8000.0).effort(glider, 1560.0, 1560.0) else panic("it's calm")
+
+  // It climbs 500 m at 3 m/s, crosses 2 km of high ground, and descends 500 m at 4 m/s.
+  expect effort.seconds.is_near(500.0 / 3.0 + 2000.0 / 28.0 + 500.0 / 4.0, 10.0)
+}
