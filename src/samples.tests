@@ -1,9 +1,11 @@
 // Aircraft, maps and weather that the tests share.
 
 import ./aircraft { Performance }
+import ./airspace { Airspace }
+import ./pilot { Sky }
 import ./terrain { Elevation, Terrain }
 import ./vector { Bearing, Vector }
-import ./weather { Weather, WindReading, WindSpeed }
+import ./weather { Weather, Wind, WindReading, WindSpeed }
 
 pub const glider = Performance {
   airspeed: 28.0,
@@ -33,8 +35,17 @@ pub fn ridge() -> Terrain {
   map_of(place => if 6000.0 <= place.east <= 7000.0 { 2000.0 } else { 1500.0 })
 }
 
+// Returns hills of up to 400 m, with slopes of up to 1 in 3.
+pub fn hills() -> Terrain {
+  map_of(place => 1700.0 + 200.0 * (place.east / 600.0).sin() * (place.north / 900.0).cos())
+}
+
 pub const calm = Weather { readings: [], gusts: 0.0 }
 
 pub fn blowing(from: Bearing, speed: WindSpeed, gusts: WindSpeed = 0.0) -> Weather {
   Weather { readings: [WindReading { at: at(0.0, 0.0), from, speed }], gusts }
+}
+
+pub fn sky_over(take terrain: Terrain, weather: Weather) -> Sky {
+  Sky { airspace: Airspace(terrain, 60.0, [glider]), wind: Wind(weather), now: 0 }
 }

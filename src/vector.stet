@@ -32,3 +32,14 @@ pub fn Vector.along(self, direction: Vector) -> F64 {
 pub fn Vector.right_of(self, direction: Vector) -> F64 {
   @east * direction.north - @north * direction.east
 }
+
+// A straight path over the ground, which passes through a place on a bearing.
+pub data Line { through: Vector, bearing: F64 }
+
+// Returns how far along the line a place is. It's negative before `through`.
+pub fn Line.progress(self, place: Vector) -> F64 { (place - @through).along(toward(@bearing)) }
+
+// Returns how far a place is to the right of the line.
+pub fn Line.offset(self, place: Vector) -> F64 { (place - @through).right_of(toward(@bearing)) }
+
+pub fn Line.at(self, progress: F64) -> Vector { @through + toward(@bearing) * progress }

@@ -11,3 +11,10 @@ test "a turn goes the shorter way, even across north" {
 test "a bearing survives a round trip through its vector" (bearing: Bearing) {
   expect turn_between(toward(bearing).bearing(), bearing).abs() < 1e-9
 }
+
+test "a line measures places along and across itself" {
+  line = Line { through: Vector { east: 10.0, north: 20.0 }, bearing: 0.0 }
+  place = Vector { east: 7.0, north: 15.0 }
+  expect (line.progress(place), line.offset(place)) == (-5.0, -3.0)
+  expect line.at(-5.0) == Vector { east: 10.0, north: 15.0 }
+}

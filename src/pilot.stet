@@ -1,0 +1,106 @@
+// The autopilot, which crosses the hills, flies circles and follows lines, a second at a time.
+
+import ./aircraft { Command, Performance, Pose }
+import ./airspace { Airspace }
+import ./route
+import ./vector { Line, Vector, toward, turn_between }
+import ./weather { Wind }
+
+// What all aircraft fly through. `now` counts seconds from the start of the exercise.
+pub data Sky { airspace: Airspace, wind: Wind, now: Size }
+
+// A clockwise circle over the ground.
+pub data Circle { centre: Vector, radius: F64, altitude: F64 }
+
+pub type Pilot {
+  pub readonly model: Performance,
+  pub readonly pose: Pose,
+  // The wind of the last second. The pilot corrects for it, so it's a gust's change that upsets it.
+  felt_wind: Vector,
+  // The last place that the aircraft was high enough to circle.
+  haven: Vector,
+}
+
+// An aircraft within this many metres of an altitude counts as being at it.
+const level_tolerance = 2.0
+
+pub fn Pilot.new(sky: Sky, model: Performance, pose: Pose) -> Pilot {
+  Pilot { model, pose, felt_wind: sky.wind.actual(pose.position, sky.now), haven: pose.position }
+}
+
+// Returns the velocity over the ground.
+pub fn Pilot.velocity(self) -> Vector { toward(@pose.heading) * @model.airspeed + @felt_wind }
+
+pub fn Pilot.is_level_at(self, altitude: F64) -> Bool {
+  (@pose.altitude - altitude).abs() <= level_tolerance
+}
+
+// Flies to a circle over whatever hills are in the way, and then round it.
+pub fn Pilot.fly_circle(edit self, sky: Sky, circle: Circle) {
+  room = sky.airspace.turning_room
+
+  // The ground under a wide circle is covered by places partway out, and not by its centre.
+  outward = toward(circle.centre.bearing_to(@pose.position))
+  anchor = circle.centre + outward * max(circle.radius - room / 2.0, 0.0)
+  if @has_reached(sky, circle) and @can_circle(sky, anchor) {
+    @haven = anchor
+    @orbit(sky, circle)
+  } else {
+    @cross_hills(sky, circle.centre, circle.altitude)
+  }
+}
+
+// Returns whether the aircraft is near enough to a circle to turn onto it.
+pub fn Pilot.has_reached(self, sky: Sky, circle: Circle) -> Bool {
+  @pose.position.distance_to(circle.centre) <= circle.radius + 0.4 * sky.airspace.turning_room
+}
+
+// Closes on a line and flies along it. The caller has to know that the ground there is low enough.
+pub fn Pilot.follow(edit self, sky: Sky, line: Line, altitude: F64) {
+  abeam = line.at(line.progress(@pose.position))
+  if @can_circle(sky, abeam) { @haven = abeam }
+  @steer(sky, line.bearing - @closing_angle(sky, line.offset(@pose.position)), altitude)
+}
+
+// Returns whether the aircraft points close enough to a line's direction to begin following it.
+pub fn Pilot.is_lined_up(self, line: Line) -> Bool {
+  turn_between(@velocity().bearing(), line.bearing).abs() <= 60.0
+}
+
+pub fn Pilot.can_circle(self, sky: Sky, place: Vector) -> Bool {
+  sky.airspace.is_high_enough(@pose.altitude, sky.airspace.safe_altitude(place))
+}
+
+// Heads straight for the goal if the aircraft can outclimb every hill on the way. Otherwise it
+// circles where it was last safe until it can.
+fn Pilot.cross_hills(edit self, sky: Sky, goal: Vector, arrival_altitude: F64) {
+  ahead = route.survey(sky.airspace, sky.wind, @model, @pose.position, goal)
+  altitude = max(ahead.highest, arrival_altitude)
+  if sky.airspace.is_high_enough(@pose.altitude, ahead.lowest_start) {
+    @haven = @pose.position
+    @steer(sky, @pose.position.bearing_to(goal), altitude)
+  } else {
+    @orbit(sky, Circle { centre: @haven, radius: sky.airspace.turning_room / 2.0, altitude })
+  }
+}
+
+fn Pilot.orbit(edit self, sky: Sky, circle: Circle) {
+  tangent = circle.centre.bearing_to(@pose.position) + 90.0
+
+  // A second's flight is a chord, which points inside the tangent by half the arc that it spans.
+  half_arc = (@velocity().length() / circle.radius / 2.0).to_degrees()
+  outside = circle.centre.distance_to(@pose.position) - circle.radius
+  @steer(sky, tangent + half_arc + @closing_angle(sky, outside), circle.altitude)
+}
+
+// Returns the angle at which to close on a path from this far off it, so as not to overshoot.
+fn Pilot.closing_angle(self, sky: Sky, offset: F64) -> F64 {
+  lookahead = 0.3 * sky.airspace.turning_room * max(@velocity().length() / @model.airspeed, 0.5)
+  offset.atan2(lookahead).to_degrees()
+}
+
+fn Pilot.steer(edit self, sky: Sky, track: F64, altitude: F64) {
+  command = Command { heading: @model.heading_for(track, @felt_wind), altitude }
+  @felt_wind = sky.wind.actual(@pose.position, sky.now)
+  @pose = @model.fly(@pose, command, @felt_wind)
+}
