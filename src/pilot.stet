@@ -9,6 +9,9 @@ import ./weather { Wind }
 // What all aircraft fly through. `now` counts seconds from the start of the exercise.
 pub data Sky { airspace: Airspace, wind: Wind, now: Size }
 
+// Returns the radius of the tightest circle that the whole fleet can hold in a fair wind.
+pub fn Sky.circle_radius(self) -> F64 { @airspace.turning_room / 2.0 }
+
 // A clockwise circle over the ground.
 pub data Circle { centre: Vector, radius: F64, altitude: F64 }
 
@@ -37,11 +40,9 @@ pub fn Pilot.is_level_at(self, altitude: F64) -> Bool {
 
 // Flies to a circle over whatever hills are in the way, and then round it.
 pub fn Pilot.fly_circle(edit self, sky: Sky, circle: Circle) {
-  room = sky.airspace.turning_room
-
   // The ground under a wide circle is covered by places partway out, and not by its centre.
   outward = toward(circle.centre.bearing_to(@pose.position))
-  anchor = circle.centre + outward * max(circle.radius - room / 2.0, 0.0)
+  anchor = circle.centre + outward * max(circle.radius - sky.circle_radius(), 0.0)
   if @has_reached(sky, circle) and @can_circle(sky, anchor) {
     @haven = anchor
     @orbit(sky, circle)
@@ -57,17 +58,26 @@ pub fn Pilot.has_reached(self, sky: Sky, circle: Circle) -> Bool {
 
 // Closes on a line and flies along it. The caller has to know that the ground there is low enough.
 pub fn Pilot.follow(edit self, sky: Sky, line: Line, altitude: F64) {
-  abeam = line.at(line.progress(@pose.position))
-  if @can_circle(sky, abeam) { @haven = abeam }
+  if @is_safe_on(sky, line) { @haven = line.abeam(@pose.position) }
   @steer(sky, line.bearing - @closing_angle(sky, line.offset(@pose.position)), altitude)
 }
 
-// Returns whether the aircraft points close enough to a line's direction to begin following it.
-pub fn Pilot.is_lined_up(self, line: Line) -> Bool {
-  turn_between(@velocity().bearing(), line.bearing).abs() <= 60.0
+// Returns whether the aircraft is placed to leave a circle along a line through its centre.
+pub fn Pilot.can_leave(self, sky: Sky, circle: Circle, line: Line) -> Bool {
+  is_lined_up = turn_between(@velocity().bearing(), line.bearing).abs() <= 60.0
+  is_lined_up
+    and @has_reached(sky, circle)
+    and @is_level_at(circle.altitude)
+    and @is_safe_on(sky, line)
 }
 
-pub fn Pilot.can_circle(self, sky: Sky, place: Vector) -> Bool {
+// Returns whether the aircraft is near enough to a line, and high enough, to clear the hills.
+pub fn Pilot.is_safe_on(self, sky: Sky, line: Line) -> Bool {
+  line.offset(@pose.position).abs() <= sky.airspace.turning_room
+    and @can_circle(sky, line.abeam(@pose.position))
+}
+
+fn Pilot.can_circle(self, sky: Sky, place: Vector) -> Bool {
   sky.airspace.is_high_enough(@pose.altitude, sky.airspace.safe_altitude(place))
 }
 
@@ -80,7 +90,7 @@ fn Pilot.cross_hills(edit self, sky: Sky, goal: Vector, arrival_altitude: F64) {
     @haven = @pose.position
     @steer(sky, @pose.position.bearing_to(goal), altitude)
   } else {
-    @orbit(sky, Circle { centre: @haven, radius: sky.airspace.turning_room / 2.0, altitude })
+    @orbit(sky, Circle { centre: @haven, radius: sky.circle_radius(), altitude })
   }
 }
 
@@ -95,7 +105,7 @@ fn Pilot.orbit(edit self, sky: Sky, circle: Circle) {
 
 // Returns the angle at which to close on a path from this far off it, so as not to overshoot.
 fn Pilot.closing_angle(self, sky: Sky, offset: F64) -> F64 {
-  lookahead = 0.3 * sky.airspace.turning_room * max(@velocity().length() / @model.airspeed, 0.5)
+  lookahead = 0.2 * sky.airspace.turning_room * max(@velocity().length() / @model.airspeed, 0.5)
   offset.atan2(lookahead).to_degrees()
 }
 

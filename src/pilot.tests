@@ -59,5 +59,6 @@ test "it settles onto a line in a crosswind" {
   line = Line { through: at(3000.0, 3000.0), bearing: 0.0 }
   var pilot = pilot_at(sky, at(3200.0, 2000.0), 60.0)
   for _ in 0..50 { pilot.follow(sky, line, 1560.0) }
-  expect line.offset(pilot.pose.position).abs() < 0.5 and pilot.is_lined_up(line)
+  expect line.offset(pilot.pose.position).abs() < 0.5
+  expect turn_between(pilot.velocity().bearing(), 0.0).abs() < 1.0
 }

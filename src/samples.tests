@@ -2,6 +2,7 @@
 
 import ./aircraft { Performance }
 import ./airspace { Airspace }
+import ./parachute { Parachute }
 import ./pilot { Sky }
 import ./terrain { Elevation, Terrain }
 import ./vector { Bearing, Vector }
@@ -16,6 +17,8 @@ pub const glider = Performance {
   climb_power: 900,
   reserve: 300_000,
 }
+
+pub const paper_chute = Parachute { sink_rate: 7.0, forward_throw: 25.0 }
 
 pub fn at(east: F64, north: F64) -> Vector { Vector { east, north } }
 

@@ -33,6 +33,12 @@ pub fn Vector.right_of(self, direction: Vector) -> F64 {
   @east * direction.north - @north * direction.east
 }
 
+// Returns the place on the straight path from `from` to `to` that's nearest to this one.
+pub fn Vector.nearest_between(self, from: Vector, to: Vector) -> Vector {
+  direction = toward(from.bearing_to(to))
+  from + direction * (self - from).along(direction).clamp(0.0, from.distance_to(to))
+}
+
 // A straight path over the ground, which passes through a place on a bearing.
 pub data Line { through: Vector, bearing: F64 }
 
@@ -43,3 +49,6 @@ pub fn Line.progress(self, place: Vector) -> F64 { (place - @through).along(towa
 pub fn Line.offset(self, place: Vector) -> F64 { (place - @through).right_of(toward(@bearing)) }
 
 pub fn Line.at(self, progress: F64) -> Vector { @through + toward(@bearing) * progress }
+
+// Returns the place on the line that's level with this one.
+pub fn Line.abeam(self, place: Vector) -> Vector { @at(@progress(place)) }

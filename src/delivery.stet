@@ -1,0 +1,85 @@
+// Flies to a clinic, and times the release so that the parcel drifts onto it.
+
+import ./parachute { Falling, Parachute }
+import ./pilot { Circle, Pilot, Sky }
+import ./vector { Line, Vector }
+
+// Metres.
+pub type ZoneRadius = F64 where 1.0 <= it <= 10_000.0
+
+pub data Clinic {
+  at: Vector,
+  // A drone keeps its parcel and goes round again unless it expects to land it this close.
+  zone_radius: ZoneRadius,
+}
+
+pub type Delivery {
+  pub readonly clinic: Clinic,
+  pub readonly parachute: Parachute,
+  // Every run is flown in the direction of the trip, so that the first one is straight in.
+  bearing: F64,
+  run: DropRun? = none,
+}
+
+// A level pass along a line that goes through the release point.
+type DropRun { line: Line, altitude: F64 }
+
+// How long a run is, in turning rooms. That's enough to settle onto it from the circle at its
+// start.
+const run_length = 2.5
+
+pub fn Delivery.new(base: Vector, clinic: Clinic, parachute: Parachute) -> Delivery {
+  Delivery { clinic, parachute, bearing: base.bearing_to(clinic.at) }
+}
+
+// Flies for one second, and returns the parcel if this is the moment to let it go.
+pub fn Delivery.fly(edit self, sky: Sky, edit pilot: Pilot) -> Falling? {
+  run = @run else {
+    @run = @line_up(sky, edit pilot)
+    return none
+  }
+
+  before = pilot.pose.position
+  pilot.follow(sky, run.line, run.altitude)
+  if not pilot.is_safe_on(sky, run.line) {
+    @run = none
+    return none
+  }
+
+  // The wind may have changed since the run was planned, so the timing uses the latest.
+  (after, altitude) = (pilot.pose.position, pilot.pose.altitude)
+  opening_point = @parachute.opening_point(sky, @clinic.at, altitude)
+  throw = @parachute.throw(pilot.pose.heading)
+  ideal = opening_point - throw
+  if run.line.progress(after) < run.line.progress(ideal) { return none }
+
+  // An aircraft covers tens of metres in a second, so the release falls within the second.
+  @run = none
+  position = ideal.nearest_between(before, after) + throw
+  if position.distance_to(opening_point) > @clinic.zone_radius { return none }
+  Falling { position, altitude }
+}
+
+// Flies toward the start of the run and circles there. Returns the run once it can begin.
+fn Delivery.line_up(self, sky: Sky, edit pilot: Pilot) -> DropRun? {
+  run = @plan(sky, pilot)
+  start = Circle { centre: run.start(sky), radius: sky.circle_radius(), altitude: run.altitude }
+  pilot.fly_circle(sky, start)
+  if pilot.can_leave(sky, start, run.line) { run } else { none }
+}
+
+// Returns the lowest safe run. A higher run lies further upwind, where it may meet a higher hill,
+// so the altitude is raised until it stops changing.
+fn Delivery.plan(self, sky: Sky, pilot: Pilot) -> DropRun {
+  throw = @parachute.throw(pilot.model.heading_for(@bearing, sky.wind.steady(@clinic.at)))
+  var altitude = sky.airspace.safe_altitude(@clinic.at)
+  loop {
+    release_point = @parachute.opening_point(sky, @clinic.at, altitude) - throw
+    run = DropRun { line: Line { through: release_point, bearing: @bearing }, altitude }
+    needed = sky.airspace.safe_altitude_between(run.start(sky), release_point)
+    if needed <= altitude + 1.0 { return run }
+    altitude = needed
+  }
+}
+
+fn DropRun.start(self, sky: Sky) -> Vector { @line.at(-run_length * sky.airspace.turning_room) }

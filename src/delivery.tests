@@ -1,0 +1,63 @@
+import ./aircraft { Pose }
+import ./samples { at, blowing, calm, glider, hills, paper_chute, plain, sky_over }
+import ./vector { Bearing }
+import ./weather { Wind }
+
+type Trip { sky: Sky, pilot: Pilot, delivery: Delivery }
+
+fn Trip.new(take sky: Sky, clinic: Vector) -> Trip {
+  base = at(2000.0, 2000.0)
+  pose = Pose { position: base, altitude: sky.airspace.safe_altitude(base), heading: 90.0 }
+  delivery = Delivery(base, Clinic { at: clinic, zone_radius: 20.0 }, paper_chute)
+  Trip { pilot: Pilot(sky, glider, pose), delivery, sky }
+}
+
+fn Trip.step(edit self) -> Falling? {
+  released = @delivery.fly(@sky, edit @pilot)
+  @sky.now += 1
+  expect @pilot.pose.altitude >= @sky.airspace.ground.height(@pilot.pose.position) + 30.0
+  expect @sky.now < 2000
+  released
+}
+
+// Flies until the parcel is down, and returns how far from the clinic it lands.
+fn Trip.miss_distance(edit self) -> F64 {
+  loop {
+    var parcel = @step() else continue
+    loop {
+      spot = paper_chute.fall(@sky, edit parcel)
+      @sky.now += 1
+      if spot is some(landed) { return landed.distance_to(@delivery.clinic.at) }
+    }
+  }
+}
+
+test "the first run is straight in" {
+  var trip = Trip(sky_over(plain(), calm), at(7600.0, 2000.0))
+  expect trip.miss_distance() < 0.01
+  expect trip.sky.now == 200 + 9  // It flies 5,575 m, and the parcel falls 60 m.
+}
+
+test "in a steady wind the parcel lands on the clinic" (clinic: (u8, u8), wind_from: Bearing) {
+  sky = sky_over(hills(), blowing(wind_from, each(5.0, 15.0)))
+  var trip = Trip(sky, at(F64(clinic.0), F64(clinic.1)) * 25.0)
+  expect trip.miss_distance() < 2.0
+}
+
+test "a clinic at the base itself can be served" {
+  var trip = Trip(sky_over(plain(), blowing(0.0, 8.0)), at(2000.0, 2000.0))
+  expect trip.miss_distance() < 2.0
+}
+
+test "gusts scatter the parcel, by no more than they can carry it" {
+  var trip = Trip(sky_over(plain(), blowing(20.0, 8.0, gusts: 5.0)), at(7600.0, 2000.0))
+  expect 1.0 < trip.miss_distance() < 20.0 + 5.0 * 60.0 / 7.0
+}
+
+test "if the wind swings during the run, it keeps the parcel and goes round" {
+  var trip = Trip(sky_over(plain(), blowing(0.0, 8.0)), at(7600.0, 2000.0))
+  while trip.delivery.run is none { _ = trip.step() }
+  trip.sky.wind = Wind(blowing(180.0, 8.0))
+  while trip.delivery.run is not none { expect trip.step() is none }
+  expect trip.miss_distance() < 2.0
+}

@@ -1,0 +1,61 @@
+// How a parcel falls, and where it has to start to land on a given spot.
+
+import ./pilot { Sky }
+import ./vector { Vector, toward }
+
+// Metres per second.
+pub type SinkRate = F64 where 1.0 <= it <= 60.0
+
+// Metres.
+pub type Throw = F64 where 0.0 <= it <= 200.0
+
+pub data Parachute {
+  sink_rate: SinkRate,
+  // How far the parcel carries on along the aircraft's heading while the canopy opens.
+  forward_throw: Throw,
+}
+
+// A parcel under its canopy.
+pub data Falling { position: Vector, altitude: F64 }
+
+pub fn Parachute.throw(self, heading: F64) -> Vector { toward(heading) * @forward_throw }
+
+// Returns where a canopy has to open, at this altitude, for the steady wind to carry it to the
+// target. It follows the fall backward, since the wind varies on the way.
+pub fn Parachute.opening_point(self, sky: Sky, target: Vector, altitude: F64) -> Vector {
+  var place = target, seconds = (altitude - sky.airspace.ground.height(target)) / @sink_rate
+  while seconds > 0.0 {
+    place -= sky.wind.steady(place) * min(seconds, 1.0)
+    seconds -= 1.0
+  }
+
+  place
+}
+
+// Lets a parcel fall for one second, and returns its landing spot if it meets the ground.
+pub fn Parachute.fall(self, sky: Sky, edit parcel: Falling) -> Vector? {
+  drift = sky.wind.actual(parcel.position, sky.now)
+  later = @drifted(parcel, drift, 1.0)
+  if later.is_airborne(sky) {
+    parcel = later
+    return none
+  }
+
+  // The slope can change within a second's drift, so the touchdown is found by halving.
+  var aloft = 0.0, down = 1.0
+  while down - aloft > 1e-9 {
+    middle = (aloft + down) / 2.0
+    if @drifted(parcel, drift, middle).is_airborne(sky) { aloft = middle } else { down = middle }
+  }
+
+  @drifted(parcel, drift, down).position
+}
+
+fn Parachute.drifted(self, parcel: Falling, wind: Vector, seconds: F64) -> Falling {
+  Falling {
+    position: parcel.position + wind * seconds,
+    altitude: parcel.altitude - @sink_rate * seconds,
+  }
+}
+
+fn Falling.is_airborne(self, sky: Sky) -> Bool { @altitude > sky.airspace.ground.height(@position) }

@@ -1,0 +1,33 @@
+import ./samples { at, blowing, calm, map_of, paper_chute, plain, sky_over }
+
+fn landing_spot(sky: Sky, start: Falling) -> Vector {
+  var parcel = start
+  loop {
+    if paper_chute.fall(sky, edit parcel) is some(spot) { return spot }
+  }
+}
+
+test "in still air a parcel falls straight down" {
+  start = Falling { position: at(900.0, 900.0), altitude: 1600.0 }
+  expect landing_spot(sky_over(plain(), calm), start) == start.position
+}
+
+test "a parcel drifts downwind for as long as it falls" {
+  sky = sky_over(plain(), blowing(270.0, 10.0))
+  start = Falling { position: at(895.0, 900.0), altitude: 1573.5 }  // That's 10.5 s up.
+  expect landing_spot(sky, start).distance_to(at(1000.0, 900.0)) < 1e-6
+  expect paper_chute.opening_point(sky, at(1000.0, 900.0), 1573.5).distance_to(start.position)
+    < 1e-6
+}
+
+test "rising ground cuts the drift short" {
+  sky = sky_over(map_of(place => place.east * 0.3), blowing(270.0, 10.0))
+  start = Falling { position: at(0.0, 900.0), altitude: 105.0 }
+  expect landing_spot(sky, start).distance_to(at(105.0, 900.0)) < 1e-6
+}
+
+test "a landing just past the foot of a slope is exact" {
+  sky = sky_over(map_of(place => max(place.east - 200.0, 0.0) * 0.3), blowing(270.0, 10.0))
+  start = Falling { position: at(195.0, 900.0), altitude: 5.5 }
+  expect landing_spot(sky, start).distance_to(at(202.0, 900.0)) < 1e-6
+}
