@@ -4,6 +4,7 @@ import ./aircraft { Performance }
 import ./airspace { Airspace }
 import ./parachute { Parachute }
 import ./pilot { Sky }
+import ./station { Station }
 import ./terrain { Elevation, Terrain }
 import ./vector { Bearing, Vector }
 import ./weather { Weather, Wind, WindReading, WindSpeed }
@@ -21,6 +22,17 @@ pub const glider = Performance {
 pub const paper_chute = Parachute { sink_rate: 7.0, forward_throw: 25.0 }
 
 pub fn at(east: F64, north: F64) -> Vector { Vector { east, north } }
+
+// Returns a station that can be used eastward or westward. It's on a hilltop of `hills`.
+pub fn home() -> Station {
+  Station {
+    at: at(2830.0, 2830.0),
+    bearings: [90.0, 270.0],
+    wire_height: 10.0,
+    catch_radius: 3.0,
+    max_catch_speed: 35.0,
+  }
+}
 
 // Returns a map that's 12 km on each side.
 pub fn map_of(height: fn(Vector) -> F64) -> Terrain {

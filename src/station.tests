@@ -1,0 +1,33 @@
+import ./samples { at, glider, hills, home, map_of, plain }
+import ./terrain { Terrain }
+
+fn approach_over(take terrain: Terrain, bearing: Bearing) -> Approach? {
+  Approach.of(Airspace(terrain, 60.0, [glider]), [glider], home(), bearing)
+}
+
+test "over a plain the path glides from the safe altitude down to the wire" {
+  approach = approach_over(plain(), 90.0) else panic("nothing is in the way")
+  expect approach.gate_altitude.is_near(1560.0, 1.0)
+  expect approach.gate.distance_to(home().at - at(670.0 + 601.6, 0.0)) < 1.0
+  expect approach.altitude_at(approach.gate) == approach.gate_altitude
+  expect approach.altitude_at(home().at - at(400.0, 0.0)).is_near(1510.0 + 30.0, 1e-6)
+  expect approach.altitude_at(home().at + at(20.0, 0.0)) == 1510.0
+}
+
+test "the funnel narrows toward the wire, and ends at the gate" {
+  approach = approach_over(plain(), 90.0) else panic("nothing is in the way")
+  expect approach.covers(home().at + at(-600.0, 40.0))
+  expect not approach.covers(home().at + at(-100.0, 40.0))
+  expect not approach.covers(approach.gate - at(1.0, 0.0))
+}
+
+test "a hill blocks both the glide and the climb-out on its side, but not a path beside it" {
+  terrain =
+    map_of(place => if place.distance_to(at(3400.0, 2800.0)) < 1.0 { 1600.0 } else { 1500.0 })
+  expect approach_over(terrain, each(90.0, 270.0)) is none
+  expect approach_over(terrain, each(0.0, 180.0)) is not none
+}
+
+test "a hilltop can be approached from any side" (bearing: Bearing) {
+  expect approach_over(hills(), bearing) is not none
+}
