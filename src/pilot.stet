@@ -58,8 +58,8 @@ pub fn Pilot.has_reached(self, sky: Sky, circle: Circle) -> Bool {
 
 // Closes on a line and flies along it. The caller has to know that the ground there is low enough.
 pub fn Pilot.follow(edit self, sky: Sky, line: Line, altitude: F64) {
-  if @is_safe_on(sky, line) { @haven = line.abeam(@pose.position) }
   @steer(sky, line.bearing - @closing_angle(sky, line.offset(@pose.position)), altitude)
+  if @is_safe_on(sky, line) { @haven = line.abeam(@pose.position) }
 }
 
 // Returns whether the aircraft is placed to leave a circle along a line through its centre.

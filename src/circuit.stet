@@ -1,0 +1,98 @@
+// Flying close to the ground at the station: the climb-out, and the approach to the wire.
+
+import ./aircraft { Performance, Pose }
+import ./pilot { Circle, Pilot, Sky }
+import ./station { Approach, Station }
+
+// An aircraft that's climbing out or on final is below the safe altitude, and keeps to its path.
+pub type Circuit = climbing_out(Approach) | clear | on_final(Approach)
+
+// Why a recovery was missed.
+pub type Miss =
+  // It passed too far from the middle of the wire.
+  | off_target
+  // It reached the wire too fast to be caught.
+  | too_fast
+  // The wind pushed it off the approach before it reached the wire.
+  | blown_off_course
+
+pub type Attempt = caught | missed(Miss)
+
+// A climb-out goes on for this many turning rooms, which takes it out from under the stack.
+const climb_out_length = 2.0
+
+// Returns an aircraft that's leaving the catapult.
+pub fn launch(sky: Sky, model: Performance, approach: Approach) -> Pilot {
+  heading = model.heading_for(approach.line.bearing, sky.wind.steady(approach.line.through))
+  pose = Pose {
+    position: approach.line.through,
+    altitude: approach.wire_altitude,
+    heading: heading.floor_mod(360.0),
+  }
+
+  Pilot(sky, model, pose)
+}
+
+// Climbs straight ahead for one second, and returns how the circuit then stands.
+pub fn climb_out(sky: Sky, edit pilot: Pilot, approach: Approach) -> Circuit {
+  (line, room) = (approach.line, sky.airspace.turning_room)
+  ahead = line.at(line.progress(pilot.pose.position) + room)
+  pilot.follow(sky, line, sky.airspace.safe_altitude_between(pilot.pose.position, ahead))
+
+  position = pilot.pose.position
+  is_away = position.distance_to(line.through) >= climb_out_length * room
+  is_blown_away = line.offset(position).abs() > room
+  if is_blown_away or (is_away and pilot.is_safe_on(sky, line)) {
+    :clear
+  } else {
+    :climbing_out(approach)
+  }
+}
+
+// Flies for one second toward being caught. `in_use` is the approach to take, unless the aircraft
+// has begun one. Returns the outcome if the attempt ends, and after a miss it climbs out.
+pub fn Circuit.fly_to_wire(
+  edit self,
+  sky: Sky,
+  edit pilot: Pilot,
+  station: Station,
+  in_use: Approach,
+) -> Attempt? {
+  match self {
+    :climbing_out(approach) => self = climb_out(sky, edit pilot, approach)
+    :clear => {
+      gate = Circle {
+        centre: in_use.gate,
+        radius: sky.circle_radius(),
+        altitude: in_use.gate_altitude,
+      }
+
+      pilot.fly_circle(sky, gate)
+      if pilot.can_leave(sky, gate, in_use.line) { self = :on_final(in_use) }
+    }
+    :on_final(approach) => {
+      attempt = try glide(sky, edit pilot, station, approach)
+      self = :climbing_out(approach)
+      return attempt
+    }
+  }
+
+  none
+}
+
+fn glide(sky: Sky, edit pilot: Pilot, station: Station, approach: Approach) -> Attempt? {
+  (line, before) = (approach.line, pilot.pose.position)
+  pilot.follow(sky, line, approach.altitude_at(before + pilot.velocity()))
+
+  after = pilot.pose.position
+  if not approach.covers(after) and not pilot.is_safe_on(sky, line) {
+    return :missed(:blown_off_course)
+  }
+
+  if line.progress(after) < 0.0 { return none }
+
+  sideways = station.at.nearest_between(before, after).distance_to(station.at)
+  upward = pilot.pose.altitude - approach.altitude_at(after)
+  if sideways.hypot(upward) > station.catch_radius { return :missed(:off_target) }
+  if pilot.velocity().length() > station.max_catch_speed { :missed(:too_fast) } else { :caught }
+}

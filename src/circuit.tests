@@ -1,0 +1,56 @@
+import ./samples { blowing, calm, glider, hills, home, plain, sky_over }
+import ./vector { Bearing }
+import ./weather { Wind }
+
+// An aircraft that's launched eastward, and comes straight round to be caught.
+type Lap { sky: Sky, approach: Approach, pilot: Pilot, circuit: Circuit }
+
+fn Lap.new(take sky: Sky) -> Lap {
+  approach = Approach.of(sky.airspace, [glider], home(), 90.0) else panic("the way is clear")
+  Lap { pilot: launch(sky, glider, approach), circuit: :climbing_out(approach), approach, sky }
+}
+
+fn Lap.step(edit self) -> Attempt? {
+  attempt = @circuit.fly_to_wire(@sky, edit @pilot, home(), @approach)
+  @sky.now += 1
+  expect @pilot.pose.altitude > @sky.airspace.ground.height(@pilot.pose.position) + 5.0
+  expect @sky.now < 20_000
+  attempt
+}
+
+fn Lap.attempt(edit self) -> Attempt {
+  loop {
+    if @step() is some(attempt) { return attempt }
+  }
+}
+
+test "in a steady headwind or crosswind the first attempt is caught" (wind_from: Bearing) {
+  terrain = if each(false, true) { hills() } else { plain() }
+  var lap = Lap(sky_over(terrain, blowing(wind_from / 2.0, each(0.0, 8.0, 16.0))))
+  expect lap.attempt() == :caught
+}
+
+test "a tailwind brings it in too fast, and it's caught once the wind drops" {
+  var lap = Lap(sky_over(hills(), blowing(270.0, 9.0)))
+  expect lap.attempt() == :missed(:too_fast)
+  lap.sky.wind = Wind(calm)
+  expect lap.attempt() == :caught
+}
+
+test "stronger gusts cause more misses" {
+  misses = [2.0, 7.0, 12.0].map(gusts => {
+    var lap = Lap(sky_over(plain(), blowing(45.0, 10.0, gusts)))
+    List.filled_by(40, _ => lap.attempt()).count(attempt => attempt is :missed(_))
+  })
+
+  expect 0 == misses[0] < misses[1] < misses[2] < 40
+}
+
+test "a squall across the final approach makes it break off and climb" {
+  var lap = Lap(sky_over(plain(), calm))
+  while not (lap.circuit is :on_final(_) and lap.pilot.pose.altitude < 1525.0) { _ = lap.step() }
+  lap.sky.wind = Wind(blowing(0.0, 35.0))
+  expect lap.attempt() == :missed(:blown_off_course)
+  lap.sky.wind = Wind(calm)
+  expect lap.attempt() == :caught
+}
