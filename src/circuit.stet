@@ -72,7 +72,11 @@ pub fn Circuit.fly_to_wire(
     }
     :on_final(approach) => {
       attempt = try glide(sky, edit pilot, station, approach)
-      self = :climbing_out(approach)
+      match attempt {
+        :caught => pilot.stop_at(station.at, approach.wire_altitude)
+        :missed(_) => self = :climbing_out(approach)
+      }
+
       return attempt
     }
   }

@@ -40,7 +40,12 @@ test "a tailwind brings it in too fast, and it's caught once the wind drops" {
 test "stronger gusts cause more misses" {
   misses = [2.0, 7.0, 12.0].map(gusts => {
     var lap = Lap(sky_over(plain(), blowing(45.0, 10.0, gusts)))
-    List.filled_by(40, _ => lap.attempt()).count(attempt => attempt is :missed(_))
+    attempts = List.filled_by(40, _ => {
+      lap.circuit = :climbing_out(lap.approach)
+      lap.attempt()
+    })
+
+    attempts.count(attempt => attempt is :missed(_))
   })
 
   expect 0 == misses[0] < misses[1] < misses[2] < 40

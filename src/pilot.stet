@@ -62,6 +62,11 @@ pub fn Pilot.follow(edit self, sky: Sky, line: Line, altitude: F64) {
   if @is_safe_on(sky, line) { @haven = line.abeam(@pose.position) }
 }
 
+// Leaves the aircraft hanging where the wire caught it.
+pub fn Pilot.stop_at(edit self, position: Vector, altitude: F64) {
+  @pose = Pose { ..@pose, position, altitude }
+}
+
 // Returns whether the aircraft is placed to leave a circle along a line through its centre.
 pub fn Pilot.can_leave(self, sky: Sky, circle: Circle, line: Line) -> Bool {
   is_lined_up = turn_between(@velocity().bearing(), line.bearing).abs() <= 60.0

@@ -1,0 +1,166 @@
+// One aircraft's trip from the catapult to the wire, and what becomes of its parcel.
+
+import ./aircraft { Joules, Performance }
+import ./airfield { Airfield }
+import ./circuit { Attempt, Circuit, Miss }
+import ./delivery { Clinic, Delivery }
+import ./parachute { Falling, Parachute }
+import ./pilot { Pilot, Sky }
+import ./vector { Vector }
+
+// The trainer's own number for a parcel.
+pub type ParcelId = distinct u64
+
+pub type Phase =
+  // It's taking its parcel to the clinic.
+  | outbound
+  // It has dropped its parcel or turned back, and is heading for the stack.
+  | returning
+  // It's waiting for the recovery slot, and has this level of the stack.
+  | holding(Size)
+  // It holds the recovery slot, and keeps this level in case it misses.
+  | approaching(Size)
+  | recovered
+  | lost(Loss)
+
+pub type Loss = out_of_energy | hit_ground
+
+// Where a parcel came down, and how many metres that is from its clinic.
+pub data Landing { spot: Vector, miss_distance: F64 }
+
+pub type Cargo = aboard | falling(Falling) | landed(Landing)
+
+pub type Event =
+  | launched
+  // It let its parcel go.
+  | released
+  | parcel_landed(Landing)
+  // It was given this level of the stack.
+  | joined_stack(Size)
+  | given_slot
+  | missed_recovery(Miss)
+  | recovered
+  | lost(Loss)
+
+pub type Flight {
+  pub readonly parcel: ParcelId,
+  pub readonly phase: Phase = :outbound,
+  pub readonly cargo: Cargo = :aboard,
+  pub readonly energy: Joules,
+  pub readonly pilot: Pilot,
+  circuit: Circuit,
+  delivery: Delivery,
+}
+
+// What a flight sets out with.
+pub data Load { parcel: ParcelId, clinic: Clinic, parachute: Parachute, energy: Joules }
+
+pub fn Flight.launch(sky: Sky, airfield: Airfield, model: Performance, load: Load) -> Flight {
+  approach = airfield.approach_in_use(sky)
+  Flight {
+    parcel: load.parcel,
+    energy: load.energy,
+    pilot: circuit.launch(sky, model, approach),
+    circuit: :climbing_out(approach),
+    delivery: Delivery(airfield.station.at, load.clinic, load.parachute),
+  }
+}
+
+pub fn Flight.is_airborne(self) -> Bool { @phase is not (:recovered | :lost(_)) }
+
+pub fn Flight.endurance(self) -> Int { @pilot.model.endurance(@energy) }
+
+// Flies for one second, and returns what happened, if anything did.
+pub fn Flight.fly(edit self, sky: Sky, airfield: Airfield) -> Event? {
+  if not @is_airborne() { return none }
+
+  altitude_before = @pilot.pose.altitude
+  var released: Falling? = none, attempt: Attempt? = none
+  if @circuit is :climbing_out(approach) {
+    @circuit = circuit.climb_out(sky, edit @pilot, approach)
+  } else {
+    match @phase {
+      :outbound => released = @delivery.fly(sky, edit @pilot)
+      :returning => @pilot.fly_circle(sky, airfield.joining_circle(sky, 0))
+      :holding(level) => hold(sky, airfield, edit @pilot, level)
+      :approaching(_) => {
+        in_use = airfield.approach_in_use(sky)
+        attempt = @circuit.fly_to_wire(sky, edit @pilot, airfield.station, in_use)
+      }
+      :recovered | :lost(_) => {}
+    }
+  }
+
+  // A second that the aircraft doesn't survive has no release or catch in it.
+  spent = @pilot.model.energy_for(1.0, @pilot.pose.altitude - altitude_before)
+  if spent > @energy {
+    @energy = 0
+    return @lose(:out_of_energy)
+  }
+
+  @energy -= spent
+  if @pilot.pose.altitude <= sky.airspace.ground.height(@pilot.pose.position) {
+    return @lose(:hit_ground)
+  }
+
+  if released is some(parcel) {
+    (@cargo, @phase) = (:falling(parcel), :returning)
+    return :released
+  }
+
+  @end_attempt(try attempt)
+}
+
+// Lets a released parcel fall for one second. It carries on whatever happens to the aircraft.
+pub fn Flight.let_parcel_fall(edit self, sky: Sky) -> Event? {
+  if edit @cargo is :falling(parcel) {
+    spot = try @delivery.parachute.fall(sky, edit parcel)
+    landing = Landing { spot, miss_distance: spot.distance_to(@delivery.clinic.at) }
+    @cargo = :landed(landing)
+    return :parcel_landed(landing)
+  }
+
+  none
+}
+
+pub fn Flight.needs_level(self, sky: Sky, airfield: Airfield) -> Bool {
+  @phase is :returning and @pilot.has_reached(sky, airfield.joining_circle(sky, 0))
+}
+
+pub fn Flight.join_stack(edit self, level: Size) {
+  require @phase is :returning
+
+  @phase = :holding(level)
+}
+
+pub fn Flight.take_slot(edit self) {
+  :holding(level) = @phase else panic("the slot is only offered to an aircraft in the stack")
+  @phase = :approaching(level)
+}
+
+fn Flight.end_attempt(edit self, attempt: Attempt) -> Event {
+  :approaching(level) = @phase else panic("only the slot's holder makes an attempt")
+  match attempt {
+    :caught => {
+      @phase = :recovered
+      :recovered
+    }
+    :missed(why) => {
+      @phase = :holding(level)
+      :missed_recovery(why)
+    }
+  }
+}
+
+fn Flight.lose(edit self, why: Loss) -> Event {
+  @phase = :lost(why)
+  :lost(why)
+}
+
+fn hold(sky: Sky, airfield: Airfield, edit pilot: Pilot, level: Size) {
+  own = airfield.holding_circle(sky, level)
+  pilot.fly_circle(
+    sky,
+    if pilot.is_level_at(own.altitude) { own } else { airfield.joining_circle(sky, level) },
+  )
+}
