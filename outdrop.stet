@@ -1,2 +1,156 @@
 // Flies winged delivery drones out to clinics, drops their parcels, and brings them home to one
-// recovery station.
+// recovery station. Make a `Base`, `launch` flights, `advance` the time, and read its `reports`.
+
+import ./src/aircraft { Joules, Performance, Pose }
+import ./src/airfield { Airfield, Blocked }
+import ./src/airspace { Airspace, Clearance }
+import ./src/delivery { Clinic }
+import ./src/flight { Cargo, Flight, Load, ParcelId, Phase }
+import ./src/parachute { Parachute }
+import ./src/pilot { Sky }
+import ./src/station { Station }
+import ./src/terrain { Terrain }
+import ./src/traffic { Report, Traffic, Whereabouts }
+import ./src/weather { Weather, Wind }
+
+// All that stays the same through an exercise.
+pub data Setup {
+  terrain: Terrain,
+  // The metres by which aircraft aim to clear the hills.
+  clearance: Clearance,
+  station: Station,
+  clinics: List<Clinic>,
+  // The types of aircraft. Any number of each may be in the air.
+  fleet: List<Performance>,
+  parachute: Parachute,
+}
+
+pub type BadSetup =
+  | station_off_map
+  // This is an index into the clinics.
+  | clinic_off_map(Size)
+  // The ground is in the way on the station's bearing at this index.
+  | bearing_blocked(Size)
+
+BadSetup is Shown {
+  fn text(self) -> Text {
+    match self {
+      :station_off_map => "the station is off the map"
+      :clinic_off_map(index) => "clinic {index} is off the map"
+      :bearing_blocked(index) => "the ground is in the way on the station's bearing {index}"
+    }
+  }
+}
+
+pub data Order {
+  parcel: ParcelId,
+  // An index into the setup's clinics.
+  clinic: Size,
+  // An index into the setup's fleet.
+  aircraft: Size,
+  // What's in the battery at launch.
+  energy: Joules,
+}
+
+pub type Refusal = unknown_clinic | unknown_aircraft | parcel_unavailable(Whereabouts)
+
+Refusal is Shown {
+  fn text(self) -> Text {
+    match self {
+      :unknown_clinic => "there's no such clinic"
+      :unknown_aircraft => "there's no such type of aircraft"
+      :parcel_unavailable(:in_flight) => "that parcel is already in the air"
+      :parcel_unavailable(:dropped) => "that parcel has already been dropped"
+      :parcel_unavailable(:lost) => "that parcel was lost with its aircraft"
+    }
+  }
+}
+
+// How one flight stands now.
+pub data Status {
+  parcel: ParcelId,
+  phase: Phase,
+  cargo: Cargo,
+  pose: Pose,
+  energy: Joules,
+  // The whole seconds of level flight that its energy would last.
+  endurance: Int,
+}
+
+// One call can advance the time by up to a day.
+pub type Seconds = Int where 0 <= it <= 86_400
+
+// A delivery base, and everything that it has launched.
+pub type Base {
+  sky: Sky,
+  airfield: Airfield,
+  clinics: List<Clinic>,
+  fleet: List<Performance>,
+  parachute: Parachute,
+  traffic: Traffic,
+}
+
+export fn Base.new(take setup: Setup, weather: Weather) -> Base fails BadSetup {
+  Setup { terrain, clearance, station, clinics, fleet, parachute } = take setup
+  if not terrain.covers(station.at) { fail :station_off_map }
+  if clinics.find_where(clinic => not terrain.covers(clinic.at)) is some(index) {
+    fail :clinic_off_map(index)
+  }
+
+  airspace = Airspace(terrain, clearance, fleet)
+  airfield = Airfield(airspace, fleet, station) catch Blocked(blocked) {
+    fail :bearing_blocked(blocked.index)
+  }
+
+  sky = Sky { airspace, wind: Wind(weather), now: 0 }
+  Base { sky, airfield, clinics, fleet, parachute, traffic: Traffic() }
+}
+
+// Replaces the weather, from now on.
+export fn Base.set_weather(edit self, weather: Weather) { @sky.wind = Wind(weather) }
+
+// Launches an aircraft now, and returns its flight's number. Flights are numbered from 0. A parcel
+// can only be sent again if its last flight brought it back.
+export fn Base.launch(edit self, order: Order) -> Size fails Refusal {
+  clinic = @clinics.get(order.clinic) else fail :unknown_clinic
+  model = @fleet.get(order.aircraft) else fail :unknown_aircraft
+  if @traffic.whereabouts(order.parcel) is some(place) { fail :parcel_unavailable(place) }
+
+  load = Load { parcel: order.parcel, clinic, parachute: @parachute, energy: order.energy }
+  @traffic.add(@sky, Flight.launch(@sky, @airfield, model, load))
+}
+
+// Flies everything for this long, one second at a time.
+export fn Base.advance(edit self, seconds: Seconds) {
+  for _ in 0..seconds {
+    @sky.now += 1
+    @traffic.tick(@sky, @airfield)
+  }
+}
+
+// Returns the seconds since the exercise began.
+export fn Base.now(self) -> Size { @sky.now }
+
+// Returns every flight so far, including those that have ended, in the order of their numbers.
+export fn Base.flights(self) -> List<Status> { @traffic.flights.map(status) }
+
+// Returns the number of the flight that holds the recovery slot.
+export fn Base.slot_holder(self) -> Size? { @traffic.slot_holder() }
+
+// Returns all that has happened, oldest first, apart from the first `seen` reports.
+export fn Base.reports(self, seen: Size) -> List<Report> {
+  require seen <= @traffic.reports.size, "there haven't been that many reports"
+
+  copy @traffic.reports[seen..]
+}
+
+fn status(flight: Flight) -> Status {
+  Status {
+    parcel: flight.parcel,
+    phase: flight.phase,
+    cargo: flight.cargo,
+    pose: flight.pilot.pose,
+    energy: flight.energy,
+    endurance: flight.endurance(),
+  }
+}

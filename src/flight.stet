@@ -70,6 +70,13 @@ pub fn Flight.is_airborne(self) -> Bool { @phase is not (:recovered | :lost(_)) 
 
 pub fn Flight.endurance(self) -> Int { @pilot.model.endurance(@energy) }
 
+pub fn Flight.brought_parcel_back(self) -> Bool { @phase is :recovered and @cargo is :aboard }
+
+// Returns the level of the stack that's set aside for this flight.
+pub fn Flight.level(self) -> Size? {
+  if @phase is :holding(level) | :approaching(level) { level } else { none }
+}
+
 // Flies for one second, and returns what happened, if anything did.
 pub fn Flight.fly(edit self, sky: Sky, airfield: Airfield) -> Event? {
   if not @is_airborne() { return none }

@@ -1,0 +1,139 @@
+import ./src/flight { Event }
+import ./src/station { Station }
+import ./src/samples { at, blowing, calm, glider, hills, home, map_of, paper_chute, plain }
+
+// This draws twice the glider's power, so the same energy lasts it half as long.
+const freighter = Performance { ..glider, cruise_power: 1200 }
+
+const full = 3_000_000
+
+fn setup_over(take terrain: Terrain) -> Setup {
+  clinics = [at(9000.0, 2830.0), at(2000.0, 8000.0), at(11_000.0, 11_000.0)].map(place => {
+    Clinic { at: place, zone_radius: 25.0 }
+  })
+
+  Setup {
+    terrain,
+    clearance: 60.0,
+    station: home(),
+    clinics,
+    fleet: [glider, freighter],
+    parachute: paper_chute,
+  }
+}
+
+fn order(parcel: u64, energy: Joules = full, clinic: Size = 0, aircraft: Size = 0) -> Order {
+  Order { parcel: ParcelId(parcel), clinic, aircraft, energy }
+}
+
+fn Base.events_of(self, flight: Size) -> List<Event> {
+  @reports(0).filter(report => report.flight == flight).map(report => report.event)
+}
+
+// Returns the flights that an event happened to, in the order that it happened.
+fn Base.flights_with(self, event: Event) -> List<Size> {
+  @reports(0).filter(report => report.event == event).map(report => report.flight)
+}
+
+fn Base.advance_until(edit self, is_done: fn(Base) -> Bool) {
+  while not is_done(self) {
+    @advance(1)
+    expect @now() < 10_000
+  }
+}
+
+test "a delivery is reported from launch to recovery" {
+  var base = Base(setup_over(hills()), blowing(100.0, 8.0))
+  expect base.launch(order(7)) == 0
+  base.advance(1200)
+  expect base.events_of(0)
+      is [:launched, :released, :parcel_landed(landing), :joined_stack(0), :given_slot, :recovered]
+    and landing.spot.distance_to(at(9000.0, 2830.0)) < 2.0
+
+  last = base.reports(5)[0]
+  expect (last.parcel, last.position, last.energy)
+    == (ParcelId(7), home().at, base.flights()[0].energy)
+  expect base.reports(6).is_empty() and base.slot_holder() is none and base.now() == 1200
+}
+
+test "a setup that can't be flown is refused" {
+  good = setup_over(plain())
+  stray = Station { ..home(), at: at(each(-1.0, F64.nan()), 0.0) }
+  expect Base(Setup { ..good, station: stray }, calm) fails :station_off_map
+  clinics = good.clinics + [Clinic { at: at(12_001.0, 0.0), zone_radius: 25.0 }]
+  expect Base(Setup { ..good, clinics }, calm) fails :clinic_off_map(3)
+  expect Base(setup_over(map_of(place => place.east * 0.2)), calm) fails :bearing_blocked(0)
+}
+
+test "a refused order changes nothing" {
+  var base = Base(setup_over(plain()), calm)
+  expect base.launch(order(1, clinic: 3)) fails :unknown_clinic
+  expect base.launch(order(1, aircraft: 2)) fails :unknown_aircraft
+  expect base.flights().is_empty() and base.reports(0).is_empty()
+}
+
+test "a parcel that's in the air, dropped or lost can't be sent again" {
+  var base = Base(setup_over(plain()), calm)
+  _ = base.launch(order(1))
+  _ = base.launch(order(2, energy: 1000))
+  expect base.launch(order(1)) fails :parcel_unavailable(:in_flight)
+  base.advance(1000)
+  expect base.launch(order(1)) fails :parcel_unavailable(:dropped)
+  expect base.launch(order(2)) fails :parcel_unavailable(:lost)
+}
+
+test "the slot goes by endurance, and not by energy or launch order" {
+  var base = Base(setup_over(plain()), calm)
+  _ = base.launch(order(0, energy: 2_900_000))
+  _ = base.launch(order(1, energy: 2_500_000))
+  _ = base.launch(order(2, energy: 3_000_000, aircraft: 1))
+  _ = base.launch(order(3, energy: 2_700_000))
+  base.advance(1500)
+  expect base.flights_with(:given_slot) == [2, 1, 3, 0]
+  expect base.flights_with(:recovered) == [2, 1, 3, 0]
+}
+
+test "a tie for the slot goes to the earlier launch" {
+  var base = Base(setup_over(plain()), calm)
+  _ = base.launch(order(0))
+  _ = base.launch(order(1))
+  base.advance_until(now => now.slot_holder() is not none)
+  expect base.flights()[0].energy == base.flights()[1].energy
+  expect base.flights().map(flight => flight.phase) == [:approaching(0), :holding(1)]
+}
+
+test "a later arrival with less endurance goes next, but doesn't take the slot away" {
+  var base = Base(setup_over(plain()), calm)
+  for parcel in [0, 1, 2] {
+    _ = base.launch(order(u64(parcel), energy: full - parcel * 500_000))
+    base.advance(20)
+  }
+
+  base.advance(1500)
+  expect base.flights_with(:given_slot) == [0, 2, 1]
+}
+
+test "a level is used again once its aircraft has been recovered" {
+  var base = Base(setup_over(plain()), calm)
+  _ = base.launch(order(0))
+  _ = base.launch(order(1))
+  base.advance(170)
+  _ = base.launch(order(2))
+  base.advance(1500)
+  expect base.flights_with(:joined_stack(0)) == [0, 2]
+    and base.flights_with(:joined_stack(1)) == [1]
+}
+
+test "after a miss the slot is offered afresh" {
+  one_way = Setup { ..setup_over(plain()), station: Station { ..home(), bearings: [90.0] } }
+  var base = Base(one_way, blowing(270.0, 10.0))
+  _ = base.launch(order(0))
+  base.advance(30)
+  _ = base.launch(order(1, energy: 2_000_000))
+  base.advance_until(now => now.flights_with(:missed_recovery(:too_fast)) == [0])
+  expect base.slot_holder() == 1 and base.flights()[0].phase == :holding(0)
+
+  base.set_weather(calm)
+  base.advance(600)
+  expect base.flights_with(:recovered) == [1, 0]
+}

@@ -1,0 +1,109 @@
+// All the flights together: who holds where, who has the recovery slot, and what has happened.
+
+import ./aircraft { Joules }
+import ./airfield { Airfield }
+import ./flight { Event, Flight, ParcelId }
+import ./pilot { Sky }
+import ./vector { Vector }
+
+// Something that happened, with the aircraft's position and remaining energy at that time.
+pub data Report {
+  // Seconds from the start of the exercise.
+  time: Size,
+  flight: Size,
+  parcel: ParcelId,
+  event: Event,
+  position: Vector,
+  energy: Joules,
+}
+
+// A flight's number is its index, so flights are kept after they end.
+pub type Traffic {
+  pub readonly flights: List<Flight> = [],
+  pub readonly reports: List<Report> = [],
+}
+
+// Why a parcel isn't at the base to be loaded.
+pub type Whereabouts = in_flight | dropped | lost
+
+pub fn Traffic.new() -> Traffic { Traffic {} }
+
+// Returns where a parcel is, or none if it's at the base: it has never flown, or was brought back.
+pub fn Traffic.whereabouts(self, parcel: ParcelId) -> Whereabouts? {
+  carrier =
+    try @flights.first_where(flight => flight.parcel == parcel and not flight.brought_parcel_back())
+  if carrier.cargo is not :aboard { return :dropped }
+  if carrier.phase is :lost(_) { :lost } else { :in_flight }
+}
+
+// Adds a flight that's leaving the catapult, and returns its number.
+pub fn Traffic.add(edit self, sky: Sky, take flight: Flight) -> Size {
+  proved require @whereabouts(flight.parcel) is none
+
+  number = @flights.size
+  @reports.push(report(sky, number, flight, :launched))
+  @flights.push(flight)
+  number
+}
+
+// Flies everything through the second that ends at `sky.now`.
+pub fn Traffic.tick(edit self, sky: Sky, airfield: Airfield) {
+  for number in 0..@flights.size {
+    @fly(sky, airfield, number)
+    if @flights[number].needs_level(sky, airfield) { @stack(sky, number) }
+  }
+
+  @offer_slot(sky)
+}
+
+// Returns the number of the flight that holds the recovery slot.
+pub fn Traffic.slot_holder(self) -> Size? {
+  @flights.find_where(flight => flight.phase is :approaching(_))
+}
+
+fn Traffic.fly(edit self, sky: Sky, airfield: Airfield, number: Size) {
+  edit flight = @flights[number]
+  if flight.let_parcel_fall(sky) is some(event) {
+    @reports.push(report(sky, number, flight, event))
+  }
+
+  if flight.fly(sky, airfield) is some(event) { @reports.push(report(sky, number, flight, event)) }
+}
+
+// Gives a flight the lowest level that's free.
+fn Traffic.stack(edit self, sky: Sky, number: Size) {
+  var level: Size = 0
+  while @flights.any(flight => flight.level() == level) { level += 1 }
+  @flights[number].join_stack(level)
+  @reports.push(report(sky, number, @flights[number], :joined_stack(level)))
+}
+
+fn Traffic.offer_slot(edit self, sky: Sky) {
+  if @slot_holder() is not none { return }
+  number = least_endurance(@flights) else return
+  @flights[number].take_slot()
+  @reports.push(report(sky, number, @flights[number], :given_slot))
+}
+
+// Returns the holding flight with the least endurance. A tie goes to the one launched first.
+fn least_endurance(flights: [Flight]) -> Size? {
+  var best: Size? = none
+  for number, flight in flights {
+    if flight.phase is not :holding(_) { continue }
+    if best is some(rival) and flights[rival].endurance() <= flight.endurance() { continue }
+    best = number
+  }
+
+  best
+}
+
+fn report(sky: Sky, number: Size, flight: Flight, event: Event) -> Report {
+  Report {
+    time: sky.now,
+    flight: number,
+    parcel: flight.parcel,
+    event,
+    position: flight.pilot.pose.position,
+    energy: flight.energy,
+  }
+}
