@@ -6,6 +6,7 @@ import ./src/airfield { Airfield, Blocked }
 import ./src/airspace { Airspace, Clearance }
 import ./src/delivery { Clinic }
 import ./src/flight { Cargo, Flight, Load, ParcelId, Phase }
+import ./src/homeward { Estimate }
 import ./src/parachute { Parachute }
 import ./src/pilot { Sky }
 import ./src/station { Station }
@@ -75,6 +76,8 @@ pub data Status {
   energy: Joules,
   // The whole seconds of level flight that its energy would last.
   endurance: Int,
+  // What getting home would take from here. It's given until the flight reaches the stack.
+  energy_to_home: Estimate?,
 }
 
 // One call can advance the time by up to a day.
@@ -106,8 +109,11 @@ export fn Base.new(take setup: Setup, weather: Weather) -> Base fails BadSetup {
   Base { sky, airfield, clinics, fleet, parachute, traffic: Traffic() }
 }
 
-// Replaces the weather, from now on.
-export fn Base.set_weather(edit self, weather: Weather) { @sky.wind = Wind(weather) }
+// Replaces the weather, from now on. Flights that can't afford the new wind turn back at once.
+export fn Base.set_weather(edit self, weather: Weather) {
+  @sky.wind = Wind(weather)
+  @traffic.review_energy(@sky, @airfield)
+}
 
 // Launches an aircraft now, and returns its flight's number. Flights are numbered from 0. A parcel
 // can only be sent again if its last flight brought it back.
@@ -117,7 +123,9 @@ export fn Base.launch(edit self, order: Order) -> Size fails Refusal {
   if @traffic.whereabouts(order.parcel) is some(place) { fail :parcel_unavailable(place) }
 
   load = Load { parcel: order.parcel, clinic, parachute: @parachute, energy: order.energy }
-  @traffic.add(@sky, Flight.launch(@sky, @airfield, model, load))
+  number = @traffic.add(@sky, Flight.launch(@sky, @airfield, model, load))
+  @traffic.review_energy(@sky, @airfield)
+  number
 }
 
 // Flies everything for this long, one second at a time.
@@ -132,7 +140,7 @@ export fn Base.advance(edit self, seconds: Seconds) {
 export fn Base.now(self) -> Size { @sky.now }
 
 // Returns every flight so far, including those that have ended, in the order of their numbers.
-export fn Base.flights(self) -> List<Status> { @traffic.flights.map(status) }
+export fn Base.flights(self) -> List<Status> { @traffic.flights.map(flight => @status(flight)) }
 
 // Returns the number of the flight that holds the recovery slot.
 export fn Base.slot_holder(self) -> Size? { @traffic.slot_holder() }
@@ -144,7 +152,8 @@ export fn Base.reports(self, seen: Size) -> List<Report> {
   copy @traffic.reports[seen..]
 }
 
-fn status(flight: Flight) -> Status {
+fn Base.status(self, flight: Flight) -> Status {
+  is_away = flight.phase is :outbound | :returning
   Status {
     parcel: flight.parcel,
     phase: flight.phase,
@@ -152,5 +161,6 @@ fn status(flight: Flight) -> Status {
     pose: flight.pilot.pose,
     energy: flight.energy,
     endurance: flight.endurance(),
+    energy_to_home: if is_away { homeward.estimate(@sky, @airfield, flight.pilot) } else { none },
   }
 }

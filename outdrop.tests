@@ -1,6 +1,7 @@
 import ./src/flight { Event }
 import ./src/station { Station }
-import ./src/samples { at, blowing, calm, glider, hills, home, map_of, paper_chute, plain }
+import ./src/samples { at, blowing, calm, glider, hills, home, map_of, paper_chute, plain, ridge }
+import ./src/vector { Bearing }
 
 // This draws twice the glider's power, so the same energy lasts it half as long.
 const freighter = Performance { ..glider, cruise_power: 1200 }
@@ -136,4 +137,73 @@ test "after a miss the slot is offered afresh" {
   base.set_weather(calm)
   base.advance(600)
   expect base.flights_with(:recovered) == [1, 0]
+}
+
+// Returns the joules that a flight could spend, beyond getting home, without touching its reserve.
+fn Base.margin_of(self, flight: Size) -> Int {
+  status = @flights()[flight]
+  some(:joules(needed)) = status.energy_to_home else panic("there's a way home")
+  status.energy - needed - glider.reserve
+}
+
+test "a drone turns back in the very second that its margin goes" {
+  var base = Base(setup_over(hills()), blowing(250.0, 12.0))
+  _ = base.launch(order(1, energy: 900_000, clinic: 2))
+  while base.flights()[0].phase is :outbound {
+    expect base.margin_of(0) >= 0
+    base.advance(1)
+  }
+
+  expect base.now() > 60 and base.margin_of(0) < 0
+  expect base.reports(1) is [Report { event: :turned_back(:joules(_)), time, .. }]
+    and time == base.now()
+}
+
+test "a margin of exactly nothing is enough to go on, and a joule less isn't" {
+  var base = Base(setup_over(plain()), calm)
+  _ = base.launch(order(0))
+  just_enough = full - base.margin_of(0)
+  _ = base.launch(order(1, energy: just_enough))
+  _ = base.launch(order(2, energy: just_enough - 1))
+  expect base.flights().map(flight => flight.phase) == [:outbound, :outbound, :returning]
+}
+
+test "a change of weather turns a drone back at once, and for good" {
+  var base = Base(setup_over(plain()), calm)
+  _ = base.launch(order(1))
+  base.advance(150)
+  base.set_weather(blowing(270.0, 30.0))
+  expect base.events_of(0) == [:launched, :turned_back(:no_way_home)]
+  base.set_weather(calm)
+  base.advance(600)
+  expect base.events_of(0)[2..] == [:joined_stack(0), :given_slot, :recovered]
+}
+
+test "a parcel that was brought back can be sent again, once it's home" {
+  var base = Base(setup_over(plain()), calm)
+  _ = base.launch(order(1, energy: 550_000))
+  base.advance_until(now => now.slot_holder() is not none)
+  expect base.launch(order(1)) fails :parcel_unavailable(:in_flight)
+  base.advance(300)
+  expect base.launch(order(1)) == 1
+  base.advance(1000)
+  expect base.flights_with(:released) == [1]
+}
+
+type Charge = Int where 800_000 <= it <= 1_800_000
+
+test "alone in a steady wind, a drone comes home with its reserve" (
+  clinic: (u8, u8),
+  wind_from: Bearing,
+  energy: Charge,
+) {
+  terrain = if each(false, true) { hills() } else { ridge() }
+  clinics: List<Clinic> = [
+    Clinic { at: at(F64(clinic.0), F64(clinic.1)) * 47.0, zone_radius: 25.0 },
+  ]
+  var base = Base(Setup { ..setup_over(terrain), clinics }, blowing(wind_from, each(4.0, 16.0)))
+  _ = base.launch(order(1, energy))
+  base.advance(3000)
+  flight = base.flights()[0]
+  expect flight.phase == :recovered and flight.energy >= glider.reserve
 }

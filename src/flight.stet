@@ -4,6 +4,7 @@ import ./aircraft { Joules, Performance }
 import ./airfield { Airfield }
 import ./circuit { Attempt, Circuit, Miss }
 import ./delivery { Clinic, Delivery }
+import ./homeward { Estimate }
 import ./parachute { Falling, Parachute }
 import ./pilot { Pilot, Sky }
 import ./vector { Vector }
@@ -35,6 +36,8 @@ pub type Event =
   // It let its parcel go.
   | released
   | parcel_landed(Landing)
+  // It gave up its delivery, with this estimate for getting home.
+  | turned_back(Estimate)
   // It was given this level of the stack.
   | joined_stack(Size)
   | given_slot
@@ -128,6 +131,17 @@ pub fn Flight.let_parcel_fall(edit self, sky: Sky) -> Event? {
   }
 
   none
+}
+
+// Turns an outbound flight back if getting home would eat into its reserve.
+pub fn Flight.review_energy(edit self, sky: Sky, airfield: Airfield) -> Event? {
+  if @phase is not :outbound { return none }
+
+  estimate = homeward.estimate(sky, airfield, @pilot)
+  if estimate is :joules(needed) and needed <= @energy - @pilot.model.reserve { return none }
+
+  @phase = :returning
+  :turned_back(estimate)
 }
 
 pub fn Flight.needs_level(self, sky: Sky, airfield: Airfield) -> Bool {

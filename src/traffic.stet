@@ -53,7 +53,17 @@ pub fn Traffic.tick(edit self, sky: Sky, airfield: Airfield) {
     if @flights[number].needs_level(sky, airfield) { @stack(sky, number) }
   }
 
+  @review_energy(sky, airfield)
   @offer_slot(sky)
+}
+
+// Turns back every flight that can no longer afford to go on.
+pub fn Traffic.review_energy(edit self, sky: Sky, airfield: Airfield) {
+  for number in 0..@flights.size {
+    if @flights[number].review_energy(sky, airfield) is some(event) {
+      @reports.push(report(sky, number, @flights[number], event))
+    }
+  }
 }
 
 // Returns the number of the flight that holds the recovery slot.
