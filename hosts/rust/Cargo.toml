@@ -1,0 +1,7 @@
+[package]
+name = "trainer"
+version = "0.1.0"
+edition = "2021"
+
+[dependencies]
+stet_outdrop = { path = "../../dist/rust" }

@@ -1,0 +1,72 @@
+use stet_outdrop::*;
+use trainer::*;
+
+fn order(parcel: u64) -> Order {
+    Order { parcel: ParcelId(parcel), clinic: 0, aircraft: 0, energy: 700 * JOULES_PER_WATT_HOUR }
+}
+
+#[test]
+fn the_storm_brings_drops_turnbacks_a_stack_and_misses() {
+    let reports = run_exercise(&setup(100.0), 8).unwrap().reports(0).unwrap();
+    let has = |wanted: fn(&Event) -> bool| reports.iter().any(|report| wanted(&report.event));
+    assert!(has(|event| matches!(event, Event::ParcelLanded(_))));
+    assert!(has(|event| matches!(event, Event::TurnedBack(_))));
+    assert!(has(|event| matches!(event, Event::JoinedStack(2))));
+    assert!(has(|event| matches!(event, Event::MissedRecovery(_))));
+    assert!(has(|event| matches!(event, Event::Recovered)));
+}
+
+#[test]
+fn an_exercise_replays_exactly() {
+    let run = || run_exercise(&setup(200.0), 4).unwrap().reports(0).unwrap();
+    assert_eq!(run(), run());
+}
+
+#[test]
+fn a_refusal_arrives_as_its_own_type() {
+    let mut base = Base::new(&setup(200.0), &weather_at(0)).unwrap();
+    base.launch(&order(1)).unwrap();
+    assert!(matches!(
+        base.launch(&order(1)),
+        Err(stet::Error::Failed(Refusal::ParcelUnavailable(Whereabouts::InFlight)))
+    ));
+}
+
+#[test]
+fn a_map_with_a_hole_in_it_is_rejected() {
+    let (mut short, mut not_a_number) = (setup(200.0), setup(200.0));
+    short.terrain.heights.pop();
+    not_a_number.terrain.heights[5] = f64::NAN;
+    for bad in [short, not_a_number] {
+        let Err(stet::Error::Call(error)) = Base::new(&bad, &weather_at(0)) else {
+            panic!("the map was accepted")
+        };
+        assert_eq!(error.kind, stet::ErrorKind::InvalidArgument);
+    }
+}
+
+#[test]
+fn a_bad_argument_leaves_the_exercise_running() {
+    let mut base = Base::new(&setup(200.0), &weather_at(0)).unwrap();
+    assert!(base.set_weather(&Weather { readings: vec![], gusts: f64::NAN }).is_err());
+    assert!(base.advance(-1).is_err());
+    assert!(base.reports(1).is_err());
+    assert!(base.launch(&Order { energy: -1, ..order(1) }).is_err());
+    assert_eq!(base.launch(&order(1)).unwrap(), 0);
+}
+
+#[test]
+fn of_several_consoles_sending_one_parcel_only_one_succeeds() {
+    let base = std::sync::Mutex::new(Base::new(&setup(200.0), &weather_at(0)).unwrap());
+    std::thread::scope(|scope| {
+        for _ in 0..4 {
+            scope.spawn(|| {
+                for parcel in 0..5 {
+                    let _ = base.lock().unwrap().launch(&order(parcel));
+                    base.lock().unwrap().advance(60).unwrap();
+                }
+            });
+        }
+    });
+    assert_eq!(base.lock().unwrap().flights().unwrap().len(), 5);
+}
