@@ -207,3 +207,31 @@ test "alone in a steady wind, a drone comes home with its reserve" (
   flight = base.flights()[0]
   expect flight.phase == :recovered and flight.energy >= glider.reserve
 }
+
+// Returns the plain with a sheer needle, 800 m high, about every 2 km away from the station.
+fn needles() -> Terrain {
+  map_of(place => {
+    is_needle = (place.east * 3.0 + place.north * 7.0).floor_mod(20_200.0) == 0.0
+    if is_needle and place.distance_to(home().at) > 2600.0 { 2300.0 } else { 1500.0 }
+  })
+}
+
+test "among needles, a drone with energy to spare always finds a way to drop" {
+  clinic = at(F64(each(0..12)), F64(each(0..12))) * 970.0
+  clinics: List<Clinic> = [Clinic { at: clinic, zone_radius: 25.0 }]
+  var base = Base(Setup { ..setup_over(needles()), clinics }, calm)
+  _ = base.launch(order(1))
+  base.advance(1500)
+  expect base.flights_with(:released) == [0]
+}
+
+test "among needles, a drone that turns back comes home with its reserve" {
+  clinics: List<Clinic> = [
+    Clinic { at: at(12_000.0, F64(each(0..12)) * 1000.0), zone_radius: 25.0 },
+  ]
+  var base = Base(Setup { ..setup_over(needles()), clinics }, blowing(250.0, 10.0))
+  _ = base.launch(order(1, energy: 600_000 + each(0..20) * 30_000))
+  base.advance(2000)
+  flight = base.flights()[0]
+  expect flight.phase == :recovered and flight.energy >= glider.reserve
+}

@@ -5,7 +5,7 @@
 
 import ./aircraft { Performance }
 import ./terrain { Terrain }
-import ./vector { Vector }
+import ./vector { Line, Vector }
 
 // Metres to keep between an aircraft and the hills.
 pub type Clearance = F64 where 20.0 <= it <= 2000.0
@@ -46,7 +46,9 @@ pub fn Airspace.is_high_enough(self, altitude: F64, planned: F64) -> Bool {
   altitude >= planned - @clearance / 2.0
 }
 
-// Returns the highest safe altitude on a straight line.
+pub fn Airspace.waypoint_spacing(self) -> F64 { @turning_room / 2.0 }
+
+// Returns the highest safe altitude at the waypoints of a straight line.
 pub fn Airspace.safe_altitude_between(self, from: Vector, to: Vector) -> F64 {
   var highest = @safe_altitude(from)
   for place in @waypoints(from, to) { highest = max(highest, @safe_altitude(place)) }
@@ -56,8 +58,15 @@ pub fn Airspace.safe_altitude_between(self, from: Vector, to: Vector) -> F64 {
 // Returns places along a line, ending with `to`. They're measured back from `to`, so they stay put
 // while an aircraft flies toward it.
 pub fn Airspace.waypoints(self, from: Vector, to: Vector) -> List<Vector> {
-  spacing = @turning_room / 2.0
+  spacing = @waypoint_spacing()
   count = (from.distance_to(to) / spacing).ceil().to_int(0) else panic("places are finite")
   step_back = vector.toward(to.bearing_to(from)) * spacing
   List.filled_by(count, index => to + step_back * F64(count - 1 - index))
+}
+
+// Returns the waypoint that's nearest to a place, of those measured from `line.through`. A path is
+// checked in flight at the waypoints that it was planned by, or a spur between two of them could
+// make an aircraft break off the same path again and again.
+pub fn Airspace.nearest_waypoint(self, line: Line, place: Vector) -> Vector {
+  line.at((line.progress(place) / @waypoint_spacing()).round() * @waypoint_spacing())
 }

@@ -21,7 +21,7 @@ pub fn estimate(sky: Sky, airfield: Airfield, pilot: Pilot) -> Estimate {
 fn effort_to_wire(sky: Sky, airfield: Airfield, pilot: Pilot) -> Effort? {
   (model, pose, station) = (pilot.model, pilot.pose, airfield.station.at)
   approach = airfield.approach_in_use(sky)
-  to_stack = survey(sky.airspace, sky.wind, model, pose.position, station)
+  to_stack = survey(sky.airspace, sky.wind, model, pilot.route_start(sky), station)
   to_gate = survey(sky.airspace, sky.wind, model, station, approach.gate)
   to_wire = survey(sky.airspace, sky.wind, model, approach.gate, station)
 

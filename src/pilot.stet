@@ -20,7 +20,8 @@ pub type Pilot {
   pub readonly pose: Pose,
   // The wind of the last second. The pilot corrects for it, so it's a gust's change that upsets it.
   felt_wind: Vector,
-  // The last place that the aircraft was high enough to circle.
+  // The last place that the aircraft was high enough to circle. It moves along each planned line,
+  // and not with the aircraft, so that a turn can't lead a route up the side of a hill.
   haven: Vector,
 }
 
@@ -40,9 +41,9 @@ pub fn Pilot.is_level_at(self, altitude: F64) -> Bool {
 
 // Flies to a circle over whatever hills are in the way, and then round it.
 pub fn Pilot.fly_circle(edit self, sky: Sky, circle: Circle) {
-  // The ground under a wide circle is covered by places partway out, and not by its centre.
-  outward = toward(circle.centre.bearing_to(@pose.position))
-  anchor = circle.centre + outward * max(circle.radius - sky.circle_radius(), 0.0)
+  // The safe altitude at the centre only covers the ground under a tight circle.
+  rim = circle.centre + toward(circle.centre.bearing_to(@pose.position)) * circle.radius
+  anchor = if circle.radius <= sky.circle_radius() { circle.centre } else { rim }
   if @has_reached(sky, circle) and @can_circle(sky, anchor) {
     @haven = anchor
     @orbit(sky, circle)
@@ -58,8 +59,8 @@ pub fn Pilot.has_reached(self, sky: Sky, circle: Circle) -> Bool {
 
 // Closes on a line and flies along it. The caller has to know that the ground there is low enough.
 pub fn Pilot.follow(edit self, sky: Sky, line: Line, altitude: F64) {
-  @steer(sky, line.bearing - @closing_angle(sky, line.offset(@pose.position)), altitude)
-  if @is_safe_on(sky, line) { @haven = line.abeam(@pose.position) }
+  @steer_along(sky, line, altitude)
+  if @is_safe_on(sky, line) { @haven = sky.airspace.nearest_waypoint(line, @pose.position) }
 }
 
 // Leaves the aircraft hanging where the wire caught it.
@@ -79,7 +80,14 @@ pub fn Pilot.can_leave(self, sky: Sky, circle: Circle, line: Line) -> Bool {
 // Returns whether the aircraft is near enough to a line, and high enough, to clear the hills.
 pub fn Pilot.is_safe_on(self, sky: Sky, line: Line) -> Bool {
   line.offset(@pose.position).abs() <= sky.airspace.turning_room
-    and @can_circle(sky, line.abeam(@pose.position))
+    and @can_circle(sky, sky.airspace.nearest_waypoint(line, @pose.position))
+}
+
+// Returns where a route to a new goal would begin. That's the haven, unless the wind has carried
+// the aircraft away from it.
+pub fn Pilot.route_start(self, sky: Sky) -> Vector {
+  is_near = @pose.position.distance_to(@haven) <= sky.airspace.turning_room
+  if is_near { @haven } else { @pose.position }
 }
 
 fn Pilot.can_circle(self, sky: Sky, place: Vector) -> Bool {
@@ -89,14 +97,19 @@ fn Pilot.can_circle(self, sky: Sky, place: Vector) -> Bool {
 // Heads straight for the goal if the aircraft can outclimb every hill on the way. Otherwise it
 // circles where it was last safe until it can.
 fn Pilot.cross_hills(edit self, sky: Sky, goal: Vector, arrival_altitude: F64) {
-  ahead = route.survey(sky.airspace, sky.wind, @model, @pose.position, goal)
+  start = @route_start(sky)
+  ahead = route.survey(sky.airspace, sky.wind, @model, start, goal)
   altitude = max(ahead.highest, arrival_altitude)
   if sky.airspace.is_high_enough(@pose.altitude, ahead.lowest_start) {
-    @haven = @pose.position
-    @steer(sky, @pose.position.bearing_to(goal), altitude)
+    @steer_along(sky, Line { through: start, bearing: start.bearing_to(goal) }, altitude)
+    @haven = @pose.position.nearest_between(start, goal)
   } else {
     @orbit(sky, Circle { centre: @haven, radius: sky.circle_radius(), altitude })
   }
+}
+
+fn Pilot.steer_along(edit self, sky: Sky, line: Line, altitude: F64) {
+  @steer(sky, line.bearing - @closing_angle(sky, line.offset(@pose.position)), altitude)
 }
 
 fn Pilot.orbit(edit self, sky: Sky, circle: Circle) {

@@ -2,7 +2,8 @@
 
 import ./aircraft { Performance }
 import ./airspace { Airspace }
-import ./vector { Bearing, Line, Vector, toward }
+import ./terrain { Terrain }
+import ./vector { Bearing, Line, Vector }
 
 // Metres.
 pub type WireHeight = F64 where 2.0 <= it <= 200.0
@@ -82,29 +83,41 @@ pub fn Approach.covers(self, place: Vector) -> Bool {
 
 fn funnel_half_width(distance: F64) -> F64 { min(15.0 + 0.05 * distance, 100.0) }
 
-// Follows a slope up from the wire, and returns how far out it's safe to level off. Returns none if
-// the ground comes within half the wire's height of it before then.
+// Follows a slope up from the wire, and returns the distance to the first waypoint at which it's
+// safe to level off. Returns none if the ground is in the way before then.
 fn slope_length(airspace: Airspace, station: Station, line: Line, slope: F64) -> F64? {
-  room = airspace.turning_room
-  step = min(airspace.ground.spacing, 10.0)
   wire_altitude = airspace.ground.height(station.at) + station.wire_height
-  var distance = 0.0
-
+  var length = airspace.turning_room
   loop {
-    (place, altitude) = (line.at(distance), wire_altitude + slope * distance)
-    half_width = funnel_half_width(distance)
-    var offset = -half_width
-    while offset < half_width + step {
-      ground = airspace.ground.height(place + toward(line.bearing + 90.0) * min(offset, half_width))
-      if ground > altitude - station.wire_height / 2.0 { return none }
-      offset += step
-    }
-
-    level_end = line.at(distance + lead_in * room)
-    if distance >= room and altitude >= airspace.safe_altitude_between(place, level_end) {
-      return distance
-    }
-
-    distance += step
+    level_end = line.at(length + lead_in * airspace.turning_room)
+    safe = airspace.safe_altitude_between(line.at(length), level_end)
+    if wire_altitude + slope * length >= safe { break }
+    length += airspace.waypoint_spacing()
   }
+
+  // The ground has to stay below the path by half of the wire's height.
+  ceiling = wire_altitude - station.wire_height / 2.0
+  is_clear = spaced(0.0, length, airspace.ground).all(distance => {
+    highest_across_funnel(airspace.ground, line, distance) <= ceiling + slope * distance
+  })
+
+  if is_clear { length } else { none }
+}
+
+fn highest_across_funnel(ground: Terrain, line: Line, distance: F64) -> F64 {
+  across = Line { through: line.at(distance), bearing: line.bearing + 90.0 }
+  half_width = funnel_half_width(distance)
+  var highest = ground.height(across.through)
+  for offset in spaced(-half_width, half_width, ground) {
+    highest = max(highest, ground.height(across.at(offset)))
+  }
+
+  highest
+}
+
+// Returns numbers from `low` to `high`, close enough together to show the shape of the ground.
+fn spaced(low: F64, high: F64, ground: Terrain) -> List<F64> {
+  step = min(ground.spacing, 10.0)
+  steps = ((high - low) / step).ceil().to_int(0) else panic("a path has a finite size")
+  List.filled_by(steps + 1, index => min(low + F64(index) * step, high))
 }

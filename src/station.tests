@@ -5,10 +5,10 @@ fn approach_over(take terrain: Terrain, bearing: Bearing) -> Approach? {
   Approach.of(Airspace(terrain, 60.0, [glider]), [glider], home(), bearing)
 }
 
-test "over a plain the path glides from the safe altitude down to the wire" {
+test "over a plain the path glides down to the wire from the first waypoint that's high enough" {
   approach = approach_over(plain(), 90.0) else panic("nothing is in the way")
-  expect approach.gate_altitude.is_near(1560.0, 1.0)
-  expect approach.gate.distance_to(home().at - at(670.0 + 601.6, 0.0)) < 1.0
+  expect approach.gate_altitude.is_near(1510.0 + 802.1 * 0.075, 0.1)
+  expect approach.gate.distance_to(home().at - at(802.1 + 601.6, 0.0)) < 1.0
   expect approach.altitude_at(approach.gate) == approach.gate_altitude
   expect approach.altitude_at(home().at - at(400.0, 0.0)).is_near(1510.0 + 30.0, 1e-6)
   expect approach.altitude_at(home().at + at(20.0, 0.0)) == 1510.0

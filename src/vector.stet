@@ -49,6 +49,3 @@ pub fn Line.progress(self, place: Vector) -> F64 { (place - @through).along(towa
 pub fn Line.offset(self, place: Vector) -> F64 { (place - @through).right_of(toward(@bearing)) }
 
 pub fn Line.at(self, progress: F64) -> Vector { @through + toward(@bearing) * progress }
-
-// Returns the place on the line that's level with this one.
-pub fn Line.abeam(self, place: Vector) -> Vector { @at(@progress(place)) }
