@@ -235,3 +235,34 @@ test "among needles, a drone that turns back comes home with its reserve" {
   flight = base.flights()[0]
   expect flight.phase == :recovered and flight.energy >= glider.reserve
 }
+
+// Returns whether an aircraft is among the holding circles, and within 20 m of this altitude.
+fn is_in_stack_at(flight: Status, altitude: F64) -> Bool {
+  flight.pose.position.distance_to(home().at) < 240.0
+    and (flight.pose.altitude - altitude).abs() < 20.0
+}
+
+test "nobody passes through an occupied holding circle" (wind_from: Bearing) {
+  terrain = if each(false, true) { hills() } else { plain() }
+  var base = Base(setup_over(terrain), blowing(wind_from, 10.0, gusts: 9.0))
+  var longest_queue = 0
+  for second in 0..1500 {
+    if second % 60 == 0 and second < 900 {
+      _ = base.launch(order(u64(second), energy: full - second * 1000, clinic: second / 60 % 3))
+    }
+
+    base.advance(1)
+    flights = base.flights().filter(flight => flight.phase is not :recovered)
+    longest_queue = max(longest_queue, flights.count(flight => flight.phase is :holding(_)))
+    for flight in flights {
+      if flight.phase is :holding(level) {
+        altitude = base.airfield.holding_circle(base.sky, level).altitude
+        if is_in_stack_at(flight, altitude) {
+          expect flights.count(other => is_in_stack_at(other, altitude)) == 1
+        }
+      }
+    }
+  }
+
+  expect longest_queue >= 6
+}

@@ -2,9 +2,9 @@
 
 import ./aircraft { Performance }
 import ./airspace { Airspace }
-import ./pilot { Circle, Sky }
+import ./pilot { Circle, Pilot, Sky }
 import ./station { Approach, Station }
-import ./vector { Vector, toward }
+import ./vector { Vector, toward, turn_between }
 
 pub type Airfield {
   pub readonly station: Station,
@@ -18,6 +18,10 @@ pub data Blocked { index: Size }
 
 // Metres between one holding circle and the next.
 const level_spacing = 30.0
+
+// Other traffic stays this many turning rooms from the station, which is well outside the holding
+// circles and a little inside the joining circle.
+const keep_out = 0.75
 
 pub fn Airfield.new(airspace: Airspace, fleet: [Performance], station: Station) -> Airfield {
   var approaches = List<Approach>(), highest = highest_under_stack(airspace, station.at)
@@ -49,6 +53,42 @@ pub fn Airfield.holding_circle(self, sky: Sky, level: Size) -> Circle {
 // passing through the others.
 pub fn Airfield.joining_circle(self, sky: Sky, level: Size) -> Circle {
   Circle { ..@holding_circle(sky, level), radius: sky.airspace.turning_room }
+}
+
+// Flies level round the outside of the stack, to the side that a goal is on. It takes the shorter
+// way unless it's already going round, since turning about would swing it into the stack.
+pub fn Airfield.skirt_stack(self, sky: Sky, edit pilot: Pilot, goal: Vector) {
+  altitude = max(pilot.pose.altitude, @stack_floor)
+  (position, velocity) = (pilot.pose.position, pilot.velocity())
+  clockwise_speed = velocity.right_of(toward(@station.at.bearing_to(position)))
+  is_going_round = clockwise_speed.abs() > velocity.length() / 2.0
+  is_clockwise = if is_going_round {
+    clockwise_speed > 0.0
+  } else {
+    @angle_round(position, goal) > 0.0
+  }
+
+  pilot.fly_circle(sky, Circle { ..@joining_circle(sky, 0), altitude, is_clockwise })
+}
+
+// Returns whether a place is outside the stack, and on the same side of it as a goal.
+pub fn Airfield.is_on_side_of(self, sky: Sky, place: Vector, goal: Vector) -> Bool {
+  @is_outside_stack(sky, place) and @angle_round(place, goal).abs() <= 45.0
+}
+
+// Returns whether the straight way to a goal beyond the stack goes through it.
+pub fn Airfield.is_stack_between(self, sky: Sky, place: Vector, goal: Vector) -> Bool {
+  @is_outside_stack(sky, goal)
+    and not @is_outside_stack(sky, @station.at.nearest_between(place, goal))
+}
+
+fn Airfield.is_outside_stack(self, sky: Sky, place: Vector) -> Bool {
+  place.distance_to(@station.at) >= keep_out * sky.airspace.turning_room
+}
+
+// Returns the degrees from one place to another as the station sees them. Clockwise is positive.
+fn Airfield.angle_round(self, from: Vector, to: Vector) -> F64 {
+  turn_between(@station.at.bearing_to(from), @station.at.bearing_to(to))
 }
 
 // Returns the highest safe altitude out to where aircraft turn onto the joining circle.

@@ -1,6 +1,7 @@
 // Flying close to the ground at the station: the climb-out, and the approach to the wire.
 
 import ./aircraft { Performance, Pose }
+import ./airfield { Airfield }
 import ./pilot { Circle, Pilot, Sky }
 import ./station { Approach, Station }
 
@@ -49,31 +50,15 @@ pub fn climb_out(sky: Sky, edit pilot: Pilot, approach: Approach) -> Circuit {
   }
 }
 
-// Flies for one second toward being caught. `in_use` is the approach to take, unless the aircraft
-// has begun one. Returns the outcome if the attempt ends, and after a miss it climbs out.
-pub fn Circuit.fly_to_wire(
-  edit self,
-  sky: Sky,
-  edit pilot: Pilot,
-  station: Station,
-  in_use: Approach,
-) -> Attempt? {
+// Flies for one second toward being caught, and returns the outcome if the attempt ends.
+pub fn Circuit.fly_to_wire(edit self, sky: Sky, airfield: Airfield, edit pilot: Pilot) -> Attempt? {
   match self {
     :climbing_out(approach) => self = climb_out(sky, edit pilot, approach)
-    :clear => {
-      gate = Circle {
-        centre: in_use.gate,
-        radius: sky.circle_radius(),
-        altitude: in_use.gate_altitude,
-      }
-
-      pilot.fly_circle(sky, gate)
-      if pilot.can_leave(sky, gate, in_use.line) { self = :on_final(in_use) }
-    }
+    :clear => self = fly_to_gate(sky, airfield, edit pilot)
     :on_final(approach) => {
-      attempt = try glide(sky, edit pilot, station, approach)
+      attempt = try glide(sky, edit pilot, airfield.station, approach)
       match attempt {
-        :caught => pilot.stop_at(station.at, approach.wire_altitude)
+        :caught => pilot.stop_at(airfield.station.at, approach.wire_altitude)
         :missed(_) => self = :climbing_out(approach)
       }
 
@@ -82,6 +67,26 @@ pub fn Circuit.fly_to_wire(
   }
 
   none
+}
+
+// Goes round the stack, and out along the line of the approach. A short cut could pass through the
+// holding circles, or meet a hill that the estimate for getting home didn't count.
+fn fly_to_gate(sky: Sky, airfield: Airfield, edit pilot: Pilot) -> Circuit {
+  approach = airfield.approach_in_use(sky)
+  if not airfield.is_on_side_of(sky, pilot.pose.position, approach.gate) {
+    airfield.skirt_stack(sky, edit pilot, approach.gate)
+    return :clear
+  }
+
+  gate = Circle {
+    centre: approach.gate,
+    radius: sky.circle_radius(),
+    altitude: approach.gate_altitude,
+  }
+
+  pilot.route_by(sky, approach.line)
+  pilot.fly_circle(sky, gate)
+  if pilot.can_leave(sky, gate, approach.line) { :on_final(approach) } else { :clear }
 }
 
 fn glide(sky: Sky, edit pilot: Pilot, station: Station, approach: Approach) -> Attempt? {

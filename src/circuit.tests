@@ -3,15 +3,17 @@ import ./vector { Bearing }
 import ./weather { Wind }
 
 // An aircraft that's launched eastward, and comes straight round to be caught.
-type Lap { sky: Sky, approach: Approach, pilot: Pilot, circuit: Circuit }
+type Lap { sky: Sky, airfield: Airfield, pilot: Pilot, circuit: Circuit }
 
 fn Lap.new(take sky: Sky) -> Lap {
-  approach = Approach.of(sky.airspace, [glider], home(), 90.0) else panic("the way is clear")
-  Lap { pilot: launch(sky, glider, approach), circuit: :climbing_out(approach), approach, sky }
+  station = Station { ..home(), bearings: [90.0] }
+  airfield = Airfield(sky.airspace, [glider], station) catch _ { panic("the way is clear") }
+  approach = airfield.approach_in_use(sky)
+  Lap { pilot: launch(sky, glider, approach), circuit: :climbing_out(approach), airfield, sky }
 }
 
 fn Lap.step(edit self) -> Attempt? {
-  attempt = @circuit.fly_to_wire(@sky, edit @pilot, home(), @approach)
+  attempt = @circuit.fly_to_wire(@sky, @airfield, edit @pilot)
   @sky.now += 1
   expect @pilot.pose.altitude > @sky.airspace.ground.height(@pilot.pose.position) + 5.0
   expect @sky.now < 20_000
@@ -41,7 +43,7 @@ test "stronger gusts cause more misses" {
   misses = [2.0, 7.0, 12.0].map(gusts => {
     var lap = Lap(sky_over(plain(), blowing(45.0, 10.0, gusts)))
     attempts = List.filled_by(40, _ => {
-      lap.circuit = :climbing_out(lap.approach)
+      lap.circuit = :climbing_out(lap.airfield.approach_in_use(lap.sky))
       lap.attempt()
     })
 

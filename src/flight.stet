@@ -53,6 +53,8 @@ pub type Flight {
   pub readonly pilot: Pilot,
   circuit: Circuit,
   delivery: Delivery,
+  // It has yet to get past the stack on its way out.
+  is_departing: Bool = true,
 }
 
 // What a flight sets out with.
@@ -90,13 +92,19 @@ pub fn Flight.fly(edit self, sky: Sky, airfield: Airfield) -> Event? {
     @circuit = circuit.climb_out(sky, edit @pilot, approach)
   } else {
     match @phase {
-      :outbound => released = @delivery.fly(sky, edit @pilot)
+      :outbound => {
+        clinic = @delivery.clinic.at
+        @is_departing =
+          @is_departing and airfield.is_stack_between(sky, @pilot.pose.position, clinic)
+        if @is_departing {
+          airfield.skirt_stack(sky, edit @pilot, clinic)
+        } else {
+          released = @delivery.fly(sky, edit @pilot)
+        }
+      }
       :returning => @pilot.fly_circle(sky, airfield.joining_circle(sky, 0))
       :holding(level) => hold(sky, airfield, edit @pilot, level)
-      :approaching(_) => {
-        in_use = airfield.approach_in_use(sky)
-        attempt = @circuit.fly_to_wire(sky, edit @pilot, airfield.station, in_use)
-      }
+      :approaching(_) => attempt = @circuit.fly_to_wire(sky, airfield, edit @pilot)
       :recovered | :lost(_) => {}
     }
   }

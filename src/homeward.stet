@@ -25,9 +25,12 @@ fn effort_to_wire(sky: Sky, airfield: Airfield, pilot: Pilot) -> Effort? {
   to_gate = survey(sky.airspace, sky.wind, model, station, approach.gate)
   to_wire = survey(sky.airspace, sky.wind, model, approach.gate, station)
 
-  // One lap is allowed for turning round here, and one for lining up at the gate.
-  turning =
-    (try lap_seconds(sky, pilot, pose.position)) + (try lap_seconds(sky, pilot, approach.gate))
+  // A lap each is allowed for turning back, for going round the stack and for lining up at the
+  // gate.
+  var turning = 0.0
+  for place in [pose.position, station, approach.gate] {
+    turning += try lap_seconds(sky, pilot, place)
+  }
 
   (try to_stack.effort(model, pose.altitude, airfield.stack_floor))
     + (try to_gate.effort(model, airfield.stack_floor, approach.gate_altitude))

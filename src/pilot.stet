@@ -12,8 +12,8 @@ pub data Sky { airspace: Airspace, wind: Wind, now: Size }
 // Returns the radius of the tightest circle that the whole fleet can hold in a fair wind.
 pub fn Sky.circle_radius(self) -> F64 { @airspace.turning_room / 2.0 }
 
-// A clockwise circle over the ground.
-pub data Circle { centre: Vector, radius: F64, altitude: F64 }
+// A circle over the ground.
+pub data Circle { centre: Vector, radius: F64, altitude: F64, is_clockwise: Bool = true }
 
 pub type Pilot {
   pub readonly model: Performance,
@@ -60,6 +60,11 @@ pub fn Pilot.has_reached(self, sky: Sky, circle: Circle) -> Bool {
 // Closes on a line and flies along it. The caller has to know that the ground there is low enough.
 pub fn Pilot.follow(edit self, sky: Sky, line: Line, altitude: F64) {
   @steer_along(sky, line, altitude)
+  @route_by(sky, line)
+}
+
+// Makes the next route start from a line that's known to be good, if the aircraft is safely on it.
+pub fn Pilot.route_by(edit self, sky: Sky, line: Line) {
   if @is_safe_on(sky, line) { @haven = sky.airspace.nearest_waypoint(line, @pose.position) }
 }
 
@@ -113,12 +118,12 @@ fn Pilot.steer_along(edit self, sky: Sky, line: Line, altitude: F64) {
 }
 
 fn Pilot.orbit(edit self, sky: Sky, circle: Circle) {
-  tangent = circle.centre.bearing_to(@pose.position) + 90.0
-
   // A second's flight is a chord, which points inside the tangent by half the arc that it spans.
   half_arc = (@velocity().length() / circle.radius / 2.0).to_degrees()
   outside = circle.centre.distance_to(@pose.position) - circle.radius
-  @steer(sky, tangent + half_arc + @closing_angle(sky, outside), circle.altitude)
+  turn = 90.0 + half_arc + @closing_angle(sky, outside)
+  outward = circle.centre.bearing_to(@pose.position)
+  @steer(sky, if circle.is_clockwise { outward + turn } else { outward - turn }, circle.altitude)
 }
 
 // Returns the angle at which to close on a path from this far off it, so as not to overshoot.
