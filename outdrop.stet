@@ -161,6 +161,6 @@ fn Base.status(self, flight: Flight) -> Status {
     pose: flight.pilot.pose,
     energy: flight.energy,
     endurance: flight.endurance(),
-    energy_to_home: if is_away { homeward.estimate(@sky, @airfield, flight.pilot) } else { none },
+    energy_to_home: if is_away { flight.energy_to_home(@sky, @airfield) } else { none },
   }
 }

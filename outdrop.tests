@@ -266,3 +266,14 @@ test "nobody passes through an occupied holding circle" (wind_from: Bearing) {
 
   expect longest_queue >= 6
 }
+
+test "a drone that turns back during a long climb-out still comes home with its reserve" {
+  // The drone has to climb straight ahead for 6 km before it's clear of the valley's sides.
+  valley = map_of(place => if (place.north - 2830.0).abs() < 300.0 { 1500.0 } else { 2100.0 })
+  var base = Base(setup_over(valley), blowing(each(90.0, 270.0), each(0.0, 10.0)))
+  _ = base.launch(order(0))
+  _ = base.launch(order(1, energy: full - base.margin_of(0) + each(0, 30_000, 100_000)))
+  base.advance(3000)
+  flight = base.flights()[1]
+  expect flight.phase == :recovered and flight.energy >= glider.reserve
+}

@@ -20,7 +20,7 @@ pub type Miss =
 pub type Attempt = caught | missed(Miss)
 
 // A climb-out goes on for this many turning rooms, which takes it out from under the stack.
-const climb_out_length = 2.0
+pub const climb_out_length = 2.0
 
 // Returns an aircraft that's leaving the catapult.
 pub fn launch(sky: Sky, model: Performance, approach: Approach) -> Pilot {

@@ -141,11 +141,15 @@ pub fn Flight.let_parcel_fall(edit self, sky: Sky) -> Event? {
   none
 }
 
+pub fn Flight.energy_to_home(self, sky: Sky, airfield: Airfield) -> Estimate {
+  homeward.estimate(sky, airfield, @pilot, @circuit)
+}
+
 // Turns an outbound flight back if getting home would eat into its reserve.
 pub fn Flight.review_energy(edit self, sky: Sky, airfield: Airfield) -> Event? {
   if @phase is not :outbound { return none }
 
-  estimate = homeward.estimate(sky, airfield, @pilot)
+  estimate = @energy_to_home(sky, airfield)
   if estimate is :joules(needed) and needed <= @energy - @pilot.model.reserve { return none }
 
   @phase = :returning

@@ -3,44 +3,74 @@
 
 import math { tau }
 import ./airfield { Airfield }
+import ./circuit { Circuit, climb_out_length }
 import ./pilot { Pilot, Sky }
 import ./route { Effort, survey }
-import ./vector { Vector }
+import ./vector { Line, Vector, toward }
 
 pub type Estimate =
   | joules(Int)
   // The wind is too strong to fly some part of the way.
   | no_way_home
 
-pub fn estimate(sky: Sky, airfield: Airfield, pilot: Pilot) -> Estimate {
-  effort = effort_to_wire(sky, airfield, pilot) else return :no_way_home
+// The place and altitude from which an aircraft is free to head home, and the effort to get there.
+type Start { place: Vector, altitude: F64, effort: Effort }
+
+pub fn estimate(sky: Sky, airfield: Airfield, pilot: Pilot, stage: Circuit) -> Estimate {
+  effort = effort_to_wire(sky, airfield, pilot, stage) else return :no_way_home
   :joules(pilot.model.energy_for(effort.seconds, effort.climb))
 }
 
 // Adds up the way to the stack, out to the gate, and back in to the wire.
-fn effort_to_wire(sky: Sky, airfield: Airfield, pilot: Pilot) -> Effort? {
-  (model, pose, station) = (pilot.model, pilot.pose, airfield.station.at)
-  approach = airfield.approach_in_use(sky)
-  to_stack = survey(sky.airspace, sky.wind, model, pilot.route_start(sky), station)
+fn effort_to_wire(sky: Sky, airfield: Airfield, pilot: Pilot, stage: Circuit) -> Effort? {
+  start = if stage is :climbing_out(departure) {
+    try end_of_climb_out(sky, pilot, departure.line)
+  } else {
+    Start {
+      place: pilot.route_start(sky),
+      altitude: pilot.pose.altitude,
+      effort: Effort { seconds: 0.0, climb: 0.0 },
+    }
+  }
+
+  (model, station, approach) = (pilot.model, airfield.station.at, airfield.approach_in_use(sky))
+  to_stack = survey(sky.airspace, sky.wind, model, start.place, station)
   to_gate = survey(sky.airspace, sky.wind, model, station, approach.gate)
   to_wire = survey(sky.airspace, sky.wind, model, approach.gate, station)
 
-  // A lap each is allowed for turning back, for going round the stack and for lining up at the
-  // gate.
+  // A lap each is allowed for turning back, for going round the stack, and for lining up.
   var turning = 0.0
-  for place in [pose.position, station, approach.gate] {
+  for place in [start.place, station, approach.gate] {
     turning += try lap_seconds(sky, pilot, place)
   }
 
-  (try to_stack.effort(model, pose.altitude, airfield.stack_floor))
+  start.effort
+    + (try to_stack.effort(model, start.altitude, airfield.stack_floor))
     + (try to_gate.effort(model, airfield.stack_floor, approach.gate_altitude))
     + Effort { seconds: turning + (try to_wire.seconds), climb: 0.0 }
+}
+
+// An aircraft can't turn until it has climbed out, which in a valley may be a long way ahead.
+fn end_of_climb_out(sky: Sky, pilot: Pilot, line: Line) -> Start? {
+  (model, pose, step) = (pilot.model, pilot.pose, sky.airspace.waypoint_spacing())
+  var progress = line.progress(pose.position), seconds = 0.0
+  loop {
+    place = line.at(progress)
+    climb = max(sky.airspace.safe_altitude(place) - pose.altitude, 0.0)
+    is_away = progress >= climb_out_length * sky.airspace.turning_room
+    if is_away and climb <= seconds * model.climb_rate {
+      return Start { place, altitude: pose.altitude + climb, effort: Effort { seconds, climb } }
+    }
+
+    seconds += step / (try model.ground_speed(toward(line.bearing), sky.wind.steady(place)))
+    progress += step
+  }
 }
 
 // Returns the time to fly a circle, as if half of it were straight into the wind and half with it.
 fn lap_seconds(sky: Sky, pilot: Pilot, place: Vector) -> F64? {
   wind = sky.wind.steady(place)
-  downwind = vector.toward(wind.bearing())
+  downwind = toward(wind.bearing())
   half_lap = tau * sky.circle_radius() / 2.0
   half_lap / (try pilot.model.ground_speed(downwind, wind))
     + half_lap / (try pilot.model.ground_speed(-downwind, wind))

@@ -4,7 +4,7 @@ import ./samples { at, blowing, calm, glider, home, plain, ridge, sky_over }
 fn estimate_from(sky: Sky, east: F64) -> Estimate {
   airfield = Airfield(sky.airspace, [glider], home()) catch _ { panic("the approaches are clear") }
   pose = Pose { position: at(east, 2830.0), altitude: 1560.0, heading: 90.0 }
-  estimate(sky, airfield, Pilot(sky, glider, pose))
+  estimate(sky, airfield, Pilot(sky, glider, pose), :clear)
 }
 
 fn joules_from(sky: Sky, east: F64) -> Int {
