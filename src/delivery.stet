@@ -21,6 +21,9 @@ pub type Delivery {
   run: DropRun? = none,
 }
 
+// How a run ends.
+pub type Pass = release(Falling) | called_off
+
 // A level pass along a line that goes through the release point.
 type DropRun { line: Line, altitude: F64 }
 
@@ -32,8 +35,9 @@ pub fn Delivery.new(base: Vector, clinic: Clinic, parachute: Parachute) -> Deliv
   Delivery { clinic, parachute, bearing: base.bearing_to(clinic.at) }
 }
 
-// Flies for one second, and returns the parcel if this is the moment to let it go.
-pub fn Delivery.fly(edit self, sky: Sky, edit pilot: Pilot) -> Falling? {
+// Flies for one second, and returns the outcome if a run ends. After one is called off, it goes
+// round for another.
+pub fn Delivery.fly(edit self, sky: Sky, edit pilot: Pilot) -> Pass? {
   run = @run else {
     @run = @line_up(sky, edit pilot)
     return none
@@ -43,21 +47,22 @@ pub fn Delivery.fly(edit self, sky: Sky, edit pilot: Pilot) -> Falling? {
   pilot.follow(sky, run.line, run.altitude)
   if not pilot.is_safe_on(sky, run.line) {
     @run = none
-    return none
+    return :called_off
   }
 
   // The wind may have changed since the run was planned, so the timing uses the latest.
   (after, altitude) = (pilot.pose.position, pilot.pose.altitude)
-  opening_point = @parachute.opening_point(sky, @clinic.at, altitude)
   throw = @parachute.throw(pilot.pose.heading)
-  ideal = opening_point - throw
+  ideal = @parachute.opening_point(sky, @clinic.at, altitude) - throw
   if run.line.progress(after) < run.line.progress(ideal) { return none }
 
   // An aircraft covers tens of metres in a second, so the release falls within the second.
   @run = none
-  position = ideal.nearest_between(before, after) + throw
-  if position.distance_to(opening_point) > @clinic.zone_radius { return none }
-  Falling { position, altitude }
+  parcel = Falling { position: ideal.nearest_between(before, after) + throw, altitude }
+
+  // Even from the ideal point, a hill upwind of the clinic may catch the parcel first.
+  miss_distance = @parachute.expected_landing(sky, parcel).distance_to(@clinic.at)
+  if miss_distance <= @clinic.zone_radius { :release(parcel) } else { :called_off }
 }
 
 // Flies toward the start of the run and circles there. Returns the run once it can begin.

@@ -1,5 +1,5 @@
 import ./aircraft { Pose }
-import ./samples { at, blowing, calm, glider, hills, paper_chute, plain, sky_over }
+import ./samples { at, blowing, calm, glider, hills, map_of, paper_chute, plain, sky_over }
 import ./vector { Bearing }
 import ./weather { Wind }
 
@@ -12,18 +12,25 @@ fn Trip.new(take sky: Sky, clinic: Vector) -> Trip {
   Trip { pilot: Pilot(sky, glider, pose), delivery, sky }
 }
 
-fn Trip.step(edit self) -> Falling? {
-  released = @delivery.fly(@sky, edit @pilot)
+fn Trip.step(edit self) -> Pass? {
+  pass = @delivery.fly(@sky, edit @pilot)
   @sky.now += 1
   expect @pilot.pose.altitude >= @sky.airspace.ground.height(@pilot.pose.position) + 30.0
   expect @sky.now < 2000
-  released
+  pass
+}
+
+fn Trip.next_pass(edit self) -> Pass {
+  loop {
+    if @step() is some(pass) { return pass }
+  }
 }
 
 // Flies until the parcel is down, and returns how far from the clinic it lands.
 fn Trip.miss_distance(edit self) -> F64 {
   loop {
-    var parcel = @step() else continue
+    :release(start) = @next_pass() else continue
+    var parcel = copy start
     loop {
       spot = paper_chute.fall(@sky, edit parcel)
       @sky.now += 1
@@ -58,6 +65,14 @@ test "if the wind swings during the run, it keeps the parcel and goes round" {
   var trip = Trip(sky_over(plain(), blowing(0.0, 8.0)), at(7600.0, 2000.0))
   while trip.delivery.run is none { _ = trip.step() }
   trip.sky.wind = Wind(blowing(180.0, 8.0))
-  while trip.delivery.run is not none { expect trip.step() is none }
+  expect trip.next_pass() == :called_off
+  expect trip.miss_distance() < 2.0
+}
+
+test "it keeps a parcel that a cliff upwind would catch, until the wind changes" {
+  cliff = map_of(place => if place.north >= 2200.0 { 1800.0 } else { 1500.0 })
+  var trip = Trip(sky_over(cliff, blowing(0.0, 12.0)), at(7600.0, 2000.0))
+  expect trip.next_pass() == :called_off and trip.next_pass() == :called_off
+  trip.sky.wind = Wind(blowing(180.0, 12.0))
   expect trip.miss_distance() < 2.0
 }

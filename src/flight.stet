@@ -3,7 +3,7 @@
 import ./aircraft { Joules, Performance }
 import ./airfield { Airfield }
 import ./circuit { Attempt, Circuit, Miss }
-import ./delivery { Clinic, Delivery }
+import ./delivery { Clinic, Delivery, Pass }
 import ./homeward { Estimate }
 import ./parachute { Falling, Parachute }
 import ./pilot { Pilot, Sky }
@@ -35,6 +35,8 @@ pub type Event =
   | launched
   // It let its parcel go.
   | released
+  // It kept its parcel on this pass, since it expected to miss the clinic, and is going round.
+  | drop_called_off
   | parcel_landed(Landing)
   // It gave up its delivery, with this estimate for getting home.
   | turned_back(Estimate)
@@ -56,6 +58,9 @@ pub type Flight {
   // It has yet to get past the stack on its way out.
   is_departing: Bool = true,
 }
+
+// What a second of flying can end in.
+type Outcome = pass(Pass) | attempt(Attempt)
 
 // What a flight sets out with.
 pub data Load { parcel: ParcelId, clinic: Clinic, parachute: Parachute, energy: Joules }
@@ -87,27 +92,7 @@ pub fn Flight.fly(edit self, sky: Sky, airfield: Airfield) -> Event? {
   if not @is_airborne() { return none }
 
   altitude_before = @pilot.pose.altitude
-  var released: Falling? = none, attempt: Attempt? = none
-  if @circuit is :climbing_out(approach) {
-    @circuit = circuit.climb_out(sky, edit @pilot, approach)
-  } else {
-    match @phase {
-      :outbound => {
-        clinic = @delivery.clinic.at
-        @is_departing =
-          @is_departing and airfield.is_stack_between(sky, @pilot.pose.position, clinic)
-        if @is_departing {
-          airfield.skirt_stack(sky, edit @pilot, clinic)
-        } else {
-          released = @delivery.fly(sky, edit @pilot)
-        }
-      }
-      :returning => @pilot.fly_circle(sky, airfield.joining_circle(sky, 0))
-      :holding(level) => hold(sky, airfield, edit @pilot, level)
-      :approaching(_) => attempt = @circuit.fly_to_wire(sky, airfield, edit @pilot)
-      :recovered | :lost(_) => {}
-    }
-  }
+  outcome = @steer(sky, airfield)
 
   // A second that the aircraft doesn't survive has no release or catch in it.
   spent = @pilot.model.energy_for(1.0, @pilot.pose.altitude - altitude_before)
@@ -121,12 +106,14 @@ pub fn Flight.fly(edit self, sky: Sky, airfield: Airfield) -> Event? {
     return @lose(:hit_ground)
   }
 
-  if released is some(parcel) {
-    (@cargo, @phase) = (:falling(parcel), :returning)
-    return :released
+  match try outcome {
+    :pass(:release(parcel)) => {
+      (@cargo, @phase) = (:falling(parcel), :returning)
+      :released
+    }
+    :pass(:called_off) => :drop_called_off
+    :attempt(attempt) => @end_attempt(attempt)
   }
-
-  @end_attempt(try attempt)
 }
 
 // Lets a released parcel fall for one second. It carries on whatever happens to the aircraft.
@@ -169,6 +156,29 @@ pub fn Flight.join_stack(edit self, level: Size) {
 pub fn Flight.take_slot(edit self) {
   :holding(level) = @phase else panic("the slot is only offered to an aircraft in the stack")
   @phase = :approaching(level)
+}
+
+// Moves the aircraft on by one second, toward whatever its phase calls for.
+fn Flight.steer(edit self, sky: Sky, airfield: Airfield) -> Outcome? {
+  if @circuit is :climbing_out(approach) {
+    @circuit = circuit.climb_out(sky, edit @pilot, approach)
+    return none
+  }
+
+  match @phase {
+    :outbound => {
+      clinic = @delivery.clinic.at
+      @is_departing = @is_departing and airfield.is_stack_between(sky, @pilot.pose.position, clinic)
+      if not @is_departing { return :pass(try @delivery.fly(sky, edit @pilot)) }
+      airfield.skirt_stack(sky, edit @pilot, clinic)
+    }
+    :returning => @pilot.fly_circle(sky, airfield.joining_circle(sky, 0))
+    :holding(level) => hold(sky, airfield, edit @pilot, level)
+    :approaching(_) => return :attempt(try @circuit.fly_to_wire(sky, airfield, edit @pilot))
+    :recovered | :lost(_) => {}
+  }
+
+  none
 }
 
 fn Flight.end_attempt(edit self, attempt: Attempt) -> Event {

@@ -32,9 +32,20 @@ pub fn Parachute.opening_point(self, sky: Sky, target: Vector, altitude: F64) ->
   place
 }
 
+// Returns where a parcel would land if there were no gusts.
+pub fn Parachute.expected_landing(self, sky: Sky, start: Falling) -> Vector {
+  var parcel = copy start
+  loop {
+    if @fall_in(sky, edit parcel, sky.wind.steady(parcel.position)) is some(spot) { return spot }
+  }
+}
+
 // Lets a parcel fall for one second, and returns its landing spot if it meets the ground.
 pub fn Parachute.fall(self, sky: Sky, edit parcel: Falling) -> Vector? {
-  drift = sky.wind.actual(parcel.position, sky.now)
+  @fall_in(sky, edit parcel, sky.wind.actual(parcel.position, sky.now))
+}
+
+fn Parachute.fall_in(self, sky: Sky, edit parcel: Falling, drift: Vector) -> Vector? {
   later = @drifted(parcel, drift, 1.0)
   if later.is_airborne(sky) {
     parcel = later
