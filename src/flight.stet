@@ -58,6 +58,7 @@ pub type Flight {
   // It has yet to get past the stack on its way out.
   is_departing: Bool = true,
 }
+  claim if @phase is :outbound { @cargo is :aboard }
 
 // What a second of flying can end in.
 type Outcome = pass(Pass) | attempt(Attempt)
@@ -66,6 +67,8 @@ type Outcome = pass(Pass) | attempt(Attempt)
 pub data Load { parcel: ParcelId, clinic: Clinic, parachute: Parachute, energy: Joules }
 
 pub fn Flight.launch(sky: Sky, airfield: Airfield, model: Performance, load: Load) -> Flight {
+  claim result.parcel == load.parcel and result.phase is :outbound
+
   approach = airfield.approach_in_use(sky)
   Flight {
     parcel: load.parcel,
@@ -89,6 +92,16 @@ pub fn Flight.level(self) -> Size? {
 
 // Flies for one second, and returns what happened, if anything did.
 pub fn Flight.fly(edit self, sky: Sky, airfield: Airfield) -> Event? {
+  // A release is reported just when the parcel leaves, and the parcel never comes back aboard.
+  claim (result is some(:released)) == (old @cargo is :aboard and @cargo is not :aboard)
+  claim if old @cargo is not :aboard { @cargo is not :aboard }
+
+  // A flight never gives itself a level or the slot, and nothing restarts one that has ended.
+  claim @level() is none or @level() == (old self).level()
+  claim if @phase is :approaching(_) { old @phase is :approaching(_) }
+  claim if not (old self).is_airborne() { identical(self, old self) }
+  claim @parcel == old @parcel
+
   if not @is_airborne() { return none }
 
   altitude_before = @pilot.pose.altitude
@@ -118,6 +131,9 @@ pub fn Flight.fly(edit self, sky: Sky, airfield: Airfield) -> Event? {
 
 // Lets a released parcel fall for one second. It carries on whatever happens to the aircraft.
 pub fn Flight.let_parcel_fall(edit self, sky: Sky) -> Event? {
+  claim (@cargo is :aboard) == (old @cargo is :aboard) and result is not some(:released)
+  claim @phase == old @phase and @parcel == old @parcel
+
   if edit @cargo is :falling(parcel) {
     spot = try @delivery.parachute.fall(sky, edit parcel)
     landing = Landing { spot, miss_distance: spot.distance_to(@delivery.clinic.at) }

@@ -22,6 +22,38 @@ pub type Traffic {
   pub readonly flights: List<Flight> = [],
   pub readonly reports: List<Report> = [],
 }
+  // **Only one aircraft holds the recovery slot.**
+  claim every i, a in @flights {
+    every j, b in @flights {
+      if a.phase is :approaching(_) and b.phase is :approaching(_) { i == j }
+    }
+  }
+  // **No two aircraft are given the same holding circle.**
+  claim every i, a in @flights {
+    every j, b in @flights {
+      if a.level() is not none and a.level() == b.level() { i == j }
+    }
+  }
+  // **Each parcel is dropped once at most.**
+  claim every i, a in @reports {
+    every j, b in @reports {
+      if a.event is :released and b.event is :released and a.parcel == b.parcel { i == j }
+    }
+  }
+  // A parcel only flies again after it has been brought back.
+  claim every i, a in @flights {
+    every j, b in @flights {
+      if i < j and a.parcel == b.parcel { a.brought_parcel_back() }
+    }
+  }
+  // A release in the reports is one that happened.
+  claim every report in @reports {
+    if report.event is :released {
+      report.flight < @flights.size
+        and @flights[report.flight].parcel == report.parcel
+        and @flights[report.flight].cargo is not :aboard
+    }
+  }
 
 // Why a parcel isn't at the base to be loaded.
 pub type Whereabouts = in_flight | dropped | lost
@@ -38,7 +70,7 @@ pub fn Traffic.whereabouts(self, parcel: ParcelId) -> Whereabouts? {
 
 // Adds a flight that's leaving the catapult, and returns its number.
 pub fn Traffic.add(edit self, sky: Sky, take flight: Flight) -> Size {
-  proved require @whereabouts(flight.parcel) is none
+  proved require @whereabouts(flight.parcel) is none, flight.phase is :outbound
 
   number = @flights.size
   @reports.push(report(sky, number, flight, :launched))
