@@ -92,6 +92,10 @@ pub type Base {
   parachute: Parachute,
   traffic: Traffic,
 }
+  // **No drone flies on once getting home would eat into its reserve.**
+  claim @traffic.outbound_can_afford_home(@sky, @airfield)
+  // **No aircraft is kept waiting while the slot is free.**
+  claim not @traffic.is_slot_wasted()
 
 export fn Base.new(take setup: Setup, weather: Weather) -> Base fails BadSetup {
   Setup { terrain, clearance, station, clinics, fleet, parachute } = take setup
@@ -118,6 +122,15 @@ export fn Base.set_weather(edit self, weather: Weather) {
 // Launches an aircraft now, and returns its flight's number. Flights are numbered from 0. A parcel
 // can only be sent again if its last flight brought it back.
 export fn Base.launch(edit self, order: Order) -> Size fails Refusal {
+  claim succeeds
+    == (order.clinic < @clinics.size
+      and order.aircraft < @fleet.size
+      and every flight in old @traffic.flights {
+        if flight.parcel == order.parcel { flight.phase is :recovered and flight.cargo is :aboard }
+      })
+
+  claim if fails { identical(self, old self) }
+
   clinic = @clinics.get(order.clinic) else fail :unknown_clinic
   model = @fleet.get(order.aircraft) else fail :unknown_aircraft
   if @traffic.whereabouts(order.parcel) is some(place) { fail :parcel_unavailable(place) }
@@ -140,7 +153,16 @@ export fn Base.advance(edit self, seconds: Seconds) {
 export fn Base.now(self) -> Size { @sky.now }
 
 // Returns every flight so far, including those that have ended, in the order of their numbers.
-export fn Base.flights(self) -> List<Status> { @traffic.flights.map(flight => @status(flight)) }
+export fn Base.flights(self) -> List<Status> {
+  // The trainer never sees two aircraft going for the wire.
+  claim every i, a in result {
+    every j, b in result {
+      if a.phase is :approaching(_) and b.phase is :approaching(_) { i == j }
+    }
+  }
+
+  @traffic.flights.map(flight => @status(flight))
+}
 
 // Returns the number of the flight that holds the recovery slot.
 export fn Base.slot_holder(self) -> Size? { @traffic.slot_holder() }
@@ -148,6 +170,8 @@ export fn Base.slot_holder(self) -> Size? { @traffic.slot_holder() }
 // Returns all that has happened, oldest first, apart from the first `seen` reports.
 export fn Base.reports(self, seen: Size) -> List<Report> {
   require seen <= @traffic.reports.size, "there haven't been that many reports"
+
+  claim identical(result, @traffic.reports[seen..])
 
   copy @traffic.reports[seen..]
 }

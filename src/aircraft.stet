@@ -55,7 +55,11 @@ pub fn Performance.energy_for(self, seconds: F64, climb: F64) -> Int {
 }
 
 // Returns the whole seconds of level flight that this energy would last.
-pub fn Performance.endurance(self, energy: Joules) -> Int { energy / @cruise_power }
+pub fn Performance.endurance(self, energy: Joules) -> Int {
+  claim result * @cruise_power <= energy < (result + 1) * @cruise_power
+
+  energy / @cruise_power
+}
 
 // Returns the heading that makes good a track over the ground. If the crosswind is too strong for
 // that, it's the heading straight across the track, which loses the least.

@@ -102,6 +102,9 @@ pub fn Flight.fly(edit self, sky: Sky, airfield: Airfield) -> Event? {
   claim if not (old self).is_airborne() { identical(self, old self) }
   claim @parcel == old @parcel
 
+  // Flying alone never makes it give up on its parcel.
+  claim if old @phase is :outbound and @cargo is :aboard { @phase is :outbound | :lost(_) }
+
   if not @is_airborne() { return none }
 
   altitude_before = @pilot.pose.altitude
@@ -148,8 +151,17 @@ pub fn Flight.energy_to_home(self, sky: Sky, airfield: Airfield) -> Estimate {
   homeward.estimate(sky, airfield, @pilot, @circuit)
 }
 
+pub spec fn Flight.can_afford_home(self, sky: Sky, airfield: Airfield) -> Bool {
+  @energy_to_home(sky, airfield) is :joules(needed) and @energy - needed >= @pilot.model.reserve
+}
+
 // Turns an outbound flight back if getting home would eat into its reserve.
 pub fn Flight.review_energy(edit self, sky: Sky, airfield: Airfield) -> Event? {
+  spec must_turn = old @phase is :outbound and not (old self).can_afford_home(sky, airfield)
+
+  claim (result is some(:turned_back(_))) == must_turn and (result is none) == not must_turn
+  claim identical(self, if must_turn { Flight { ..old self, phase: :returning } } else { old self })
+
   if @phase is not :outbound { return none }
 
   estimate = @energy_to_home(sky, airfield)

@@ -55,6 +55,24 @@ pub type Traffic {
     }
   }
 
+pub spec fn Traffic.outbound_can_afford_home(self, sky: Sky, airfield: Airfield) -> Bool {
+  every flight in @flights {
+    if flight.phase is :outbound { flight.can_afford_home(sky, airfield) }
+  }
+}
+
+// The slot is free although an aircraft is waiting for it.
+pub spec fn Traffic.is_slot_wasted(self) -> Bool {
+  (any flight in @flights { flight.phase is :holding(_) })
+    and not any flight in @flights { flight.phase is :approaching(_) }
+}
+
+spec fn Traffic.is_most_urgent(self, flight: Flight) -> Bool {
+  every other in @flights {
+    if other.phase is :holding(_) { flight.endurance() <= other.endurance() }
+  }
+}
+
 // Why a parcel isn't at the base to be loaded.
 pub type Whereabouts = in_flight | dropped | lost
 
@@ -80,7 +98,22 @@ pub fn Traffic.add(edit self, sky: Sky, take flight: Flight) -> Size {
 
 // Flies everything through the second that ends at `sky.now`.
 pub fn Traffic.tick(edit self, sky: Sky, airfield: Airfield) {
+  claim @outbound_can_afford_home(sky, airfield) and not @is_slot_wasted()
+
+  // Whoever gains the slot has no more endurance than anyone who's left waiting.
+  claim @flights.size == old @flights.size
+  claim every number, flight in @flights {
+    if flight.phase is :approaching(_) and (old @flights)[number].phase is not :approaching(_) {
+      @is_most_urgent(flight)
+    }
+  }
+
   for number in 0..@flights.size {
+    invariant @flights.size == old @flights.size
+    invariant every i, flight in @flights {
+      if flight.phase is :approaching(_) { (old @flights)[i].phase is :approaching(_) }
+    }
+
     @fly(sky, airfield, number)
     if @flights[number].needs_level(sky, airfield) { @stack(sky, number) }
   }
@@ -91,6 +124,18 @@ pub fn Traffic.tick(edit self, sky: Sky, airfield: Airfield) {
 
 // Turns back every flight that can no longer afford to go on.
 pub fn Traffic.review_energy(edit self, sky: Sky, airfield: Airfield) {
+  claim @outbound_can_afford_home(sky, airfield)
+
+  // No other flight is touched.
+  claim @flights.size == old @flights.size
+  claim every number, before in old @flights {
+    if before.phase is :outbound and not before.can_afford_home(sky, airfield) {
+      @flights[number].phase is :returning
+    } else {
+      identical(@flights[number], before)
+    }
+  }
+
   for number in 0..@flights.size {
     if @flights[number].review_energy(sky, airfield) is some(event) {
       @reports.push(report(sky, number, @flights[number], event))
@@ -121,6 +166,11 @@ fn Traffic.stack(edit self, sky: Sky, number: Size) {
 }
 
 fn Traffic.offer_slot(edit self, sky: Sky) {
+  claim if (old self).slot_holder() is not none { identical(self, old self) }
+  claim if (old self).slot_holder() is none and @slot_holder() is some(number) {
+    @is_most_urgent(@flights[number])
+  }
+
   if @slot_holder() is not none { return }
   number = least_endurance(@flights) else return
   @flights[number].take_slot()
@@ -129,6 +179,17 @@ fn Traffic.offer_slot(edit self, sky: Sky) {
 
 // Returns the holding flight with the least endurance. A tie goes to the one launched first.
 fn least_endurance(flights: [Flight]) -> Size? {
+  claim (result is none) == every flight in flights { flight.phase is not :holding(_) }
+  claim if result is some(chosen) {
+    chosen < flights.size
+      and flights[chosen].phase is :holding(_)
+      and every number, other in flights {
+        if other.phase is :holding(_) {
+          (flights[chosen].endurance(), chosen) <= (other.endurance(), number)
+        }
+      }
+  }
+
   var best: Size? = none
   for number, flight in flights {
     if flight.phase is not :holding(_) { continue }
