@@ -1,6 +1,9 @@
 // Flies winged delivery drones out to clinics, drops their parcels, and brings them home to one
 // recovery station. Make a `Base`, `launch` flights, `advance` the time, and read its `reports`.
 
+// A panic would cost the trainer its whole exercise, so each index and sum has to be proved.
+must only panic explicitly
+
 import ./src/aircraft { Joules, Performance, Pose }
 import ./src/airfield { Airfield, Blocked }
 import ./src/airspace { Airspace, Clearance }

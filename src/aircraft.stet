@@ -41,6 +41,14 @@ pub data Command { heading: F64, altitude: F64 }
 
 // Flies for one second in this wind. Nothing else moves an aircraft, so its limits always apply.
 pub fn Performance.fly(self, pose: Pose, command: Command, wind: Vector) -> Pose {
+  claim if pose.altitude.abs() <= 1e6 and command.altitude.abs() <= 1e6 {
+    -@descent_rate - 1e-6 <= result.altitude - pose.altitude <= @climb_rate + 1e-6
+  }
+
+  tested claim if pose.heading.abs() <= 720.0 and command.heading.abs() <= 720.0 {
+    turn_between(pose.heading, result.heading).abs() <= @turn_rate + 1e-6
+  }
+
   turn = turn_between(pose.heading, command.heading).clamp(-@turn_rate, @turn_rate)
   climb = (command.altitude - pose.altitude).clamp(-@descent_rate, @climb_rate)
   heading = (pose.heading + turn).floor_mod(360.0)

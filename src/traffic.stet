@@ -149,6 +149,8 @@ pub fn Traffic.slot_holder(self) -> Size? {
 }
 
 fn Traffic.fly(edit self, sky: Sky, airfield: Airfield, number: Size) {
+  require number < @flights.size
+
   edit flight = @flights[number]
   if flight.let_parcel_fall(sky) is some(event) {
     @reports.push(report(sky, number, flight, event))
@@ -159,6 +161,8 @@ fn Traffic.fly(edit self, sky: Sky, airfield: Airfield, number: Size) {
 
 // Gives a flight the lowest level that's free.
 fn Traffic.stack(edit self, sky: Sky, number: Size) {
+  require number < @flights.size, @flights[number].phase is :returning
+
   var level: Size = 0
   while @flights.any(flight => flight.level() == level) { level += 1 }
   @flights[number].join_stack(level)
