@@ -1,7 +1,8 @@
 import ./src/flight { Event }
 import ./src/station { Station }
 import ./src/samples { at, blowing, calm, glider, hills, home, map_of, paper_chute, plain, ridge }
-import ./src/vector { Bearing }
+import ./src/vector { Bearing, turn_between }
+import ./src/weather { WindSpeed }
 
 // This draws twice the glider's power, so the same energy lasts it half as long.
 const freighter = Performance { ..glider, cruise_power: 1200 }
@@ -242,8 +243,8 @@ fn is_in_stack_at(flight: Status, altitude: F64) -> Bool {
     and (flight.pose.altitude - altitude).abs() < 20.0
 }
 
-test "nobody passes through an occupied holding circle" (wind_from: Bearing) {
-  terrain = if each(false, true) { hills() } else { plain() }
+// Sends out fifteen flights in a gusty wind, and watches the stack as they come back.
+fn expect_circles_kept_clear(take terrain: Terrain, wind_from: Bearing) {
   var base = Base(setup_over(terrain), blowing(wind_from, 10.0, gusts: 9.0))
   var longest_queue = 0
   for second in 0..1500 {
@@ -267,6 +268,15 @@ test "nobody passes through an occupied holding circle" (wind_from: Bearing) {
   expect longest_queue >= 6
 }
 
+test "nobody passes through an occupied holding circle" (wind_from: Bearing) {
+  set_time_limit(120s)
+  expect_circles_kept_clear(if each(false, true) { hills() } else { plain() }, wind_from)
+}
+
+test "an aircraft that gets the slot on the joining circle doesn't turn about through the stack" {
+  expect_circles_kept_clear(hills(), 301.1661674577191)
+}
+
 test "a drone that turns back during a long climb-out still comes home with its reserve" {
   // The drone has to climb straight ahead for 6 km before it's clear of the valley's sides.
   valley = map_of(place => if (place.north - 2830.0).abs() < 300.0 { 1500.0 } else { 2100.0 })
@@ -276,4 +286,88 @@ test "a drone that turns back during a long climb-out still comes home with its 
   base.advance(3000)
   flight = base.flights()[1]
   expect flight.phase == :recovered and flight.energy >= glider.reserve
+}
+
+type Choice = Int where 0 <= it <= 2
+type Wait = Int where 1 <= it <= 4
+
+// Something that the trainer does. There are few parcels, so that orders often repeat one.
+type Action =
+  | send(Choice, Choice, Choice)
+  | change_weather(Bearing, Choice, Choice)
+  | storm(Bearing, WindSpeed)
+  | wait_minutes(Wait)
+
+// Checks one second of every flight against the aircraft's limits, by what the trainer can see.
+fn expect_flown_within_limits(before: [Status], after: [Status]) {
+  for number, was in before {
+    now = after[number]
+    if was.phase is :recovered | :lost(_) {
+      expect (now.phase, now.pose, now.energy) == (was.phase, was.pose, was.energy)
+    } else if now.phase is not :recovered {
+      expect turn_between(was.pose.heading, now.pose.heading).abs() <= glider.turn_rate + 1e-9
+      climb = now.pose.altitude - was.pose.altitude
+      expect -glider.descent_rate - 1e-9 <= climb <= glider.climb_rate + 1e-9
+      expect now.energy <= was.energy - glider.cruise_power or now.phase == :lost(:out_of_energy)
+    }
+  }
+}
+
+// Replays the reports, to check that they tell a story in which the slot and the parcels are never
+// used twice over, and that it ends where the flights are.
+fn Base.expect_consistent_reports(self) {
+  var holder: Size? = none, released = Set<ParcelId>(), landed = Set<ParcelId>()
+  for report in @reports(0) {
+    match report.event {
+      :given_slot => expect replace(edit holder, report.flight) is none
+      :recovered | :missed_recovery(_) => expect holder.take() == report.flight
+      :lost(_) => if holder == report.flight { holder = none }
+      :launched => expect not released.has(report.parcel)
+      :released => expect released.add(report.parcel)
+      :parcel_landed(_) => expect released.has(report.parcel) and landed.add(report.parcel)
+      :drop_called_off | :turned_back(_) | :joined_stack(_) => {}
+    }
+  }
+
+  expect holder == @slot_holder()
+  expect released.size == @flights().count(flight => flight.cargo is not :aboard)
+  expect landed.size == @flights().count(flight => flight.cargo is :landed(_))
+}
+
+test "whatever the trainer does, the limits hold, the reports agree and every flight ends" (
+  actions: [Action; 12],
+) {
+  set_time_limit(120s)
+  var base = Base(setup_over(hills()), calm)
+  for action in actions {
+    match action {
+      :send(parcel, clinic, charge) => {
+        energy = [50_000, 800_000, 1_500_000][charge]
+        _ = base.launch(order(u64(parcel), energy, clinic)) catch :parcel_unavailable(_) {
+          continue
+        }
+      }
+      :change_weather(from, speed, gusts) =>
+        base.set_weather(blowing(from, F64(speed) * 9.0, F64(gusts) * 6.0))
+      :storm(from, speed) => base.set_weather(blowing(from, speed, gusts: speed))
+      :wait_minutes(minutes) => for _ in 0..minutes * 60 {
+        before = base.flights()
+        base.advance(1)
+        expect_flown_within_limits(before, base.flights())
+      }
+    }
+  }
+
+  base.advance(4000)
+  expect base.flights().all(flight => flight.phase is :recovered | :lost(_))
+  base.expect_consistent_reports()
+}
+
+test "advancing in one call is the same as advancing second by second" {
+  var whole = Base(setup_over(hills()), blowing(30.0, 9.0, gusts: 7.0))
+  for parcel in 0..3 { _ = whole.launch(order(u64(parcel), clinic: parcel)) }
+  var stepped = copy whole
+  whole.advance(1200)
+  for _ in 0..1200 { stepped.advance(1) }
+  expect whole.reports(0) == stepped.reports(0) and whole.flights() == stepped.flights()
 }

@@ -70,3 +70,18 @@ fn of_several_consoles_sending_one_parcel_only_one_succeeds() {
     });
     assert_eq!(base.lock().unwrap().flights().unwrap().len(), 5);
 }
+
+/// Four million heights, as in a 30 m survey of the district, and far more traffic than one wire
+/// can take.
+#[test]
+fn an_overloaded_base_on_a_fine_map_accounts_for_every_flight() {
+    let base = run_exercise(&setup(30.0), 200).unwrap();
+    let reports = base.reports(0).unwrap();
+    let count = |wanted: fn(&Event) -> bool| reports.iter().filter(|r| wanted(&r.event)).count();
+    assert_eq!(count(|event| matches!(event, Event::Recovered | Event::Lost(_))), 200);
+    assert_eq!(count(|event| matches!(event, Event::Lost(Loss::HitGround))), 0);
+    assert_eq!(
+        count(|event| matches!(event, Event::Released)),
+        count(|event| matches!(event, Event::ParcelLanded(_)))
+    );
+}
