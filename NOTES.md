@@ -5,6 +5,10 @@
   or is lost, even if one with less endurance arrives meanwhile.
 - **Who is in the running for the slot?** Only aircraft that have reached the stack, so the station
   isn't kept idle for one that's still far out. One that has just missed is in the running at once.
+- **Should the slot go to an aircraft that can't last an approach?** The spec says least endurance,
+  so it does. A recovery takes about three minutes, and once the stack is far too full for that, the
+  slot is spent on one doomed aircraft after another, and some that could have landed are lost too.
+  Likewise an aircraft that keeps missing is offered the slot again and again while the others wait.
 - **Does "getting home" include waiting in the stack?** We say no. The estimate covers the way back
   and one approach, and the reserve is what pays for holding and for missed recoveries.
 
@@ -19,3 +23,30 @@
    battery.
 7. In steady weather that it can fly in, a drone with the sky to itself clears the hills, and comes
    home with its reserve.
+
+## Other rules
+- Time moves in whole seconds. A release and a landing are placed within their second.
+- The map is flat, and at most 1,000 km across. The station and the clinics have to be on it. A drone
+  may stray past its edge, where the edge's heights carry on.
+- Routes are straight lines, flown above the highest ground that's left on them. A drone that can't
+  outclimb a hill circles until it can, and never looks for a way round.
+- "Highest ground" takes in five turning radii to each side, for the widest-turning type in the
+  fleet. A drone may dip into half of the clearance before it breaks off to climb.
+- The wind is the same at every height, and has no updrafts. Drones plan with the steady wind, and
+  don't foresee gusts or later weather.
+- The estimate for getting home counts the wind, the climbs, the approach, and three laps of a circle
+  for turning and lining up. If the wind rules out any of that, the drone turns back.
+- A margin of exactly the reserve is enough to go on. A turnback is final, even if the weather
+  improves. A launch with too little energy is allowed, and turns back at once.
+- A drone keeps its parcel and goes round if it expects to miss the clinic's zone, until it can drop
+  or has to turn back. Gusts can still carry a released parcel outside the zone.
+- A parcel that's brought back can be sent again. One that went down with its aircraft can't.
+- A parcel's weight makes no difference to the energy used.
+- The stack is over the station, with levels 30 m apart. An arrival gets the lowest free level, and
+  keeps it until it's recovered or lost.
+- Endurance is in whole seconds of level flight. A tie for the slot goes to the earlier launch.
+- A setup is refused if the ground blocks the glide or the climb-out on any of the station's bearings.
+- A launch doesn't need the recovery slot.
+- An aircraft whose battery runs out, or that meets the ground, is lost on the spot.
+- Aircraft never collide. They keep out of each other's holding circles, but aren't kept apart
+  elsewhere, or on a run to a clinic right beside the station.

@@ -1,3 +1,93 @@
 # Out, Drop and Home
 
-A library that flies winged delivery drones for a trainer written in Rust. See SPEC.md.
+A library that flies winged delivery drones for a trainer written in Rust. The trainer supplies the
+terrain, winds, clinics and aircraft. The library flies each drone over the hills, times its drop,
+decides when it has to turn back, and stacks the returning aircraft over one recovery station.
+
+## Run the demo
+
+    stet release outdrop.stet --lib rust -o dist/rust
+    cargo run --manifest-path hosts/rust/Cargo.toml
+
+It prints the log of eight deliveries in a building storm, which not every aircraft survives:
+
+    11:07  flight 2   420 Wh  parcel landed 25 m from the clinic
+    11:23  flight 1   379 Wh  TURNED BACK, needing 229 Wh to get home
+    ...
+    33:42  flight 1   111 Wh  MISSED the wire (OffTarget)
+
+## Use it
+
+Add `stet_outdrop = { path = "dist/rust" }` to your dependencies. Units are metres, seconds, joules,
+watts, and degrees clockwise from north. `cargo doc` describes each field and its range.
+
+```rust
+use stet_outdrop::*;
+
+fn main() -> Result<(), Box<dyn std::error::Error>> {
+    let at = |east, north| Vector { east, north };
+    let setup = Setup {
+        terrain: Terrain { columns: 2, rows: 2, spacing: 10_000.0, heights: vec![1500.0; 4] },
+        clearance: 60.0,
+        station: Station {
+            at: at(2000.0, 2000.0),
+            bearings: vec![90.0, 270.0],
+            wire_height: 10.0,
+            catch_radius: 3.0,
+            max_catch_speed: 35.0,
+        },
+        clinics: vec![Clinic { at: at(9000.0, 7000.0), zone_radius: 25.0 }],
+        fleet: vec![Performance {
+            airspeed: 28.0,
+            turn_rate: 20.0,
+            climb_rate: 3.0,
+            descent_rate: 4.0,
+            cruise_power: 600,
+            climb_power: 900,
+            reserve: 540_000,
+        }],
+        parachute: Parachute { sink_rate: 7.0, forward_throw: 25.0 },
+    };
+    let wind = WindReading { at: at(2000.0, 2000.0), from: 80.0, speed: 8.0 };
+    let mut base = Base::new(&setup, &Weather { readings: vec![wind], gusts: 3.0 })?;
+    base.launch(&Order { parcel: ParcelId(1), clinic: 0, aircraft: 0, energy: 2_500_000 })?;
+
+    let mut seen = 0;
+    while base.now()? < 1200 {
+        base.advance(1)?; // Call `set_weather` or `launch` between steps, and draw `flights()`.
+        for report in base.reports(seen)? {
+            println!("{} s, {} J left: {:?}", report.time, report.energy, report.event);
+            seen += 1;
+        }
+    }
+
+    Ok(())
+}
+```
+
+The same calls always give the same flights. A number that's out of range is rejected, and leaves
+the exercise as it was. NOTES.md has the rules of flight, and what isn't modelled.
+
+## What's proved
+
+- A drone turns back as soon as its estimate for getting home would eat into its reserve, whether
+  after a second of flight, a change of weather or a launch. It never turns back otherwise. That the
+  estimate is a good one is only tested.
+- At most one aircraft holds the recovery slot, and the slot is never left free while an aircraft
+  waits in the stack. Whoever is given it has no more endurance than anyone left waiting.
+- No parcel is reported as released twice, and a released parcel never comes back aboard. A launch
+  is refused only for an unknown clinic or aircraft, or for a parcel that flew and wasn't brought
+  back, and a refusal changes nothing.
+- No two aircraft are given the same level of the stack.
+- One step of an aircraft's motion stays within its rates of climb and descent.
+- No index or sum goes out of range. A few assumptions, such as that a distance is finite, are
+  checked as the library runs.
+
+## What's only tested
+
+All of the flying: the limit on turning, the energy used, clearing the hills, where parcels land,
+catches and misses, and keeping traffic out of occupied holding circles. So is the promise that a
+drone that's alone in a steady wind comes home with its reserve. Weather that worsens after it has
+turned back, or a long queue, can still bring it down.
+
+The Rust caller has tests of its own, in hosts/rust/tests.
