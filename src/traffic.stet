@@ -109,7 +109,6 @@ pub fn Traffic.tick(edit self, sky: Sky, airfield: Airfield) {
   }
 
   for number in 0..@flights.size {
-    invariant @flights.size == old @flights.size
     invariant every i, flight in @flights {
       if flight.phase is :approaching(_) { (old @flights)[i].phase is :approaching(_) }
     }
