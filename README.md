@@ -80,8 +80,8 @@ the exercise as it was. NOTES.md has the rules of flight, and what isn't modelle
   back, and a refusal changes nothing.
 - No two aircraft are given the same level of the stack.
 - One step of an aircraft's motion stays within its rates of climb and descent.
-- No index or sum goes out of range. A few assumptions, such as that a distance is finite, are
-  checked as the library runs.
+- No index or sum goes out of range. Two counters and a few assumptions, such as that a distance is
+  finite, are left to be checked as the library runs.
 
 ## What's only tested
 

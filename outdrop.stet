@@ -157,6 +157,11 @@ export fn Base.now(self) -> Size { @sky.now }
 
 // Returns every flight so far, including those that have ended, in the order of their numbers.
 export fn Base.flights(self) -> List<Status> {
+  claim result.size == @traffic.flights.size
+  claim every number, flight in @traffic.flights {
+    result[number].phase == flight.phase and result[number].energy == flight.energy
+  }
+
   // The trainer never sees two aircraft going for the wire.
   claim every i, a in result {
     every j, b in result {

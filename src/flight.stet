@@ -155,12 +155,14 @@ pub spec fn Flight.can_afford_home(self, sky: Sky, airfield: Airfield) -> Bool {
   @energy_to_home(sky, airfield) is :joules(needed) and @energy - needed >= @pilot.model.reserve
 }
 
+pub spec fn Flight.turned_back(self) -> Flight { Flight { ..self, phase: :returning } }
+
 // Turns an outbound flight back if getting home would eat into its reserve.
 pub fn Flight.review_energy(edit self, sky: Sky, airfield: Airfield) -> Event? {
   spec must_turn = old @phase is :outbound and not (old self).can_afford_home(sky, airfield)
 
   claim (result is some(:turned_back(_))) == must_turn and (result is none) == not must_turn
-  claim identical(self, if must_turn { Flight { ..old self, phase: :returning } } else { old self })
+  claim identical(self, if must_turn { (old self).turned_back() } else { old self })
 
   if @phase is not :outbound { return none }
 

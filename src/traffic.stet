@@ -108,7 +108,20 @@ pub fn Traffic.tick(edit self, sky: Sky, airfield: Airfield) {
     }
   }
 
+  // No drone gives up a delivery that it could afford to go on with.
+  claim every number, flight in @flights {
+    if (old @flights)[number].phase is :outbound and flight.cargo is :aboard {
+      flight.phase is :outbound | :lost(_) or not flight.can_afford_home(sky, airfield)
+    }
+  }
+
   for number in 0..@flights.size {
+    invariant every i, flight in @flights {
+      if (old @flights)[i].phase is :outbound and flight.cargo is :aboard {
+        flight.phase is :outbound | :lost(_)
+      }
+    }
+
     invariant every i, flight in @flights {
       if flight.phase is :approaching(_) { (old @flights)[i].phase is :approaching(_) }
     }
@@ -129,7 +142,7 @@ pub fn Traffic.review_energy(edit self, sky: Sky, airfield: Airfield) {
   claim @flights.size == old @flights.size
   claim every number, before in old @flights {
     if before.phase is :outbound and not before.can_afford_home(sky, airfield) {
-      @flights[number].phase is :returning
+      identical(@flights[number], before.turned_back())
     } else {
       identical(@flights[number], before)
     }
