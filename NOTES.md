@@ -35,7 +35,8 @@
 - The wind is the same at every height, and has no updrafts. Drones plan with the steady wind, and
   don't foresee gusts or later weather.
 - The estimate for getting home counts the wind, the climbs, the approach, and three laps of a circle
-  for turning and lining up. If the wind rules out any of that, the drone turns back.
+  for turning and lining up. If the wind rules out any of that, the drone turns back. So it does if
+  the steady wind at the station would leave it too fast for the wire, or to keep to the glide.
 - A margin of exactly the reserve is enough to go on. A turnback is final, even if the weather
   improves. A launch with too little energy is allowed, and turns back at once.
 - A drone keeps its parcel and goes round if it expects to miss the clinic's zone, until it can drop

@@ -24,6 +24,12 @@ fn setup_over(take terrain: Terrain) -> Setup {
   }
 }
 
+// Returns a setup whose station is only used eastward, so that a west wind is always a tailwind.
+fn one_way(max_catch_speed: F64 = 35.0) -> Setup {
+  station = Station { ..home(), bearings: [90.0], max_catch_speed }
+  Setup { ..setup_over(plain()), station }
+}
+
 fn order(parcel: u64, energy: Joules = full, clinic: Size = 0, aircraft: Size = 0) -> Order {
   Order { parcel: ParcelId(parcel), clinic, aircraft, energy }
 }
@@ -127,8 +133,7 @@ test "a level is used again once its aircraft has been recovered" {
 }
 
 test "after a miss the slot is offered afresh" {
-  one_way = Setup { ..setup_over(plain()), station: Station { ..home(), bearings: [90.0] } }
-  var base = Base(one_way, blowing(270.0, 10.0))
+  var base = Base(one_way(), blowing(270.0, 10.0))
   _ = base.launch(order(0))
   base.advance(30)
   _ = base.launch(order(1, energy: 2_000_000))
@@ -178,6 +183,32 @@ test "a change of weather turns a drone back at once, and for good" {
   base.set_weather(calm)
   base.advance(600)
   expect base.events_of(0)[2..] == [:joined_stack(0), :given_slot, :recovered]
+}
+
+test "a tailwind that's too strong for the wire turns a drone back, to be caught if it drops" {
+  var base = Base(one_way(), blowing(270.0, 8.0))
+  _ = base.launch(order(1))
+  expect base.events_of(0) == [:launched, :turned_back(:no_way_home)]
+  base.advance_until(now => now.flights_with(:missed_recovery(:too_fast)) == [0])
+  base.set_weather(calm)
+  base.advance(600)
+  expect base.flights_with(:recovered) == [0]
+}
+
+test "a tailwind that's too strong for the glide turns a drone back, whatever the wire can take" {
+  // The glide falls 1 in 13.3, so at 4 m/s down it can be kept to at up to 53 m/s.
+  var base = Base(one_way(max_catch_speed: 200.0), blowing(270.0, 25.5))
+  _ = base.launch(order(1, energy: 100_000_000))
+  expect base.events_of(0) == [:launched, :turned_back(:no_way_home)]
+}
+
+test "a tailwind that the wire and the glide can just take turns nobody back" {
+  (max_catch_speed, tailwind) = each((35.0, 6.9), (200.0, 25.0))
+  var base = Base(one_way(max_catch_speed), blowing(270.0, tailwind))
+  _ = base.launch(order(1, energy: 100_000_000))
+  base.advance(10_000)
+  expect base.events_of(0)
+    is [:launched, :released, :parcel_landed(_), :joined_stack(0), :given_slot, :recovered]
 }
 
 test "a parcel that was brought back can be sent again, once it's home" {

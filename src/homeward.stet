@@ -10,7 +10,7 @@ import ./vector { Line, Vector, toward }
 
 pub type Estimate =
   | joules(Int)
-  // The wind is too strong to fly some part of the way.
+  // The wind is too strong to fly some part of the way, or leaves the aircraft too fast to recover.
   | no_way_home
 
 // The place and altitude from which an aircraft is free to head home, and the effort to get there.
@@ -34,6 +34,8 @@ fn effort_to_wire(sky: Sky, airfield: Airfield, pilot: Pilot, stage: Circuit) ->
   }
 
   (model, station, approach) = (pilot.model, airfield.station.at, airfield.approach_in_use(sky))
+  if not approach.can_recover(airfield.station, model, sky.wind.steady(station)) { return none }
+
   to_stack = survey(sky.airspace, sky.wind, model, start.place, station)
   to_gate = survey(sky.airspace, sky.wind, model, station, approach.gate)
   to_wire = survey(sky.airspace, sky.wind, model, approach.gate, station)

@@ -3,7 +3,7 @@
 import ./aircraft { Performance }
 import ./airspace { Airspace }
 import ./terrain { Terrain }
-import ./vector { Bearing, Line, Vector }
+import ./vector { Bearing, Line, Vector, toward }
 
 // Metres.
 pub type WireHeight = F64 where 2.0 <= it <= 200.0
@@ -72,6 +72,13 @@ pub fn Approach.of(
 // Returns the altitude to be at on the way in.
 pub fn Approach.altitude_at(self, place: Vector) -> F64 {
   (@wire_altitude - @slope * @line.progress(place)).clamp(@wire_altitude, @gate_altitude)
+}
+
+// Returns whether this wind leaves an aircraft slow enough to keep to the glide, and to be caught.
+pub fn Approach.can_recover(self, station: Station, model: Performance, wind: Vector) -> Bool {
+  model.ground_speed(toward(@line.bearing), wind) is some(speed)
+    and speed * @slope <= model.descent_rate
+    and speed <= station.max_catch_speed
 }
 
 // Returns whether a place is in the funnel whose ground was checked.

@@ -104,7 +104,7 @@ pub fn describe(report: &Report) -> String {
             format!("TURNED BACK, needing {} Wh to get home", needed / JOULES_PER_WATT_HOUR)
         }
         Event::TurnedBack(Estimate::NoWayHome) => {
-            "TURNED BACK, with too much wind to get home".into()
+            "TURNED BACK, with no way to get home in this wind".into()
         }
         Event::JoinedStack(level) => format!("joined the stack at level {level}"),
         Event::GivenSlot => "was given the recovery slot".into(),
