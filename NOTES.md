@@ -34,9 +34,10 @@
   fleet. A drone may dip into half of the clearance before it breaks off to climb.
 - The wind is the same at every height, and has no updrafts. Drones plan with the steady wind, and
   don't foresee gusts or later weather.
-- The estimate for getting home counts the wind, the climbs, the approach, and three laps of a circle
-  for turning and lining up. If the wind rules out any of that, the drone turns back. So it does if
-  the steady wind at the station would leave it too fast for the wire, or to keep to the glide.
+- The estimate for getting home counts the wind, the climbs, the approach, three laps of a circle
+  for turning and lining up, and climbing back one second's descent. If the wind rules out any of
+  that, the drone turns back. So it does if the steady wind at the station would leave it too fast
+  for the wire, or to keep to the glide.
 - A margin of exactly the reserve is enough to go on. A turnback is final, even if the weather
   improves. A launch with too little energy is allowed, and turns back at once.
 - A drone keeps its parcel and goes round if it expects to miss the clinic's zone, until it can drop
@@ -47,7 +48,7 @@
   keeps it until it's recovered or lost.
 - Endurance is in whole seconds of level flight. A tie for the slot goes to the earlier launch.
 - A setup is refused if the ground blocks the glide or the climb-out on any of the station's bearings.
-- A launch doesn't need the recovery slot.
+- A launch doesn't need the recovery slot. A climb-out never descends, even off a hilltop.
 - An aircraft whose battery runs out, or that meets the ground, is lost on the spot.
 - Aircraft never collide. They keep out of each other's holding circles, but aren't kept apart
   elsewhere, or on a run to a clinic right beside the station.

@@ -38,7 +38,10 @@ pub fn launch(sky: Sky, model: Performance, approach: Approach) -> Pilot {
 pub fn climb_out(sky: Sky, edit pilot: Pilot, approach: Approach) -> Circuit {
   (line, room) = (approach.line, sky.airspace.turning_room)
   ahead = line.at(line.progress(pilot.pose.position) + room)
-  pilot.follow(sky, line, sky.airspace.safe_altitude_between(pilot.pose.position, ahead))
+  safe = sky.airspace.safe_altitude_between(pilot.pose.position, ahead)
+
+  // Off a hilltop the safe altitude falls, but the estimate for getting home counts on this height.
+  pilot.follow(sky, line, max(safe, pilot.pose.altitude))
 
   position = pilot.pose.position
   is_away = position.distance_to(line.through) >= climb_out_length * room

@@ -46,7 +46,11 @@ fn effort_to_wire(sky: Sky, airfield: Airfield, pilot: Pilot, stage: Circuit) ->
     turning += try lap_seconds(sky, pilot, place)
   }
 
+  // The estimate is reviewed once a second, by when the aircraft may have more to climb again.
+  slip = Effort { seconds: model.descent_rate / model.climb_rate, climb: model.descent_rate }
+
   start.effort
+    + slip
     + (try to_stack.effort(model, start.altitude, airfield.stack_floor))
     + (try to_gate.effort(model, airfield.stack_floor, approach.gate_altitude))
     + Effort { seconds: turning + (try to_wire.seconds), climb: 0.0 }
