@@ -1,14 +1,14 @@
 // A drone with the sky to itself comes home with its reserve, even on the least helpful battery.
 
 import ./outdrop { Base, Order, Setup, Status }
-import ./src/aircraft { Joules, Performance }
+import ./src/aircraft { Airspeed, Joules, Performance, TurnRate, VerticalRate }
 import ./src/delivery { Clinic }
 import ./src/flight { ParcelId }
-import ./src/samples { at, blowing, glider, hills, home, paper_chute, plain }
+import ./src/samples { at, blowing, calm, glider, hills, home, paper_chute, plain, ridge }
 import ./src/station { Station }
 import ./src/terrain { Terrain }
-import ./src/vector { Vector }
-import ./src/weather { Weather }
+import ./src/vector { Bearing, Vector }
+import ./src/weather { Weather, WindReading }
 
 // Returns a setup with one clinic and one type of aircraft, which flies as low as is allowed.
 fn setup_for(model: Performance, take terrain: Terrain, clinic: Vector) -> Setup {
@@ -63,6 +63,72 @@ fn expect_home_with_reserve(setup: Setup, weather: Weather) {
     expect flight.phase == :recovered
     expect flight.energy >= setup.fleet[0].reserve
   }
+}
+
+data Handling {
+  airspeed: Airspeed,
+  turn_rate: TurnRate,
+  climb: VerticalRate,
+  descent: VerticalRate,
+}
+
+// The wind at one place, in percent of the airspeed.
+type WindShare = Int where 0 <= it <= 60
+data Breeze { from: Bearing, percent: WindShare }
+
+type Ground = flat | ridged | hilly
+
+test "any aircraft comes home with its reserve, in a wind that differs from place to place" (
+  handling: Handling,
+  breezes: [Breeze; 3],
+  clinic: (u8, u8),
+  ground: Ground,
+) {
+  set_time_limit(120s)
+  Handling { airspeed, turn_rate, climb, descent } = handling
+  model = Performance { ..glider, airspeed, turn_rate, climb_rate: climb, descent_rate: descent }
+  terrain = match ground {
+    :flat => plain()
+    :ridged => ridge()
+    :hilly => hills()
+  }
+
+  places = [at(0.0, 6000.0), at(9000.0, 0.0), at(11_000.0, 11_000.0)]
+  readings = List.filled_by(3, index => {
+    speed = airspeed * F64(breezes[index].percent) / 100.0
+    WindReading { at: places[index], from: breezes[index].from, speed }
+  })
+
+  // A wide turn needs a wide wire, and one of two opposite bearings never has a tailwind.
+  turning_radius = airspeed / turn_rate.to_radians()
+  station = Station {
+    ..home(),
+    bearings: [0.0, 180.0],
+    catch_radius: (turning_radius / 50.0).clamp(3.0, 15.0),
+    max_catch_speed: airspeed + 1.0,
+  }
+
+  setup = setup_for(model, terrain, at(F64(clinic.0), F64(clinic.1)) * 47.0)
+  expect_home_with_reserve(
+    Setup { ..setup, clearance: 60.0, station },
+    Weather { readings, gusts: 0.0 },
+  )
+}
+
+test "a headwind that blows only far from the station is paid for" {
+  readings = [
+    WindReading { at: home().at, from: 0.0, speed: 0.0 },
+    WindReading { at: at(each(7000.0, 11_000.0), 2830.0), from: 270.0, speed: 16.0 },
+  ]
+
+  setup = setup_for(glider, plain(), at(12_000.0, 2830.0))
+  expect_home_with_reserve(setup, Weather { readings, gusts: 0.0 })
+}
+
+test "a wire that takes just the airspeed catches a drone at once in still air" {
+  station = Station { ..home(), bearings: [F64(each(0..36)) * 10.0], max_catch_speed: 28.0 }
+  setup = setup_for(glider, plain(), at(5000.0, 4000.0))
+  expect_home_with_reserve(Setup { ..setup, station }, calm)
 }
 
 // It takes half a minute, and a lot of energy, to regain the height that this loses in a second.

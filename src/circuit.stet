@@ -106,5 +106,5 @@ fn glide(sky: Sky, edit pilot: Pilot, station: Station, approach: Approach) -> A
   sideways = station.at.nearest_between(before, after).distance_to(station.at)
   upward = pilot.pose.altitude - approach.altitude_at(after)
   if sideways.hypot(upward) > station.catch_radius { return :missed(:off_target) }
-  if pilot.velocity().length() > station.max_catch_speed { :missed(:too_fast) } else { :caught }
+  if station.can_catch_at(pilot.velocity().length()) { :caught } else { :missed(:too_fast) }
 }

@@ -1,6 +1,6 @@
 import ./samples { at, blowing, calm, glider, plain, ridge }
 import ./terrain { Terrain }
-import ./weather { Weather }
+import ./weather { Weather, WindReading }
 
 fn eastward(terrain: Terrain, weather: Weather, from: F64, to: F64) -> Route {
   survey(Airspace(terrain, 60.0, [glider]), Wind(weather), glider, at(from, 0.0), at(to, 0.0))
@@ -15,6 +15,28 @@ expect seconds_for_8400_metres(blowing(90.0, 14.0)) == 600.0
 expect seconds_for_8400_metres(blowing(270.0, 14.0)) == 200.0
 expect seconds_for_8400_metres(blowing(0.0, 16.8)) == 375.0
 expect seconds_for_8400_metres(blowing(90.0, 30.0)) is none
+
+// Returns still air at both ends of the 8,400 m, and a headwind of this speed in the middle.
+fn headwind_midway(speed: F64) -> Weather {
+  readings = [(0.0, 0.0), (4200.0, speed), (8400.0, 0.0)].map(((east, here)) => {
+    WindReading { at: at(east, 0.0), from: 90.0, speed: here }
+  })
+
+  Weather { readings, gusts: 0.0 }
+}
+
+test "each part of a route is flown in the wind that blows there" {
+  weather = headwind_midway(each(7.0, 14.0, 21.0))
+  wind = Wind(weather)
+  var by_the_metre = 0.0
+  for east in 0..8400 {
+    by_the_metre += 1.0 / (28.0 + wind.steady(at(F64(east), 0.0)).east)
+  }
+
+  expect seconds_for_8400_metres(weather) is some(seconds) and seconds.is_near(by_the_metre, 1.0)
+}
+
+expect seconds_for_8400_metres(headwind_midway(30.0)) is none
 
 test "a distant ridge is cleared by climbing on the way" {
   route = eastward(ridge(), blowing(90.0, 10.0), 0.0, 12_000.0)

@@ -24,6 +24,10 @@ pub data Station {
   max_catch_speed: CatchSpeed,
 } where not bearings.is_empty(), "the station needs a bearing to launch and recover on"
 
+// A speed that's over the limit only by rounding is caught, or a wire that's rated at just the
+// airspeed would miss in still air.
+pub fn Station.can_catch_at(self, speed: F64) -> Bool { speed <= @max_catch_speed + 1e-9 }
+
 // One way through the station. It's level from the gate, glides down to the wire, and climbs out
 // on the far side.
 pub type Approach {
@@ -78,7 +82,7 @@ pub fn Approach.altitude_at(self, place: Vector) -> F64 {
 pub fn Approach.can_recover(self, station: Station, model: Performance, wind: Vector) -> Bool {
   model.ground_speed(toward(@line.bearing), wind) is some(speed)
     and speed * @slope <= model.descent_rate
-    and speed <= station.max_catch_speed
+    and station.can_catch_at(speed)
 }
 
 // Returns whether a place is in the funnel whose ground was checked.
