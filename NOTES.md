@@ -11,6 +11,14 @@
   Likewise an aircraft that keeps missing is offered the slot again and again while the others wait.
 - **Does "getting home" include waiting in the stack?** We say no. The estimate covers the way back
   and one approach, and the reserve is what pays for holding and for missed recoveries.
+- **Should a launch be refused in weather that rules out a recovery?** We say no, so that operators
+  can make that mistake. The drone turns back at once with `no_way_home`, and keeps trying for the
+  wire. It is lost unless the wind changes in time.
+- **May a sheer peak eat into the reserve?** Rule 7 says no, but it still can. If the straight way
+  home only grazes the turning room round such a peak, the estimate may jump in one second, or miss
+  a climb. Among 800 m needles, on the least helpful battery, that happens to about 1 flight in 300,
+  which is then short by about what that climb takes. solo.tests has one. Surveying a wider path
+  mended most of them, but made other estimates more than twice too high, so we left it out.
 
 ## Rules that must always hold
 1. A drone turns back as soon as its estimated energy for getting home would eat into the reserve,
@@ -22,7 +30,14 @@
 6. No drone turns, climbs or descends faster than its performance allows, or flies on an empty
    battery.
 7. In steady weather that it can fly in, a drone with the sky to itself clears the hills, and comes
-   home with its reserve.
+   home with its reserve. That supposes that it had its estimate and its reserve at launch. It can
+   fly in weather where all of these hold:
+   - There are no gusts, and the wind is nowhere over 60% of its airspeed.
+   - On the bearing in use, a tailwind is at most 40% of its airspeed, and leaves it slow enough for
+     the wire all through its last second.
+   - It can hold the final approach to within the catch radius. A crosswind that changes by 1 m/s in
+     one turning radius (the fleet's widest) puts it about 1 m off. In any wind it may be off by a
+     thousandth of that radius.
 
 ## Other rules
 - Time moves in whole seconds. A release and a landing are placed within their second.

@@ -1,6 +1,8 @@
 import ./src/flight { Event }
 import ./src/station { Station }
-import ./src/samples { at, blowing, calm, glider, hills, home, map_of, paper_chute, plain, ridge }
+import ./src/samples {
+  at, blowing, calm, glider, hills, home, map_of, needles, paper_chute, plain, ridge,
+}
 import ./src/vector { Bearing, turn_between }
 import ./src/weather { WindSpeed }
 
@@ -238,14 +240,6 @@ test "alone in a steady wind, a drone comes home with its reserve" (
   base.advance(3000)
   flight = base.flights()[0]
   expect flight.phase == :recovered and flight.energy >= glider.reserve
-}
-
-// Returns the plain with a sheer needle, 800 m high, about every 2 km away from the station.
-fn needles() -> Terrain {
-  map_of(place => {
-    is_needle = (place.east * 3.0 + place.north * 7.0).floor_mod(20_200.0) == 0.0
-    if is_needle and place.distance_to(home().at) > 2600.0 { 2300.0 } else { 1500.0 }
-  })
 }
 
 test "among needles, a drone with energy to spare always finds a way to drop" {

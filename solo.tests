@@ -4,7 +4,7 @@ import ./outdrop { Base, Order, Setup, Status }
 import ./src/aircraft { Airspeed, Joules, Performance, TurnRate, VerticalRate }
 import ./src/delivery { Clinic }
 import ./src/flight { ParcelId }
-import ./src/samples { at, blowing, calm, glider, hills, home, paper_chute, plain, ridge }
+import ./src/samples { at, blowing, calm, glider, hills, home, needles, paper_chute, plain, ridge }
 import ./src/station { Station }
 import ./src/terrain { Terrain }
 import ./src/vector { Bearing, Vector }
@@ -115,6 +115,13 @@ test "any aircraft comes home with its reserve, in a wind that differs from plac
   )
 }
 
+test "a drone comes home in a tailwind of two fifths of its airspeed, if the wire can take that" {
+  model = Performance { ..glider, climb_rate: each(1.0, 3.0), descent_rate: each(1.0, 4.0) }
+  setup = setup_for(model, if each(false, true) { hills() } else { plain() }, at(9000.0, 7000.0))
+  station = Station { ..home(), bearings: [90.0], max_catch_speed: 40.0 }
+  expect_home_with_reserve(Setup { ..setup, station }, blowing(270.0, 11.2))
+}
+
 test "a headwind that blows only far from the station is paid for" {
   readings = [
     WindReading { at: home().at, from: 0.0, speed: 0.0 },
@@ -149,4 +156,15 @@ test "a second's descent doesn't cost more than the estimate allowed for" {
   setup = setup_for(Performance { ..diver, airspeed: 32.0 }, plain(), at(3880.0, 1330.0))
   station = Station { ..home(), bearings: [300.0], wire_height: 6.0, max_catch_speed: 52.0 }
   expect_home_with_reserve(Setup { ..setup, station }, blowing(115.0, 15.0))
+}
+
+// This is the open question in NOTES.md. The estimate jumps in the second of the turnback.
+test "a peak that comes onto the way home all at once costs about a minute of the reserve" {
+  station = Station { ..home(), bearings: [31.4, 211.4], wire_height: 2.0 }
+  setup = Setup { ..setup_for(glider, needles(), at(7820.0, 3708.0)), station }
+  weather = blowing(307.0, 12.9)
+  for energy in tightest_batteries(setup, weather) {
+    flight = fly_to_the_end(setup, weather, energy)
+    expect flight.phase == :recovered and flight.energy >= glider.reserve - 70 * glider.cruise_power
+  }
 }

@@ -55,6 +55,14 @@ pub fn hills() -> Terrain {
   map_of(place => 1700.0 + 200.0 * (place.east / 600.0).sin() * (place.north / 900.0).cos())
 }
 
+// Returns the plain with a sheer needle, 800 m high, about every 2 km away from the station.
+pub fn needles() -> Terrain {
+  map_of(place => {
+    is_needle = (place.east * 3.0 + place.north * 7.0).floor_mod(20_200.0) == 0.0
+    if is_needle and place.distance_to(home().at) > 2600.0 { 2300.0 } else { 1500.0 }
+  })
+}
+
 pub const calm = Weather { readings: [], gusts: 0.0 }
 
 pub fn blowing(from: Bearing, speed: WindSpeed, gusts: WindSpeed = 0.0) -> Weather {
