@@ -64,6 +64,7 @@
 - Endurance is in whole seconds of level flight. A tie for the slot goes to the earlier launch.
 - A setup is refused if the ground blocks the glide or the climb-out on any of the station's bearings.
 - A launch doesn't need the recovery slot. A climb-out never descends, even off a hilltop.
-- An aircraft whose battery runs out, or that meets the ground, is lost on the spot.
+- An aircraft whose battery can't pay for its next second, or that meets the ground, is lost on the
+  spot. One that's caught is shown at the station, at the height that it came in at.
 - Aircraft never collide. They keep out of each other's holding circles, but aren't kept apart
   elsewhere, or on a run to a clinic right beside the station.

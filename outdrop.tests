@@ -3,7 +3,7 @@ import ./src/station { Station }
 import ./src/samples {
   at, blowing, calm, glider, hills, home, map_of, needles, paper_chute, plain, ridge,
 }
-import ./src/vector { Bearing, turn_between }
+import ./src/vector { Bearing, toward, turn_between }
 import ./src/weather { WindSpeed }
 
 // This draws twice the glider's power, so the same energy lasts it half as long.
@@ -323,19 +323,94 @@ type Action =
   | storm(Bearing, WindSpeed)
   | wait_minutes(Wait)
 
-// Checks one second of every flight against the aircraft's limits, by what the trainer can see.
-fn expect_flown_within_limits(before: [Status], after: [Status]) {
+// Advances by a second, and checks what the trainer sees of it. Parcel n flies in the fleet's type
+// n, counting round.
+fn Base.advance_checked(edit self) {
+  before = @flights()
+  @advance(1)
+  after = @flights()
   for number, was in before {
-    now = after[number]
-    if was.phase is :recovered | :lost(_) {
-      expect (now.phase, now.pose, now.energy) == (was.phase, was.pose, was.energy)
-    } else if now.phase is not :recovered {
-      expect turn_between(was.pose.heading, now.pose.heading).abs() <= glider.turn_rate + 1e-9
-      climb = now.pose.altitude - was.pose.altitude
-      expect -glider.descent_rate - 1e-9 <= climb <= glider.climb_rate + 1e-9
-      expect now.energy <= was.energy - glider.cruise_power or now.phase == :lost(:out_of_energy)
-    }
+    model = @fleet[Int(u64(was.parcel)) % @fleet.size]
+    @expect_flown_within_limits(model, was, after[number])
   }
+}
+
+fn Base.expect_flown_within_limits(self, model: Performance, was: Status, now: Status) {
+  if was.phase is :recovered | :lost(_) {
+    expect (now.phase, now.pose, now.energy) == (was.phase, was.pose, was.energy)
+    return
+  }
+
+  if now.phase is :lost(:out_of_energy) {
+    expect now.pose == was.pose and now.energy == 0
+    expect was.energy < model.cruise_power + model.climb_power
+    return
+  }
+
+  expect turn_between(was.pose.heading, now.pose.heading).abs() <= model.turn_rate + 1e-9
+  climb = now.pose.altitude - was.pose.altitude
+  expect -model.descent_rate - 1e-9 <= climb <= model.climb_rate + 1e-9
+  power = F64(model.cruise_power) + F64(model.climb_power) * max(climb, 0.0) / model.climb_rate
+  expect F64(was.energy - now.energy).is_near(power + 0.5, 0.51)
+
+  from = was.pose.position
+  to = from + toward(now.pose.heading) * model.airspeed + @sky.wind.actual(from, @now())
+  if now.phase is :recovered {
+    station = @airfield.station
+    expect now.pose.position == station.at
+    expect station.at.nearest_between(from, to).distance_to(station.at) <= station.catch_radius
+  } else {
+    expect now.pose.position.distance_to(to) < 1e-6
+  }
+}
+
+fn Base.finish_checked(edit self) {
+  while @flights().any(flight => flight.phase is not (:recovered | :lost(_))) { @advance_checked() }
+}
+
+test "a battery that runs out in the second of the catch leaves the aircraft short of the wire" {
+  var rehearsal = Base(setup_over(plain()), calm), base = copy rehearsal
+  _ = rehearsal.launch(order(0, energy: 200_000))
+  rehearsal.finish_checked()
+  just_enough = 200_000 - rehearsal.flights()[0].energy
+
+  (short_by, ending) = each<(Int, Phase)>((0, :recovered), (1, :lost(:out_of_energy)))
+  _ = base.launch(order(0, energy: just_enough - short_by))
+  base.finish_checked()
+  last = base.reports(0).last() else panic("it was launched")
+  expect base.now() == rehearsal.now() and base.flights()[0].phase == ending
+  expect (last.position == home().at) == (ending is :recovered)
+}
+
+test "an aircraft that's launched on an empty battery goes nowhere" {
+  var base = Base(setup_over(plain()), calm)
+  _ = base.launch(order(0, energy: 0))
+  base.finish_checked()
+  expect base.flights()[0].pose.position == home().at
+}
+
+test "an aircraft that's caught high on a wide wire doesn't drop onto it" {
+  station = Station { ..home(), bearings: [90.0], catch_radius: 15.0, max_catch_speed: 100.0 }
+  var base = Base(Setup { ..setup_over(plain()), station }, calm)
+  _ = base.launch(order(0))
+  base.advance_until(now => now.slot_holder() == 0 and now.flights()[0].pose.altitude < 1560.0)
+
+  // This tailwind brings the wire sooner than the aircraft can come down to it.
+  base.set_weather(blowing(270.0, 35.0))
+  base.finish_checked()
+  expect base.flights()[0].phase == :recovered and base.flights()[0].pose.altitude > 1512.0
+}
+
+test "an aircraft that's caught doesn't hit the bank behind the wire" {
+  bank = map_of(place => 1500.0 + 0.07 * (place.east - 2800.0).clamp(0.0, 400.0))
+  station = Station { ..one_way(60.0).station, at: at(2800.0, 2800.0), wire_height: 2.0 }
+  fleet: List<Performance> = [
+    Performance { ..glider, airspeed: 50.0, climb_rate: 6.0, descent_rate: 6.0 },
+  ]
+  var base = Base(Setup { ..setup_over(bank), station, fleet }, blowing(270.0, F64(each(0..8))))
+  _ = base.launch(order(0))
+  base.finish_checked()
+  expect base.flights()[0].phase == :recovered
 }
 
 // Replays the reports, to check that they tell a story in which the slot and the parcels are never
@@ -363,28 +438,28 @@ test "whatever the trainer does, the limits hold, the reports agree and every fl
   actions: [Action; 12],
 ) {
   set_time_limit(120s)
-  var base = Base(setup_over(hills()), calm)
+  nimble = Performance { ..freighter, airspeed: 22.0, turn_rate: 35.0, climb_rate: 5.0 }
+  var base = Base(Setup { ..setup_over(hills()), fleet: [glider, nimble] }, calm)
   for action in actions {
     match action {
       :send(parcel, clinic, charge) => {
         energy = [50_000, 800_000, 1_500_000][charge]
-        _ = base.launch(order(u64(parcel), energy, clinic)) catch :parcel_unavailable(_) {
+        _ = base.launch(
+          order(u64(parcel), energy, clinic, parcel % 2)
+        ) catch :parcel_unavailable(_) {
           continue
         }
       }
       :change_weather(from, speed, gusts) =>
         base.set_weather(blowing(from, F64(speed) * 9.0, F64(gusts) * 6.0))
       :storm(from, speed) => base.set_weather(blowing(from, speed, gusts: speed))
-      :wait_minutes(minutes) => for _ in 0..minutes * 60 {
-        before = base.flights()
-        base.advance(1)
-        expect_flown_within_limits(before, base.flights())
-      }
+      :wait_minutes(minutes) => for _ in 0..minutes * 60 { base.advance_checked() }
     }
   }
 
-  base.advance(4000)
-  expect base.flights().all(flight => flight.phase is :recovered | :lost(_))
+  deadline = base.now() + 4000
+  base.finish_checked()
+  expect base.now() <= deadline
   base.expect_consistent_reports()
 }
 

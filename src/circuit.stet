@@ -60,11 +60,7 @@ pub fn Circuit.fly_to_wire(edit self, sky: Sky, airfield: Airfield, edit pilot: 
     :clear => self = fly_to_gate(sky, airfield, edit pilot)
     :on_final(approach) => {
       attempt = try glide(sky, edit pilot, airfield.station, approach)
-      match attempt {
-        :caught => pilot.stop_at(airfield.station.at, approach.wire_altitude)
-        :missed(_) => self = :climbing_out(approach)
-      }
-
+      if attempt is :missed(_) { self = :climbing_out(approach) }
       return attempt
     }
   }

@@ -107,18 +107,22 @@ pub fn Flight.fly(edit self, sky: Sky, airfield: Airfield) -> Event? {
 
   if not @is_airborne() { return none }
 
-  altitude_before = @pilot.pose.altitude
+  before = @pilot
   outcome = @steer(sky, airfield)
 
-  // A second that the aircraft doesn't survive has no release or catch in it.
-  spent = @pilot.model.energy_for(1.0, @pilot.pose.altitude - altitude_before)
+  // A second that the battery can't pay for isn't flown, so it has no release or catch in it.
+  spent = @pilot.model.energy_for(1.0, @pilot.pose.altitude - before.pose.altitude)
   if spent > @energy {
-    @energy = 0
+    (@pilot, @energy) = (before, 0)
     return @lose(:out_of_energy)
   }
 
   @energy -= spent
-  if @pilot.pose.altitude <= sky.airspace.ground.height(@pilot.pose.position) {
+
+  // An aircraft that's caught never gets to the ground beyond the wire.
+  if outcome is some(:attempt(:caught)) {
+    @pilot.stop_at(airfield.station.at)
+  } else if @pilot.pose.altitude <= sky.airspace.ground.height(@pilot.pose.position) {
     return @lose(:hit_ground)
   }
 

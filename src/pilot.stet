@@ -68,10 +68,8 @@ pub fn Pilot.route_by(edit self, sky: Sky, line: Line) {
   if @is_safe_on(sky, line) { @haven = sky.airspace.nearest_waypoint(line, @pose.position) }
 }
 
-// Leaves the aircraft hanging where the wire caught it.
-pub fn Pilot.stop_at(edit self, position: Vector, altitude: F64) {
-  @pose = Pose { ..@pose, position, altitude }
-}
+// Leaves the aircraft hanging on the wire, at the height that it came in at.
+pub fn Pilot.stop_at(edit self, position: Vector) { @pose.position = position }
 
 // Returns whether the aircraft is placed to leave a circle along a line through its centre.
 pub fn Pilot.can_leave(self, sky: Sky, circle: Circle, line: Line) -> Bool {
