@@ -118,6 +118,9 @@ export fn Base.new(take setup: Setup, weather: Weather) -> Base fails BadSetup {
 
 // Replaces the weather, from now on. Flights that can't afford the new wind turn back at once.
 export fn Base.set_weather(edit self, weather: Weather) {
+  claim identical(@sky, Sky { ..old @sky, wind: Wind(weather) })
+  claim @traffic.has_only_turned_back_since(old @traffic, @sky, @airfield)
+
   @sky.wind = Wind(weather)
   @traffic.review_energy(@sky, @airfield)
 }
@@ -134,6 +137,16 @@ export fn Base.launch(edit self, order: Order) -> Size fails Refusal {
 
   claim if fails { identical(self, old self) }
 
+  // It adds the flight that was ordered, and touches no other.
+  claim if succeeds {
+    result == old @traffic.flights.size
+      and @traffic.flights.size == result + 1
+      and @carries_out(order, @traffic.flights[result])
+      and every number, before in old @traffic.flights {
+        identical(@traffic.flights[number], before)
+      }
+  }
+
   clinic = @clinics.get(order.clinic) else fail :unknown_clinic
   model = @fleet.get(order.aircraft) else fail :unknown_aircraft
   if @traffic.whereabouts(order.parcel) is some(place) { fail :parcel_unavailable(place) }
@@ -144,8 +157,28 @@ export fn Base.launch(edit self, order: Order) -> Size fails Refusal {
   number
 }
 
+spec fn Base.carries_out(self, order: Order, flight: Flight) -> Bool {
+  order.aircraft < @fleet.size
+    and order.clinic < @clinics.size
+    and identical(flight.pilot.model, @fleet[order.aircraft])
+    and identical(flight.delivery.clinic, @clinics[order.clinic])
+    and flight.parcel == order.parcel
+    and flight.energy == order.energy
+    and flight.cargo is :aboard
+    and flight.phase == if flight.can_afford_home(@sky, @airfield) { :outbound } else { :returning }
+}
+
 // Flies everything for this long, one second at a time.
 export fn Base.advance(edit self, seconds: Seconds) {
+  claim @sky.now == old @sky.now + seconds and @traffic.flights.size == old @traffic.flights.size
+
+  // A longer call is this one repeated.
+  claim if seconds == 1 {
+    every number, flight in @traffic.flights {
+      flight.has_flown_from((old @traffic.flights)[number], @sky, @airfield)
+    }
+  }
+
   for _ in 0..seconds {
     @sky.now += 1
     @traffic.tick(@sky, @airfield)

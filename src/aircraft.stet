@@ -39,8 +39,23 @@ pub data Pose {
 // What the autopilot would like, whether or not the aircraft can manage it.
 pub data Command { heading: F64, altitude: F64 }
 
+// One second can take an aircraft from the first pose's heading and altitude to the second's.
+pub spec fn Performance.keeps_limits(self, from: Pose, to: Pose) -> Bool {
+  from.altitude - @descent_rate <= to.altitude <= from.altitude + @climb_rate and any turn: F64 {
+    -@turn_rate <= turn <= @turn_rate
+      and identical(to.heading, (from.heading + turn).floor_mod(360.0))
+  }
+}
+
+// The same, and it moves by its airspeed along its new heading, plus the wind.
+pub spec fn Performance.can_fly(self, from: Pose, to: Pose, wind: Vector) -> Bool {
+  @keeps_limits(from, to)
+    and identical(to.position, from.position + toward(to.heading) * @airspeed + wind)
+}
+
 // Flies for one second in this wind. Nothing else moves an aircraft, so its limits always apply.
 pub fn Performance.fly(self, pose: Pose, command: Command, wind: Vector) -> Pose {
+  claim @can_fly(pose, result, wind)
   claim if pose.altitude.abs() <= 1e6 and command.altitude.abs() <= 1e6 {
     -@descent_rate - 1e-6 <= result.altitude - pose.altitude <= @climb_rate + 1e-6
   }
@@ -50,15 +65,24 @@ pub fn Performance.fly(self, pose: Pose, command: Command, wind: Vector) -> Pose
   }
 
   turn = turn_between(pose.heading, command.heading).clamp(-@turn_rate, @turn_rate)
-  climb = (command.altitude - pose.altitude).clamp(-@descent_rate, @climb_rate)
+  (lowest, highest) = (pose.altitude - @descent_rate, pose.altitude + @climb_rate)
+  altitude = command.altitude.clamp(lowest, highest)
+  if turn.is_nan() or not (lowest <= altitude <= highest) {
+    panic("headings and altitudes are numbers")
+  }
+
   heading = (pose.heading + turn).floor_mod(360.0)
+  prove -@turn_rate <= turn <= @turn_rate
   position = pose.position + toward(heading) * @airspeed + wind
-  Pose { position, altitude: pose.altitude + climb, heading }
+  Pose { position, altitude, heading }
 }
 
 // Returns the joules that it takes to fly for this long and gain this height, rounded up.
 pub fn Performance.energy_for(self, seconds: F64, climb: F64) -> Int {
+  claim if seconds == 1.0 { result >= @cruise_power }
+
   joules = seconds * F64(@cruise_power) + max(climb, 0.0) / @climb_rate * F64(@climb_power)
+  prove if seconds == 1.0 and not joules.is_nan() { joules >= F64(@cruise_power) - 0.5 }
   joules.ceil().to_int() else panic("a flight across the map takes a countable amount of energy")
 }
 

@@ -55,6 +55,8 @@ pub fn climb_out(sky: Sky, edit pilot: Pilot, approach: Approach) -> Circuit {
 
 // Flies for one second toward being caught, and returns the outcome if the attempt ends.
 pub fn Circuit.fly_to_wire(edit self, sky: Sky, airfield: Airfield, edit pilot: Pilot) -> Attempt? {
+  claim pilot.has_flown_from(old pilot, sky)
+
   match self {
     :climbing_out(approach) => self = climb_out(sky, edit pilot, approach)
     :clear => self = fly_to_gate(sky, airfield, edit pilot)

@@ -38,6 +38,8 @@ pub fn Delivery.new(base: Vector, clinic: Clinic, parachute: Parachute) -> Deliv
 // Flies for one second, and returns the outcome if a run ends. After one is called off, it goes
 // round for another.
 pub fn Delivery.fly(edit self, sky: Sky, edit pilot: Pilot) -> Pass? {
+  claim pilot.has_flown_from(old pilot, sky)
+
   run = @run else {
     @run = @line_up(sky, edit pilot)
     return none

@@ -53,8 +53,8 @@ pub type Flight {
   pub readonly cargo: Cargo = :aboard,
   pub readonly energy: Joules,
   pub readonly pilot: Pilot,
+  pub readonly delivery: Delivery,
   circuit: Circuit,
-  delivery: Delivery,
   // It has yet to get past the stack on its way out.
   is_departing: Bool = true,
 }
@@ -90,8 +90,27 @@ pub fn Flight.level(self) -> Size? {
   if @phase is :holding(level) | :approaching(level) { level } else { none }
 }
 
+// **It has kept to its aircraft's limits in the second since then, and has paid for what it flew.**
+pub spec fn Flight.has_flown_from(self, before: Flight, sky: Sky, airfield: Airfield) -> Bool {
+  (model, from, to) = (before.pilot.model, before.pilot.pose, @pilot.pose)
+  if not identical(@pilot.model, model) { return false }
+  if not before.is_airborne() {
+    return identical(to, from) and @energy == before.energy and @phase == before.phase
+  }
+
+  if @phase is :lost(:out_of_energy) { return identical(to, from) and @energy == 0 }
+  if @energy > before.energy - model.cruise_power { return false }
+  if @phase is :recovered {
+    return model.keeps_limits(from, to) and identical(to.position, airfield.station.at)
+  }
+
+  @pilot.has_flown_from(before.pilot, sky)
+}
+
 // Flies for one second, and returns what happened, if anything did.
 pub fn Flight.fly(edit self, sky: Sky, airfield: Airfield) -> Event? {
+  claim @has_flown_from(old self, sky, airfield)
+
   // A release is reported just when the parcel leaves, and the parcel never comes back aboard.
   claim (result is some(:released)) == (old @cargo is :aboard and @cargo is not :aboard)
   claim if old @cargo is not :aboard { @cargo is not :aboard }
@@ -194,6 +213,8 @@ pub fn Flight.take_slot(edit self) {
 
 // Moves the aircraft on by one second, toward whatever its phase calls for.
 fn Flight.steer(edit self, sky: Sky, airfield: Airfield) -> Outcome? {
+  claim if (old self).is_airborne() { @pilot.has_flown_from(old @pilot, sky) }
+
   if @circuit is :climbing_out(approach) {
     @circuit = circuit.climb_out(sky, edit @pilot, approach)
     return none

@@ -39,8 +39,16 @@ pub fn Pilot.is_level_at(self, altitude: F64) -> Bool {
   (@pose.altitude - altitude).abs() <= level_tolerance
 }
 
+// It has flown for just one second since then, within its limits, in the wind that really blew.
+pub spec fn Pilot.has_flown_from(self, before: Pilot, sky: Sky) -> Bool {
+  identical(@model, before.model)
+    and @model.can_fly(before.pose, @pose, sky.wind.actual(before.pose.position, sky.now))
+}
+
 // Flies to a circle over whatever hills are in the way, and then round it.
 pub fn Pilot.fly_circle(edit self, sky: Sky, circle: Circle) {
+  claim @has_flown_from(old self, sky)
+
   // The safe altitude at the centre only covers the ground under a tight circle.
   rim = circle.centre + toward(circle.centre.bearing_to(@pose.position)) * circle.radius
   anchor = if circle.radius <= sky.circle_radius() { circle.centre } else { rim }
@@ -59,6 +67,8 @@ pub fn Pilot.has_reached(self, sky: Sky, circle: Circle) -> Bool {
 
 // Closes on a line and flies along it. The caller has to know that the ground there is low enough.
 pub fn Pilot.follow(edit self, sky: Sky, line: Line, altitude: F64) {
+  claim @has_flown_from(old self, sky)
+
   @steer_along(sky, line, altitude)
   @route_by(sky, line)
 }
@@ -131,6 +141,8 @@ fn Pilot.closing_angle(self, sky: Sky, offset: F64) -> F64 {
 }
 
 fn Pilot.steer(edit self, sky: Sky, track: F64, altitude: F64) {
+  claim @has_flown_from(old self, sky)
+
   command = Command { heading: @model.heading_for(track, @felt_wind), altitude }
   @felt_wind = sky.wind.actual(@pose.position, sky.now)
   @pose = @model.fly(@pose, command, @felt_wind)

@@ -61,6 +61,22 @@ pub spec fn Traffic.outbound_can_afford_home(self, sky: Sky, airfield: Airfield)
   }
 }
 
+// The flights that couldn't afford to go on have turned back, and no other flight was touched.
+pub spec fn Traffic.has_only_turned_back_since(
+  self,
+  earlier: Traffic,
+  sky: Sky,
+  airfield: Airfield,
+) -> Bool {
+  @flights.size == earlier.flights.size and every number, before in earlier.flights {
+    if before.phase is :outbound and not before.can_afford_home(sky, airfield) {
+      identical(@flights[number], before.turned_back())
+    } else {
+      identical(@flights[number], before)
+    }
+  }
+}
+
 // The slot is free although an aircraft is waiting for it.
 pub spec fn Traffic.is_slot_wasted(self) -> Bool {
   (any flight in @flights { flight.phase is :holding(_) })
@@ -108,6 +124,10 @@ pub fn Traffic.tick(edit self, sky: Sky, airfield: Airfield) {
     }
   }
 
+  claim every number, flight in @flights {
+    flight.has_flown_from((old @flights)[number], sky, airfield)
+  }
+
   // No drone gives up a delivery that it could afford to go on with.
   claim every number, flight in @flights {
     if (old @flights)[number].phase is :outbound and flight.cargo is :aboard {
@@ -126,6 +146,14 @@ pub fn Traffic.tick(edit self, sky: Sky, airfield: Airfield) {
       if flight.phase is :approaching(_) { (old @flights)[i].phase is :approaching(_) }
     }
 
+    invariant every i, flight in @flights {
+      if i < number {
+        flight.has_flown_from((old @flights)[i], sky, airfield)
+      } else {
+        identical(flight, (old @flights)[i])
+      }
+    }
+
     @fly(sky, airfield, number)
     if @flights[number].needs_level(sky, airfield) { @stack(sky, number) }
   }
@@ -137,16 +165,7 @@ pub fn Traffic.tick(edit self, sky: Sky, airfield: Airfield) {
 // Turns back every flight that can no longer afford to go on.
 pub fn Traffic.review_energy(edit self, sky: Sky, airfield: Airfield) {
   claim @outbound_can_afford_home(sky, airfield)
-
-  // No other flight is touched.
-  claim @flights.size == old @flights.size
-  claim every number, before in old @flights {
-    if before.phase is :outbound and not before.can_afford_home(sky, airfield) {
-      identical(@flights[number], before.turned_back())
-    } else {
-      identical(@flights[number], before)
-    }
-  }
+  claim @has_only_turned_back_since(old self, sky, airfield)
 
   for number in 0..@flights.size {
     if @flights[number].review_energy(sky, airfield) is some(event) {
