@@ -191,9 +191,7 @@ export fn Base.now(self) -> Size { @sky.now }
 // Returns every flight so far, including those that have ended, in the order of their numbers.
 export fn Base.flights(self) -> List<Status> {
   claim result.size == @traffic.flights.size
-  claim every number, flight in @traffic.flights {
-    result[number].phase == flight.phase and result[number].energy == flight.energy
-  }
+  claim every number, flight in @traffic.flights { @shows(result[number], flight) }
 
   // The trainer never sees two aircraft going for the wire.
   claim every i, a in result {
@@ -205,8 +203,31 @@ export fn Base.flights(self) -> List<Status> {
   @traffic.flights.map(flight => @status(flight))
 }
 
+// The status is true of the flight in every field.
+spec fn Base.shows(self, status: Status, flight: Flight) -> Bool {
+  power = flight.pilot.model.cruise_power
+  status.parcel == flight.parcel
+    and status.phase == flight.phase
+    and identical(status.cargo, flight.cargo)
+    and identical(status.pose, flight.pilot.pose)
+    and status.energy == flight.energy
+    and status.endurance * power <= flight.energy < (status.endurance + 1) * power
+    and if flight.phase is :outbound | :returning {
+      status.energy_to_home == flight.energy_to_home(@sky, @airfield)
+    } else {
+      status.energy_to_home is none
+    }
+}
+
 // Returns the number of the flight that holds the recovery slot.
-export fn Base.slot_holder(self) -> Size? { @traffic.slot_holder() }
+export fn Base.slot_holder(self) -> Size? {
+  claim if result is some(number) { number < @traffic.flights.size }
+  claim every number, flight in @traffic.flights {
+    (result == number) == (flight.phase is :approaching(_))
+  }
+
+  @traffic.slot_holder()
+}
 
 // Returns all that has happened, oldest first, apart from the first `seen` reports.
 export fn Base.reports(self, seen: Size) -> List<Report> {

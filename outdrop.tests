@@ -66,6 +66,27 @@ test "a delivery is reported from launch to recovery" {
   expect base.reports(6).is_empty() and base.slot_holder() is none and base.now() == 1200
 }
 
+test "a status gives the endurance of the flight's own type of aircraft" {
+  var base = Base(setup_over(plain()), calm)
+  for aircraft in 0..2 {
+    _ = base.launch(order(u64(aircraft), energy: 1_200_599, aircraft: aircraft))
+  }
+
+  expect base.flights().map(flight => flight.endurance) == [2000, 1000]
+}
+
+test "a parcel that gusts carry off is reported with its distance from its own clinic" {
+  setup = setup_over(plain())
+  var base = Base(setup, blowing(20.0, 8.0, gusts: 5.0))
+  clinic = each(0..3)
+  _ = base.launch(order(1, clinic: clinic))
+  base.advance(1500)
+  :landed(landing) = base.flights()[0].cargo else panic("it was dropped")
+  expect landing.miss_distance > 1.0
+  expect landing.miss_distance.is_near(landing.spot.distance_to(setup.clinics[clinic].at), 1e-9)
+  expect base.flights_with(:parcel_landed(landing)) == [0]
+}
+
 test "a setup that can't be flown is refused" {
   good = setup_over(plain())
   stray = Station { ..home(), at: at(each(-1.0, F64.nan()), 0.0) }
@@ -163,8 +184,9 @@ test "a drone turns back in the very second that its margin goes" {
   }
 
   expect base.now() > 60 and base.margin_of(0) < 0
-  expect base.reports(1) is [Report { event: :turned_back(:joules(_)), time, .. }]
+  expect base.reports(1) is [Report { event: :turned_back(:joules(needed)), time, .. }]
     and time == base.now()
+    and base.flights()[0].energy_to_home == :joules(needed)
 }
 
 test "a margin of exactly nothing is enough to go on, and a joule less isn't" {

@@ -81,7 +81,11 @@ pub fn Flight.launch(sky: Sky, airfield: Airfield, model: Performance, load: Loa
 
 pub fn Flight.is_airborne(self) -> Bool { @phase is not (:recovered | :lost(_)) }
 
-pub fn Flight.endurance(self) -> Int { @pilot.model.endurance(@energy) }
+pub fn Flight.endurance(self) -> Int {
+  claim result == @energy / @pilot.model.cruise_power
+
+  @pilot.model.endurance(@energy)
+}
 
 pub fn Flight.brought_parcel_back(self) -> Bool { @phase is :recovered and @cargo is :aboard }
 
@@ -160,6 +164,14 @@ pub fn Flight.let_parcel_fall(edit self, sky: Sky) -> Event? {
   claim (@cargo is :aboard) == (old @cargo is :aboard) and result is not some(:released)
   claim @phase == old @phase and @parcel == old @parcel
 
+  // A landing is reported just when it happens, with its true distance from the clinic.
+  claim if old @cargo is not :landed(_) and @cargo is :landed(landing) {
+    identical(result, some(:parcel_landed(landing)))
+      and identical(landing.miss_distance, landing.spot.distance_to(@delivery.clinic.at))
+  } else {
+    result is none
+  }
+
   if edit @cargo is :falling(parcel) {
     spot = try @delivery.parachute.fall(sky, edit parcel)
     landing = Landing { spot, miss_distance: spot.distance_to(@delivery.clinic.at) }
@@ -185,6 +197,7 @@ pub fn Flight.review_energy(edit self, sky: Sky, airfield: Airfield) -> Event? {
   spec must_turn = old @phase is :outbound and not (old self).can_afford_home(sky, airfield)
 
   claim (result is some(:turned_back(_))) == must_turn and (result is none) == not must_turn
+  claim if result is some(:turned_back(given)) { given == (old self).energy_to_home(sky, airfield) }
   claim identical(self, if must_turn { (old self).turned_back() } else { old self })
 
   if @phase is not :outbound { return none }
