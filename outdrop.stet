@@ -99,6 +99,8 @@ pub type Base {
   claim @traffic.outbound_can_afford_home(@sky, @airfield)
   // **No aircraft is kept waiting while the slot is free.**
   claim not @traffic.is_slot_wasted()
+  // A report is never changed or removed, so the trainer can count those that it has seen.
+  claim every method { @traffic.has_kept_reports_of(old @traffic) }
 
 export fn Base.new(take setup: Setup, weather: Weather) -> Base fails BadSetup {
   Setup { terrain, clearance, station, clinics, fleet, parachute } = take setup

@@ -87,6 +87,22 @@ test "a parcel that gusts carry off is reported with its distance from its own c
   expect base.flights_with(:parcel_landed(landing)) == [0]
 }
 
+test "a drop that's called off is reported, once for each pass" {
+  var base = Base(setup_over(plain()), blowing(0.0, 8.0))
+  _ = base.launch(order(1))
+  for (passes, wind_from) in [(1, 180.0), (2, 0.0)] {
+    // The wind swings just before the drop, which leaves the run on the wrong side of the clinic.
+    base.advance_until(now => now.flights()[0].pose.position.east < 8500.0)
+    base.advance_until(now => now.flights()[0].pose.position.east > 8800.0)
+    base.set_weather(blowing(wind_from, 8.0))
+    base.advance(20)
+    expect base.flights_with(:drop_called_off).size == passes
+  }
+
+  base.advance(200)
+  expect base.events_of(0)[..4] == [:launched, :drop_called_off, :drop_called_off, :released]
+}
+
 test "a setup that can't be flown is refused" {
   good = setup_over(plain())
   stray = Station { ..home(), at: at(each(-1.0, F64.nan()), 0.0) }
@@ -348,12 +364,13 @@ type Action =
 // Advances by a second, and checks what the trainer sees of it. Parcel n flies in the fleet's type
 // n, counting round.
 fn Base.advance_checked(edit self) {
-  before = @flights()
+  (before, seen) = (@flights(), @traffic.reports.size)
   @advance(1)
   after = @flights()
   for number, was in before {
     model = @fleet[Int(u64(was.parcel)) % @fleet.size]
     @expect_flown_within_limits(model, was, after[number])
+    @expect_changes_reported(number, was, after[number], @reports(seen))
   }
 }
 
@@ -384,6 +401,40 @@ fn Base.expect_flown_within_limits(self, model: Performance, was: Status, now: S
   } else {
     expect now.pose.position.distance_to(to) < 1e-6
   }
+}
+
+// Replays a second's reports on a flight's old status, which has to lead to its new one.
+fn Base.expect_changes_reported(self, number: Size, was: Status, now: Status, reports: [Report]) {
+  var phase = was.phase, is_aboard = was.cargo is :aboard, is_down = was.cargo is :landed(_)
+  for report in reports {
+    if report.flight != number { continue }
+
+    // A parcel falls before its aircraft flies.
+    then = if report.event is :parcel_landed(_) { was } else { now }
+    expect (report.time, report.parcel) == (@now(), now.parcel)
+    expect (report.position, report.energy) == (then.pose.position, then.energy)
+
+    match (report.event, phase) {
+      (:released, :outbound) => (phase, is_aboard) = (:returning, false)
+      (:drop_called_off, :outbound) => {}
+      (:parcel_landed(landing), _) => {
+        expect not is_down and now.cargo == :landed(landing)
+        is_down = true
+      }
+      (:turned_back(estimate), :outbound) => {
+        expect now.energy_to_home == estimate
+        phase = :returning
+      }
+      (:joined_stack(level), :returning) => phase = :holding(level)
+      (:given_slot, :holding(level)) => phase = :approaching(level)
+      (:missed_recovery(_), :approaching(level)) => phase = :holding(level)
+      (:recovered, :approaching(_)) => phase = :recovered
+      (:lost(why), :outbound | :returning | :holding(_) | :approaching(_)) => phase = :lost(why)
+      else => panic("{report.event} can't happen to a flight that's {phase}")
+    }
+  }
+
+  expect (phase, is_aboard, is_down) == (now.phase, now.cargo is :aboard, now.cargo is :landed(_))
 }
 
 fn Base.finish_checked(edit self) {

@@ -77,6 +77,12 @@ pub spec fn Traffic.has_only_turned_back_since(
   }
 }
 
+// Reports are only ever added.
+pub spec fn Traffic.has_kept_reports_of(self, earlier: Traffic) -> Bool {
+  @reports.size >= earlier.reports.size
+    and every i, report in earlier.reports { identical(@reports[i], report) }
+}
+
 // The slot is free although an aircraft is waiting for it.
 pub spec fn Traffic.is_slot_wasted(self) -> Bool {
   (any flight in @flights { flight.phase is :holding(_) })
@@ -115,6 +121,8 @@ pub fn Traffic.add(edit self, sky: Sky, take flight: Flight) -> Size {
 // Flies everything through the second that ends at `sky.now`.
 pub fn Traffic.tick(edit self, sky: Sky, airfield: Airfield) {
   claim @outbound_can_afford_home(sky, airfield) and not @is_slot_wasted()
+
+  claim @has_kept_reports_of(old self)
 
   // Whoever gains the slot has no more endurance than anyone who's left waiting.
   claim @flights.size == old @flights.size
@@ -166,6 +174,7 @@ pub fn Traffic.tick(edit self, sky: Sky, airfield: Airfield) {
 pub fn Traffic.review_energy(edit self, sky: Sky, airfield: Airfield) {
   claim @outbound_can_afford_home(sky, airfield)
   claim @has_only_turned_back_since(old self, sky, airfield)
+  claim @has_kept_reports_of(old self)
 
   for number in 0..@flights.size {
     if @flights[number].review_energy(sky, airfield) is some(event) {
@@ -182,12 +191,35 @@ pub fn Traffic.slot_holder(self) -> Size? {
 fn Traffic.fly(edit self, sky: Sky, airfield: Airfield, number: Size) {
   require number < @flights.size
 
+  // All that happens to the flight is reported, in order, and nothing else is.
+  claim @has_kept_reports_of(old self)
+  claim match events_of_second(sky, airfield, (old @flights)[number]) {
+    (none, none) => @reports.size == old @reports.size
+    (some(event), none) | (none, some(event)) => @has_added(old self, number, [event])
+    (some(landing), some(event)) => @has_added(old self, number, [landing, event])
+  }
+
   edit flight = @flights[number]
   if flight.let_parcel_fall(sky) is some(event) {
     @reports.push(report(sky, number, flight, event))
   }
 
   if flight.fly(sky, airfield) is some(event) { @reports.push(report(sky, number, flight, event)) }
+}
+
+// Returns what the coming second holds for a flight's parcel, and for its aircraft. It's for
+// claims.
+fn events_of_second(sky: Sky, airfield: Airfield, flight: Flight) -> (Event?, Event?) {
+  var trial = copy flight
+  (trial.let_parcel_fall(sky), trial.fly(sky, airfield))
+}
+
+// The new reports are of just these events, which happened to this flight.
+spec fn Traffic.has_added(self, earlier: Traffic, number: Size, events: [Event]) -> Bool {
+  first = earlier.reports.size
+  @reports.size == first + events.size and every i, event in events {
+    @reports[first + i].flight == number and identical(@reports[first + i].event, event)
+  }
 }
 
 // Gives a flight the lowest level that's free.
