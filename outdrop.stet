@@ -174,6 +174,8 @@ spec fn Base.carries_out(self, order: Order, flight: Flight) -> Bool {
 export fn Base.advance(edit self, seconds: Seconds) {
   claim @sky.now == old @sky.now + seconds and @traffic.flights.size == old @traffic.flights.size
 
+  claim @traffic.has_left_slot_with_holder_of(old @traffic)
+
   // A longer call is this one repeated.
   claim if seconds == 1 {
     every number, flight in @traffic.flights {

@@ -160,6 +160,17 @@ test "a later arrival with less endurance goes next, but doesn't take the slot a
   expect base.flights_with(:given_slot) == [0, 2, 1]
 }
 
+test "the slot passes on in the second that its holder is lost" {
+  var base = Base(setup_over(plain()), calm)
+  for parcel in 0..2 {
+    _ = base.launch(order(u64(parcel), energy: 60_000 + parcel * 200_000))
+  }
+
+  base.advance_until(now => now.slot_holder() == 0)
+  base.advance_until(now => now.slot_holder() != 0)
+  expect base.slot_holder() == 1 and base.flights()[0].phase == :lost(:out_of_energy)
+}
+
 test "a level is used again once its aircraft has been recovered" {
   var base = Base(setup_over(plain()), calm)
   _ = base.launch(order(0))

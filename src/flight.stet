@@ -125,6 +125,17 @@ pub fn Flight.fly(edit self, sky: Sky, airfield: Airfield) -> Event? {
   claim if not (old self).is_airborne() { identical(self, old self) }
   claim @parcel == old @parcel
 
+  // It gives up the slot only by being caught, missing or being lost, and says which.
+  claim if old @phase is :approaching(level) {
+    match result {
+      none => @phase == :approaching(level)
+      some(:recovered) => @phase is :recovered and old @circuit is :on_final(_)
+      some(:missed_recovery(_)) => @phase == :holding(level) and old @circuit is :on_final(_)
+      some(:lost(why)) => @phase == :lost(why)
+      else => false
+    }
+  }
+
   // Flying alone never makes it give up on its parcel.
   claim if old @phase is :outbound and @cargo is :aboard { @phase is :outbound | :lost(_) }
 

@@ -83,6 +83,19 @@ pub spec fn Traffic.has_kept_reports_of(self, earlier: Traffic) -> Bool {
     and every i, report in earlier.reports { identical(@reports[i], report) }
 }
 
+// **Whoever held the slot then still holds it, unless it was caught, missed or was lost since.**
+pub spec fn Traffic.has_left_slot_with_holder_of(self, earlier: Traffic) -> Bool {
+  @flights.size == earlier.flights.size and every number, before in earlier.flights {
+    if before.phase is :approaching(_) {
+      @flights[number].phase == before.phase or any i, report in @reports {
+        i >= earlier.reports.size
+          and report.flight == number
+          and report.event is :recovered | :missed_recovery(_) | :lost(_)
+      }
+    }
+  }
+}
+
 // The slot is free although an aircraft is waiting for it.
 pub spec fn Traffic.is_slot_wasted(self) -> Bool {
   (any flight in @flights { flight.phase is :holding(_) })
@@ -123,6 +136,7 @@ pub fn Traffic.tick(edit self, sky: Sky, airfield: Airfield) {
   claim @outbound_can_afford_home(sky, airfield) and not @is_slot_wasted()
 
   claim @has_kept_reports_of(old self)
+  claim @has_left_slot_with_holder_of(old self)
 
   // Whoever gains the slot has no more endurance than anyone who's left waiting.
   claim @flights.size == old @flights.size
@@ -134,6 +148,13 @@ pub fn Traffic.tick(edit self, sky: Sky, airfield: Airfield) {
 
   claim every number, flight in @flights {
     flight.has_flown_from((old @flights)[number], sky, airfield)
+  }
+
+  // That goes for one that has just missed, too, which may be given the slot straight back.
+  claim every i, report in @reports {
+    if i >= old @reports.size and report.event is :given_slot {
+      report.flight < @flights.size and @is_most_urgent(@flights[report.flight])
+    }
   }
 
   // No drone gives up a delivery that it could afford to go on with.
@@ -160,6 +181,11 @@ pub fn Traffic.tick(edit self, sky: Sky, airfield: Airfield) {
       } else {
         identical(flight, (old @flights)[i])
       }
+    }
+
+    invariant @has_kept_reports_of(old self) and @has_left_slot_with_holder_of(old self)
+    invariant every i, report in @reports {
+      i < old @reports.size or report.event is not :given_slot
     }
 
     @fly(sky, airfield, number)
