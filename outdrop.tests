@@ -408,7 +408,10 @@ fn Base.expect_flown_within_limits(self, model: Performance, was: Status, now: S
   if now.phase is :recovered {
     station = @airfield.station
     expect now.pose.position == station.at
-    expect station.at.nearest_between(from, to).distance_to(station.at) <= station.catch_radius
+    sideways = station.at.nearest_between(from, to).distance_to(station.at)
+    upward = now.pose.altitude - @sky.airspace.ground.height(station.at) - station.wire_height
+    expect sideways.hypot(upward) <= station.catch_radius
+    expect from.distance_to(to) <= station.max_catch_speed + 1e-6
   } else {
     expect now.pose.position.distance_to(to) < 1e-6
   }

@@ -1,4 +1,4 @@
-import ./samples { blowing, calm, glider, hills, home, plain, sky_over }
+import ./samples { at, blowing, calm, glider, hills, home, plain, sky_over }
 import ./vector { Bearing }
 import ./weather { Wind }
 
@@ -60,4 +60,29 @@ test "a squall across the final approach makes it break off and climb" {
   expect lap.attempt() == :missed(:blown_off_course)
   lap.sky.wind = Wind(calm)
   expect lap.attempt() == :caught
+}
+
+// Returns what comes of crossing the wire this many metres to its left, and above it.
+fn crossing(left: F64, above: F64) -> Attempt? {
+  // This aircraft can make up no more than 0.5 m of height in its last second.
+  stiff = Performance { ..glider, climb_rate: 0.5, descent_rate: 0.5, turn_rate: 3.0 }
+  var lap = Lap(sky_over(plain(), calm))
+  lap.circuit = :on_final(lap.airfield.approach_in_use(lap.sky))
+  altitude = 1510.0 + above + above.clamp(-0.5, 0.5)
+  pose = Pose { position: home().at + at(-0.1, left), altitude, heading: 90.0 }
+  lap.pilot = Pilot(lap.sky, stiff, pose)
+  lap.step()
+}
+
+test crossing {
+  0.0, 0.0  => :caught
+  0.0, 2.9  => :caught
+  0.0, -2.9 => :caught
+  2.9, 0.0  => :caught
+  -2.0, 2.0 => :caught
+  0.0, 3.1  => :missed(:off_target)
+  0.0, -3.1 => :missed(:off_target)
+  3.1, 0.0  => :missed(:off_target)
+  -3.1, 0.0 => :missed(:off_target)
+  2.2, 2.2  => :missed(:off_target)
 }

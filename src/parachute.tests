@@ -20,6 +20,21 @@ test "a parcel drifts downwind for as long as it falls" {
     < 1e-6
 }
 
+test "gusts carry a parcel as they blow, but aren't foreseen" {
+  var sky = sky_over(plain(), blowing(270.0, 10.0, gusts: 6.0))
+  start = Falling { position: at(900.0, 900.0), altitude: 1570.0 }
+  var parcel = copy start
+  for second in 0..9 {
+    sky.now = second
+    expected = parcel.position + sky.wind.actual(parcel.position, second)
+    expect paper_chute.fall(sky, edit parcel) is none
+    expect parcel.position.distance_to(expected) < 1e-9
+  }
+
+  expect parcel.position.distance_to(at(990.0, 900.0)) > 5.0
+  expect paper_chute.expected_landing(sky, start).distance_to(at(1000.0, 900.0)) < 1e-6
+}
+
 test "rising ground cuts the drift short" {
   sky = sky_over(map_of(place => place.east * 0.3), blowing(270.0, 10.0))
   start = Falling { position: at(0.0, 900.0), altitude: 105.0 }

@@ -46,6 +46,11 @@ const max_slope = 0.1
 // The length of the level part, in turning rooms, in which an aircraft settles onto the line.
 const lead_in = 1.5
 
+spec fn can_keep_to(model: Performance, slope: F64) -> Bool {
+  rate = slope * model.airspeed * 1.4
+  rate <= model.descent_rate and rate <= model.climb_rate
+}
+
 // Returns the approach on this bearing, or none if the ground is in the way on either side.
 pub fn Approach.of(
   airspace: Airspace,
@@ -53,8 +58,16 @@ pub fn Approach.of(
   station: Station,
   bearing: Bearing,
 ) -> Approach? {
+  // Every aircraft can keep to the slope both ways, even in a tailwind of 40% of its airspeed.
+  claim if result is some(approach) {
+    every model in fleet { can_keep_to(model, approach.slope) }
+  }
+
   var slope = max_slope
-  for model in fleet {
+  for index, model in fleet {
+    invariant 0.0 <= slope <= max_slope
+      and every seen in fleet[..index] { can_keep_to(seen, slope) }
+
     slope = min(slope, slope_share * min(model.climb_rate, model.descent_rate) / model.airspeed)
   }
 

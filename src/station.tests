@@ -14,6 +14,15 @@ test "over a plain the path glides down to the wire from the first waypoint that
   expect approach.altitude_at(home().at + at(20.0, 0.0)) == 1510.0
 }
 
+test "the slope suits the aircraft that's slowest to climb or to descend" {
+  poor =
+    each(Performance { ..glider, descent_rate: 1.0 }, Performance { ..glider, climb_rate: 1.0 })
+  fleet = each([poor, glider], [glider, poor])
+  approach =
+    Approach.of(Airspace(plain(), 60.0, fleet), fleet, home(), 90.0) else panic("it's a plain")
+  expect approach.altitude_at(home().at - at(400.0, 0.0)).is_near(1510.0 + 10.0, 1e-6)
+}
+
 test "the funnel narrows toward the wire, and ends at the gate" {
   approach = approach_over(plain(), 90.0) else panic("nothing is in the way")
   expect approach.covers(home().at + at(-600.0, 40.0))
