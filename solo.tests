@@ -4,7 +4,9 @@ import ./outdrop { Base, Order, Setup, Status }
 import ./src/aircraft { Airspeed, Joules, Performance, TurnRate, VerticalRate }
 import ./src/delivery { Clinic }
 import ./src/flight { ParcelId }
-import ./src/samples { at, blowing, calm, glider, hills, home, needles, paper_chute, plain, ridge }
+import ./src/samples {
+  at, blowing, calm, glider, hills, home, map_of, needles, paper_chute, plain, ridge,
+}
 import ./src/station { Station }
 import ./src/terrain { Terrain }
 import ./src/vector { Bearing, Vector }
@@ -136,6 +138,31 @@ test "a wire that takes just the airspeed catches a drone at once in still air" 
   station = Station { ..home(), bearings: [F64(each(0..36)) * 10.0], max_catch_speed: 28.0 }
   setup = setup_for(glider, plain(), at(5000.0, 4000.0))
   expect_home_with_reserve(Setup { ..setup, station }, calm)
+}
+
+test "it's the wind at the station that picks the bearing, and decides whether the wire can be used" {
+  // There's a headwind for landing eastward at the station, and a tailwind everywhere else.
+  readings = [(home().at, 90.0), (at(0.0, 0.0), 270.0), (at(9000.0, 7000.0), 270.0)].map(
+    ((place, from)) => { WindReading { at: place, from, speed: 12.0 } }
+  )
+
+  station = Station { ..home(), bearings: if each(false, true) { [90.0] } else { [270.0, 90.0] } }
+  setup = Setup { ..setup_for(glider, plain(), at(9000.0, 7000.0)), station }
+  flight = fly_to_the_end(setup, Weather { readings, gusts: 0.0 }, 3_000_000)
+  expect flight.phase == :recovered and flight.cargo is :landed(_)
+  expect flight.pose.heading.is_near(90.0, 10.0)
+}
+
+test "a drone that turns back had no more than four laps of a circle to spare" {
+  valley = map_of(place => if (place.north - 2830.0).abs() < 300.0 { 1500.0 } else { 2100.0 })
+  setup = setup_for(glider, if each(false, true) { valley } else { plain() }, at(12_000.0, 2830.0))
+  some(:joules(to_home)) =
+    launched(setup, calm, 0).flights()[0].energy_to_home else panic("it's calm")
+  flight = fly_to_the_end(setup, calm, to_home + glider.reserve + each(0, 20_000, 60_000))
+  expect flight.phase == :recovered and flight.cargo is :aboard
+
+  // A lap takes 45 s.
+  expect 0 <= flight.energy - glider.reserve <= 4 * 45 * glider.cruise_power
 }
 
 // It takes half a minute, and a lot of energy, to regain the height that this loses in a second.

@@ -12,6 +12,13 @@ fn joules_from(sky: Sky, east: F64) -> Int {
   joules
 }
 
+test "in still air over a plain, the estimate is the sum of its parts and no more" {
+  // The gate is 1,403.7 m out, the stack's floor is at 1,600.2 m, and a circle's radius is 200.5 m.
+  metres = 8170.0 + 2.0 * 1403.7 + 3.0 * tau * 200.5
+  joules = (metres / 28.0 + 4.0 / 3.0) * 600.0 + (40.2 + 4.0) / 3.0 * 900.0
+  expect F64(joules_from(sky_over(plain(), calm), 11_000.0)).is_near(joules, 30.0)
+}
+
 test "each extra metre costs what it takes to fly it against the wind" {
   (weather, seconds) = each((calm, 100), (blowing(270.0, 14.0), 200), (blowing(90.0, 12.0), 70))
   sky = sky_over(plain(), weather)
