@@ -20,3 +20,8 @@ test "waypoints stay put as an aircraft approaches" {
   expect airspace.waypoints(at(0.0, 450.0), at(0.0, 1000.0)) == early[2..]
   expect airspace.waypoints(at(0.0, 1000.0), at(0.0, 1000.0)).is_empty()
 }
+
+test "an aircraft may dip into half of the clearance, and no further" {
+  airspace = Airspace(plain(), 60.0, [glider])
+  expect airspace.is_high_enough(1530.0, 1560.0) and not airspace.is_high_enough(1529.9, 1560.0)
+}

@@ -40,6 +40,11 @@ pub fn Delivery.new(base: Vector, clinic: Clinic, parachute: Parachute) -> Deliv
 pub fn Delivery.fly(edit self, sky: Sky, edit pilot: Pilot) -> Pass? {
   claim pilot.has_flown_from(old pilot, sky)
 
+  // It only lets go of a parcel that the steady wind would land in the zone.
+  claim if result is some(:release(parcel)) {
+    @parachute.expected_landing(sky, parcel).distance_to(@clinic.at) <= @clinic.zone_radius
+  }
+
   run = @run else {
     @run = @line_up(sky, edit pilot)
     return none

@@ -115,6 +115,12 @@ pub spec fn Flight.has_flown_from(self, before: Flight, sky: Sky, airfield: Airf
 pub fn Flight.fly(edit self, sky: Sky, airfield: Airfield) -> Event? {
   claim @has_flown_from(old self, sky, airfield)
 
+  // It's lost to the ground just when it meets it.
+  claim if (old self).is_airborne() and @phase is not (:recovered | :lost(:out_of_energy)) {
+    (@phase is :lost(:hit_ground))
+      == (@pilot.pose.altitude <= sky.airspace.ground.height(@pilot.pose.position))
+  }
+
   // A release is reported just when the parcel leaves, and the parcel never comes back aboard.
   claim (result is some(:released)) == (old @cargo is :aboard and @cargo is not :aboard)
   claim if old @cargo is not :aboard { @cargo is not :aboard }

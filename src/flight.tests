@@ -54,6 +54,14 @@ test "it's lost when its battery runs out, and then stays put" {
   expect solo.flight == before
 }
 
+test "a parcel still lands after its aircraft is lost" {
+  var solo = Solo(sky_over(plain(), calm), at(9000.0, 2830.0), 3_000_000)
+  while solo.events.is_empty() { solo.step() }
+  solo.flight.energy = 0
+  for _ in 0..20 { solo.step() }
+  expect solo.events is [:released, :lost(:out_of_energy), :parcel_landed(_)]
+}
+
 test "a gale blows it into the ridge" {
   var solo = Solo(sky_over(ridge(), calm), at(2830.0, 9000.0), 3_000_000)
   for _ in 0..100 { solo.step() }

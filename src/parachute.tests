@@ -1,4 +1,5 @@
 import ./samples { at, blowing, calm, map_of, paper_chute, plain, sky_over }
+import ./weather { Weather, WindReading }
 
 fn landing_spot(sky: Sky, start: Falling) -> Vector {
   var parcel = start
@@ -18,6 +19,21 @@ test "a parcel drifts downwind for as long as it falls" {
   expect landing_spot(sky, start).distance_to(at(1000.0, 900.0)) < 1e-6
   expect paper_chute.opening_point(sky, at(1000.0, 900.0), 1573.5).distance_to(start.position)
     < 1e-6
+}
+
+test "the opening point allows for a wind that changes on the way down" {
+  target = at(3000.0, 900.0)
+  readings = [
+    WindReading { at: target, from: 270.0, speed: 10.0 },
+    WindReading { at: at(2000.0, 900.0), from: 200.0, speed: 4.0 },
+  ]
+
+  sky = sky_over(plain(), Weather { readings, gusts: 0.0 })
+  start = Falling { position: paper_chute.opening_point(sky, target, 2200.0), altitude: 2200.0 }
+
+  // Going backward samples each second's wind at its other end, which costs about a second of the
+  // difference between the two winds. That's of a drift of some 700 m.
+  expect landing_spot(sky, start).distance_to(target) < 15.0
 }
 
 test "gusts carry a parcel as they blow, but aren't foreseen" {

@@ -122,21 +122,26 @@ fn slope_length(airspace: Airspace, station: Station, line: Line, slope: F64) ->
   // The ground has to stay below the path by half of the wire's height.
   ceiling = wire_altitude - station.wire_height / 2.0
   is_clear = spaced(0.0, length, airspace.ground).all(distance => {
-    highest_across_funnel(airspace.ground, line, distance) <= ceiling + slope * distance
+    places_across_funnel(airspace.ground, line, distance).all(place => {
+      airspace.ground.height(place) <= ceiling + slope * line.progress(place)
+    })
   })
 
   if is_clear { length } else { none }
 }
 
-fn highest_across_funnel(ground: Terrain, line: Line, distance: F64) -> F64 {
+// Returns the places to check at this distance from the wire. The tip of a spike can fall between
+// evenly spaced ones, so they include the map's own points in the funnel.
+fn places_across_funnel(ground: Terrain, line: Line, distance: F64) -> List<Vector> {
   across = Line { through: line.at(distance), bearing: line.bearing + 90.0 }
   half_width = funnel_half_width(distance)
-  var highest = ground.height(across.through)
-  for offset in spaced(-half_width, half_width, ground) {
-    highest = max(highest, ground.height(across.at(offset)))
-  }
+  even = spaced(-half_width, half_width, ground).map(offset => across.at(offset)) + [across.through]
+  tips = even.map(place => ground.nearest_point(place)).filter(point => {
+    progress = line.progress(point)
+    progress >= 0.0 and line.offset(point).abs() <= funnel_half_width(progress)
+  })
 
-  highest
+  even + tips
 }
 
 // Returns numbers from `low` to `high`, close enough together to show the shape of the ground.

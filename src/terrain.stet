@@ -39,6 +39,12 @@ pub fn Terrain.height(self, place: Vector) -> F64 {
   mix(south, north, northward)
 }
 
+// Returns the nearest place at which the grid has a point, or would if it went on past its edge.
+pub fn Terrain.nearest_point(self, place: Vector) -> Vector {
+  Vector { east: (place.east / @spacing).round(), north: (place.north / @spacing).round() }
+    * @spacing
+}
+
 // Returns a terrain that's everywhere at least as high as all the ground within `reach` metres.
 pub fn Terrain.highest_within(self, reach: F64) -> Terrain {
   points = (reach / @spacing).ceil().to_int_clamped(0, max(@columns, @rows))
