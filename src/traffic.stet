@@ -108,6 +108,14 @@ spec fn Traffic.is_most_urgent(self, flight: Flight) -> Bool {
   }
 }
 
+spec fn Traffic.has_given_slot_fairly(self, since: Int) -> Bool {
+  every i, report in @reports {
+    if i >= since and report.event is :given_slot {
+      report.flight < @flights.size and @is_most_urgent(@flights[report.flight])
+    }
+  }
+}
+
 // Why a parcel isn't at the base to be loaded.
 pub type Whereabouts = in_flight | dropped | lost
 
@@ -138,24 +146,20 @@ pub fn Traffic.tick(edit self, sky: Sky, airfield: Airfield) {
   claim @has_kept_reports_of(old self)
   claim @has_left_slot_with_holder_of(old self)
 
-  // Whoever gains the slot has no more endurance than anyone who's left waiting.
   claim @flights.size == old @flights.size
+  claim every number, flight in @flights {
+    flight.has_flown_from((old @flights)[number], sky, airfield)
+  }
+
+  // Whoever gains the slot has no more endurance than anyone who's left waiting.
   claim every number, flight in @flights {
     if flight.phase is :approaching(_) and (old @flights)[number].phase is not :approaching(_) {
       @is_most_urgent(flight)
     }
   }
 
-  claim every number, flight in @flights {
-    flight.has_flown_from((old @flights)[number], sky, airfield)
-  }
-
   // That goes for one that has just missed, too, which may be given the slot straight back.
-  claim every i, report in @reports {
-    if i >= old @reports.size and report.event is :given_slot {
-      report.flight < @flights.size and @is_most_urgent(@flights[report.flight])
-    }
-  }
+  claim @has_given_slot_fairly(since: old @reports.size)
 
   // No drone gives up a delivery that it could afford to go on with.
   claim every number, flight in @flights {
@@ -193,6 +197,9 @@ pub fn Traffic.tick(edit self, sky: Sky, airfield: Airfield) {
   }
 
   @review_energy(sky, airfield)
+
+  // Only the offer gives anyone the slot. Saying so keeps the proof quick.
+  prove every i, report in @reports { i < old @reports.size or report.event is not :given_slot }
   @offer_slot(sky)
 }
 
@@ -201,6 +208,7 @@ pub fn Traffic.review_energy(edit self, sky: Sky, airfield: Airfield) {
   claim @outbound_can_afford_home(sky, airfield)
   claim @has_only_turned_back_since(old self, sky, airfield)
   claim @has_kept_reports_of(old self)
+  claim every i, report in @reports { i < old @reports.size or report.event is :turned_back(_) }
 
   for number in 0..@flights.size {
     if @flights[number].review_energy(sky, airfield) is some(event) {
@@ -216,6 +224,12 @@ pub fn Traffic.slot_holder(self) -> Size? {
 
 fn Traffic.fly(edit self, sky: Sky, airfield: Airfield, number: Size) {
   require number < @flights.size
+
+  // It flies just this flight, which never gives up its parcel here.
+  claim every i, before in old @flights { i == number or identical(@flights[i], before) }
+  claim if (old @flights)[number].phase is :outbound and @flights[number].cargo is :aboard {
+    @flights[number].phase is :outbound | :lost(_)
+  }
 
   // All that happens to the flight is reported, in order, and nothing else is.
   claim @has_kept_reports_of(old self)
@@ -259,6 +273,7 @@ fn Traffic.stack(edit self, sky: Sky, number: Size) {
 }
 
 fn Traffic.offer_slot(edit self, sky: Sky) {
+  claim @has_kept_reports_of(old self) and @has_given_slot_fairly(since: old @reports.size)
   claim if (old self).slot_holder() is not none { identical(self, old self) }
   claim if (old self).slot_holder() is none and @slot_holder() is some(number) {
     @is_most_urgent(@flights[number])
