@@ -14,7 +14,7 @@ It prints the log of eight deliveries in a building storm, which not every aircr
     11:07  flight 2   420 Wh  parcel landed 25 m from the clinic
     11:23  flight 1   379 Wh  TURNED BACK, needing 229 Wh to get home
     ...
-    33:42  flight 1   111 Wh  MISSED the wire (OffTarget)
+    33:42  flight 1   112 Wh  MISSED the wire (OffTarget)
 
 ## Use it
 
@@ -73,21 +73,44 @@ the exercise as it was. NOTES.md has the rules of flight, and what isn't modelle
 - A drone turns back as soon as its estimate for getting home would eat into its reserve, whether
   after a second of flight, a change of weather or a launch. It never turns back otherwise. That the
   estimate is a good one is only tested.
-- At most one aircraft holds the recovery slot, and the slot is never left free while an aircraft
-  waits in the stack. Whoever is given it has no more endurance than anyone left waiting.
+- At most one aircraft holds the recovery slot, and `slot_holder` names it. It keeps the slot until
+  it's reported as caught, missed or lost. The slot is never left free while an aircraft waits in the
+  stack, and whoever is given it has no more endurance than anyone left waiting.
 - No parcel is reported as released twice, and a released parcel never comes back aboard. A launch
   is refused only for an unknown clinic or aircraft, or for a parcel that flew and wasn't brought
-  back, and a refusal changes nothing.
+  back, and a refusal changes nothing. Otherwise it adds just the flight that was ordered.
 - No two aircraft are given the same level of the stack.
-- One step of an aircraft's motion stays within its rates of climb and descent.
+- In `advance(1)`, every aircraft keeps to its rates of turn, climb and descent, even as it's caught.
+  It moves by its airspeed plus the wind, or stops at the station if it's caught. It pays at least
+  its cruise power, or else is lost where it was. A launch or a change of weather moves nothing.
+  That a longer `advance` is the same as single seconds is only tested.
+- An aircraft that ends a second at or below the ground is lost, unless the wire caught it first.
+- Every field of a status is the flight's own, and its endurance is the whole seconds that its energy
+  would last.
+- Reports are only ever added, and all that a flight or its parcel does in a second of flying is
+  passed on to them. A turnback's event has the estimate that caused it, and a landing's has its
+  distance from the clinic.
+- A parcel is only let go if the drone's forecast puts it in the clinic's zone. That the forecast is
+  right is only tested.
+- The glide and the climb-out are laid out at a slope that every type in the fleet can keep to.
 - No index or sum goes out of range. Two counters and a few assumptions, such as that a distance is
-  finite, are left to be checked as the library runs.
+  finite or a heading is a number, are left to be checked as the library runs.
+
+The proofs take the wind, the ground's height and the geometry as they're computed. Those are only
+tested.
 
 ## What's only tested
 
-All of the flying: the limit on turning, the energy used, clearing the hills, where parcels land,
-catches and misses, and keeping traffic out of occupied holding circles. So is the promise that a
-drone that's alone in a steady wind comes home with its reserve. Weather that worsens after it has
-turned back, or a long queue, can still bring it down.
+Where the autopilot steers: clearing the hills, where parcels land, which attempts are caught, when a
+drop is called off, and keeping traffic out of occupied holding circles. So are the energy that a
+climb takes, which setups are refused, and a report's time, position and energy. Generated exercises
+check every second's motion, and replay its reports against the statuses.
+
+That a drone that's alone comes home with its reserve is tested in solo.tests, for generated aircraft
+in winds that differ from place to place, on the batteries that leave the least to spare. It's
+promised only in the steady weather that rule 7 of NOTES.md describes, and beside a sheer peak it's
+known to fall short now and then. A tailwind that leaves a drone too fast for the wire turns it back
+with `NoWayHome`, and it's lost unless the wind changes. Gusts, weather that worsens after it has
+turned back, or a long queue can bring it down too.
 
 The Rust caller has tests of its own, in hosts/rust/tests.
