@@ -140,7 +140,7 @@ test "a wire that takes just the airspeed catches a drone at once in still air" 
   expect_home_with_reserve(Setup { ..setup, station }, calm)
 }
 
-test "it's the wind at the station that picks the bearing, and decides whether the wire can be used" {
+test "the wind at the station picks the bearing, and decides whether the wire can be used" {
   // There's a headwind for landing eastward at the station, and a tailwind everywhere else.
   readings = [(home().at, 90.0), (at(0.0, 0.0), 270.0), (at(9000.0, 7000.0), 270.0)].map(
     ((place, from)) => { WindReading { at: place, from, speed: 12.0 } }
