@@ -195,3 +195,11 @@ test "a peak that comes onto the way home all at once costs about a minute of th
     expect flight.phase == :recovered and flight.energy >= glider.reserve - 70 * glider.cruise_power
   }
 }
+
+test "a climb-out in a tailwind clears an escarpment that the setup allowed" {
+  escarpment = map_of(place => if place.east >= 5400.0 { 1690.0 } else { 1500.0 })
+  setup = setup_for(Performance { ..glider, turn_rate: 10.0 }, escarpment, at(9000.0, 2830.0))
+  station = Station { ..home(), bearings: [90.0], max_catch_speed: 40.0 }
+  flight = fly_to_the_end(Setup { ..setup, station }, blowing(270.0, 11.0), 3_000_000)
+  expect flight.phase == :recovered
+}
