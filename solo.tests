@@ -203,3 +203,47 @@ test "a climb-out in a tailwind clears an escarpment that the setup allowed" {
   flight = fly_to_the_end(Setup { ..setup, station }, blowing(270.0, 11.0), 3_000_000)
   expect flight.phase == :recovered
 }
+
+// Returns the setup with the highest escarpment that's allowed, this far east of its station.
+fn with_escarpment(setup: Setup, distance: F64) -> Setup {
+  var allowed = copy setup, low = 0.0, high = 1000.0
+  while high - low > 5.0 {
+    height = (low + high) / 2.0
+    terrain = map_of(place => if place.east >= home().at.east + distance {
+      1500.0 + height
+    } else {
+      1500.0
+    })
+
+    trial = Setup { ..setup, terrain }
+    _ = Base(trial, calm) catch _ {
+      high = height
+      continue
+    }
+
+    (allowed, low) = (trial, height)
+  }
+
+  allowed
+}
+
+// Degrees per second, turning radii from the station, and percent of the airspeed.
+type GentleTurn = Int where 5 <= it <= 20
+type Radii = Int where 8 <= it <= 24
+type TailwindShare = Int where -40 <= it <= 40
+
+test "a drone gets over the highest escarpment that a setup allows, whether leaving or landing" (
+  turn: GentleTurn,
+  radii: Radii,
+  tailwind: TailwindShare,
+) {
+  set_time_limit(120s)
+  model = Performance { ..glider, turn_rate: F64(turn) }
+  bearing = each(90.0, 270.0)
+  station = Station { ..home(), bearings: [bearing], max_catch_speed: 40.0 }
+  setup = Setup { ..setup_for(model, plain(), at(5000.0, 5000.0)), station }
+  distance = F64(radii) * model.airspeed / model.turn_rate.to_radians()
+  from = if tailwind > 0 { 360.0 - bearing } else { bearing }
+  weather = blowing(from, model.airspeed * F64(tailwind.abs()) / 100.0)
+  expect_home_with_reserve(with_escarpment(setup, distance), weather)
+}
