@@ -4,6 +4,7 @@ import ./aircraft { Performance, Pose }
 import ./airfield { Airfield }
 import ./pilot { Circle, Pilot, Sky }
 import ./station { Approach, Station }
+import ./vector { Vector }
 
 // An aircraft that's climbing out or on final is below the safe altitude, and keeps to its path.
 pub type Circuit = climbing_out(Approach) | clear | on_final(Approach)
@@ -37,11 +38,10 @@ pub fn launch(sky: Sky, model: Performance, approach: Approach) -> Pilot {
 // Climbs straight ahead for one second, and returns how the circuit then stands.
 pub fn climb_out(sky: Sky, edit pilot: Pilot, approach: Approach) -> Circuit {
   (line, room) = (approach.line, sky.airspace.turning_room)
-  ahead = line.at(line.progress(pilot.pose.position) + room)
-  safe = sky.airspace.safe_altitude_between(pilot.pose.position, ahead)
+  wanted = climb_out_altitude(sky, approach, pilot.pose.position + pilot.velocity())
 
   // Off a hilltop the safe altitude falls, but the estimate for getting home counts on this height.
-  pilot.follow(sky, line, max(safe, pilot.pose.altitude))
+  pilot.follow(sky, line, max(wanted, pilot.pose.altitude))
 
   position = pilot.pose.position
   is_away = position.distance_to(line.through) >= climb_out_length * room
@@ -51,6 +51,12 @@ pub fn climb_out(sky: Sky, edit pilot: Pilot, approach: Approach) -> Circuit {
   } else {
     :climbing_out(approach)
   }
+}
+
+// Returns the altitude that a climb-out aims for at a place.
+pub fn climb_out_altitude(sky: Sky, approach: Approach, place: Vector) -> F64 {
+  ahead = approach.line.at(approach.line.progress(place) + sky.airspace.turning_room)
+  max(sky.airspace.safe_altitude_between(place, ahead), approach.least_altitude_out(place))
 }
 
 // Flies for one second toward being caught, and returns the outcome if the attempt ends.

@@ -37,6 +37,8 @@ pub type Approach {
   pub readonly gate: Vector,
   pub readonly gate_altitude: F64,
   slope: F64,
+  // The highest safe altitude along the climb-out.
+  climb_out_top: F64,
 }
 
 // A path uses only this much of an aircraft's rate of climb or descent, to allow for a tailwind.
@@ -73,7 +75,7 @@ pub fn Approach.of(
 
   outward = Line { through: station.at, bearing }
   inward = Line { through: station.at, bearing: bearing + 180.0 }
-  _ = try slope_length(airspace, station, outward, slope)
+  climb = try slope_length(airspace, station, outward, slope)
   glide = try slope_length(airspace, station, inward, slope)
 
   wire_altitude = airspace.ground.height(station.at) + station.wire_height
@@ -83,12 +85,19 @@ pub fn Approach.of(
     gate: inward.at(glide + lead_in * airspace.turning_room),
     gate_altitude: wire_altitude + slope * glide,
     slope,
+    climb_out_top: airspace.safe_altitude_between(station.at, outward.at(climb)),
   }
 }
 
 // Returns the altitude to be at on the way in.
 pub fn Approach.altitude_at(self, place: Vector) -> F64 {
   (@wire_altitude - @slope * @line.progress(place)).clamp(@wire_altitude, @gate_altitude)
+}
+
+// Returns the least altitude to be at on the way out. The ground was only checked against the
+// slope, so an aircraft that levelled off below it might meet a hill that it couldn't outclimb.
+pub fn Approach.least_altitude_out(self, place: Vector) -> F64 {
+  min(@wire_altitude + @slope * @line.progress(place), @climb_out_top)
 }
 
 // Returns whether this wind leaves an aircraft slow enough to keep to the glide, and to be caught.
