@@ -247,3 +247,13 @@ test "a drone gets over the highest escarpment that a setup allows, whether leav
   weather = blowing(from, model.airspeed * F64(tailwind.abs()) / 100.0)
   expect_home_with_reserve(with_escarpment(setup, distance), weather)
 }
+
+test "the estimate counts the height that a climb-out gains for a hill that it turns back before" {
+  lifter = Performance { ..glider, turn_rate: 10.0, climb_rate: 10.0, climb_power: 20_000 }
+  escarpment = map_of(place => if place.east >= 6000.0 { 1750.0 } else { 1500.0 })
+  setup = setup_for(lifter, escarpment, at(2000.0, 9000.0))
+  some(:joules(to_home)) =
+    launched(setup, calm, 0).flights()[0].energy_to_home else panic("it's calm")
+  flight = fly_to_the_end(setup, calm, to_home + lifter.reserve)
+  expect flight.phase == :recovered and flight.energy >= lifter.reserve
+}
