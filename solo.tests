@@ -37,18 +37,21 @@ fn fly_to_the_end(setup: Setup, weather: Weather, energy: Joules) -> Status {
   base.flights()[0]
 }
 
-// Rehearses the way out, and returns two batteries that leave nothing to spare. One only just lasts
-// until the drop, and the other turns the drone back in the second that its margin falls the most.
-fn tightest_batteries(setup: Setup, weather: Weather) -> [Joules; 2] {
+// Rehearses the way out, and returns three batteries that leave nothing to spare. One is only just
+// enough to set out, one only just lasts until the drop, and one turns the drone back in the second
+// that its margin falls the most.
+fn tightest_batteries(setup: Setup, weather: Weather) -> [Joules; 3] {
   plenty = 1_000_000_000
   var base = launched(setup, weather, plenty)
-  var enough = 0, before_worst_fall = 0, worst_fall = 0
+  var at_launch = 0, enough = 0, before_worst_fall = 0, worst_fall = 0
   loop {
     flight = base.flights()[0]
     if flight.phase is not :outbound or base.now() == 3000 { break }
     some(:joules(to_home)) = flight.energy_to_home else panic("there's a way home")
     needed = plenty - flight.energy + to_home + setup.fleet[0].reserve
-    if base.now() > 0 and needed - enough >= worst_fall {
+    if base.now() == 0 {
+      at_launch = needed
+    } else if needed - enough >= worst_fall {
       (before_worst_fall, worst_fall) = (enough, needed - enough)
     }
 
@@ -56,7 +59,7 @@ fn tightest_batteries(setup: Setup, weather: Weather) -> [Joules; 2] {
     base.advance(1)
   }
 
-  [enough, if worst_fall > 0 { before_worst_fall } else { enough }]
+  [at_launch, enough, if worst_fall > 0 { before_worst_fall } else { enough }]
 }
 
 fn expect_home_with_reserve(setup: Setup, weather: Weather) {
@@ -67,11 +70,15 @@ fn expect_home_with_reserve(setup: Setup, weather: Weather) {
   }
 }
 
+// Watts. At the most, a second's climb takes what a minute of level flight does.
+type ClimbPower = Int where 1 <= it <= 36_000
+
 data Handling {
   airspeed: Airspeed,
   turn_rate: TurnRate,
   climb: VerticalRate,
   descent: VerticalRate,
+  climb_power: ClimbPower,
 }
 
 // The wind at one place, in percent of the airspeed.
@@ -87,8 +94,16 @@ test "any aircraft comes home with its reserve, in a wind that differs from plac
   ground: Ground,
 ) {
   set_time_limit(120s)
-  Handling { airspeed, turn_rate, climb, descent } = handling
-  model = Performance { ..glider, airspeed, turn_rate, climb_rate: climb, descent_rate: descent }
+  Handling { airspeed, turn_rate, climb, descent, climb_power } = handling
+  model = Performance {
+    ..glider,
+    airspeed,
+    turn_rate,
+    climb_rate: climb,
+    descent_rate: descent,
+    climb_power,
+  }
+
   terrain = match ground {
     :flat => plain()
     :ridged => ridge()
@@ -234,11 +249,12 @@ type TailwindShare = Int where -40 <= it <= 40
 
 test "a drone gets over the highest escarpment that a setup allows, whether leaving or landing" (
   turn: GentleTurn,
+  climb_power: ClimbPower,
   radii: Radii,
   tailwind: TailwindShare,
 ) {
   set_time_limit(120s)
-  model = Performance { ..glider, turn_rate: F64(turn) }
+  model = Performance { ..glider, turn_rate: F64(turn), climb_rate: each(3.0, 10.0), climb_power }
   bearing = each(90.0, 270.0)
   station = Station { ..home(), bearings: [bearing], max_catch_speed: 40.0 }
   setup = Setup { ..setup_for(model, plain(), at(5000.0, 5000.0)), station }
