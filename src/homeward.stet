@@ -3,10 +3,11 @@
 
 import math { tau }
 import ./airfield { Airfield }
-import ./circuit { Circuit, climb_out_length }
+import ./circuit { Circuit, climb_out_altitude, climb_out_length }
 import ./pilot { Pilot, Sky }
 import ./route { Effort, survey }
-import ./vector { Line, Vector, toward }
+import ./station { Approach }
+import ./vector { Vector, toward }
 
 pub type Estimate =
   | joules(Int)
@@ -24,7 +25,7 @@ pub fn estimate(sky: Sky, airfield: Airfield, pilot: Pilot, stage: Circuit) -> E
 // Adds up the way to the stack, out to the gate, and back in to the wire.
 fn effort_to_wire(sky: Sky, airfield: Airfield, pilot: Pilot, stage: Circuit) -> Effort? {
   start = if stage is :climbing_out(departure) {
-    try end_of_climb_out(sky, pilot, departure.line)
+    try end_of_climb_out(sky, pilot, departure)
   } else {
     Start {
       place: pilot.route_start(sky),
@@ -56,20 +57,24 @@ fn effort_to_wire(sky: Sky, airfield: Airfield, pilot: Pilot, stage: Circuit) ->
     + Effort { seconds: turning + (try to_wire.seconds), climb: 0.0 }
 }
 
-// An aircraft can't turn until it has climbed out, which in a valley may be a long way ahead.
-fn end_of_climb_out(sky: Sky, pilot: Pilot, line: Line) -> Start? {
-  (model, pose, step) = (pilot.model, pilot.pose, sky.airspace.waypoint_spacing())
-  var progress = line.progress(pose.position), seconds = 0.0
+// An aircraft can't turn until it has climbed out, which in a valley may be a long way ahead. It
+// keeps all the height that it gains on the way, even for a hill that it never gets to.
+fn end_of_climb_out(sky: Sky, pilot: Pilot, departure: Approach) -> Start? {
+  (model, pose, line) = (pilot.model, pilot.pose, departure.line)
+  step = sky.airspace.waypoint_spacing()
+  var progress = line.progress(pose.position), altitude = pose.altitude, seconds = 0.0
   loop {
     place = line.at(progress)
-    climb = max(sky.airspace.safe_altitude(place) - pose.altitude, 0.0)
     is_away = progress >= climb_out_length * sky.airspace.turning_room
-    if is_away and climb <= seconds * model.climb_rate {
-      return Start { place, altitude: pose.altitude + climb, effort: Effort { seconds, climb } }
+    if is_away and altitude >= sky.airspace.safe_altitude(place) {
+      return Start { place, altitude, effort: Effort { seconds, climb: altitude - pose.altitude } }
     }
 
-    seconds += step / (try model.ground_speed(toward(line.bearing), sky.wind.steady(place)))
+    step_seconds = step / (try model.ground_speed(toward(line.bearing), sky.wind.steady(place)))
+    seconds += step_seconds
     progress += step
+    wanted = climb_out_altitude(sky, departure, line.at(progress))
+    altitude = wanted.clamp(altitude, altitude + step_seconds * model.climb_rate)
   }
 }
 
