@@ -273,3 +273,7 @@ test "the estimate counts the height that a climb-out gains for a hill that it t
   flight = fly_to_the_end(setup, calm, to_home + lifter.reserve)
   expect flight.phase == :recovered and flight.energy >= lifter.reserve
 }
+
+test "a drone that passes close by a peak on its way home doesn't stop to climb it" {
+  expect_home_with_reserve(setup_for(glider, needles(), at(10_500.0, 500.0)), calm)
+}
