@@ -1,5 +1,6 @@
-import ./samples { at, blowing, calm, glider, plain, ridge }
+import ./samples { at, blowing, calm, glider, map_of, plain, ridge }
 import ./terrain { Terrain }
+import ./vector { Bearing, Line }
 import ./weather { Weather, WindReading }
 
 fn eastward(terrain: Terrain, weather: Weather, from: F64, to: F64) -> Route {
@@ -55,4 +56,26 @@ test "circling on both sides of a close ridge counts toward the effort" {
 
   // It climbs 500 m at 3 m/s, crosses 2 km of high ground, and descends 500 m at 4 m/s.
   expect effort.seconds.is_near(500.0 / 3.0 + 2000.0 / 28.0 + 500.0 / 4.0, 10.0)
+}
+
+test "what's left of a route past a peak clears the ground, and is never higher than was planned" (
+  bearing: Bearing,
+  shift: u8,
+) {
+  peak = at(6000.0, 6000.0)
+  airspace = Airspace(map_of(place => if place == peak { 2300.0 } else { 1500.0 }), 60.0, [glider])
+  for aside in 0..1200 by 100 {
+    line = Line { through: peak + toward(bearing + 90.0) * F64(aside), bearing }
+    goal = line.at(1500.0 + F64(shift))
+    planned = survey(airspace, Wind(calm), glider, line.at(-1500.0), goal)
+    for progress in -1500..1500 by 50 {
+      place = line.at(F64(progress))
+      rest = survey(airspace, Wind(calm), glider, place, goal)
+      expect rest.highest <= planned.highest + 1e-6
+
+      // An aircraft may have to circle here.
+      nearest = place + toward(place.bearing_to(peak)) * min(place.distance_to(peak), 380.0)
+      expect rest.lowest_start >= airspace.ground.height(nearest) + 60.0 - 1e-6
+    }
+  }
 }
