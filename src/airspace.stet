@@ -64,6 +64,15 @@ pub fn Airspace.waypoints(self, from: Vector, to: Vector) -> List<Vector> {
   List.filled_by(count, index => to + step_back * F64(count - 1 - index))
 }
 
+// Returns the safe altitude at a place on the way to a goal, leaving out any spur between the
+// waypoints on either side. Those two clear the ground there, and the plan knew of nothing else.
+pub fn Airspace.safe_altitude_on_way(self, place: Vector, goal: Vector) -> F64 {
+  back = Line { through: goal, bearing: goal.bearing_to(place) }
+  next = (goal.distance_to(place) / @waypoint_spacing()).floor() * @waypoint_spacing()
+  planned = max(@safe_altitude(back.at(next)), @safe_altitude(back.at(next + @waypoint_spacing())))
+  min(@safe_altitude(place), planned)
+}
+
 // Returns the waypoint that's nearest to a place, of those measured from `line.through`. A path is
 // checked in flight at the waypoints that it was planned by, or a spur between two of them could
 // make an aircraft break off the same path again and again.

@@ -31,7 +31,7 @@ pub fn survey(
   to: Vector,
 ) -> Route {
   direction = toward(from.bearing_to(to))
-  here = airspace.safe_altitude(from)
+  here = airspace.safe_altitude_on_way(from, to)
   var highest = here, lowest_start = here, lowest_arrival = here
   var previous = from, seconds = 0.0, makes_headway = true
 
