@@ -200,15 +200,11 @@ test "a second's descent doesn't cost more than the estimate allowed for" {
   expect_home_with_reserve(Setup { ..setup, station }, blowing(115.0, 15.0))
 }
 
-// This is the open question in NOTES.md. The estimate jumps in the second of the turnback.
-test "a peak that comes onto the way home all at once costs about a minute of the reserve" {
+// The estimate jumps in the second of the turnback.
+test "a peak that comes onto the way home all at once doesn't eat into the reserve" {
   station = Station { ..home(), bearings: [31.4, 211.4], wire_height: 2.0 }
   setup = Setup { ..setup_for(glider, needles(), at(7820.0, 3708.0)), station }
-  weather = blowing(307.0, 12.9)
-  for energy in tightest_batteries(setup, weather) {
-    flight = fly_to_the_end(setup, weather, energy)
-    expect flight.phase == :recovered and flight.energy >= glider.reserve - 70 * glider.cruise_power
-  }
+  expect_home_with_reserve(setup, blowing(307.0, 12.9))
 }
 
 test "a climb-out in a tailwind clears an escarpment that the setup allowed" {
