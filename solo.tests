@@ -273,3 +273,15 @@ test "the estimate counts the height that a climb-out gains for a hill that it t
 test "a drone that passes close by a peak on its way home doesn't stop to climb it" {
   expect_home_with_reserve(setup_for(glider, needles(), at(10_500.0, 500.0)), calm)
 }
+
+test "a drone comes home with its reserve from anywhere among sheer peaks" (
+  clinic: (u8, u8),
+  breeze: Breeze,
+) {
+  set_time_limit(120s)
+  station = Station { ..home(), bearings: [0.0, 180.0] }
+  setup =
+    setup_for(glider, needles(), at(12_000.0, 12_000.0) - at(F64(clinic.0), F64(clinic.1)) * 47.0)
+  weather = blowing(breeze.from, glider.airspeed * F64(breeze.percent) / 100.0)
+  expect_home_with_reserve(Setup { ..setup, station }, weather)
+}
