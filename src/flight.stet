@@ -57,6 +57,8 @@ pub type Flight {
   circuit: Circuit,
   // It has yet to get past the stack on its way out.
   is_departing: Bool = true,
+  // The pilot's haven before its latest second out, from which it could still afford to get home.
+  earlier_haven: Vector? = none,
 }
   claim if @phase is :outbound { @cargo is :aboard }
 
@@ -252,12 +254,20 @@ fn Flight.steer(edit self, sky: Sky, airfield: Airfield) -> Outcome? {
 
   match @phase {
     :outbound => {
+      @earlier_haven = @pilot.haven
       clinic = @delivery.clinic.at
       @is_departing = @is_departing and airfield.is_stack_between(sky, @pilot.pose.position, clinic)
       if not @is_departing { return :pass(try @delivery.fly(sky, edit @pilot)) }
       airfield.skirt_stack(sky, edit @pilot, clinic)
     }
-    :returning => @pilot.fly_circle(sky, airfield.joining_circle(sky, 0))
+    :returning => {
+      // The last second out may have put a peak across the way home.
+      if @earlier_haven.take() is some(haven) {
+        homeward.route_from_if_cheaper(sky, airfield, edit @pilot, haven)
+      }
+
+      @pilot.fly_circle(sky, airfield.joining_circle(sky, 0))
+    }
     :holding(level) => hold(sky, airfield, edit @pilot, level)
     :approaching(_) => return :attempt(try @circuit.fly_to_wire(sky, airfield, edit @pilot))
     :recovered | :lost(_) => {}

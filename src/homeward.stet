@@ -22,6 +22,15 @@ pub fn estimate(sky: Sky, airfield: Airfield, pilot: Pilot, stage: Circuit) -> E
   :joules(pilot.model.energy_for(effort.seconds, effort.climb))
 }
 
+// Has an aircraft head home from a recent haven, if that takes less energy than from its latest.
+pub fn route_from_if_cheaper(sky: Sky, airfield: Airfield, edit pilot: Pilot, haven: Vector) {
+  var rerouted = copy pilot
+  rerouted.route_from(haven)
+  :joules(other) = estimate(sky, airfield, rerouted, :clear) else return
+  :joules(own) = estimate(sky, airfield, pilot, :clear) else return
+  if other < own { pilot.route_from(haven) }
+}
+
 // Adds up the way to the stack, out to the gate, and back in to the wire.
 fn effort_to_wire(sky: Sky, airfield: Airfield, pilot: Pilot, stage: Circuit) -> Effort? {
   start = if stage is :climbing_out(departure) {

@@ -22,7 +22,7 @@ pub type Pilot {
   felt_wind: Vector,
   // The last place that the aircraft was high enough to circle. It moves along each planned line,
   // and not with the aircraft, so that a turn can't lead a route up the side of a hill.
-  haven: Vector,
+  pub readonly haven: Vector,
 }
 
 // An aircraft within this many metres of an altitude counts as being at it.
@@ -77,6 +77,9 @@ pub fn Pilot.follow(edit self, sky: Sky, line: Line, altitude: F64) {
 pub fn Pilot.route_by(edit self, sky: Sky, line: Line) {
   if @is_safe_on(sky, line) { @haven = sky.airspace.nearest_waypoint(line, @pose.position) }
 }
+
+// Makes the next route start from a haven that the aircraft has only just left.
+pub fn Pilot.route_from(edit self, haven: Vector) { @haven = haven }
 
 // Leaves the aircraft hanging on the wire, at the height that it came in at.
 pub fn Pilot.stop_at(edit self, position: Vector) { @pose.position = position }
