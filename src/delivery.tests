@@ -1,14 +1,14 @@
 import ./aircraft { Pose }
 import ./samples { at, blowing, calm, glider, hills, map_of, paper_chute, plain, sky_over }
-import ./vector { Bearing }
-import ./weather { Wind }
+import ./vector { Bearing, toward }
+import ./weather { Weather, Wind, WindReading }
 
 type Trip { sky: Sky, pilot: Pilot, delivery: Delivery }
 
-fn Trip.new(take sky: Sky, clinic: Vector) -> Trip {
+fn Trip.new(take sky: Sky, clinic: Vector, zone_radius: ZoneRadius = 20.0) -> Trip {
   base = at(2000.0, 2000.0)
   pose = Pose { position: base, altitude: sky.airspace.safe_altitude(base), heading: 90.0 }
-  delivery = Delivery(base, Clinic { at: clinic, zone_radius: 20.0 }, paper_chute)
+  delivery = Delivery(base, Clinic { at: clinic, zone_radius }, paper_chute)
   Trip { pilot: Pilot(sky, glider, pose), delivery, sky }
 }
 
@@ -75,4 +75,20 @@ test "it keeps a parcel that a cliff upwind would catch, until the wind changes"
   expect trip.next_pass() == :called_off and trip.next_pass() == :called_off
   trip.sky.wind = Wind(blowing(180.0, 12.0))
   expect trip.miss_distance() < 2.0
+}
+
+// Expects the first pass to hit a 5 m zone, although there's another wind 500 m upwind of it.
+fn expect_drop_through_shear(at_clinic: Bearing, upwind: Bearing) {
+  clinic = at(7600.0, 2000.0)
+  readings = [
+    WindReading { at: clinic, from: at_clinic, speed: 12.0 },
+    WindReading { at: clinic + toward(at_clinic) * 500.0, from: upwind, speed: 12.0 },
+  ]
+
+  var trip = Trip(sky_over(plain(), Weather { readings, gusts: 0.0 }), clinic, zone_radius: 5.0)
+  expect trip.next_pass() is :release(_)
+}
+
+test "a crosswind that dies away near the clinic doesn't stop the drop" {
+  expect_drop_through_shear(270.0, 180.0)
 }
