@@ -92,3 +92,10 @@ fn expect_drop_through_shear(at_clinic: Bearing, upwind: Bearing) {
 test "a crosswind that dies away near the clinic doesn't stop the drop" {
   expect_drop_through_shear(270.0, 180.0)
 }
+
+test "the first pass drops, whichever way the wind turns near the clinic" (
+  at_clinic: Bearing,
+  upwind: Bearing,
+) {
+  expect_drop_through_shear(at_clinic, upwind)
+}

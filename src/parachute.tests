@@ -1,4 +1,5 @@
 import ./samples { at, blowing, calm, map_of, paper_chute, plain, sky_over }
+import ./vector { Bearing }
 import ./weather { Weather, WindReading }
 
 fn landing_spot(sky: Sky, start: Falling) -> Vector {
@@ -30,10 +31,24 @@ test "the opening point allows for a wind that changes on the way down" {
 
   sky = sky_over(plain(), Weather { readings, gusts: 0.0 })
   start = Falling { position: paper_chute.opening_point(sky, target, 2200.0), altitude: 2200.0 }
+  expect landing_spot(sky, start).distance_to(target) < 0.01
+}
 
-  // Going backward samples each second's wind at its other end, which costs about a second of the
-  // difference between the two winds. That's of a drift of some 700 m.
-  expect landing_spot(sky, start).distance_to(target) < 15.0
+test "a parcel that opens at the opening point lands on its target, in any two winds" (
+  winds: [Bearing; 2],
+  to_other: Bearing,
+  height: u8,
+) {
+  target = at(3000.0, 3000.0)
+  readings = [
+    WindReading { at: target, from: winds[0], speed: 15.0 },
+    WindReading { at: target + toward(to_other) * 600.0, from: winds[1], speed: each(0.0, 15.0) },
+  ]
+
+  sky = sky_over(plain(), Weather { readings, gusts: 0.0 })
+  altitude = 1520.0 + F64(height)
+  start = Falling { position: paper_chute.opening_point(sky, target, altitude), altitude }
+  expect landing_spot(sky, start).distance_to(target) < 0.01
 }
 
 test "gusts carry a parcel as they blow, but aren't foreseen" {
