@@ -1,6 +1,6 @@
 import ./samples { at, blowing, calm, glider, hills, home, plain, sky_over }
 import ./vector { Bearing }
-import ./weather { Wind }
+import ./weather { Weather, Wind, WindReading }
 
 // An aircraft that's launched eastward, and comes straight round to be caught.
 type Lap { sky: Sky, airfield: Airfield, pilot: Pilot, circuit: Circuit }
@@ -29,6 +29,16 @@ fn Lap.attempt(edit self) -> Attempt {
 test "in a steady headwind or crosswind the first attempt is caught" (wind_from: Bearing) {
   terrain = if each(false, true) { hills() } else { plain() }
   var lap = Lap(sky_over(terrain, blowing(wind_from / 2.0, each(0.0, 8.0, 16.0))))
+  expect lap.attempt() == :caught
+}
+
+test "a steady wind that turns on the final approach doesn't cause a miss" (winds: [Bearing; 2]) {
+  readings = [
+    WindReading { at: home().at, from: winds[0] / 2.0, speed: 16.0 },
+    WindReading { at: home().at - at(300.0, 0.0), from: winds[1] / 2.0, speed: 16.0 },
+  ]
+
+  var lap = Lap(sky_over(plain(), Weather { readings, gusts: 0.0 }))
   expect lap.attempt() == :caught
 }
 

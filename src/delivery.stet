@@ -2,7 +2,7 @@
 
 import ./parachute { Falling, Parachute }
 import ./pilot { Circle, Pilot, Sky }
-import ./vector { Line, Vector }
+import ./vector { Line, Vector, toward }
 
 // Metres.
 pub type ZoneRadius = F64 where 1.0 <= it <= 10_000.0
@@ -83,10 +83,13 @@ fn Delivery.line_up(self, sky: Sky, edit pilot: Pilot) -> DropRun? {
 // Returns the lowest safe run. A higher run lies further upwind, where it may meet a higher hill,
 // so the altitude is raised until it stops changing.
 fn Delivery.plan(self, sky: Sky, pilot: Pilot) -> DropRun {
-  throw = @parachute.throw(pilot.model.heading_for(@bearing, sky.wind.steady(@clinic.at)))
   var altitude = sky.airspace.safe_altitude(@clinic.at)
   loop {
-    release_point = @parachute.opening_point(sky, @clinic.at, altitude) - throw
+    opening = @parachute.opening_point(sky, @clinic.at, altitude)
+
+    // The throw is along the heading, which is set by the wind where the aircraft lets go.
+    wind = sky.wind.steady(opening - toward(@bearing) * @parachute.forward_throw)
+    release_point = opening - @parachute.throw(pilot.model.heading_for(@bearing, wind))
     run = DropRun { line: Line { through: release_point, bearing: @bearing }, altitude }
     needed = sky.airspace.safe_altitude_between(run.start(sky), release_point)
     if needed <= altitude + 1.0 { return run }

@@ -93,6 +93,10 @@ test "a crosswind that dies away near the clinic doesn't stop the drop" {
   expect_drop_through_shear(270.0, 180.0)
 }
 
+test "the autopilot doesn't lag so far behind a turning wind that it misses the zone" {
+  expect_drop_through_shear(233.3413112861027, 349.5472452965616)
+}
+
 test "the first pass drops, whichever way the wind turns near the clinic" (
   at_clinic: Bearing,
   upwind: Bearing,

@@ -25,11 +25,29 @@ pub fn Parachute.throw(self, heading: F64) -> Vector { toward(heading) * @forwar
 pub fn Parachute.opening_point(self, sky: Sky, target: Vector, altitude: F64) -> Vector {
   var place = target, seconds = (altitude - sky.airspace.ground.height(target)) / @sink_rate
   while seconds > 0.0 {
-    place -= sky.wind.steady(place) * min(seconds, 1.0)
-    seconds -= 1.0
+    // It's the last second of a fall that's cut short.
+    earlier = seconds.ceil() - 1.0
+    place = drift_start(sky, place, seconds - earlier)
+    seconds = earlier
   }
 
   place
+}
+
+// Guesses settle within a few rounds, unless the wind changes wholly within one second's drift.
+const max_guesses = 20
+
+// Returns where a drift of up to a second has to start to end at a place. A parcel drifts in the
+// wind where it starts, so each guess at that gives a better one.
+fn drift_start(sky: Sky, end: Vector, seconds: F64) -> Vector {
+  var start = end
+  for _ in 0..max_guesses {
+    guess = start
+    start = end - sky.wind.steady(guess) * seconds
+    if guess.distance_to(start) < 1e-4 { break }
+  }
+
+  start
 }
 
 // Returns where a parcel would land if there were no gusts.

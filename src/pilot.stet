@@ -146,7 +146,9 @@ fn Pilot.closing_angle(self, sky: Sky, offset: F64) -> F64 {
 fn Pilot.steer(edit self, sky: Sky, track: F64, altitude: F64) {
   claim @has_flown_from(old self, sky)
 
-  command = Command { heading: @model.heading_for(track, @felt_wind), altitude }
+  // It knows how the steady wind here differs from where it felt it, or it would lag in a shear.
+  change = sky.wind.steady(@pose.position) - sky.wind.steady(@pose.position - @velocity())
+  command = Command { heading: @model.heading_for(track, @felt_wind + change), altitude }
   @felt_wind = sky.wind.actual(@pose.position, sky.now)
   @pose = @model.fly(@pose, command, @felt_wind)
 }
