@@ -195,6 +195,17 @@ test "after a miss the slot is offered afresh" {
   expect base.flights_with(:recovered) == [1, 0]
 }
 
+test "a crosswind that wavers by two degrees doesn't keep a drone from landing" {
+  var base = Base(setup_over(plain()), calm)
+  _ = base.launch(order(0))
+  for minute in 0..90 {
+    base.set_weather(blowing(if minute % 2 == 0 { 359.0 } else { 1.0 }, 5.0))
+    base.advance(60)
+  }
+
+  expect base.events_of(0)[3..] == [:joined_stack(0), :given_slot, :recovered]
+}
+
 // Returns the joules that a flight could spend, beyond getting home, without touching its reserve.
 fn Base.margin_of(self, flight: Size) -> Int {
   status = @flights()[flight]
