@@ -206,6 +206,35 @@ test "a crosswind that wavers by two degrees doesn't keep a drone from landing" 
   expect base.events_of(0)[3..] == [:joined_stack(0), :given_slot, :recovered]
 }
 
+type Pause = Int where 1 <= it <= 90
+
+test "however a light wind shifts, the slot's holder is caught or misses within five minutes" (
+  winds: [Bearing; 4],
+  pause: Pause,
+) {
+  station = Station { ..home(), bearings: [0.0, 90.0, 180.0, 270.0] }
+  var base = Base(Setup { ..setup_over(plain()), station }, calm)
+  _ = base.launch(order(0))
+  base.advance_until(now => now.slot_holder() == 0)
+  seen = base.reports(0).size
+  for second in 0..300 {
+    base.set_weather(blowing(winds[second / pause % 4], 6.0))
+    base.advance(1)
+  }
+
+  expect base.reports(seen) is [Report { event: :recovered | :missed_recovery(_), .. }, ..]
+}
+
+test "the slot's holder changes to the other gate if the wind rules out its own" {
+  var base = Base(setup_over(plain()), blowing(90.0, 10.0))
+  _ = base.launch(order(0))
+  base.advance_until(now => now.slot_holder() == 0)
+  base.advance(20)
+  base.set_weather(blowing(270.0, 10.0))
+  base.advance(300)
+  expect base.events_of(0)[4..] == [:given_slot, :recovered]
+}
+
 // Returns the joules that a flight could spend, beyond getting home, without touching its reserve.
 fn Base.margin_of(self, flight: Size) -> Int {
   status = @flights()[flight]
