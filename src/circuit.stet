@@ -7,7 +7,7 @@ import ./station { Approach, Station }
 import ./vector { Vector }
 
 // An aircraft that's climbing out or on final is below the safe altitude, and keeps to its path.
-pub type Circuit = climbing_out(Approach) | clear | on_final(Approach)
+pub type Circuit = climbing_out(Approach) | clear | bound_for_gate(Approach) | on_final(Approach)
 
 // Why a recovery was missed.
 pub type Miss =
@@ -65,7 +65,14 @@ pub fn Circuit.fly_to_wire(edit self, sky: Sky, airfield: Airfield, edit pilot: 
 
   match self {
     :climbing_out(approach) => self = climb_out(sky, edit pilot, approach)
-    :clear => self = fly_to_gate(sky, airfield, edit pilot)
+    :clear => self = fly_to_gate(sky, airfield, edit pilot, airfield.approach_in_use(sky))
+    :bound_for_gate(chosen) => {
+      // If it followed every shift of a light wind, it might never reach any gate.
+      wind = sky.wind.steady(airfield.station.at)
+      is_usable = chosen.can_recover(airfield.station, pilot.model, wind)
+      approach = if is_usable { chosen } else { airfield.approach_in_use(sky) }
+      self = fly_to_gate(sky, airfield, edit pilot, approach)
+    }
     :on_final(approach) => {
       attempt = try glide(sky, edit pilot, airfield.station, approach)
       if attempt is :missed(_) { self = :climbing_out(approach) }
@@ -78,11 +85,10 @@ pub fn Circuit.fly_to_wire(edit self, sky: Sky, airfield: Airfield, edit pilot: 
 
 // Goes round the stack, and out along the line of the approach. A short cut could pass through the
 // holding circles, or meet a hill that the estimate for getting home didn't count.
-fn fly_to_gate(sky: Sky, airfield: Airfield, edit pilot: Pilot) -> Circuit {
-  approach = airfield.approach_in_use(sky)
+fn fly_to_gate(sky: Sky, airfield: Airfield, edit pilot: Pilot, approach: Approach) -> Circuit {
   if not airfield.is_on_side_of(sky, pilot.pose.position, approach.gate) {
     airfield.skirt_stack(sky, edit pilot, approach.gate)
-    return :clear
+    return :bound_for_gate(approach)
   }
 
   gate = Circle {
@@ -93,7 +99,11 @@ fn fly_to_gate(sky: Sky, airfield: Airfield, edit pilot: Pilot) -> Circuit {
 
   pilot.route_by(sky, approach.line)
   pilot.fly_circle(sky, gate)
-  if pilot.can_leave(sky, gate, approach.line) { :on_final(approach) } else { :clear }
+  if pilot.can_leave(sky, gate, approach.line) {
+    :on_final(approach)
+  } else {
+    :bound_for_gate(approach)
+  }
 }
 
 fn glide(sky: Sky, edit pilot: Pilot, station: Station, approach: Approach) -> Attempt? {

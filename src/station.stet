@@ -14,8 +14,8 @@ pub type CatchSpeed = F64 where 1.0 <= it <= 200.0
 
 pub data Station {
   at: Vector,
-  // The directions in which aircraft may be launched and caught. The one most into the wind is
-  // used.
+  // The directions in which aircraft may be launched and caught. Each launch and each attempt at
+  // the wire starts on the one that's most into the wind.
   bearings: List<Bearing>,
   // How far the wire is above the ground.
   wire_height: WireHeight,
