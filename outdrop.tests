@@ -87,6 +87,15 @@ test "a parcel that gusts carry off is reported with its distance from its own c
   expect base.flights_with(:parcel_landed(landing)) == [0]
 }
 
+test "a landing's report has the aircraft's position and energy at the report's time" {
+  var base = Base(setup_over(plain()), calm)
+  _ = base.launch(order(1))
+  base.advance_until(now => now.flights()[0].cargo is :landed(_))
+  (report, flight) = (base.reports(2)[0], base.flights()[0])
+  expect report.event is :parcel_landed(_) and report.time == base.now()
+  expect (report.position, report.energy) == (flight.pose.position, flight.energy)
+}
+
 test "a drop that's called off is reported, once for each pass" {
   var base = Base(setup_over(plain()), blowing(0.0, 8.0))
   _ = base.launch(order(1))
@@ -462,11 +471,8 @@ fn Base.expect_changes_reported(self, number: Size, was: Status, now: Status, re
   var phase = was.phase, is_aboard = was.cargo is :aboard, is_down = was.cargo is :landed(_)
   for report in reports {
     if report.flight != number { continue }
-
-    // A parcel falls before its aircraft flies.
-    then = if report.event is :parcel_landed(_) { was } else { now }
     expect (report.time, report.parcel) == (@now(), now.parcel)
-    expect (report.position, report.energy) == (then.pose.position, then.energy)
+    expect (report.position, report.energy) == (now.pose.position, now.energy)
 
     match (report.event, phase) {
       (:released, :outbound) => (phase, is_aboard) = (:returning, false)
