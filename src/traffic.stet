@@ -116,6 +116,19 @@ spec fn Traffic.has_given_slot_fairly(self, since: Int) -> Bool {
   }
 }
 
+// The reports from this one on were made now, and agree with their flights as those stand.
+spec fn Traffic.has_true_reports(self, sky: Sky, since: Int) -> Bool {
+  every i, report in @reports {
+    if i >= since {
+      report.time == sky.now
+        and report.flight < @flights.size
+        and report.parcel == @flights[report.flight].parcel
+        and report.energy == @flights[report.flight].energy
+        and identical(report.position, @flights[report.flight].pilot.pose.position)
+    }
+  }
+}
+
 // Why a parcel isn't at the base to be loaded.
 pub type Whereabouts = in_flight | dropped | lost
 
@@ -143,7 +156,7 @@ pub fn Traffic.add(edit self, sky: Sky, take flight: Flight) -> Size {
 pub fn Traffic.tick(edit self, sky: Sky, airfield: Airfield) {
   claim @outbound_can_afford_home(sky, airfield) and not @is_slot_wasted()
 
-  claim @has_kept_reports_of(old self)
+  claim @has_kept_reports_of(old self) and @has_true_reports(sky, since: old @reports.size)
   claim @has_left_slot_with_holder_of(old self)
 
   claim @flights.size == old @flights.size
@@ -188,8 +201,9 @@ pub fn Traffic.tick(edit self, sky: Sky, airfield: Airfield) {
     }
 
     invariant @has_kept_reports_of(old self) and @has_left_slot_with_holder_of(old self)
+    invariant @has_true_reports(sky, since: old @reports.size)
     invariant every i, report in @reports {
-      i < old @reports.size or report.event is not :given_slot
+      i < old @reports.size or (report.event is not :given_slot and report.flight < number)
     }
 
     @fly(sky, airfield, number)
@@ -207,6 +221,7 @@ pub fn Traffic.tick(edit self, sky: Sky, airfield: Airfield) {
 pub fn Traffic.review_energy(edit self, sky: Sky, airfield: Airfield) {
   claim @outbound_can_afford_home(sky, airfield)
   claim @has_only_turned_back_since(old self, sky, airfield)
+  claim @has_true_reports(sky, since: old @reports.size)
   claim @has_kept_reports_of(old self)
   claim every i, report in @reports { i < old @reports.size or report.event is :turned_back(_) }
 
@@ -238,6 +253,8 @@ fn Traffic.fly(edit self, sky: Sky, airfield: Airfield, number: Size) {
     (some(event), none) | (none, some(event)) => @has_added(old self, number, [event])
     (some(landing), some(event)) => @has_added(old self, number, [landing, event])
   }
+
+  claim @has_true_reports(sky, since: old @reports.size)
 
   edit flight = @flights[number]
   if flight.let_parcel_fall(sky) is some(event) {
@@ -274,6 +291,7 @@ fn Traffic.stack(edit self, sky: Sky, number: Size) {
 
 fn Traffic.offer_slot(edit self, sky: Sky) {
   claim @has_kept_reports_of(old self) and @has_given_slot_fairly(since: old @reports.size)
+  claim @has_true_reports(sky, since: old @reports.size)
   claim if (old self).slot_holder() is not none { identical(self, old self) }
   claim if (old self).slot_holder() is none and @slot_holder() is some(number) {
     @is_most_urgent(@flights[number])
