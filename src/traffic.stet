@@ -257,11 +257,9 @@ fn Traffic.fly(edit self, sky: Sky, airfield: Airfield, number: Size) {
   claim @has_true_reports(sky, since: old @reports.size)
 
   edit flight = @flights[number]
-  if flight.let_parcel_fall(sky) is some(event) {
-    @reports.push(report(sky, number, flight, event))
-  }
-
-  if flight.fly(sky, airfield) is some(event) { @reports.push(report(sky, number, flight, event)) }
+  (landing, outcome) = (flight.let_parcel_fall(sky), flight.fly(sky, airfield))
+  if landing is some(event) { @reports.push(report(sky, number, flight, event)) }
+  if outcome is some(event) { @reports.push(report(sky, number, flight, event)) }
 }
 
 // Returns what the coming second holds for a flight's parcel, and for its aircraft. It's for
