@@ -164,6 +164,7 @@ spec fn Base.carries_out(self, order: Order, flight: Flight) -> Bool {
     and order.clinic < @clinics.size
     and identical(flight.pilot.model, @fleet[order.aircraft])
     and identical(flight.delivery.clinic, @clinics[order.clinic])
+    and identical(flight.delivery.parachute, @parachute)
     and flight.parcel == order.parcel
     and flight.energy == order.energy
     and flight.cargo is :aboard

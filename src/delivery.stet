@@ -35,15 +35,17 @@ pub fn Delivery.new(base: Vector, clinic: Clinic, parachute: Parachute) -> Deliv
   Delivery { clinic, parachute, bearing: base.bearing_to(clinic.at) }
 }
 
+pub spec fn Delivery.is_forecast_in_zone(self, sky: Sky, parcel: Falling) -> Bool {
+  @parachute.expected_landing(sky, parcel).distance_to(@clinic.at) <= @clinic.zone_radius
+}
+
 // Flies for one second, and returns the outcome if a run ends. After one is called off, it goes
 // round for another.
 pub fn Delivery.fly(edit self, sky: Sky, edit pilot: Pilot) -> Pass? {
   claim pilot.has_flown_from(old pilot, sky)
 
   // It only lets go of a parcel that the steady wind would land in the zone.
-  claim if result is some(:release(parcel)) {
-    @parachute.expected_landing(sky, parcel).distance_to(@clinic.at) <= @clinic.zone_radius
-  }
+  claim if result is some(:release(parcel)) { @is_forecast_in_zone(sky, parcel) }
 
   run = @run else {
     @run = @line_up(sky, edit pilot)

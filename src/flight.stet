@@ -107,7 +107,10 @@ pub spec fn Flight.has_flown_from(self, before: Flight, sky: Sky, airfield: Airf
   if @phase is :lost(:out_of_energy) { return identical(to, from) and @energy == 0 }
   if @energy > before.energy - model.cruise_power { return false }
   if @phase is :recovered {
-    return model.keeps_limits(from, to) and identical(to.position, airfield.station.at)
+    // **Only the holder of the slot is caught.**
+    return before.phase is :approaching(_)
+      and model.keeps_limits(from, to)
+      and identical(to.position, airfield.station.at)
   }
 
   @pilot.has_flown_from(before.pilot, sky)
@@ -125,7 +128,15 @@ pub fn Flight.fly(edit self, sky: Sky, airfield: Airfield) -> Event? {
 
   // A release is reported just when the parcel leaves, and the parcel never comes back aboard.
   claim (result is some(:released)) == (old @cargo is :aboard and @cargo is not :aboard)
-  claim if old @cargo is not :aboard { @cargo is not :aboard }
+  claim if old @cargo is not :aboard { identical(@cargo, old @cargo) }
+
+  // The parcel that falls is the one whose forecast was in the zone.
+  claim if result is some(:released) {
+    @cargo is :falling(parcel) and @delivery.is_forecast_in_zone(sky, parcel)
+  }
+
+  claim identical(@delivery.clinic, old @delivery.clinic)
+    and identical(@delivery.parachute, old @delivery.parachute)
 
   // A flight never gives itself a level or the slot, and nothing restarts one that has ended.
   claim @level() is none or @level() == (old self).level()
@@ -182,6 +193,7 @@ pub fn Flight.fly(edit self, sky: Sky, airfield: Airfield) -> Event? {
 pub fn Flight.let_parcel_fall(edit self, sky: Sky) -> Event? {
   claim (@cargo is :aboard) == (old @cargo is :aboard) and result is not some(:released)
   claim @phase == old @phase and @parcel == old @parcel
+  claim if old @cargo is not :falling(_) { identical(self, old self) }
 
   // A landing is reported just when it happens, with its true distance from the clinic.
   claim if old @cargo is not :landed(_) and @cargo is :landed(landing) {
