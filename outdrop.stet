@@ -122,6 +122,7 @@ export fn Base.new(take setup: Setup, weather: Weather) -> Base fails BadSetup {
 export fn Base.set_weather(edit self, weather: Weather) {
   claim identical(@sky, Sky { ..old @sky, wind: Wind(weather) })
   claim @traffic.has_only_turned_back_since(old @traffic, @sky, @airfield)
+  claim @traffic.has_explained_turnbacks_since(old @traffic, @sky, @airfield)
 
   @sky.wind = Wind(weather)
   @traffic.review_energy(@sky, @airfield)
@@ -175,6 +176,12 @@ spec fn Base.carries_out(self, order: Order, flight: Flight) -> Bool {
 export fn Base.advance(edit self, seconds: Seconds) {
   claim @sky.now == old @sky.now + seconds and @traffic.flights.size == old @traffic.flights.size
 
+  claim identical(self, Base {
+    ..old self,
+    sky: Sky { ..old @sky, now: @sky.now },
+    traffic: @traffic,
+  })
+
   claim @traffic.has_left_slot_with_holder_of(old @traffic)
 
   // A longer call is this one repeated.
@@ -182,6 +189,12 @@ export fn Base.advance(edit self, seconds: Seconds) {
     every number, flight in @traffic.flights {
       flight.has_flown_from((old @traffic.flights)[number], @sky, @airfield)
     }
+  }
+
+  claim if seconds == 1 {
+    @traffic.has_explained_turnbacks_since(old @traffic, @sky, @airfield)
+      and @traffic.has_given_slot_fairly(since: old @traffic.reports.size)
+      and @traffic.has_true_reports(@sky, since: old @traffic.reports.size)
   }
 
   for _ in 0..seconds {

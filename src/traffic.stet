@@ -77,6 +77,26 @@ pub spec fn Traffic.has_only_turned_back_since(
   }
 }
 
+// A flight that has given up its delivery since then couldn't afford to go on, and has reported
+// that with its estimate.
+pub spec fn Traffic.has_explained_turnbacks_since(
+  self,
+  earlier: Traffic,
+  sky: Sky,
+  airfield: Airfield,
+) -> Bool {
+  @flights.size == earlier.flights.size and every number, flight in @flights {
+    was_outbound = earlier.flights[number].phase is :outbound
+    if was_outbound and flight.cargo is :aboard and flight.phase is not (:outbound | :lost(_)) {
+      not flight.can_afford_home(sky, airfield) and any i, report in @reports {
+        i >= earlier.reports.size
+          and report.flight == number
+          and report.event == :turned_back(flight.energy_to_home(sky, airfield))
+      }
+    }
+  }
+}
+
 // Reports are only ever added.
 pub spec fn Traffic.has_kept_reports_of(self, earlier: Traffic) -> Bool {
   @reports.size >= earlier.reports.size
@@ -108,7 +128,7 @@ spec fn Traffic.is_most_urgent(self, flight: Flight) -> Bool {
   }
 }
 
-spec fn Traffic.has_given_slot_fairly(self, since: Int) -> Bool {
+pub spec fn Traffic.has_given_slot_fairly(self, since: Int) -> Bool {
   every i, report in @reports {
     if i >= since and report.event is :given_slot {
       report.flight < @flights.size and @is_most_urgent(@flights[report.flight])
@@ -117,7 +137,7 @@ spec fn Traffic.has_given_slot_fairly(self, since: Int) -> Bool {
 }
 
 // The reports from this one on were made now, and agree with their flights as those stand.
-spec fn Traffic.has_true_reports(self, sky: Sky, since: Int) -> Bool {
+pub spec fn Traffic.has_true_reports(self, sky: Sky, since: Int) -> Bool {
   every i, report in @reports {
     if i >= since {
       report.time == sky.now
@@ -175,11 +195,7 @@ pub fn Traffic.tick(edit self, sky: Sky, airfield: Airfield) {
   claim @has_given_slot_fairly(since: old @reports.size)
 
   // No drone gives up a delivery that it could afford to go on with.
-  claim every number, flight in @flights {
-    if (old @flights)[number].phase is :outbound and flight.cargo is :aboard {
-      flight.phase is :outbound | :lost(_) or not flight.can_afford_home(sky, airfield)
-    }
-  }
+  claim @has_explained_turnbacks_since(old self, sky, airfield)
 
   for number in 0..@flights.size {
     invariant every i, flight in @flights {
@@ -221,6 +237,7 @@ pub fn Traffic.tick(edit self, sky: Sky, airfield: Airfield) {
 pub fn Traffic.review_energy(edit self, sky: Sky, airfield: Airfield) {
   claim @outbound_can_afford_home(sky, airfield)
   claim @has_only_turned_back_since(old self, sky, airfield)
+  claim @has_explained_turnbacks_since(old self, sky, airfield)
   claim @has_true_reports(sky, since: old @reports.size)
   claim @has_kept_reports_of(old self)
   claim every i, report in @reports { i < old @reports.size or report.event is :turned_back(_) }
