@@ -4,21 +4,27 @@
 - **Can the recovery slot be taken away?** We say no. An aircraft keeps it until it is caught, misses
   or is lost, even if one with less endurance arrives meanwhile.
 - **Who is in the running for the slot?** Only aircraft that have reached the stack, so the station
-  isn't kept idle for one that's still far out. One that has just missed is in the running at once.
+  isn't kept idle for one that's still far out. One that has just missed is in the running at once,
+  and so is one that turns back as it's launched, although both still have to climb out.
 - **Should the slot go to an aircraft that can't last an approach?** The spec says least endurance,
   so it does. A recovery takes about three minutes, and once the stack is far too full for that, the
   slot is spent on one doomed aircraft after another, and some that could have landed are lost too.
-  Likewise an aircraft that keeps missing is offered the slot again and again while the others wait.
+  Likewise an aircraft that keeps missing is offered the slot again and again while the others wait,
+  even if it's of a type that's too fast for the wire ever to catch. Those behind it can be lost.
 - **Does "getting home" include waiting in the stack?** We say no. The estimate covers the way back
   and one approach, and the reserve is what pays for holding and for missed recoveries.
 - **Should a launch be refused in weather that rules out a recovery?** We say no, so that operators
   can make that mistake. The drone turns back at once with `no_way_home`, and keeps trying for the
   wire. It is lost unless the wind changes in time.
-- **May a sheer peak eat into the reserve?** Rule 7 says no, but it still can. If the straight way
-  home only grazes the turning room round such a peak, the estimate may jump in one second, or miss
-  a climb. Among 800 m needles, on the least helpful battery, that happens to about 1 flight in 300,
-  which is then short by about what that climb takes. solo.tests has one. Surveying a wider path
-  mended most of them, but made other estimates more than twice too high, so we left it out.
+- **Should ground that's narrower than a second's travel stop anything?** It may not. Aircraft and
+  parcels only meet the ground where they end a second, so on a 5 m grid a parcel can drift through
+  a wall and land on its clinic. Routes do allow for such ground. The alternative is to trace each
+  second's path across the grid.
+- **Should a drone aim off-centre when a hill upwind shields its clinic?** It always aims at the
+  middle of the zone. If the hill would catch the parcel outside the zone, it calls off pass after
+  pass until the wind changes or it has to turn back. So it does where two winds part so sharply
+  that the least error in the release misses the zone. It could instead try elsewhere in the zone,
+  or give up early.
 
 ## Rules that must always hold
 1. A drone turns back as soon as its estimated energy for getting home would eat into the reserve,
@@ -35,9 +41,9 @@
    - There are no gusts, and the wind is nowhere over 60% of its airspeed.
    - On the bearing in use, a tailwind is at most 40% of its airspeed, and leaves it slow enough for
      the wire all through its last second.
-   - It can hold the final approach to within the catch radius. A crosswind that changes by 1 m/s in
-     one turning radius (the fleet's widest) puts it about 1 m off. In any wind it may be off by a
-     thousandth of that radius.
+   - It can hold the final approach to within the catch radius. In any wind it may be off by a
+     thousandth of the fleet's widest turning radius, and by more where the crosswind changes faster
+     than it can turn.
 
 ## Other rules
 - Time moves in whole seconds. A release and a landing are placed within their second.
@@ -53,6 +59,8 @@
   for turning and lining up, and climbing back one second's descent. If the wind rules out any of
   that, the drone turns back. So it does if the steady wind at the station would leave it too fast
   for the wire, or to keep to the glide.
+- A drone that turns back or drops its parcel takes the way home from a second earlier, if that's
+  cheaper. So its estimate can fall just after a turnback.
 - A margin of exactly the reserve is enough to go on. A turnback is final, even if the weather
   improves. A launch with too little energy is allowed, and turns back at once.
 - A drone keeps its parcel and goes round if it expects to miss the clinic's zone, until it can drop
@@ -63,8 +71,13 @@
   keeps it until it's recovered or lost.
 - Endurance is in whole seconds of level flight. A tie for the slot goes to the earlier launch.
 - A setup is refused if the ground blocks the glide or the climb-out on any of the station's bearings.
-- A launch doesn't need the recovery slot. A climb-out never descends, even off a hilltop.
-- An aircraft whose battery can't pay for its next second, or that meets the ground, is lost on the
-  spot. One that's caught is shown at the station, at the height that it came in at.
+- The slot's holder sets out for the bearing that's most into the wind, and keeps to it as the wind
+  shifts. It changes only if the steady wind would leave it too fast for the wire or the glide, and
+  never once it's on the final approach. After a miss it chooses afresh.
+- A launch doesn't need the recovery slot. A climb-out never descends, even off a hilltop, and
+  doesn't level off beneath its slope while there's higher ground to come on it.
+- An aircraft whose battery can't pay for its next second, or that ends a second at or below the
+  ground, is lost on the spot. One that's caught is shown at the station, at the height that it came
+  in at.
 - Aircraft never collide. They keep out of each other's holding circles, but aren't kept apart
   elsewhere, or on a run to a clinic right beside the station.

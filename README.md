@@ -71,25 +71,30 @@ the exercise as it was. NOTES.md has the rules of flight, and what isn't modelle
 ## What's proved
 
 - A drone turns back as soon as its estimate for getting home would eat into its reserve, whether
-  after a second of flight, a change of weather or a launch. It never turns back otherwise. That the
-  estimate is a good one is only tested.
-- At most one aircraft holds the recovery slot, and `slot_holder` names it. It keeps the slot until
-  it's reported as caught, missed or lost. The slot is never left free while an aircraft waits in the
-  stack, and whoever is given it has no more endurance than anyone left waiting.
-- No parcel is reported as released twice, and a released parcel never comes back aboard. A launch
-  is refused only for an unknown clinic or aircraft, or for a parcel that flew and wasn't brought
-  back, and a refusal changes nothing. Otherwise it adds just the flight that was ordered.
+  after a second of flight, a change of weather or a launch. It never turns back otherwise. Each
+  turnback in `advance(1)` or `set_weather` is reported, with the estimate that caused it. That the
+  estimate is a good one, and that a drone then steers home, are only tested.
+- At most one aircraft holds the recovery slot, and `slot_holder` names it. No other aircraft is
+  caught. It keeps the slot until it's reported as caught, missed or lost. The slot is never left
+  free while an aircraft waits in the stack, and whoever is given it has no more endurance than
+  anyone left waiting. That a returning aircraft joins the stack, and that the holder gets to the
+  wire, are only tested.
+- No parcel is reported as released twice, and a released parcel never comes back aboard, or moves
+  once it has landed. A launch is refused only for an unknown clinic or aircraft, or for a parcel
+  that flew and wasn't brought back, and a refusal changes nothing. Otherwise it adds just the flight
+  that was ordered.
 - No two aircraft are given the same level of the stack.
 - In `advance(1)`, every aircraft keeps to its rates of turn, climb and descent, even as it's caught.
   It moves by its airspeed plus the wind, or stops at the station if it's caught. It pays at least
   its cruise power, or else is lost where it was. A launch or a change of weather moves nothing.
-  That a longer `advance` is the same as single seconds is only tested.
+  That it pays no more than it should, that it's lost only when it can't pay, and that a longer
+  `advance` is the same as single seconds, are only tested.
 - An aircraft that ends a second at or below the ground is lost, unless the wire caught it first.
 - Every field of a status is the flight's own, and its endurance is the whole seconds that its energy
   would last.
 - Reports are only ever added, and all that a flight or its parcel does in a second of flying is
-  passed on to them. A turnback's event has the estimate that caused it, and a landing's has its
-  distance from the clinic.
+  passed on to them. A landing's event has its distance from the clinic. Each report from
+  `advance(1)` has that second's time, and its flight's parcel, position and energy at the end of it.
 - A parcel is only let go if the drone's forecast puts it in the clinic's zone. That the forecast is
   right is only tested.
 - The glide and the climb-out are laid out at a slope that every type in the fleet can keep to.
@@ -103,14 +108,14 @@ tested.
 
 Where the autopilot steers: clearing the hills, where parcels land, which attempts are caught, when a
 drop is called off, and keeping traffic out of occupied holding circles. So are the energy that a
-climb takes, which setups are refused, and a report's time, position and energy. Generated exercises
-check every second's motion, and replay its reports against the statuses.
+climb takes, which setups are refused, and the reports of a launch. Generated exercises check every
+second's motion, and replay its reports against the statuses.
 
 That a drone that's alone comes home with its reserve is tested in solo.tests, for generated aircraft
-in winds that differ from place to place, on the batteries that leave the least to spare. It's
-promised only in the steady weather that rule 7 of NOTES.md describes, and beside a sheer peak it's
-known to fall short now and then. A tailwind that leaves a drone too fast for the wire turns it back
-with `NoWayHome`, and it's lost unless the wind changes. Gusts, weather that worsens after it has
-turned back, or a long queue can bring it down too.
+in winds that differ from place to place, among sheer peaks and below the highest escarpment that a
+setup allows, on the batteries that leave the least to spare. It's promised only in the steady
+weather that rule 7 of NOTES.md describes. A tailwind that leaves a drone too fast for the wire turns
+it back with `NoWayHome`, and it's lost unless the wind changes. Gusts, weather that worsens after it
+has turned back, or a long queue can bring it down too.
 
 The Rust caller has tests of its own, in hosts/rust/tests.
