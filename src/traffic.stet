@@ -217,6 +217,8 @@ pub fn Traffic.tick(edit self, sky: Sky, airfield: Airfield) {
     }
 
     invariant @has_kept_reports_of(old self) and @has_left_slot_with_holder_of(old self)
+
+    // The new reports stay true, since they're all of flights that have had their second.
     invariant @has_true_reports(sky, since: old @reports.size)
     invariant every i, report in @reports {
       i < old @reports.size or (report.event is not :given_slot and report.flight < number)
