@@ -400,6 +400,10 @@ test "an aircraft that gets the slot on the joining circle doesn't turn about th
   expect_circles_kept_clear(hills(), 301.1661674577191)
 }
 
+test "an aircraft that gets the slot just past its gate doesn't turn about through the stack" {
+  expect_circles_kept_clear(hills(), 196.35485904719587)
+}
+
 test "a drone that turns back during a long climb-out still comes home with its reserve" {
   // The drone has to climb straight ahead for 6 km before it's clear of the valley's sides.
   valley = map_of(place => if (place.north - 2830.0).abs() < 300.0 { 1500.0 } else { 2100.0 })
