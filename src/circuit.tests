@@ -1,5 +1,5 @@
 import ./samples { at, blowing, calm, glider, hills, home, plain, sky_over }
-import ./vector { Bearing }
+import ./vector { Bearing, toward }
 import ./weather { Weather, Wind, WindReading }
 
 // An aircraft that's launched eastward, and comes straight round to be caught.
@@ -70,6 +70,28 @@ test "a squall across the final approach makes it break off and climb" {
   expect lap.attempt() == :missed(:blown_off_course)
   lap.sky.wind = Wind(calm)
   expect lap.attempt() == :caught
+}
+
+test "wherever it is on the joining circle, it sets out for the gate outside the holding circles" (
+  arrives_from: Bearing,
+  wind_from: Bearing,
+) {
+  var lap = Lap(sky_over(plain(), blowing(wind_from, 10.0, gusts: each(0.0, 9.0))))
+  joining = lap.airfield.joining_circle(lap.sky, 0)
+  position = home().at + toward(arrives_from) * 560.0
+  heading = glider.heading_for(arrives_from + 180.0, lap.sky.wind.steady(position))
+  lap.pilot = Pilot(lap.sky, glider, Pose { position, altitude: joining.altitude, heading })
+  lap.circuit = :clear
+  for _ in 0..100 {
+    var given_slot = copy lap
+    for _ in 0..15 {
+      _ = given_slot.step()
+      expect given_slot.pilot.pose.position.distance_to(home().at) > 240.0
+    }
+
+    lap.pilot.fly_circle(lap.sky, joining)
+    lap.sky.now += 1
+  }
 }
 
 // Returns what comes of crossing the wire this many metres to its left, and above it.
