@@ -4,7 +4,7 @@ import ./aircraft { Performance }
 import ./airspace { Airspace }
 import ./pilot { Circle, Pilot, Sky }
 import ./station { Approach, Station }
-import ./vector { Vector, toward, turn_between }
+import ./vector { Line, Vector, toward, turn_between }
 
 pub type Airfield {
   pub readonly station: Station,
@@ -59,16 +59,24 @@ pub fn Airfield.joining_circle(self, sky: Sky, level: Size) -> Circle {
 // way unless it's already going round, since turning about would swing it into the stack.
 pub fn Airfield.skirt_stack(self, sky: Sky, edit pilot: Pilot, goal: Vector) {
   altitude = max(pilot.pose.altitude, @stack_floor)
-  (position, velocity) = (pilot.pose.position, pilot.velocity())
-  clockwise_speed = velocity.right_of(toward(@station.at.bearing_to(position)))
-  is_going_round = clockwise_speed.abs() > velocity.length() / 2.0
-  is_clockwise = if is_going_round {
-    clockwise_speed > 0.0
-  } else {
-    @angle_round(position, goal) > 0.0
-  }
-
+  is_clockwise = @is_going_clockwise(pilot) else (@angle_round(pilot.pose.position, goal) > 0.0)
   pilot.fly_circle(sky, Circle { ..@joining_circle(sky, 0), altitude, is_clockwise })
+}
+
+// Returns whether an aircraft is going round the stack and away from a goal. Its shorter turn
+// toward that goal may then be through the holding circles.
+pub fn Airfield.has_passed(self, sky: Sky, pilot: Pilot, goal: Vector) -> Bool {
+  pilot.has_reached(sky, @joining_circle(sky, 0))
+    and @is_going_clockwise(pilot) == (@angle_round(pilot.pose.position, goal) < 0.0)
+}
+
+// Turns level, away from the station.
+pub fn Airfield.turn_outward(self, sky: Sky, edit pilot: Pilot) {
+  claim pilot.has_flown_from(old pilot, sky)
+
+  (position, track) = (pilot.pose.position, pilot.velocity().bearing())
+  turn = turn_between(track, @station.at.bearing_to(position)).clamp(-60.0, 60.0)
+  pilot.follow(sky, Line { through: position, bearing: track + turn }, pilot.pose.altitude)
 }
 
 // Returns whether a place is outside the stack, and on the same side of it as a goal.
@@ -80,6 +88,13 @@ pub fn Airfield.is_on_side_of(self, sky: Sky, place: Vector, goal: Vector) -> Bo
 pub fn Airfield.is_stack_between(self, sky: Sky, place: Vector, goal: Vector) -> Bool {
   @is_outside_stack(sky, goal)
     and not @is_outside_stack(sky, @station.at.nearest_between(place, goal))
+}
+
+// Returns which way an aircraft is going round the station, or none if it's mostly going in or out.
+fn Airfield.is_going_clockwise(self, pilot: Pilot) -> Bool? {
+  velocity = pilot.velocity()
+  speed = velocity.right_of(toward(@station.at.bearing_to(pilot.pose.position)))
+  if speed.abs() > velocity.length() / 2.0 { speed > 0.0 } else { none }
 }
 
 fn Airfield.is_outside_stack(self, sky: Sky, place: Vector) -> Bool {

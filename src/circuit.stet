@@ -86,8 +86,15 @@ pub fn Circuit.fly_to_wire(edit self, sky: Sky, airfield: Airfield, edit pilot: 
 // Goes round the stack, and out along the line of the approach. A short cut could pass through the
 // holding circles, or meet a hill that the estimate for getting home didn't count.
 fn fly_to_gate(sky: Sky, airfield: Airfield, edit pilot: Pilot, approach: Approach) -> Circuit {
+  claim pilot.has_flown_from(old pilot, sky)
+
   if not airfield.is_on_side_of(sky, pilot.pose.position, approach.gate) {
     airfield.skirt_stack(sky, edit pilot, approach.gate)
+    return :bound_for_gate(approach)
+  }
+
+  if airfield.has_passed(sky, pilot, approach.gate) {
+    airfield.turn_outward(sky, edit pilot)
     return :bound_for_gate(approach)
   }
 
