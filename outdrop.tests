@@ -32,6 +32,24 @@ fn one_way(max_catch_speed: F64 = 35.0) -> Setup {
   Setup { ..setup_over(plain()), station }
 }
 
+const watt_hour = 3600
+
+// This is the aircraft of README.md's example.
+const courier = Performance { ..glider, reserve: 150 * watt_hour }
+
+// Returns a level district that's 20 km square, with one clinic. In still air, its second type of
+// aircraft is too fast for the wire.
+fn district() -> Setup {
+  Setup {
+    terrain: Terrain { columns: 3, rows: 3, spacing: 10_000.0, heights: List.filled(9, 1500.0) },
+    clearance: 60.0,
+    station: Station { ..home(), at: at(5000.0, 5000.0) },
+    clinics: [Clinic { at: at(14_000.0, 12_000.0), zone_radius: 25.0 }],
+    fleet: [courier, Performance { ..courier, airspeed: 40.0 }],
+    parachute: paper_chute,
+  }
+}
+
 fn order(parcel: u64, energy: Joules = full, clinic: Size = 0, aircraft: Size = 0) -> Order {
   Order { parcel: ParcelId(parcel), clinic, aircraft, energy }
 }
@@ -136,6 +154,15 @@ test "a parcel that's in the air, dropped or lost can't be sent again" {
   base.advance(1000)
   expect base.launch(order(1)) fails :parcel_unavailable(:dropped)
   expect base.launch(order(2)) fails :parcel_unavailable(:lost)
+}
+
+test "an order for an aircraft that's too fast for the wire doesn't cost another its reserve" {
+  var base = Base(district(), calm)
+  _ = base.launch(order(1, 330 * watt_hour, aircraft: 1)) catch _ {}
+  good = base.launch(order(2, 330 * watt_hour))
+  base.advance(3000)
+  expect base.flights()[good].energy >= courier.reserve
+  expect base.flights().all(flight => flight.phase is :recovered)
 }
 
 test "the slot goes by endurance, and not by energy or launch order" {
