@@ -15,6 +15,7 @@ import ./src/pilot { Sky }
 import ./src/station { Station }
 import ./src/terrain { Terrain }
 import ./src/traffic { Report, Traffic, Whereabouts }
+import ./src/vector { toward }
 import ./src/weather { Weather, Wind }
 
 // All that stays the same through an exercise.
@@ -140,6 +141,16 @@ export fn Base.launch(edit self, order: Order) -> Size fails Refusal {
 
   claim if fails { identical(self, old self) }
 
+  // **No drone is launched into a wind that leaves it no way home.**
+  claim if succeeds {
+    @traffic.flights[result].energy_to_home(@sky, @airfield) is :joules(_)
+  }
+
+  // Whatever the estimate says, none is launched that the steady wind leaves too fast for the wire.
+  claim if succeeds {
+    @is_slow_enough_for_wire(@traffic.flights[result].pilot.model)
+  }
+
   // It adds the flight that was ordered, and touches no other.
   claim if succeeds {
     result == old @traffic.flights.size
@@ -158,6 +169,12 @@ export fn Base.launch(edit self, order: Order) -> Size fails Refusal {
   number = @traffic.add(@sky, Flight.launch(@sky, @airfield, model, load))
   @traffic.review_energy(@sky, @airfield)
   number
+}
+
+spec fn Base.is_slow_enough_for_wire(self, model: Performance) -> Bool {
+  (station, inward) = (@airfield.station, toward(@airfield.approach_in_use(@sky).line.bearing))
+  model.ground_speed(inward, @sky.wind.steady(station.at)) is some(speed)
+    and station.can_catch_at(speed)
 }
 
 spec fn Base.carries_out(self, order: Order, flight: Flight) -> Bool {
