@@ -13,9 +13,6 @@
   even if it's of a type that's too fast for the wire ever to catch. Those behind it can be lost.
 - **Does "getting home" include waiting in the stack?** We say no. The estimate covers the way back
   and one approach, and the reserve is what pays for holding and for missed recoveries.
-- **Should a launch be refused in weather that rules out a recovery?** We say no, so that operators
-  can make that mistake. The drone turns back at once with `no_way_home`, and keeps trying for the
-  wire. It is lost unless the wind changes in time.
 - **Should ground that's narrower than a second's travel stop anything?** It may not. Aircraft and
   parcels only meet the ground where they end a second, so on a 5 m grid a parcel can drift through
   a wall and land on its clinic. Routes do allow for such ground. The alternative is to trace each
@@ -44,6 +41,7 @@
    - It can hold the final approach to within the catch radius. In any wind it may be off by a
      thousandth of the fleet's widest turning radius, and by more where the crosswind changes faster
      than it can turn.
+8. No drone is launched into a wind that leaves it no way home.
 
 ## Other rules
 - Time moves in whole seconds. A release and a landing are placed within their second.
@@ -59,6 +57,9 @@
   for turning and lining up, and climbing back one second's descent. If the wind rules out any of
   that, the drone turns back. So it does if the steady wind at the station would leave it too fast
   for the wire, or to keep to the glide.
+- A launch is refused with `no_way_home` just when its estimate on the catapult is that, and there's
+  no other reason to refuse it. A drone that only meets such a wind later turns back, and keeps
+  trying for the wire.
 - A drone that turns back or drops its parcel takes the way home from a second earlier, if that's
   cheaper. So its estimate can fall just after a turnback.
 - A margin of exactly the reserve is enough to go on. A turnback is final, even if the weather

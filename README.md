@@ -80,9 +80,12 @@ the exercise as it was. NOTES.md has the rules of flight, and what isn't modelle
   anyone left waiting. That a returning aircraft joins the stack, and that the holder gets to the
   wire, are only tested.
 - No parcel is reported as released twice, and a released parcel never comes back aboard, or moves
-  once it has landed. A launch is refused only for an unknown clinic or aircraft, or for a parcel
-  that flew and wasn't brought back, and a refusal changes nothing. Otherwise it adds just the flight
-  that was ordered.
+  once it has landed.
+- A launch is refused for an unknown clinic or aircraft, for a parcel that flew and wasn't brought
+  back, or, failing those, because its estimate finds no way home. It's refused for nothing else,
+  and a refusal changes nothing. Otherwise it adds just the flight that was ordered, which the steady
+  wind leaves slow enough for the wire. That the estimate finds every other wind that bars the way
+  home is only tested.
 - No two aircraft are given the same level of the stack.
 - In `advance(1)`, every aircraft keeps to its rates of turn, climb and descent, even as it's caught.
   It moves by its airspeed plus the wind, or stops at the station if it's caught. It pays at least
@@ -114,8 +117,8 @@ second's motion, and replay its reports against the statuses.
 That a drone that's alone comes home with its reserve is tested in solo.tests, for generated aircraft
 in winds that differ from place to place, among sheer peaks and below the highest escarpment that a
 setup allows, on the batteries that leave the least to spare. It's promised only in the steady
-weather that rule 7 of NOTES.md describes. A tailwind that leaves a drone too fast for the wire turns
-it back with `NoWayHome`, and it's lost unless the wind changes. Gusts, weather that worsens after it
-has turned back, or a long queue can bring it down too.
+weather that rule 7 of NOTES.md describes. A change of wind that leaves a drone too fast for the wire
+turns it back with `NoWayHome`, and it's lost unless the wind changes again. Gusts, weather that
+worsens after it has turned back, or a long queue can bring it down too.
 
 The Rust caller has tests of its own, in hosts/rust/tests.

@@ -57,7 +57,13 @@ pub data Order {
   energy: Joules,
 }
 
-pub type Refusal = unknown_clinic | unknown_aircraft | parcel_unavailable(Whereabouts)
+// Why a launch is refused. If there are several reasons, it's the first of these.
+pub type Refusal =
+  | unknown_clinic
+  | unknown_aircraft
+  | parcel_unavailable(Whereabouts)
+  // The steady wind rules out the way home or the wire, however much energy the aircraft has.
+  | no_way_home
 
 Refusal is Shown {
   fn text(self) -> Text {
@@ -67,6 +73,7 @@ Refusal is Shown {
       :parcel_unavailable(:in_flight) => "that parcel is already in the air"
       :parcel_unavailable(:dropped) => "that parcel has already been dropped"
       :parcel_unavailable(:lost) => "that parcel was lost with its aircraft"
+      :no_way_home => "the wind leaves that aircraft no way home"
     }
   }
 }
@@ -132,13 +139,14 @@ export fn Base.set_weather(edit self, weather: Weather) {
 // Launches an aircraft now, and returns its flight's number. Flights are numbered from 0. A parcel
 // can only be sent again if its last flight brought it back.
 export fn Base.launch(edit self, order: Order) -> Size fails Refusal {
-  claim succeeds
-    == (order.clinic < @clinics.size
-      and order.aircraft < @fleet.size
-      and every flight in old @traffic.flights {
-        if flight.parcel == order.parcel { flight.phase is :recovered and flight.cargo is :aboard }
-      })
+  spec is_in_order = order.clinic < old @clinics.size
+    and order.aircraft < old @fleet.size
+    and every flight in old @traffic.flights {
+      if flight.parcel == order.parcel { flight.phase is :recovered and flight.cargo is :aboard }
+    }
 
+  claim succeeds == (is_in_order and @estimate_at_launch(order) is :joules(_))
+  claim (fails :no_way_home) == (is_in_order and @estimate_at_launch(order) is :no_way_home)
   claim if fails { identical(self, old self) }
 
   // **No drone is launched into a wind that leaves it no way home.**
@@ -166,9 +174,21 @@ export fn Base.launch(edit self, order: Order) -> Size fails Refusal {
   if @traffic.whereabouts(order.parcel) is some(place) { fail :parcel_unavailable(place) }
 
   load = Load { parcel: order.parcel, clinic, parachute: @parachute, energy: order.energy }
-  number = @traffic.add(@sky, Flight.launch(@sky, @airfield, model, load))
+  flight = Flight.launch(@sky, @airfield, model, load)
+  if flight.energy_to_home(@sky, @airfield) is :no_way_home { fail :no_way_home }
+
+  number = @traffic.add(@sky, flight)
   @traffic.review_energy(@sky, @airfield)
   number
+}
+
+// Returns the estimate that an order's aircraft would have on the catapult. It's for claims.
+fn Base.estimate_at_launch(self, order: Order) -> Estimate {
+  require order.clinic < @clinics.size, order.aircraft < @fleet.size
+
+  clinic = @clinics[order.clinic]
+  load = Load { parcel: order.parcel, clinic, parachute: @parachute, energy: order.energy }
+  Flight.launch(@sky, @airfield, @fleet[order.aircraft], load).energy_to_home(@sky, @airfield)
 }
 
 spec fn Base.is_slow_enough_for_wire(self, model: Performance) -> Bool {

@@ -4,7 +4,7 @@ import ./src/samples {
   at, blowing, calm, glider, hills, home, map_of, needles, paper_chute, plain, ridge,
 }
 import ./src/vector { Bearing, toward, turn_between }
-import ./src/weather { WindSpeed }
+import ./src/weather { WindReading, WindSpeed }
 
 // This draws twice the glider's power, so the same energy lasts it half as long.
 const freighter = Performance { ..glider, cruise_power: 1200 }
@@ -158,11 +158,62 @@ test "a parcel that's in the air, dropped or lost can't be sent again" {
 
 test "an order for an aircraft that's too fast for the wire doesn't cost another its reserve" {
   var base = Base(district(), calm)
-  _ = base.launch(order(1, 330 * watt_hour, aircraft: 1)) catch _ {}
-  good = base.launch(order(2, 330 * watt_hour))
+  expect base.launch(order(1, 330 * watt_hour, aircraft: 1)) fails :no_way_home
+  expect base.flights().is_empty() and base.reports(0).is_empty()
+  expect base.launch(order(2, 330 * watt_hour)) == 0
   base.advance(3000)
-  expect base.flights()[good].energy >= courier.reserve
-  expect base.flights().all(flight => flight.phase is :recovered)
+  expect base.flights() is [Status { phase: :recovered, energy, .. }] and energy >= courier.reserve
+}
+
+test "the other refusals come before having no way home" {
+  var base = Base(district(), calm)
+  _ = base.launch(order(2, 330 * watt_hour))
+  expect base.launch(order(2, aircraft: 1)) fails :parcel_unavailable(:in_flight)
+  expect base.launch(order(1, clinic: 9, aircraft: 1)) fails :unknown_clinic
+}
+
+expect "{Refusal.no_way_home}" == "the wind leaves that aircraft no way home"
+
+test "an order that's refused for the wind is accepted once a headwind slows it enough" {
+  var base = Base(district(), blowing(90.0, 4.0))
+  fast = order(1, 700 * watt_hour, aircraft: 1)
+  expect base.launch(fast) fails :no_way_home
+  base.set_weather(blowing(90.0, 5.0))
+  expect base.launch(fast) == 0
+  base.advance(3000)
+  flight = base.flights()[0]
+  expect flight.phase == :recovered
+  expect flight.cargo is :landed(landing) and landing.miss_distance <= 25.0
+}
+
+test "a gale refuses a launch, but too little energy only turns it back" {
+  var base = Base(district(), blowing(0.0, 28.0))
+  expect base.launch(order(1, 700 * watt_hour)) fails :no_way_home
+  base.set_weather(calm)
+  _ = base.launch(order(1, watt_hour))
+  expect base.events_of(0) is [:launched, :turned_back(:joules(_))]
+}
+
+// Metres per second.
+type Blow = Int where 0 <= it <= 45
+
+test "a launch is refused in just the winds that would turn it back at once with no way home" (
+  from: Bearing,
+  speeds: [Blow; 2],
+) {
+  readings = [(at(3000.0, 3000.0), speeds[0]), (at(5000.0, 2000.0), speeds[1])].map(
+    ((place, speed)) => WindReading { at: place, from, speed: F64(speed) }
+  )
+
+  weather = Weather { readings, gusts: each(0.0, 30.0) }
+  var base = Base(one_way(), weather), surprised = Base(one_way(), calm)
+  _ = surprised.launch(order(1))
+  surprised.set_weather(weather)
+  if surprised.events_of(0).has(:turned_back(:no_way_home)) {
+    expect base.launch(order(1)) fails :no_way_home
+  } else {
+    expect base.launch(order(1)) == 0
+  }
 }
 
 test "the slot goes by endurance, and not by energy or launch order" {
@@ -219,10 +270,15 @@ test "a level is used again once its aircraft has been recovered" {
 }
 
 test "after a miss the slot is offered afresh" {
-  var base = Base(one_way(), blowing(270.0, 10.0))
-  _ = base.launch(order(0))
-  base.advance(30)
-  _ = base.launch(order(1, energy: 2_000_000))
+  var base = Base(one_way(), calm)
+  for (parcel, energy) in [(0, full), (1, 2_000_000)] {
+    // Each is launched in a lull, and turned back at once by the tailwind.
+    base.set_weather(calm)
+    _ = base.launch(order(u64(parcel), energy))
+    base.set_weather(blowing(270.0, 10.0))
+    base.advance(30)
+  }
+
   base.advance_until(now => now.flights_with(:missed_recovery(:too_fast)) == [0])
   expect base.slot_holder() == 1 and base.flights()[0].phase == :holding(0)
 
@@ -313,9 +369,11 @@ test "a change of weather turns a drone back at once, and for good" {
 }
 
 test "a tailwind that's too strong for the wire turns a drone back, to be caught if it drops" {
-  var base = Base(one_way(), blowing(270.0, 8.0))
+  var base = Base(one_way(), calm)
   _ = base.launch(order(1))
+  base.set_weather(blowing(270.0, 8.0))
   expect base.events_of(0) == [:launched, :turned_back(:no_way_home)]
+  expect base.launch(order(2)) fails :no_way_home
   base.advance_until(now => now.flights_with(:missed_recovery(:too_fast)) == [0])
   base.set_weather(calm)
   base.advance(600)
@@ -324,9 +382,11 @@ test "a tailwind that's too strong for the wire turns a drone back, to be caught
 
 test "a tailwind that's too strong for the glide turns a drone back, whatever the wire can take" {
   // The glide falls 1 in 13.3, so at 4 m/s down it can be kept to at up to 53 m/s.
-  var base = Base(one_way(max_catch_speed: 200.0), blowing(270.0, 25.5))
+  var base = Base(one_way(max_catch_speed: 200.0), calm)
   _ = base.launch(order(1, energy: 100_000_000))
+  base.set_weather(blowing(270.0, 25.5))
   expect base.events_of(0) == [:launched, :turned_back(:no_way_home)]
+  expect base.launch(order(2, energy: 100_000_000)) fails :no_way_home
 }
 
 test "a tailwind that the wire and the glide can just take turns nobody back" {
@@ -608,9 +668,8 @@ test "whatever the trainer does, the limits hold, the reports agree and every fl
     match action {
       :send(parcel, clinic, charge) => {
         energy = [50_000, 800_000, 1_500_000][charge]
-        _ = base.launch(
-          order(u64(parcel), energy, clinic, parcel % 2)
-        ) catch :parcel_unavailable(_) {
+        _ = base.launch(order(u64(parcel), energy, clinic, parcel % 2)) catch :parcel_unavailable(_)
+            | :no_way_home {
           continue
         }
       }
