@@ -3,6 +3,7 @@ import ./src/station { Station }
 import ./src/samples {
   at, blowing, calm, glider, hills, home, map_of, needles, paper_chute, plain, ridge,
 }
+import ./src/terrain { Elevation }
 import ./src/vector { Bearing, toward, turn_between }
 import ./src/weather { WindReading, WindSpeed }
 
@@ -128,6 +129,30 @@ test "a drop that's called off is reported, once for each pass" {
 
   base.advance(200)
   expect base.events_of(0)[..4] == [:launched, :drop_called_off, :drop_called_off, :released]
+}
+
+// Launches to a clinic that a cliff shields from a strong west wind.
+fn launched_to_shielded_clinic(energy: Joules) -> Base {
+  heights = List.filled_by(201 * 201, index => {
+    Elevation(if 135 <= index % 201 <= 139 and index / 201 >= 100 { 1600.0 } else { 1500.0 })
+  })
+
+  terrain = Terrain { columns: 201, rows: 201, spacing: 100.0, heights }
+  var base = Base(Setup { ..district(), terrain, fleet: [courier] }, blowing(270.0, 12.0))
+  _ = base.launch(order(1, energy))
+  base
+}
+
+fn Base.times_of(self, event: Event) -> List<Size> {
+  @reports(0).filter(report => report.event == event).map(report => report.time)
+}
+
+test "a drone brings its parcel home after three passes at a shielded clinic" {
+  var base = launched_to_shielded_clinic(700 * watt_hour)
+  base.advance(2000)
+  expect base.times_of(:drop_called_off) == [376, 501, 626]
+  flight = base.flights()[0]
+  expect flight.phase == :recovered and flight.cargo is :aboard and flight.energy >= courier.reserve
 }
 
 test "a setup that can't be flown is refused" {
