@@ -54,6 +54,15 @@ pub type Traffic {
         and @flights[report.flight].cargo is not :aboard
     }
   }
+  // **No flight calls off more than three passes, or stays out for a fourth.**
+  claim every number, flight in @flights {
+    calls_off(@reports, number) <= if flight.phase is :outbound { 2 } else { 3 }
+  }
+
+// Returns how many passes a flight is reported to have called off.
+spec fn calls_off(reports: [Report], number: Int) -> Int {
+  reports.count(report => report.flight == number and report.event is :drop_called_off)
+}
 
 pub spec fn Traffic.outbound_can_afford_home(self, sky: Sky, airfield: Airfield) -> Bool {
   every flight in @flights {
