@@ -17,15 +17,10 @@
   parcels only meet the ground where they end a second, so on a 5 m grid a parcel can drift through
   a wall and land on its clinic. Routes do allow for such ground. The alternative is to trace each
   second's path across the grid.
-- **Should a drone aim off-centre when a hill upwind shields its clinic?** It always aims at the
-  middle of the zone. If the hill would catch the parcel outside the zone, it calls off pass after
-  pass until the wind changes or it has to turn back. So it does where two winds part so sharply
-  that the least error in the release misses the zone. It could instead try elsewhere in the zone,
-  or give up early.
 
 ## Rules that must always hold
-1. A drone turns back as soon as its estimated energy for getting home would eat into the reserve,
-   and not before.
+1. A drone turns back as soon as its estimated energy for getting home would eat into the reserve.
+   It abandons its delivery only then, or on calling off its third pass, and the reports say which.
 2. Only one aircraft holds the recovery slot at a time.
 3. A free slot goes at once to the waiting aircraft with the least endurance.
 4. Each parcel is dropped once at most.
@@ -33,8 +28,8 @@
 6. No drone turns, climbs or descends faster than its performance allows, or flies on an empty
    battery.
 7. In steady weather that it can fly in, a drone with the sky to itself clears the hills, and comes
-   home with its reserve. That supposes that it had its estimate and its reserve at launch. It can
-   fly in weather where all of these hold:
+   home with its reserve, whether it drops, turns back or gives up. That supposes that it had its
+   estimate and its reserve at launch. It can fly in weather where all of these hold:
    - There are no gusts, and the wind is nowhere over 60% of its airspeed.
    - On the bearing in use, a tailwind is at most 40% of its airspeed, and leaves it slow enough for
      the wire all through its last second.
@@ -60,13 +55,18 @@
 - A launch is refused with `no_way_home` just when its estimate on the catapult is that, and there's
   no other reason to refuse it. A drone that only meets such a wind later turns back, and keeps
   trying for the wire.
-- A drone that turns back or drops its parcel takes the way home from a second earlier, if that's
-  cheaper. So its estimate can fall just after a turnback.
+- A drone that turns back, gives up or drops its parcel takes the way home from a second earlier, if
+  that's cheaper. So its estimate can fall just after a turnback.
 - A margin of exactly the reserve is enough to go on. A turnback is final, even if the weather
   improves. A launch with too little energy is allowed, and turns back at once.
-- A drone keeps its parcel and goes round if it expects to miss the clinic's zone, until it can drop
-  or has to turn back. Gusts can still carry a released parcel outside the zone.
-- A parcel that's brought back can be sent again. One that went down with its aircraft can't.
+- A drone aims only at the middle of the zone. It calls off a pass, and keeps its parcel, if it
+  expects to miss the zone or is blown off its run. Gusts can still carry a released parcel outside.
+- A flight gets three passes. The second in which it calls off its third, for whatever reason,
+  reports `drop_called_off` and then `gave_up`. It's then returning, and never reports a turnback,
+  even if its margin goes in that same second. A change of weather neither resets the count nor
+  undoes giving up.
+- A parcel that's brought back can be sent again, and its new flight has three passes. One that went
+  down with its aircraft can't.
 - A parcel's weight makes no difference to the energy used.
 - The stack is over the station, with levels 30 m apart. An arrival gets the lowest free level, and
   keeps it until it's recovered or lost.

@@ -2,7 +2,8 @@
 
 A library that flies winged delivery drones for a trainer written in Rust. The trainer supplies the
 terrain, winds, clinics and aircraft. The library flies each drone over the hills, times its drop,
-decides when it has to turn back, and stacks the returning aircraft over one recovery station.
+decides when it has to turn back or give up, and stacks the returning aircraft over one recovery
+station.
 
 ## Run the demo
 
@@ -71,9 +72,13 @@ the exercise as it was. NOTES.md has the rules of flight, and what isn't modelle
 ## What's proved
 
 - A drone turns back as soon as its estimate for getting home would eat into its reserve, whether
-  after a second of flight, a change of weather or a launch. It never turns back otherwise. Each
-  turnback in `advance(1)` or `set_weather` is reported, with the estimate that caused it. That the
-  estimate is a good one, and that a drone then steers home, are only tested.
+  after a second of flight, a change of weather or a launch. It abandons its delivery for no other
+  reason but a third called-off pass. Each turnback in `advance(1)` or `set_weather` is reported,
+  with the estimate that caused it. That the estimate is a good one, and that a drone then steers
+  home, are only tested.
+- No flight is reported as calling off more than three passes. Straight after its third, and at no
+  other time, it's reported as giving up. It keeps its parcel, is never outbound again, and never
+  reports a turnback.
 - At most one aircraft holds the recovery slot, and `slot_holder` names it. No other aircraft is
   caught. It keeps the slot until it's reported as caught, missed or lost. The slot is never left
   free while an aircraft waits in the stack, and whoever is given it has no more endurance than
@@ -116,9 +121,9 @@ second's motion, and replay its reports against the statuses.
 
 That a drone that's alone comes home with its reserve is tested in solo.tests, for generated aircraft
 in winds that differ from place to place, among sheer peaks and below the highest escarpment that a
-setup allows, on the batteries that leave the least to spare. It's promised only in the steady
-weather that rule 7 of NOTES.md describes. A change of wind that leaves a drone too fast for the wire
-turns it back with `NoWayHome`, and it's lost unless the wind changes again. Gusts, weather that
-worsens after it has turned back, or a long queue can bring it down too.
+setup allows, and after giving up, on the batteries that leave the least to spare. It's promised only
+in the steady weather that rule 7 of NOTES.md describes. A change of wind that leaves a drone too
+fast for the wire turns it back with `NoWayHome`, and it's lost unless the wind changes again. Gusts,
+weather that worsens after it has turned back, or a long queue can bring it down too.
 
 The Rust caller has tests of its own, in hosts/rust/tests.

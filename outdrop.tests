@@ -147,12 +147,98 @@ fn Base.times_of(self, event: Event) -> List<Size> {
   @reports(0).filter(report => report.event == event).map(report => report.time)
 }
 
+const fruitless_trip: List<Event> = [
+  :launched,
+  :drop_called_off,
+  :drop_called_off,
+  :drop_called_off,
+  :gave_up,
+  :joined_stack(0),
+  :given_slot,
+  :recovered,
+]
+
 test "a drone brings its parcel home after three passes at a shielded clinic" {
   var base = launched_to_shielded_clinic(700 * watt_hour)
-  base.advance(2000)
-  expect base.times_of(:drop_called_off) == [376, 501, 626]
+  base.advance(626)
+  expect base.flights()[0].phase == :returning
+  base.advance(1000)
+  expect base.events_of(0) == fruitless_trip
+  expect base.times_of(:drop_called_off) == [376, 501, 626] and base.times_of(:gave_up) == [626]
   flight = base.flights()[0]
   expect flight.phase == :recovered and flight.cargo is :aboard and flight.energy >= courier.reserve
+
+  expect base.launch(order(1, 700 * watt_hour)) == 1
+  base.advance(2000)
+  expect base.events_of(1) == fruitless_trip
+}
+
+test "the third pass drops if the wind has eased by then" {
+  var base = launched_to_shielded_clinic(700 * watt_hour)
+  base.advance(510)
+  base.set_weather(blowing(270.0, 3.0))
+  base.advance(1000)
+  expect base.events_of(0)[..4] == [:launched, :drop_called_off, :drop_called_off, :released]
+  expect base.flights()[0].cargo is :landed(landing) and landing.miss_distance <= 25.0
+  expect base.times_of(:gave_up).is_empty()
+}
+
+test "no later wind undoes giving up, or turns the drone back as well" {
+  var base = launched_to_shielded_clinic(700 * watt_hour)
+  base.advance(630)
+  base.set_weather(blowing(270.0, each(3.0, 30.0)))
+  base.set_weather(blowing(270.0, 3.0))
+  base.advance(1000)
+  expect base.events_of(0) == fruitless_trip and base.flights()[0].cargo is :aboard
+}
+
+test "setting the weather doesn't reset the count of passes" {
+  var base = launched_to_shielded_clinic(700 * watt_hour)
+  for _ in 0..11 {
+    base.advance(60)
+    base.set_weather(blowing(270.0, 12.0))
+  }
+
+  expect base.times_of(:gave_up) == [626]
+}
+
+test "a drone that's short of energy before its third pass turns back, and doesn't give up" {
+  var base = launched_to_shielded_clinic(390 * watt_hour)
+  base.advance(2000)
+  expect base.events_of(0) is [
+    :launched,
+    :drop_called_off,
+    :turned_back(:joules(_)),
+    :joined_stack(0),
+    :given_slot,
+    :recovered,
+  ]
+}
+
+test "a drone whose margin goes in the second of its third pass only gives up" {
+  var rehearsal = launched_to_shielded_clinic(full)
+  rehearsal.advance(625)
+  var base = launched_to_shielded_clinic(full - rehearsal.margin_of(0))
+  base.advance(626)
+  expect base.margin_of(0) < 0
+  base.advance(1000)
+  expect base.events_of(0) == fruitless_trip and base.flights()[0].energy >= courier.reserve
+}
+
+test "passes that gusts blow off their line count too" {
+  var base = Base(setup_over(plain()), calm)
+  _ = base.launch(order(1, energy: 100_000_000))
+  for _ in 0..3 {
+    base.advance_until(now => now.flights()[0].pose.position.east < 8300.0)
+    base.advance_until(now => now.flights()[0].pose.position.east > 8400.0)
+    base.set_weather(blowing(0.0, 0.0, gusts: 100.0))
+    seen = base.reports(0).size
+    base.advance_until(now => now.reports(0).size > seen)
+    base.set_weather(calm)
+  }
+
+  base.advance(1000)
+  expect base.events_of(0) == fruitless_trip
 }
 
 test "a setup that can't be flown is refused" {
@@ -356,7 +442,7 @@ test "the slot's holder changes to the other gate if the wind rules out its own"
 fn Base.margin_of(self, flight: Size) -> Int {
   status = @flights()[flight]
   some(:joules(needed)) = status.energy_to_home else panic("there's a way home")
-  status.energy - needed - glider.reserve
+  status.energy - needed - @traffic.flights[flight].pilot.model.reserve
 }
 
 test "a drone turns back in the very second that its margin goes" {
@@ -593,6 +679,10 @@ fn Base.expect_changes_reported(self, number: Size, was: Status, now: Status, re
     match (report.event, phase) {
       (:released, :outbound) => (phase, is_aboard) = (:returning, false)
       (:drop_called_off, :outbound) => {}
+      (:gave_up, :outbound) => {
+        expect @events_of(number).count(event => event is :drop_called_off) == 3
+        phase = :returning
+      }
       (:parcel_landed(landing), _) => {
         expect not is_down and now.cargo == :landed(landing)
         is_down = true
@@ -674,7 +764,7 @@ fn Base.expect_consistent_reports(self) {
       :launched => expect not released.has(report.parcel)
       :released => expect released.add(report.parcel)
       :parcel_landed(_) => expect released.has(report.parcel) and landed.add(report.parcel)
-      :drop_called_off | :turned_back(_) | :joined_stack(_) => {}
+      :drop_called_off | :gave_up | :turned_back(_) | :joined_stack(_) => {}
     }
   }
 

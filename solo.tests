@@ -38,8 +38,8 @@ fn fly_to_the_end(setup: Setup, weather: Weather, energy: Joules) -> Status {
 }
 
 // Rehearses the way out, and returns three batteries that leave nothing to spare. One is only just
-// enough to set out, one only just lasts until the drop, and one turns the drone back in the second
-// that its margin falls the most.
+// enough to set out, one only just lasts until the drop or the third pass, and one turns the drone
+// back in the second that its margin falls the most.
 fn tightest_batteries(setup: Setup, weather: Weather) -> [Joules; 3] {
   plenty = 1_000_000_000
   var base = launched(setup, weather, plenty)
@@ -284,4 +284,37 @@ test "a drone comes home with its reserve from anywhere among sheer peaks" (
     setup_for(glider, needles(), at(12_000.0, 12_000.0) - at(F64(clinic.0), F64(clinic.1)) * 47.0)
   weather = blowing(breeze.from, glider.airspeed * F64(breeze.percent) / 100.0)
   expect_home_with_reserve(Setup { ..setup, station }, weather)
+}
+
+// Points of the grid, well to the east of the station's approaches.
+type Column = Int where 30 <= it <= 58
+type Row = Int where 2 <= it <= 58
+
+type StiffShare = Int where 30 <= it <= 60
+
+test "a drone that gives up at a clinic in a crater comes home with its reserve" (
+  column: Column,
+  row: Row,
+  from: Bearing,
+  percent: StiffShare,
+  is_among_needles: Bool,
+) {
+  set_time_limit(120s)
+  clinic = at(F64(column), F64(row)) * 200.0
+  around = if is_among_needles { needles() } else { hills() }
+  crater = map_of(place => {
+    if place == clinic { return 1500.0 }
+    if place.distance_to(clinic) < 300.0 { 2100.0 } else { around.height(place) }
+  })
+
+  setup = Setup {
+    ..setup_for(glider, crater, clinic),
+    station: Station { ..home(), bearings: [0.0, 180.0] },
+  }
+
+  weather = blowing(from, glider.airspeed * F64(percent) / 100.0)
+  var rehearsal = launched(setup, weather, 1_000_000_000)
+  while rehearsal.flights()[0].phase is :outbound { rehearsal.advance(100) }
+  expect rehearsal.reports(0).any(report => report.event is :gave_up)
+  expect_home_with_reserve(setup, weather)
 }

@@ -39,8 +39,8 @@ pub spec fn Delivery.is_forecast_in_zone(self, sky: Sky, parcel: Falling) -> Boo
   @parachute.expected_landing(sky, parcel).distance_to(@clinic.at) <= @clinic.zone_radius
 }
 
-// Flies for one second, and returns the outcome if a run ends. After one is called off, it goes
-// round for another.
+// Flies for one second, and returns the outcome if a run ends. If it's flown on after one is
+// called off, it goes round for another.
 pub fn Delivery.fly(edit self, sky: Sky, edit pilot: Pilot) -> Pass? {
   claim pilot.has_flown_from(old pilot, sky)
 

@@ -15,7 +15,7 @@ pub type ParcelId = distinct u64
 pub type Phase =
   // It's taking its parcel to the clinic.
   | outbound
-  // It has dropped its parcel or turned back, and is heading for the stack.
+  // It has dropped its parcel, turned back or given up, and is heading for the stack.
   | returning
   // It's waiting for the recovery slot, and has this level of the stack.
   | holding(Size)
@@ -35,10 +35,13 @@ pub type Event =
   | launched
   // It let its parcel go.
   | released
-  // It kept its parcel on this pass, since it expected to miss the clinic, and is going round.
+  // It kept its parcel on this pass, since it expected to miss the clinic. It goes round, unless
+  // that was its third.
   | drop_called_off
+  // It has just called off its third pass, and is bringing its parcel home.
+  | gave_up
   | parcel_landed(Landing)
-  // It gave up its delivery, with this estimate for getting home.
+  // It couldn't afford to go on with its delivery, and had this estimate for getting home.
   | turned_back(Estimate)
   // It was given this level of the stack.
   | joined_stack(Size)
@@ -47,6 +50,11 @@ pub type Event =
   | recovered
   | lost(Loss)
 
+// A flight gives up when it has called off this many passes.
+const max_passes = 3
+
+pub type PassCount = Int where 0 <= it <= max_passes
+
 pub type Flight {
   pub readonly parcel: ParcelId,
   pub readonly phase: Phase = :outbound,
@@ -54,6 +62,7 @@ pub type Flight {
   pub readonly energy: Joules,
   pub readonly pilot: Pilot,
   pub readonly delivery: Delivery,
+  pub readonly passes_called_off: PassCount = 0,
   circuit: Circuit,
   // It has yet to get past the stack on its way out.
   is_departing: Bool = true,
@@ -61,6 +70,8 @@ pub type Flight {
   earlier_haven: Vector? = none,
 }
   claim if @phase is :outbound { @cargo is :aboard }
+  // Giving up is final.
+  claim if @passes_called_off == max_passes { @phase is not :outbound and @cargo is :aboard }
 
 // What a second of flying can end in.
 type Outcome = pass(Pass) | attempt(Attempt)
@@ -90,6 +101,8 @@ pub fn Flight.endurance(self) -> Int {
 }
 
 pub fn Flight.brought_parcel_back(self) -> Bool { @phase is :recovered and @cargo is :aboard }
+
+pub fn Flight.has_given_up(self) -> Bool { @passes_called_off == max_passes }
 
 // Returns the level of the stack that's set aside for this flight.
 pub fn Flight.level(self) -> Size? {
@@ -155,8 +168,17 @@ pub fn Flight.fly(edit self, sky: Sky, airfield: Airfield) -> Event? {
     }
   }
 
-  // Flying alone never makes it give up on its parcel.
-  claim if old @phase is :outbound and @cargo is :aboard { @phase is :outbound | :lost(_) }
+  // Only calling off its last pass makes it abandon its delivery here, and the result is that pass.
+  claim result is not some(:gave_up | :turned_back(_))
+  claim @passes_called_off
+    == old @passes_called_off + if result is some(:drop_called_off) { 1 } else { 0 }
+  claim if result is some(:drop_called_off) {
+    old @phase is :outbound and @phase == if @has_given_up() { :returning } else { :outbound }
+  }
+
+  claim if old @phase is :outbound and @cargo is :aboard {
+    @phase is :outbound | :lost(_) or @has_given_up()
+  }
 
   if not @is_airborne() { return none }
 
@@ -184,7 +206,11 @@ pub fn Flight.fly(edit self, sky: Sky, airfield: Airfield) -> Event? {
       (@cargo, @phase) = (:falling(parcel), :returning)
       :released
     }
-    :pass(:called_off) => :drop_called_off
+    :pass(:called_off) => {
+      @passes_called_off += 1
+      if @passes_called_off == max_passes { @phase = :returning }
+      :drop_called_off
+    }
     :attempt(attempt) => @end_attempt(attempt)
   }
 }

@@ -58,10 +58,36 @@ pub type Traffic {
   claim every number, flight in @flights {
     calls_off(@reports, number) <= if flight.phase is :outbound { 2 } else { 3 }
   }
+  // **A flight reports giving up just once, when it has called off three.**
+  claim every number, flight in @flights {
+    calls_off(@reports, number) == flight.passes_called_off
+      and givings_up(@reports, number) == if flight.passes_called_off == 3 { 1 } else { 0 }
+  }
+  // That report comes straight after the pass's.
+  claim every i, report in @reports {
+    if report.event is :gave_up {
+      i > 0
+        and @reports[i - 1].flight == report.flight
+        and @reports[i - 1].event is :drop_called_off
+    }
+  }
+  // A turnback is final, and no flight both turns back and gives up.
+  claim every report in @reports {
+    report.flight < @flights.size
+      and if report.event is :turned_back(_) {
+        @flights[report.flight].phase is not :outbound
+          and not @flights[report.flight].has_given_up()
+      }
+  }
 
 // Returns how many passes a flight is reported to have called off.
 spec fn calls_off(reports: [Report], number: Int) -> Int {
   reports.count(report => report.flight == number and report.event is :drop_called_off)
+}
+
+// Returns how many times a flight is reported to have given up.
+spec fn givings_up(reports: [Report], number: Int) -> Int {
+  reports.count(report => report.flight == number and report.event is :gave_up)
 }
 
 pub spec fn Traffic.outbound_can_afford_home(self, sky: Sky, airfield: Airfield) -> Bool {
@@ -86,8 +112,8 @@ pub spec fn Traffic.has_only_turned_back_since(
   }
 }
 
-// A flight that has given up its delivery since then couldn't afford to go on, and has reported
-// that with its estimate.
+// A flight that has abandoned its delivery since then, with a pass left, couldn't afford to go on,
+// and has reported that with its estimate.
 pub spec fn Traffic.has_explained_turnbacks_since(
   self,
   earlier: Traffic,
@@ -96,7 +122,8 @@ pub spec fn Traffic.has_explained_turnbacks_since(
 ) -> Bool {
   @flights.size == earlier.flights.size and every number, flight in @flights {
     was_outbound = earlier.flights[number].phase is :outbound
-    if was_outbound and flight.cargo is :aboard and flight.phase is not (:outbound | :lost(_)) {
+    has_abandoned = flight.cargo is :aboard and flight.phase is not (:outbound | :lost(_))
+    if was_outbound and has_abandoned and not flight.has_given_up() {
       not flight.can_afford_home(sky, airfield) and any i, report in @reports {
         i >= earlier.reports.size
           and report.flight == number
@@ -173,7 +200,8 @@ pub fn Traffic.whereabouts(self, parcel: ParcelId) -> Whereabouts? {
 
 // Adds a flight that's leaving the catapult, and returns its number.
 pub fn Traffic.add(edit self, sky: Sky, take flight: Flight) -> Size {
-  proved require @whereabouts(flight.parcel) is none, flight.phase is :outbound
+  proved require @whereabouts(flight.parcel) is none
+  proved require flight.phase is :outbound, flight.passes_called_off == 0
 
   number = @flights.size
   @reports.push(report(sky, number, flight, :launched))
@@ -203,13 +231,13 @@ pub fn Traffic.tick(edit self, sky: Sky, airfield: Airfield) {
   // That goes for one that has just missed, too, which may be given the slot straight back.
   claim @has_given_slot_fairly(since: old @reports.size)
 
-  // No drone gives up a delivery that it could afford to go on with.
+  // No drone abandons a delivery that it could afford to go on with, while it has a pass left.
   claim @has_explained_turnbacks_since(old self, sky, airfield)
 
   for number in 0..@flights.size {
     invariant every i, flight in @flights {
       if (old @flights)[i].phase is :outbound and flight.cargo is :aboard {
-        flight.phase is :outbound | :lost(_)
+        flight.phase is :outbound | :lost(_) or flight.has_given_up()
       }
     }
 
@@ -238,6 +266,7 @@ pub fn Traffic.tick(edit self, sky: Sky, airfield: Airfield) {
   }
 
   @review_energy(sky, airfield)
+  prove every i, flight in @flights { flight.has_flown_from((old @flights)[i], sky, airfield) }
 
   // Only the offer gives anyone the slot. Saying so keeps the proof quick.
   prove every i, report in @reports { i < old @reports.size or report.event is not :given_slot }
@@ -268,16 +297,19 @@ pub fn Traffic.slot_holder(self) -> Size? {
 fn Traffic.fly(edit self, sky: Sky, airfield: Airfield, number: Size) {
   require number < @flights.size
 
-  // It flies just this flight, which never gives up its parcel here.
+  // It flies just this flight, which only abandons its delivery here by giving up.
   claim every i, before in old @flights { i == number or identical(@flights[i], before) }
+  claim @flights[number].has_flown_from((old @flights)[number], sky, airfield)
   claim if (old @flights)[number].phase is :outbound and @flights[number].cargo is :aboard {
-    @flights[number].phase is :outbound | :lost(_)
+    @flights[number].phase is :outbound | :lost(_) or @flights[number].has_given_up()
   }
 
   // All that happens to the flight is reported, in order, and nothing else is.
   claim @has_kept_reports_of(old self)
   claim match events_of_second(sky, airfield, (old @flights)[number]) {
     (none, none) => @reports.size == old @reports.size
+    (_, some(:drop_called_off)) if @flights[number].has_given_up() =>
+      @has_added(old self, number, [:drop_called_off, :gave_up])
     (some(event), none) | (none, some(event)) => @has_added(old self, number, [event])
     (some(landing), some(event)) => @has_added(old self, number, [landing, event])
   }
@@ -288,6 +320,9 @@ fn Traffic.fly(edit self, sky: Sky, airfield: Airfield, number: Size) {
   (landing, outcome) = (flight.let_parcel_fall(sky), flight.fly(sky, airfield))
   if landing is some(event) { @reports.push(report(sky, number, flight, event)) }
   if outcome is some(event) { @reports.push(report(sky, number, flight, event)) }
+  if outcome is some(:drop_called_off) and flight.has_given_up() {
+    @reports.push(report(sky, number, flight, :gave_up))
+  }
 }
 
 // Returns what the coming second holds for a flight's parcel, and for its aircraft. It's for

@@ -96,7 +96,8 @@ pub fn describe(report: &Report) -> String {
     let what = match &report.event {
         Event::Launched => format!("launched with parcel {}", report.parcel.0),
         Event::Released => "released its parcel".into(),
-        Event::DropCalledOff => "called off its drop, and is going round".into(),
+        Event::DropCalledOff => "called off its drop".into(),
+        Event::GaveUp => "GAVE UP after three passes, and is bringing its parcel home".into(),
         Event::ParcelLanded(landing) => {
             format!("parcel landed {:.0} m from the clinic", landing.miss_distance)
         }
