@@ -1,4 +1,5 @@
-import ./src/flight { Event }
+import ./src/delivery { ZoneRadius }
+import ./src/flight { Event, Landing }
 import ./src/station { Station }
 import ./src/samples {
   at, blowing, calm, glider, hills, home, map_of, needles, paper_chute, plain, ridge,
@@ -239,6 +240,54 @@ test "passes that gusts blow off their line count too" {
 
   base.advance(1000)
   expect base.events_of(0) == fruitless_trip
+}
+
+// Returns a setup on a 5 m grid, with a thin wall that runs north and south, west of its clinic.
+fn walled(east: Size, top: Elevation, zone_radius: ZoneRadius) -> Setup {
+  heights = List.filled_by(601 * 601, index => {
+    if index % 601 * 5 == east { top } else { Elevation(1500.0) }
+  })
+
+  Setup {
+    ..district(),
+    terrain: Terrain { columns: 601, rows: 601, spacing: 5.0, heights },
+    station: Station { ..home(), at: at(500.0, 500.0), bearings: [0.0, 180.0] },
+    clinics: [Clinic { at: at(2500.0, 2500.0), zone_radius }],
+    fleet: [courier],
+  }
+}
+
+fn Base.landing(self) -> Landing {
+  :landed(landing) = @flights()[0].cargo else panic("the parcel has landed")
+  landing
+}
+
+test "a parcel lands on a wall that it would have drifted past within the second" {
+  var base = Base(walled(2460, 1530.0, 50.0), blowing(270.0, 15.0))
+  _ = base.launch(order(1, 520 * watt_hour))
+  base.advance(1000)
+  expect base.landing().spot.distance_to(at(2458.25, 2500.0)) <= 0.5
+  expect base.landing().miss_distance.is_near(41.75, 0.5)
+}
+
+test "a parcel isn't thrown through a wall while its canopy opens" {
+  setup = walled(2220, 1700.0, 100.0)
+  var base = Base(
+    Setup {
+      ..setup,
+      station: Station { ..setup.station, at: at(500.0, 2500.0) },
+      fleet: [Performance { ..courier, airspeed: 13.0 }],
+      parachute: Parachute { sink_rate: 2.0, forward_throw: 200.0 },
+    },
+    blowing(270.0, 10.0),
+  )
+
+  // The run is planned to open the canopy 20 m short of the wall, and then the wind eases.
+  _ = base.launch(order(1))
+  base.advance_until(now => now.flights()[0].pose.position.east > 1900.0)
+  base.set_weather(blowing(270.0, 9.1))
+  base.advance(45)
+  expect base.events_of(0) == [:launched, :drop_called_off]
 }
 
 test "a setup that can't be flown is refused" {
