@@ -243,9 +243,9 @@ test "passes that gusts blow off their line count too" {
 }
 
 // Returns a setup on a 5 m grid, with a thin wall that runs north and south, west of its clinic.
-fn walled(east: Size, top: Elevation, zone_radius: ZoneRadius) -> Setup {
+fn walled(top: Elevation, zone_radius: ZoneRadius) -> Setup {
   heights = List.filled_by(601 * 601, index => {
-    if index % 601 * 5 == east { top } else { Elevation(1500.0) }
+    if index % 601 * 5 == 2460 { top } else { Elevation(1500.0) }
   })
 
   Setup {
@@ -263,31 +263,46 @@ fn Base.landing(self) -> Landing {
 }
 
 test "a parcel lands on a wall that it would have drifted past within the second" {
-  var base = Base(walled(2460, 1530.0, 50.0), blowing(270.0, 15.0))
+  var base = Base(walled(1530.0, 50.0), blowing(270.0, 15.0))
   _ = base.launch(order(1, 520 * watt_hour))
   base.advance(1000)
   expect base.landing().spot.distance_to(at(2458.25, 2500.0)) <= 0.5
   expect base.landing().miss_distance.is_near(41.75, 0.5)
 }
 
-test "a parcel isn't thrown through a wall while its canopy opens" {
-  setup = walled(2220, 1700.0, 100.0)
-  var base = Base(
-    Setup {
-      ..setup,
-      station: Station { ..setup.station, at: at(500.0, 2500.0) },
-      fleet: [Performance { ..courier, airspeed: 13.0 }],
-      parachute: Parachute { sink_rate: 2.0, forward_throw: 200.0 },
-    },
-    blowing(270.0, 10.0),
-  )
+// Flies a slow aircraft with a long throw at a wall that's 140 m above it. The run is planned to
+// open the canopy at 2,200 m east, and then the tailwind changes from 10 m/s to this.
+fn thrown_at_wall(east: Size, tailwind: WindSpeed) -> Base {
+  heights = List.filled_by(601 * 2, index => {
+    Elevation(if index % 601 * 5 == east { 1700.0 } else { 1500.0 })
+  })
 
-  // The run is planned to open the canopy 20 m short of the wall, and then the wind eases.
+  setup = Setup {
+    ..district(),
+    terrain: Terrain { columns: 601, rows: 2, spacing: 5.0, heights },
+    station: Station { ..home(), at: at(500.0, 0.0), bearings: [0.0] },
+    clinics: [Clinic { at: at(2500.0, 0.0), zone_radius: 1000.0 }],
+    fleet: [Performance { ..courier, airspeed: 13.0 }],
+    parachute: Parachute { sink_rate: 2.0, forward_throw: 200.0 },
+  }
+
+  var base = Base(setup, blowing(270.0, 10.0))
   _ = base.launch(order(1))
   base.advance_until(now => now.flights()[0].pose.position.east > 1900.0)
-  base.set_weather(blowing(270.0, 9.1))
+  base.set_weather(blowing(270.0, tailwind))
   base.advance(45)
-  expect base.events_of(0) == [:launched, :drop_called_off]
+  base
+}
+
+test "a parcel isn't thrown through a wall while its canopy opens" {
+  // The wall's face is 60 m high at 2,216.5 m east.
+  expect thrown_at_wall(2220, 9.1).landing().spot.distance_to(at(2216.5, 0.0)) < 0.1
+}
+
+test "no parcel gets past a wall that's higher than its aircraft, whatever the wind does" {
+  east = 2210 + each(0..9) * 10
+  base = thrown_at_wall(east, 8.0 + F64(each(0..12)) / 4.0)
+  if base.flights()[0].cargo is not :aboard { expect base.landing().spot.east < F64(east) }
 }
 
 test "a setup that can't be flown is refused" {

@@ -1,6 +1,8 @@
+import random
 import ./samples { at, blowing, calm, map_of, paper_chute, plain, sky_over }
+import ./terrain { Elevation, Terrain }
 import ./vector { Bearing }
-import ./weather { Weather, WindReading }
+import ./weather { Weather, WindReading, WindSpeed }
 
 fn landing_spot(sky: Sky, start: Falling) -> Vector {
   var parcel = start
@@ -76,4 +78,56 @@ test "a landing just past the foot of a slope is exact" {
   sky = sky_over(map_of(place => max(place.east - 200.0, 0.0) * 0.3), blowing(270.0, 10.0))
   start = Falling { position: at(195.0, 900.0), altitude: 5.5 }
   expect landing_spot(sky, start).distance_to(at(202.0, 900.0)) < 1e-6
+}
+
+// Returns a grid of 40 points a side, of which one in four is a spike of up to 100 m.
+fn spikes(edit rng: random.Rng, spacing: Metres) -> Terrain {
+  heights = List.filled_by(40 * 40, _ => {
+    Elevation(if rng.below(4) == 0 { rng.float() * 100.0 } else { 0.0 })
+  })
+
+  Terrain { columns: 40, rows: 40, spacing: F64(spacing), heights }
+}
+
+// Lets a parcel fall, and returns its landing spot. It looks at a thousand places in each second,
+// which all have to be in the air until the parcel lands, and that has to be on the ground.
+fn watched_landing(sky: Sky, chute: Parachute, start: Falling) -> Vector {
+  var parcel = copy start
+  loop {
+    (from, wind) = (copy parcel, sky.wind.actual(parcel.position, sky.now))
+    spot = chute.fall(sky, edit parcel)
+    seconds = spot.map(place => from.position.distance_to(place) / wind.length()) else 1.0
+    clearance_after = List.filled_by(1001, step => {
+      time = seconds * F64(step) / 1000.0
+      from.altitude
+        - chute.sink_rate * time
+        - sky.airspace.ground.height(from.position + wind * time)
+    })
+
+    expect clearance_after.all(metres => metres > -1e-3)
+    if spot is some(landed) {
+      expect clearance_after[1000].is_near(0.0, 1e-3)
+      return landed
+    }
+  }
+}
+
+type Metres = Int where 1 <= it <= 60
+type Drift = WindSpeed where it >= 1.0
+
+test "a parcel stays above any ground until it lands on it, where the forecast said" (
+  seed: u64,
+  spacing: Metres,
+  sink_rate: SinkRate,
+  from: Bearing,
+  speed: Drift,
+) {
+  var rng = random.new(seed)
+  sky = sky_over(spikes(edit rng, spacing), blowing(from, speed))
+  chute = Parachute { ..paper_chute, sink_rate }
+
+  // Some of these start off the map, or leave it.
+  position = at(rng.float() * 60.0 - 10.0, rng.float() * 60.0 - 10.0) * F64(spacing)
+  start = Falling { position, altitude: sky.airspace.ground.height(position) + 30.0 }
+  expect watched_landing(sky, chute, start) == chute.expected_landing(sky, start)
 }
