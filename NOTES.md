@@ -13,10 +13,6 @@
   even if it's of a type that's too fast for the wire ever to catch. Those behind it can be lost.
 - **Does "getting home" include waiting in the stack?** We say no. The estimate covers the way back
   and one approach, and the reserve is what pays for holding and for missed recoveries.
-- **Should ground that's narrower than a second's travel stop anything?** It may not. Aircraft and
-  parcels only meet the ground where they end a second, so on a 5 m grid a parcel can drift through
-  a wall and land on its clinic. Routes do allow for such ground. The alternative is to trace each
-  second's path across the grid.
 
 ## Rules that must always hold
 1. A drone turns back as soon as its estimated energy for getting home would eat into the reserve.
@@ -37,6 +33,7 @@
      thousandth of the fleet's widest turning radius, and by more where the crosswind changes faster
      than it can turn.
 8. No drone is launched into a wind that leaves it no way home.
+9. No parcel passes through the ground.
 
 ## Other rules
 - Time moves in whole seconds. A release and a landing are placed within their second.
@@ -67,6 +64,8 @@
   undoes giving up.
 - A parcel that's brought back can be sent again, and its new flight has three passes. One that went
   down with its aircraft can't.
+- A parcel lands at the first place where its path meets the ground, and the drone's forecast follows
+  the same rule. That path includes the forward throw, which is level and takes no time.
 - A parcel's weight makes no difference to the energy used.
 - The stack is over the station, with levels 30 m apart. An arrival gets the lowest free level, and
   keeps it until it's recovered or lost.

@@ -119,6 +119,9 @@ drop is called off, and keeping traffic out of occupied holding circles. So are 
 climb takes, which setups are refused, and the reports of a launch. Generated exercises check every
 second's motion, and replay its reports against the statuses.
 
+That no parcel passes through the ground is tested on falls over generated fields of spikes, and on
+throws at thin walls.
+
 That a drone that's alone comes home with its reserve is tested in solo.tests, for generated aircraft
 in winds that differ from place to place, among sheer peaks and below the highest escarpment that a
 setup allows, and after giving up, on the batteries that leave the least to spare. It's promised only

@@ -270,6 +270,20 @@ test "a parcel lands on a wall that it would have drifted past within the second
   expect base.landing().miss_distance.is_near(41.75, 0.5)
 }
 
+test "a drone keeps a parcel that a thin wall would catch outside the zone, and gives up" {
+  var base = Base(walled(1530.0, 25.0), blowing(270.0, 15.0))
+  _ = base.launch(order(1, 520 * watt_hour))
+  base.advance(2000)
+  expect base.events_of(0) == fruitless_trip
+}
+
+test "a parcel clears a wall that's below its path" {
+  var base = Base(walled(1515.0, 25.0), blowing(270.0, 15.0))
+  _ = base.launch(order(1, 520 * watt_hour))
+  base.advance(1000)
+  expect base.landing().miss_distance <= 0.5
+}
+
 // Flies a slow aircraft with a long throw at a wall that's 140 m above it. The run is planned to
 // open the canopy at 2,200 m east, and then the tailwind changes from 10 m/s to this.
 fn thrown_at_wall(east: Size, tailwind: WindSpeed) -> Base {

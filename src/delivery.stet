@@ -60,14 +60,13 @@ pub fn Delivery.fly(edit self, sky: Sky, edit pilot: Pilot) -> Pass? {
   }
 
   // The wind may have changed since the run was planned, so the timing uses the latest.
-  (after, altitude) = (pilot.pose.position, pilot.pose.altitude)
-  throw = @parachute.throw(pilot.pose.heading)
-  ideal = @parachute.opening_point(sky, @clinic.at, altitude) - throw
+  (after, altitude, heading) = (pilot.pose.position, pilot.pose.altitude, pilot.pose.heading)
+  ideal = @parachute.opening_point(sky, @clinic.at, altitude) - @parachute.throw(heading)
   if run.line.progress(after) < run.line.progress(ideal) { return none }
 
   // An aircraft covers tens of metres in a second, so the release falls within the second.
   @run = none
-  parcel = Falling { position: ideal.nearest_between(before, after) + throw, altitude }
+  parcel = @parachute.open(sky, ideal.nearest_between(before, after), altitude, heading)
 
   // Even from the ideal point, a hill upwind of the clinic may catch the parcel first.
   miss_distance = @parachute.expected_landing(sky, parcel).distance_to(@clinic.at)

@@ -1,6 +1,7 @@
 // How a parcel falls, and where it has to start to land on a given spot.
 
 import ./pilot { Sky }
+import ./terrain { Path }
 import ./vector { Vector, toward }
 
 // Metres per second.
@@ -19,6 +20,13 @@ pub data Parachute {
 pub data Falling { position: Vector, altitude: F64 }
 
 pub fn Parachute.throw(self, heading: F64) -> Vector { toward(heading) * @forward_throw }
+
+// Returns a parcel that's let go at a place, once its canopy has opened. Ground in the way of its
+// throw stops it, and it then lands there.
+pub fn Parachute.open(self, sky: Sky, start: Vector, altitude: F64, heading: F64) -> Falling {
+  path = Path { start, altitude, travel: @throw(heading), descent: 0.0 }
+  Falling { position: path.place_at(sky.airspace.ground.first_contact(path) else 1.0), altitude }
+}
 
 // Returns where a canopy has to open, at this altitude, for the steady wind to carry it to the
 // target. It follows the fall backward, since the wind varies on the way.
@@ -58,33 +66,16 @@ pub fn Parachute.expected_landing(self, sky: Sky, start: Falling) -> Vector {
   }
 }
 
-// Lets a parcel fall for one second, and returns its landing spot if it meets the ground.
+// Lets a parcel fall for one second, and returns the first place where it meets the ground, if any.
 pub fn Parachute.fall(self, sky: Sky, edit parcel: Falling) -> Vector? {
   @fall_in(sky, edit parcel, sky.wind.actual(parcel.position, sky.now))
 }
 
 fn Parachute.fall_in(self, sky: Sky, edit parcel: Falling, drift: Vector) -> Vector? {
-  later = @drifted(parcel, drift, 1.0)
-  if later.is_airborne(sky) {
-    parcel = later
-    return none
-  }
+  Falling { position, altitude } = parcel
+  path = Path { start: position, altitude, travel: drift, descent: @sink_rate }
+  if sky.airspace.ground.first_contact(path) is some(fraction) { return path.place_at(fraction) }
 
-  // The slope can change within a second's drift, so the touchdown is found by halving.
-  var aloft = 0.0, down = 1.0
-  while down - aloft > 1e-9 {
-    middle = (aloft + down) / 2.0
-    if @drifted(parcel, drift, middle).is_airborne(sky) { aloft = middle } else { down = middle }
-  }
-
-  @drifted(parcel, drift, down).position
+  parcel = Falling { position: position + drift, altitude: altitude - @sink_rate }
+  none
 }
-
-fn Parachute.drifted(self, parcel: Falling, wind: Vector, seconds: F64) -> Falling {
-  Falling {
-    position: parcel.position + wind * seconds,
-    altitude: parcel.altitude - @sink_rate * seconds,
-  }
-}
-
-fn Falling.is_airborne(self, sky: Sky) -> Bool { @altitude > sky.airspace.ground.height(@position) }

@@ -39,6 +39,68 @@ pub fn Terrain.height(self, place: Vector) -> F64 {
   mix(south, north, northward)
 }
 
+// A straight path through the air, which goes this far over the ground while it loses this height.
+pub data Path { start: Vector, altitude: F64, travel: Vector, descent: F64 }
+
+pub fn Path.place_at(self, fraction: F64) -> Vector { @start + @travel * fraction }
+
+// Returns how far along a path it first meets the ground, from 0 to 1, or none if it stays clear.
+pub fn Terrain.first_contact(self, path: Path) -> F64? {
+  // A path only goes into the ground once before this, so the place can be found by halving.
+  var down = try @first_dip(path), aloft = 0.0
+  while down - aloft > 1e-9 {
+    middle = (aloft + down) / 2.0
+    if @gap_under(path, middle) > 0.0 { aloft = middle } else { down = middle }
+  }
+
+  down
+}
+
+// Returns a fraction of a path that's in the first stretch of it that isn't above the ground.
+fn Terrain.first_dip(self, path: Path) -> F64? {
+  var ends = @crossings(path.start.east, path.travel.east, @columns)
+    + @crossings(path.start.north, path.travel.north, @rows)
+  ends.sort()
+  ends.push(1.0)
+
+  var from = 0.0, at_from = @gap_under(path, from)
+  if at_from <= 0.0 { return from }
+
+  for to in ends {
+    // Across one cell the gap is a parabola, which may be lowest between its ends.
+    (middle, at_to) = ((from + to) / 2.0, @gap_under(path, to))
+    bend = at_from - 2.0 * @gap_under(path, middle) + at_to
+    if bend > 0.0 {
+      lowest = middle + (to - from) * (at_from - at_to) / (4.0 * bend)
+      if from < lowest < to and @gap_under(path, lowest) <= 0.0 { return lowest }
+    }
+
+    if at_to <= 0.0 { return to }
+    (from, at_from) = (to, at_to)
+  }
+
+  none
+}
+
+// Returns the fractions of a move along one axis at which it crosses a line of the grid.
+fn Terrain.crossings(self, start: F64, travel: F64, points: PointCount) -> List<F64> {
+  (first, _) = locate(min(start, start + travel) / @spacing, points)
+  (last, _) = locate(max(start, start + travel) / @spacing, points)
+  var fractions = List<F64>()
+  if travel == 0.0 { return fractions }
+
+  for line in first..=last + 1 {
+    fraction = (F64(line) * @spacing - start) / travel
+    if 0.0 < fraction < 1.0 { fractions.push(fraction) }
+  }
+
+  fractions
+}
+
+fn Terrain.gap_under(self, path: Path, fraction: F64) -> F64 {
+  path.altitude - path.descent * fraction - @height(path.place_at(fraction))
+}
+
 // Returns the nearest place at which the grid has a point, or would if it went on past its edge.
 pub fn Terrain.nearest_point(self, place: Vector) -> Vector {
   Vector { east: (place.east / @spacing).round(), north: (place.north / @spacing).round() }

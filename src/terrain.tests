@@ -41,3 +41,33 @@ test "no ground within reach is above the raised terrain" (
   nearby = place + vector.toward(bearing) * F64(reach) * each(0.0, 0.4, 1.0)
   expect terrain.highest_within(F64(reach)).height(place) >= terrain.height(nearby) - 1e-6
 }
+
+test "a path meets a ridge that runs across the middle of one cell, however slightly" {
+  // From the south-west corner to the north-east, the ground is 200 f (1 - f) high.
+  saddle = Terrain { columns: 2, rows: 2, spacing: 10.0, heights: [0.0, 100.0, 100.0, 0.0] }
+  (start, travel) = (Vector { east: 0.0, north: 0.0 }, Vector { east: 8.0, north: 8.0 })
+  level = Path { start, altitude: 49.9998, travel, descent: 0.0 }
+  expect saddle.first_contact(level) is some(fraction) and fraction.is_near(0.499 / 0.8, 1e-6)
+  expect saddle.first_contact(Path { ..level, altitude: 50.0002 }) is none
+}
+
+test "a path meets the nearer of two walls, from either side and past the map's edge" {
+  row: List<Elevation> = [0.0, 20.0, 0.0, 20.0, 0.0]
+  walls = Terrain { columns: 5, rows: 2, spacing: 10.0, heights: row + row }
+  (from, travel, met) = each((-30.0, 100.0, 5.0), (70.0, -100.0, 35.0))
+  path = Path {
+    start: Vector { east: from, north: each(-50.0, 5.0, 50.0) },
+    altitude: 10.0,
+    travel: Vector { east: travel, north: 0.0 },
+    descent: 0.0,
+  }
+
+  expect walls.first_contact(path) is some(fraction)
+    and path.place_at(fraction).east.is_near(met, 1e-6)
+}
+
+test "a path that starts in the ground meets it at once, even if it would come out" {
+  start = Vector { east: 0.0, north: 100.0 }
+  path = Path { start, altitude: 100.0, travel: Vector { east: 0.0, north: -50.0 }, descent: 1.0 }
+  expect slope().first_contact(path) == 0.0
+}
