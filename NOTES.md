@@ -1,19 +1,5 @@
 # Notes
 
-## Open questions
-- **Can the recovery slot be taken away?** We say no. An aircraft keeps it until it is caught, misses
-  or is lost, even if one with less endurance arrives meanwhile.
-- **Who is in the running for the slot?** Only aircraft that have reached the stack, so the station
-  isn't kept idle for one that's still far out. One that has just missed is in the running at once,
-  and so is one that turns back as it's launched, although both still have to climb out.
-- **Should the slot go to an aircraft that can't last an approach?** The spec says least endurance,
-  so it does. A recovery takes about three minutes, and once the stack is far too full for that, the
-  slot is spent on one doomed aircraft after another, and some that could have landed are lost too.
-  Likewise an aircraft that keeps missing is offered the slot again and again while the others wait,
-  even if it's of a type that's too fast for the wire ever to catch. Those behind it can be lost.
-- **Does "getting home" include waiting in the stack?** We say no. The estimate covers the way back
-  and one approach, and the reserve is what pays for holding and for missed recoveries.
-
 ## Rules that must always hold
 1. A drone turns back as soon as its estimated energy for getting home would eat into the reserve.
    It abandons its delivery only then, or on calling off its third pass, and the reports say which.
@@ -49,6 +35,7 @@
   for turning and lining up, and climbing back one second's descent. If the wind rules out any of
   that, the drone turns back. So it does if the steady wind at the station would leave it too fast
   for the wire, or to keep to the glide.
+- The estimate leaves out waiting in the stack and missed recoveries. The reserve pays for those.
 - A launch is refused with `no_way_home` just when its estimate on the catapult is that, and there's
   no other reason to refuse it. A drone that only meets such a wind later turns back, and keeps
   trying for the wire.
@@ -69,6 +56,10 @@
 - A parcel's weight makes no difference to the energy used.
 - The stack is over the station, with levels 30 m apart. An arrival gets the lowest free level, and
   keeps it until it's recovered or lost.
+- The slot is never taken away. An aircraft keeps it until it's caught, misses or is lost.
+- The slot goes by least endurance among those in the stack, even to one that can't last an approach
+  or keeps missing. One that has just missed is in the running at once, and so is one that turns back
+  as it's launched, although both still have to climb out.
 - Endurance is in whole seconds of level flight. A tie for the slot goes to the earlier launch.
 - A setup is refused if the ground blocks the glide or the climb-out on any of the station's bearings.
 - The slot's holder sets out for the bearing that's most into the wind, and keeps to it as the wind
@@ -79,5 +70,7 @@
 - An aircraft whose battery can't pay for its next second, or that ends a second at or below the
   ground, is lost on the spot. One that's caught is shown at the station, at the height that it came
   in at.
+- An aircraft meets the ground only where it ends a second, so it can pass through ground that's
+  narrower than a second's travel. Routes do allow for such ground.
 - Aircraft never collide. They keep out of each other's holding circles, but aren't kept apart
   elsewhere, or on a run to a clinic right beside the station.

@@ -69,6 +69,14 @@ fn main() -> Result<(), Box<dyn std::error::Error>> {
 The same calls always give the same flights. A number that's out of range is rejected, and leaves
 the exercise as it was. NOTES.md has the rules of flight, and what isn't modelled.
 
+## Limits
+
+- A clinic that a hill shields from the wind may get no drop. A drone aims only at the middle of the
+  zone, and brings its parcel home after three passes.
+- An aircraft can pass through ground that's narrower than a second's travel.
+- An aircraft that a change of wind leaves too fast for the wire can hold up the stack. It's given
+  the slot again after each miss while it has the least endurance, and those behind it can be lost.
+
 ## What's proved
 
 - A drone turns back as soon as its estimate for getting home would eat into its reserve, whether
