@@ -33,6 +33,15 @@ fn a_refusal_arrives_as_its_own_type() {
 }
 
 #[test]
+fn a_launch_into_a_gale_is_refused_in_words() {
+    let gale = WindReading { at: km(30.0, 30.0), from: 0.0, speed: 28.0 };
+    let mut base = Base::new(&setup(200.0), &Weather { readings: vec![gale], gusts: 0.0 }).unwrap();
+    let error = base.launch(&order(1)).unwrap_err();
+    assert!(matches!(error, stet::Error::Failed(Refusal::NoWayHome)));
+    assert_eq!(error.to_string(), "the wind leaves that aircraft no way home");
+}
+
+#[test]
 fn a_map_with_a_hole_in_it_is_rejected() {
     let (mut short, mut not_a_number) = (setup(200.0), setup(200.0));
     short.terrain.heights.pop();
