@@ -35,8 +35,8 @@ pub type Event =
   | launched
   // It let its parcel go.
   | released
-  // It kept its parcel on this pass, since it expected to miss the clinic. It goes round, unless
-  // that was its third.
+  // It kept its parcel on this pass, since it expected to miss the clinic or was blown off its run.
+  // It goes round, unless that was its third.
   | drop_called_off
   // It has just called off its third pass, and is bringing its parcel home.
   | gave_up

@@ -320,6 +320,12 @@ fn Traffic.fly(edit self, sky: Sky, airfield: Airfield, number: Size) {
   (landing, outcome) = (flight.let_parcel_fall(sky), flight.fly(sky, airfield))
   if landing is some(event) { @reports.push(report(sky, number, flight, event)) }
   if outcome is some(event) { @reports.push(report(sky, number, flight, event)) }
+
+  // Giving up is only reported here. Saying so keeps the proof quick.
+  prove every other in 0..old @flights.size {
+    givings_up(@reports, other) == givings_up(old @reports, other)
+  }
+
   if outcome is some(:drop_called_off) and flight.has_given_up() {
     @reports.push(report(sky, number, flight, :gave_up))
   }
