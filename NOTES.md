@@ -2,16 +2,18 @@
 
 ## Rules that must always hold
 1. A drone turns back as soon as its estimated energy for getting home would eat into the reserve.
-   It abandons its delivery only then, or on calling off its third pass, and the reports say which.
+   It abandons its delivery only then, on calling off its third pass, or when the operator recalls it
+   or opens its parachute. The reports always say why a delivery ended.
 2. Only one aircraft holds the recovery slot at a time.
 3. A free slot goes at once to the waiting aircraft with the least endurance.
 4. Each parcel is dropped once at most.
 5. No two aircraft are given the same holding circle.
-6. No drone turns, climbs or descends faster than its performance allows, or flies on an empty
-   battery.
+6. Until its parachute is opened, no drone turns, climbs or descends faster than its performance
+   allows, or flies on an empty battery.
 7. In steady weather that it can fly in, a drone with the sky to itself clears the hills, and comes
-   home with its reserve, whether it drops, turns back or gives up. That supposes that it had its
-   estimate and its reserve at launch. It can fly in weather where all of these hold:
+   home with its reserve, whether it drops, turns back, gives up or is recalled. That supposes that
+   it had its estimate and its reserve at launch, and that its parachute isn't opened. It can fly in
+   weather where all of these hold:
    - There are no gusts, and the wind is nowhere over 60% of its airspeed.
    - On the bearing in use, a tailwind is at most 40% of its airspeed, and leaves it slow enough for
      the wire all through its last second.
@@ -20,6 +22,10 @@
      than it can turn.
 8. No drone is launched into a wind that leaves it no way home.
 9. No parcel passes through the ground.
+10. A recalled drone never drops its parcel.
+11. Once its parachute is open, an aircraft only drifts down. It never again uses energy, releases a
+    parcel, or has a level or the slot.
+12. With no gusts and no change of weather, an aircraft comes down just where the forecast said.
 
 ## Other rules
 - Time moves in whole seconds. A release and a landing are placed within their second.
@@ -39,8 +45,8 @@
 - A launch is refused with `no_way_home` just when its estimate on the catapult is that, and there's
   no other reason to refuse it. A drone that only meets such a wind later turns back, and keeps
   trying for the wire.
-- A drone that turns back, gives up or drops its parcel takes the way home from a second earlier, if
-  that's cheaper. So its estimate can fall just after a turnback.
+- A drone that turns back, gives up, is recalled or drops its parcel takes the way home from a second
+  earlier, if that's cheaper. So its estimate can fall just after a turnback.
 - A margin of exactly the reserve is enough to go on. A turnback is final, even if the weather
   improves. A launch with too little energy is allowed, and turns back at once.
 - A drone aims only at the middle of the zone. It calls off a pass, and keeps its parcel, if it
@@ -50,13 +56,14 @@
   even if its margin goes in that same second. A change of weather neither resets the count nor
   undoes giving up.
 - A parcel that's brought back can be sent again, and its new flight has three passes. One that went
-  down with its aircraft can't.
+  down with its aircraft can't, whether that was lost or came down by parachute.
 - A parcel lands at the first place where its path meets the ground, and the drone's forecast follows
   the same rule. That path includes the forward throw, which is level and takes no time.
 - A parcel's weight makes no difference to the energy used.
 - The stack is over the station, with levels 30 m apart. An arrival gets the lowest free level, and
-  keeps it until it's recovered or lost.
-- The slot is never taken away. An aircraft keeps it until it's caught, misses or is lost.
+  keeps it until it's recovered or lost, or its parachute is opened.
+- The slot is never taken away. An aircraft keeps it until it's caught, misses or is lost, or its own
+  parachute is opened. In that case the slot is offered at once, and reported after the opening.
 - The slot goes by least endurance among those in the stack, even to one that can't last an approach
   or keeps missing. One that has just missed is in the running at once, and so is one that turns back
   as it's launched, although both still have to climb out.
@@ -67,10 +74,20 @@
   never once it's on the final approach. After a miss it chooses afresh.
 - A launch doesn't need the recovery slot. A climb-out never descends, even off a hilltop, and
   doesn't level off beneath its slope while there's higher ground to come on it.
-- An aircraft whose battery can't pay for its next second, or that ends a second at or below the
-  ground, is lost on the spot. One that's caught is shown at the station, at the height that it came
-  in at.
-- An aircraft meets the ground only where it ends a second, so it can pass through ground that's
-  narrower than a second's travel. Routes do allow for such ground.
+- A flying aircraft whose battery can't pay for its next second, or that ends a second at or below
+  the ground, is lost on the spot. One that's caught is shown at the station, at the height that it
+  came in at.
+- A flying aircraft meets the ground only where it ends a second, so it can pass through ground
+  that's narrower than a second's travel. Routes do allow for such ground.
+- A recalled flight flies home just as it would after a turnback at that moment. It never reports a
+  turnback or giving up.
+- A parachute never opens by itself. The operator can open it at 30 m or more above the ground that's
+  straight beneath the aircraft, even on an empty battery.
+- A parachuting aircraft sinks at its parachute's rate, whatever its rate of descent, and drifts as a
+  parcel does, gusts included. It has no forward throw, keeps its heading, and has no estimate for
+  getting home. A parcel that it had already released falls as it would have.
+- It's grounded for good at the first place where its path meets the ground, and is shown there, at
+  the ground's height. It isn't lost, and the wire never catches it. Distances from the station are
+  measured on the map, and leave out height.
 - Aircraft never collide. They keep out of each other's holding circles, but aren't kept apart
-  elsewhere, or on a run to a clinic right beside the station.
+  elsewhere, on a run to a clinic right beside the station, or under a parachute.
