@@ -78,6 +78,21 @@ Refusal is Shown {
   }
 }
 
+// Why a call about one flight is refused. If there are several reasons, it's the first of these.
+pub type FlightRefusal =
+  | unknown_flight
+  // Only a flight that's taking its parcel to the clinic can be recalled.
+  | not_outbound
+
+FlightRefusal is Shown {
+  fn text(self) -> Text {
+    match self {
+      :unknown_flight => "there's no such flight"
+      :not_outbound => "that flight isn't outbound"
+    }
+  }
+}
+
 // How one flight stands now.
 pub data Status {
   parcel: ParcelId,
@@ -207,6 +222,31 @@ spec fn Base.carries_out(self, order: Order, flight: Flight) -> Bool {
     and flight.energy == order.energy
     and flight.cargo is :aboard
     and flight.phase == if flight.can_afford_home(@sky, @airfield) { :outbound } else { :returning }
+}
+
+// Sends an outbound flight home with its parcel, just as if it had turned back now.
+export fn Base.recall(edit self, number: Size) fails FlightRefusal {
+  spec before = old @traffic.flights
+
+  claim (fails :unknown_flight) == (number >= before.size)
+  claim (fails :not_outbound) == (number < before.size and before[number].phase is not :outbound)
+  claim succeeds == (number < before.size and before[number].phase is :outbound)
+  claim if fails { identical(self, old self) }
+
+  // It turns that flight back, reports why, and does nothing else.
+  claim identical(self, Base { ..old self, traffic: @traffic })
+  claim if succeeds {
+    @traffic.flights.size == before.size and every i, flight in @traffic.flights {
+      identical(flight, if i == number { before[i].turned_back() } else { before[i] })
+    }
+  }
+
+  claim if succeeds { @traffic.has_added(old @traffic, number, [:recalled]) }
+  claim @traffic.has_true_reports(@sky, since: old @traffic.reports.size)
+
+  flight = @traffic.flights.get(number) else fail :unknown_flight
+  if flight.phase is not :outbound { fail :not_outbound }
+  @traffic.recall(@sky, number)
 }
 
 // Flies everything for this long, one second at a time.

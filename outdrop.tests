@@ -691,6 +691,81 @@ test "a drone that turns back during a long climb-out still comes home with its 
   expect flight.phase == :recovered and flight.energy >= glider.reserve
 }
 
+// Launches parcel 1 across the district with 700 Wh, and flies it for this long.
+fn under_way(weather: Weather, seconds: Seconds) -> Base {
+  var base = Base(Setup { ..district(), fleet: [courier] }, weather)
+  _ = base.launch(order(1, 700 * watt_hour))
+  base.advance(seconds)
+  base
+}
+
+const recalled_trip: List<Event> = [:launched, :recalled, :joined_stack(0), :given_slot, :recovered]
+
+test "a recalled drone brings its parcel home, and that can be sent again" {
+  var base = under_way(calm, 100)
+  base.recall(0)
+  expect base.times_of(:recalled) == [100] and base.flights()[0].phase == :returning
+  expect base.recall(0) fails :not_outbound
+  expect base.recall(1) fails :unknown_flight
+  expect base.launch(order(1)) fails :parcel_unavailable(:in_flight)
+
+  base.advance(235)
+  expect base.events_of(0) == recalled_trip
+  expect base.times_of(:joined_stack(0)) == [184] and base.times_of(:recovered) == [335]
+  flight = base.flights()[0]
+  expect flight.cargo is :aboard and (F64(flight.energy) / F64(watt_hour)).is_near(636.7, 0.05)
+  expect base.recall(0) fails :not_outbound
+  expect base.launch(order(1)) == 1
+}
+
+test "a drone can be recalled from the catapult until the second before its release" {
+  (recalled_at, recovered_at) = each((0, 206), (413, 959))
+  var base = under_way(calm, recalled_at)
+  base.recall(0)
+  base.advance(1000)
+  expect base.events_of(0) == recalled_trip and base.times_of(:recovered) == [recovered_at]
+}
+
+test "it's too late to recall a drone in the second of its release" {
+  var base = under_way(calm, 414)
+  expect base.times_of(:released) == [414]
+  expect base.recall(0) fails :not_outbound
+}
+
+test "a drone that's recalled on its third pass neither gives up nor turns back" {
+  var base = launched_to_shielded_clinic(700 * watt_hour)
+  base.advance(625)
+  base.recall(0)
+  base.set_weather(blowing(270.0, 30.0))
+  base.set_weather(blowing(270.0, 12.0))
+  base.advance(1000)
+  expect base.events_of(0)[..3] == fruitless_trip[..3]
+  expect base.events_of(0)[3..] == recalled_trip[1..]
+}
+
+test "a recalled drone flies home just as one that turned back at that moment" {
+  weather = blowing(250.0, 10.0, gusts: 4.0)
+  var recalled = Base(setup_over(if each(false, true) { hills() } else { needles() }), weather)
+  _ = recalled.launch(order(1, clinic: 2))
+  recalled.advance(each(0..8) * 45)
+
+  // A gale that's gone before any time has passed does nothing but turn it back.
+  var turned = copy recalled
+  turned.set_weather(blowing(0.0, 90.0))
+  turned.set_weather(weather)
+  recalled.recall(0)
+  for _ in 0..80 {
+    expect recalled.flights() == turned.flights()
+    recalled.advance(10)
+    turned.advance(10)
+  }
+
+  expect recalled.flights()[0].phase == :recovered
+}
+
+expect "{FlightRefusal.unknown_flight}" == "there's no such flight"
+expect "{FlightRefusal.not_outbound}" == "that flight isn't outbound"
+
 type Choice = Int where 0 <= it <= 2
 type Wait = Int where 1 <= it <= 4
 
@@ -842,7 +917,7 @@ fn Base.expect_consistent_reports(self) {
       :launched => expect not released.has(report.parcel)
       :released => expect released.add(report.parcel)
       :parcel_landed(_) => expect released.has(report.parcel) and landed.add(report.parcel)
-      :drop_called_off | :gave_up | :turned_back(_) | :joined_stack(_) => {}
+      :drop_called_off | :gave_up | :turned_back(_) | :recalled | :joined_stack(_) => {}
     }
   }
 

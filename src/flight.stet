@@ -15,7 +15,7 @@ pub type ParcelId = distinct u64
 pub type Phase =
   // It's taking its parcel to the clinic.
   | outbound
-  // It has dropped its parcel, turned back or given up, and is heading for the stack.
+  // It has dropped its parcel or is bringing it home, and is heading for the stack.
   | returning
   // It's waiting for the recovery slot, and has this level of the stack.
   | holding(Size)
@@ -43,6 +43,8 @@ pub type Event =
   | parcel_landed(Landing)
   // It couldn't afford to go on with its delivery, and had this estimate for getting home.
   | turned_back(Estimate)
+  // The operator ended its delivery, and it's bringing its parcel home.
+  | recalled
   // It was given this level of the stack.
   | joined_stack(Size)
   | given_slot
@@ -264,6 +266,12 @@ pub fn Flight.review_energy(edit self, sky: Sky, airfield: Airfield) -> Event? {
 
   @phase = :returning
   :turned_back(estimate)
+}
+
+pub fn Flight.recall(edit self) {
+  require @phase is :outbound
+
+  @phase = :returning
 }
 
 pub fn Flight.needs_level(self, sky: Sky, airfield: Airfield) -> Bool {

@@ -289,6 +289,14 @@ pub fn Traffic.review_energy(edit self, sky: Sky, airfield: Airfield) {
   }
 }
 
+// Sends an outbound flight home with its parcel.
+pub fn Traffic.recall(edit self, sky: Sky, number: Size) {
+  require number < @flights.size, @flights[number].phase is :outbound
+
+  @flights[number].recall()
+  @reports.push(report(sky, number, @flights[number], :recalled))
+}
+
 // Returns the number of the flight that holds the recovery slot.
 pub fn Traffic.slot_holder(self) -> Size? {
   @flights.find_where(flight => flight.phase is :approaching(_))
@@ -339,7 +347,7 @@ fn events_of_second(sky: Sky, airfield: Airfield, flight: Flight) -> (Event?, Ev
 }
 
 // The new reports are of just these events, which happened to this flight.
-spec fn Traffic.has_added(self, earlier: Traffic, number: Size, events: [Event]) -> Bool {
+pub spec fn Traffic.has_added(self, earlier: Traffic, number: Size, events: [Event]) -> Bool {
   first = earlier.reports.size
   @reports.size == first + events.size and every i, event in events {
     @reports[first + i].flight == number and identical(@reports[first + i].event, event)

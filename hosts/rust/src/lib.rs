@@ -107,6 +107,7 @@ pub fn describe(report: &Report) -> String {
         Event::TurnedBack(Estimate::NoWayHome) => {
             "TURNED BACK, with no way to get home in this wind".into()
         }
+        Event::Recalled => "was RECALLED".into(),
         Event::JoinedStack(level) => format!("joined the stack at level {level}"),
         Event::GivenSlot => "was given the recovery slot".into(),
         Event::MissedRecovery(why) => format!("MISSED the wire ({why:?})"),
