@@ -32,23 +32,32 @@ fn launched(setup: Setup, weather: Weather, energy: Joules) -> Base {
 }
 
 fn fly_to_the_end(setup: Setup, weather: Weather, energy: Joules) -> Status {
-  var base = launched(setup, weather, energy)
+  last_status(launched(setup, weather, energy))
+}
+
+fn last_status(take base: Base) -> Status {
   while base.flights()[0].phase is not (:recovered | :lost(_)) { base.advance(100) }
   base.flights()[0]
+}
+
+const plenty = 1_000_000_000
+
+// Returns the battery that would leave no margin now, to a flight that was launched with plenty.
+fn battery_needed(setup: Setup, flight: Status) -> Int {
+  some(:joules(to_home)) = flight.energy_to_home else panic("there's a way home")
+  plenty - flight.energy + to_home + setup.fleet[0].reserve
 }
 
 // Rehearses the way out, and returns three batteries that leave nothing to spare. One is only just
 // enough to set out, one only just lasts until the drop or the third pass, and one turns the drone
 // back in the second that its margin falls the most.
 fn tightest_batteries(setup: Setup, weather: Weather) -> [Joules; 3] {
-  plenty = 1_000_000_000
   var base = launched(setup, weather, plenty)
   var at_launch = 0, enough = 0, before_worst_fall = 0, worst_fall = 0
   loop {
     flight = base.flights()[0]
     if flight.phase is not :outbound or base.now() == 3000 { break }
-    some(:joules(to_home)) = flight.energy_to_home else panic("there's a way home")
-    needed = plenty - flight.energy + to_home + setup.fleet[0].reserve
+    needed = battery_needed(setup, flight)
     if base.now() == 0 {
       at_launch = needed
     } else if needed - enough >= worst_fall {
@@ -70,6 +79,24 @@ fn expect_home_with_reserve(setup: Setup, weather: Weather) {
   }
 }
 
+// Recalls a drone after this many seconds, on a battery that only just keeps it out until then. If
+// its delivery would be over sooner, it's recalled in its last second out.
+fn expect_recalled_home_with_reserve(setup: Setup, weather: Weather, seconds: Size) {
+  var rehearsal = launched(setup, weather, plenty), enough = 0, last_out = 0
+  while rehearsal.flights()[0].phase is :outbound and rehearsal.now() <= seconds {
+    enough = max(enough, battery_needed(setup, rehearsal.flights()[0]))
+    last_out = rehearsal.now()
+    rehearsal.advance(1)
+  }
+
+  var base = launched(setup, weather, enough)
+  base.advance(last_out)
+  base.recall(0)
+  flight = last_status(base)
+  expect flight.phase == :recovered and flight.cargo is :aboard
+  expect flight.energy >= setup.fleet[0].reserve
+}
+
 // Watts. At the most, a second's climb takes what a minute of level flight does.
 type ClimbPower = Int where 1 <= it <= 36_000
 
@@ -87,13 +114,10 @@ data Breeze { from: Bearing, percent: WindShare }
 
 type Ground = flat | ridged | hilly
 
-test "any aircraft comes home with its reserve, in a wind that differs from place to place" (
-  handling: Handling,
-  breezes: [Breeze; 3],
-  clinic: (u8, u8),
-  ground: Ground,
-) {
-  set_time_limit(120s)
+data Trip { handling: Handling, breezes: [Breeze; 3], clinic: (u8, u8), ground: Ground }
+
+fn Trip.conditions(self) -> (Setup, Weather) {
+  Trip { handling, breezes, clinic, ground } = self
   Handling { airspeed, turn_rate, climb, descent, climb_power } = handling
   model = Performance {
     ..glider,
@@ -126,10 +150,26 @@ test "any aircraft comes home with its reserve, in a wind that differs from plac
   }
 
   setup = setup_for(model, terrain, at(F64(clinic.0), F64(clinic.1)) * 47.0)
-  expect_home_with_reserve(
-    Setup { ..setup, clearance: 60.0, station },
-    Weather { readings, gusts: 0.0 },
-  )
+  (Setup { ..setup, clearance: 60.0, station }, Weather { readings, gusts: 0.0 })
+}
+
+test "any aircraft comes home with its reserve, in a wind that differs from place to place" (
+  trip: Trip,
+) {
+  set_time_limit(120s)
+  (setup, weather) = trip.conditions()
+  expect_home_with_reserve(setup, weather)
+}
+
+type RecallTime = Int where 0 <= it <= 600
+
+test "any aircraft comes home with its reserve, whenever it's recalled" (
+  trip: Trip,
+  seconds: RecallTime,
+) {
+  set_time_limit(120s)
+  (setup, weather) = trip.conditions()
+  expect_recalled_home_with_reserve(setup, weather, seconds)
 }
 
 test "a drone comes home in a tailwind of two fifths of its airspeed, if the wire can take that" {
@@ -286,6 +326,18 @@ test "a drone comes home with its reserve from anywhere among sheer peaks" (
   expect_home_with_reserve(Setup { ..setup, station }, weather)
 }
 
+test "a drone that's recalled among sheer peaks comes home with its reserve" (
+  clinic: (u8, u8),
+  breeze: Breeze,
+  seconds: RecallTime,
+) {
+  set_time_limit(120s)
+  station = Station { ..home(), bearings: [0.0, 180.0] }
+  setup = setup_for(glider, needles(), at(F64(clinic.0), F64(clinic.1)) * 47.0)
+  weather = blowing(breeze.from, glider.airspeed * F64(breeze.percent) / 100.0)
+  expect_recalled_home_with_reserve(Setup { ..setup, station }, weather, seconds)
+}
+
 // Points of the grid, well to the east of the station's approaches.
 type Column = Int where 30 <= it <= 58
 type Row = Int where 2 <= it <= 58
@@ -313,7 +365,7 @@ test "a drone that gives up at a clinic in a crater comes home with its reserve"
   }
 
   weather = blowing(from, glider.airspeed * F64(percent) / 100.0)
-  var rehearsal = launched(setup, weather, 1_000_000_000)
+  var rehearsal = launched(setup, weather, plenty)
   while rehearsal.flights()[0].phase is :outbound { rehearsal.advance(100) }
   expect rehearsal.reports(0).any(report => report.event is :gave_up)
   expect_home_with_reserve(setup, weather)
