@@ -46,6 +46,7 @@ fn main() -> Result<(), Box<dyn std::error::Error>> {
             cruise_power: 600,
             climb_power: 900,
             reserve: 540_000,
+            parachute_sink_rate: 5.0,
         }],
         parachute: Parachute { sink_rate: 7.0, forward_throw: 25.0 },
     };

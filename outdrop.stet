@@ -73,6 +73,7 @@ Refusal is Shown {
       :parcel_unavailable(:in_flight) => "that parcel is already in the air"
       :parcel_unavailable(:dropped) => "that parcel has already been dropped"
       :parcel_unavailable(:lost) => "that parcel was lost with its aircraft"
+      :parcel_unavailable(:stranded) => "that parcel is on the ground with its aircraft"
       :no_way_home => "the wind leaves that aircraft no way home"
     }
   }
@@ -83,12 +84,18 @@ pub type FlightRefusal =
   | unknown_flight
   // Only a flight that's taking its parcel to the clinic can be recalled.
   | not_outbound
+  // It has been recovered or lost, or its parachute has already been opened.
+  | not_flying
+  // It's less than 30 m above the ground beneath it.
+  | too_low
 
 FlightRefusal is Shown {
   fn text(self) -> Text {
     match self {
       :unknown_flight => "there's no such flight"
       :not_outbound => "that flight isn't outbound"
+      :not_flying => "that aircraft isn't flying"
+      :too_low => "that aircraft is too low for its parachute"
     }
   }
 }
@@ -102,7 +109,7 @@ pub data Status {
   energy: Joules,
   // The whole seconds of level flight that its energy would last.
   endurance: Int,
-  // What getting home would take from here. It's given until the flight reaches the stack.
+  // What getting home would take from here. It's only given while it's outbound or returning.
   energy_to_home: Estimate?,
 }
 
@@ -247,6 +254,37 @@ export fn Base.recall(edit self, number: Size) fails FlightRefusal {
   flight = @traffic.flights.get(number) else fail :unknown_flight
   if flight.phase is not :outbound { fail :not_outbound }
   @traffic.recall(@sky, number)
+}
+
+// Opens a flying aircraft's parachute, after which it only drifts down. If it had the recovery
+// slot, that's offered to those that are waiting.
+export fn Base.open_parachute(edit self, number: Size) fails FlightRefusal {
+  spec before = old @traffic.flights
+  spec is_flying = number < before.size
+    and before[number].phase is :outbound | :returning | :holding(_) | :approaching(_)
+
+  claim (fails :unknown_flight) == (number >= before.size)
+  claim (fails :not_flying) == (number < before.size and not is_flying)
+  claim (fails :too_low) == (is_flying and @is_under_30_metres(before[number].pilot.pose))
+  claim succeeds == (is_flying and not @is_under_30_metres(before[number].pilot.pose))
+  claim if fails { identical(self, old self) }
+
+  claim identical(self, Base { ..old self, traffic: @traffic })
+  claim if succeeds {
+    @traffic.has_only_opened_parachute_since(old @traffic, number)
+  }
+
+  claim @traffic.has_given_slot_fairly(since: old @traffic.reports.size)
+    and @traffic.has_true_reports(@sky, since: old @traffic.reports.size)
+
+  flight = @traffic.flights.get(number) else fail :unknown_flight
+  if not flight.is_flying() { fail :not_flying }
+  if flight.is_too_low_for_parachute(@sky) { fail :too_low }
+  @traffic.open_parachute(@sky, number)
+}
+
+spec fn Base.is_under_30_metres(self, pose: Pose) -> Bool {
+  pose.altitude < @sky.airspace.ground.height(pose.position) + 30.0
 }
 
 // Flies everything for this long, one second at a time.

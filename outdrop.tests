@@ -1,11 +1,11 @@
 import ./src/delivery { ZoneRadius }
-import ./src/flight { Event, Landing }
+import ./src/flight { Event, Grounding, Landing }
 import ./src/station { Station }
 import ./src/samples {
   at, blowing, calm, glider, hills, home, map_of, needles, paper_chute, plain, ridge,
 }
 import ./src/terrain { Elevation }
-import ./src/vector { Bearing, toward, turn_between }
+import ./src/vector { Bearing, Vector, toward, turn_between }
 import ./src/weather { WindReading, WindSpeed }
 
 // This draws twice the glider's power, so the same energy lasts it half as long.
@@ -763,6 +763,167 @@ test "a recalled drone flies home just as one that turned back at that moment" {
   expect recalled.flights()[0].phase == :recovered
 }
 
+fn Base.expect_at(self, place: Vector, altitude: F64) {
+  pose = @flights()[0].pose
+  expect pose.position.distance_to(place) <= 0.1 and pose.altitude.is_near(altitude, 0.1)
+}
+
+// Checks that flight 0 is shown where it was reported to come down, and returns that report's news.
+fn Base.expect_grounded(self, time: Size, spot: Vector, altitude: F64 = 1500.0) -> Grounding {
+  [report] = @reports(0).filter(report => report.event is :grounded(_)) else panic("it came down")
+  :grounded(grounding) = report.event else panic("it came down")
+  expect report.time == time and grounding.spot == @flights()[0].pose.position
+  expect @flights()[0].phase == :grounded
+  @expect_at(spot, altitude)
+  grounding
+}
+
+test "a parachuting aircraft drifts down for nothing, and strands its parcel" {
+  var base = under_way(blowing(270.0, 10.0), 200)
+  base.expect_at(at(8565.69, 8120.61), 1560.0)
+  heading = base.flights()[0].pose.heading
+  base.open_parachute(0)
+  expect base.times_of(:parachute_opened) == [200]
+  base.expect_at(at(8565.69, 8120.61), 1560.0)
+
+  base.advance(6)
+  base.expect_at(at(8625.69, 8120.61), 1530.0)
+  expect base.flights() is [Status { phase: :parachuting, energy_to_home: none, .. }]
+  expect base.launch(order(1)) fails :parcel_unavailable(:in_flight)
+  expect base.recall(0) fails :not_outbound
+  expect base.open_parachute(0) fails :not_flying
+
+  base.advance(1000)
+  grounding = base.expect_grounded(212, at(8685.69, 8120.61))
+  expect grounding.distance_from_station.is_near(4829.34, 0.1)
+  expect base.events_of(0) == [:launched, :parachute_opened, :grounded(grounding)]
+  flight = base.flights()[0]
+  expect flight.pose.heading == heading and flight.energy == 2_385_000 and flight.cargo is :aboard
+  expect base.launch(order(1)) fails :parcel_unavailable(:stranded)
+  expect base.open_parachute(0) fails :not_flying
+}
+
+test "a parachute drifts in the wind of the moment" {
+  var base = under_way(blowing(270.0, 10.0), 200)
+  base.open_parachute(0)
+  base.advance(6)
+  base.set_weather(calm)
+  base.advance(6)
+  _ = base.expect_grounded(212, at(8625.69, 8120.61))
+}
+
+test "a parcel that was just released falls as it would have, beside its parachuting aircraft" {
+  var base = under_way(blowing(270.0, 10.0), 386), undisturbed = copy base
+  expect base.times_of(:released) == [386]
+  base.open_parachute(0)
+  base.advance(20)
+  undisturbed.advance(20)
+  expect base.times_of(:parcel_landed(undisturbed.landing())) == [395]
+  expect base.landing().miss_distance <= 0.1
+  _ = base.expect_grounded(398, at(14_029.88, 11_989.63))
+  expect base.launch(order(1)) fails :parcel_unavailable(:dropped)
+}
+
+test "a parachute can't be opened under 30 m, and asking changes nothing" {
+  var base = under_way(calm, 6)
+  expect base.flights()[0].pose.altitude.is_near(1528.0, 0.1)
+  expect base.open_parachute(0) fails :too_low
+  base.advance(1)
+  expect base.flights() == under_way(calm, 7).flights() and base.events_of(0) == [:launched]
+  expect base.flights()[0].pose.altitude.is_near(1531.0, 0.1)
+  base.open_parachute(0)
+  base.advance(10)
+  _ = base.expect_grounded(14, at(5196.0, 5000.0))
+}
+
+fn on_high_wire(ground: Elevation, energy: Joules) -> Base {
+  terrain = Terrain { ..district().terrain, heights: List.filled(9, ground) }
+  station = Station { ..district().station, wire_height: 30.0 }
+  var base = Base(Setup { ..district(), terrain, station, fleet: [courier] }, calm)
+  _ = base.launch(order(1, energy))
+  base
+}
+
+test "a parachute opens on a wire that's 30 m high, and needs no energy" {
+  var base = on_high_wire(1500.0, each(700 * watt_hour, 0))
+  base.open_parachute(0)
+  base.advance(10)
+  expect base.expect_grounded(6, at(5000.0, 5000.0)).distance_from_station == 0.0
+}
+
+test "a wire that's 30 m high is high enough, however the ground's height rounds" {
+  var base = on_high_wire(Elevation(1000.0 + F64(each(0..20)) / 10.0), full)
+  base.open_parachute(0)
+}
+
+test "only an aircraft that's flying has a parachute to open" {
+  var base = under_way(calm, 100)
+  base.recall(0)
+  expect base.open_parachute(1) fails :unknown_flight
+  _ = base.launch(order(2, energy: 0))
+  base.advance(235)
+
+  // Both are too low as well.
+  expect base.flights().map(flight => flight.phase) == [:recovered, :lost(:out_of_energy)]
+  expect base.open_parachute(each(0, 1)) fails :not_flying
+}
+
+test "bringing down a doomed aircraft gives the slot to the one behind it, at once" {
+  var base = Base(district(), blowing(90.0, 5.0))
+  _ = base.launch(order(1, 330 * watt_hour, aircraft: 1))
+  _ = base.launch(order(2, 330 * watt_hour))
+  base.set_weather(calm)
+  base.advance(700)
+  expect base.events_of(0).count(event => event is :missed_recovery(_)) == 3
+  expect base.slot_holder() == 0 and base.flights()[1].phase is :holding(_)
+
+  seen = base.reports(0).size
+  base.open_parachute(0)
+  expect base.reports(seen).map(report => (report.time, report.flight, report.event))
+    == [(700, 0, :parachute_opened), (700, 1, :given_slot)]
+  expect base.slot_holder() == 1
+
+  base.advance(1000)
+  expect base.flights().map(flight => flight.phase) == [:grounded, :recovered]
+  expect base.flights()[1].energy >= courier.reserve
+}
+
+test "a parachute frees its own aircraft's level and slot, and no other's" {
+  var base = Base(Setup { ..district(), fleet: [courier] }, calm)
+  for parcel, charge in [100, 200, 150] { _ = base.launch(order(u64(parcel), charge * watt_hour)) }
+  base.advance(60)
+  expect base.flights().map(flight => flight.phase) == [:approaching(0), :holding(1), :holding(2)]
+
+  (opened, holder, given_slot) = each<(Size, Size, List<Size>)>((0, 2, [0, 2]), (2, 0, [0]))
+  base.open_parachute(opened)
+  expect base.slot_holder() == holder and base.flights_with(:given_slot) == given_slot
+
+  _ = base.launch(order(3, 100 * watt_hour))
+  base.advance(1)
+  expect base.reports(0).last() is some(Report { time: 61, flight: 3, event, .. })
+    and event == :joined_stack(opened)
+}
+
+// Flies an aircraft whose parachute sinks slowly to a place that's upwind of a thin wall.
+fn upwind_of_wall() -> Base {
+  fleet: List<Performance> = [Performance { ..courier, parachute_sink_rate: 2.0 }]
+  var base = Base(Setup { ..walled(1530.0, 50.0), fleet }, blowing(270.0, 15.0))
+  _ = base.launch(order(1, 520 * watt_hour))
+  base.advance(125)
+  base
+}
+
+test "a parachuting aircraft comes down on a wall that it would have passed within the second" {
+  var base = upwind_of_wall()
+  base.expect_at(at(1868.22, 2047.67), 1590.0)
+  base.open_parachute(0)
+  base.advance(100)
+  _ = base.expect_grounded(165, at(2456.93, 2047.67), 1511.5)
+}
+
+expect "{Refusal.parcel_unavailable(:stranded)}" == "that parcel is on the ground with its aircraft"
+expect "{FlightRefusal.not_flying}" == "that aircraft isn't flying"
+expect "{FlightRefusal.too_low}" == "that aircraft is too low for its parachute"
 expect "{FlightRefusal.unknown_flight}" == "there's no such flight"
 expect "{FlightRefusal.not_outbound}" == "that flight isn't outbound"
 
@@ -913,11 +1074,16 @@ fn Base.expect_consistent_reports(self) {
     match report.event {
       :given_slot => expect replace(edit holder, report.flight) is none
       :recovered | :missed_recovery(_) => expect holder.take() == report.flight
-      :lost(_) => if holder == report.flight { holder = none }
+      :lost(_) | :parachute_opened => if holder == report.flight { holder = none }
       :launched => expect not released.has(report.parcel)
       :released => expect released.add(report.parcel)
       :parcel_landed(_) => expect released.has(report.parcel) and landed.add(report.parcel)
-      :drop_called_off | :gave_up | :turned_back(_) | :recalled | :joined_stack(_) => {}
+      :drop_called_off
+        | :gave_up
+        | :turned_back(_)
+        | :recalled
+        | :joined_stack(_)
+        | :grounded(_) => {}
     }
   }
 

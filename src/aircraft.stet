@@ -1,5 +1,6 @@
 // What an aircraft can do, and how it moves in one second.
 
+import ./parachute { SinkRate }
 import ./vector { Vector, toward, turn_between }
 
 // Metres per second through the air.
@@ -26,6 +27,8 @@ pub data Performance {
   climb_power: Watts,
   // The energy that it should still have when it gets home.
   reserve: Joules,
+  // How fast the aircraft comes down under its own parachute, whatever its rate of descent.
+  parachute_sink_rate: SinkRate,
 }
 
 pub data Pose {
@@ -53,7 +56,7 @@ pub spec fn Performance.can_fly(self, from: Pose, to: Pose, wind: Vector) -> Boo
     and identical(to.position, from.position + toward(to.heading) * @airspeed + wind)
 }
 
-// Flies for one second in this wind. Nothing else moves an aircraft, so its limits always apply.
+// Flies for one second in this wind. Nothing else flies an aircraft, so its limits always apply.
 pub fn Performance.fly(self, pose: Pose, command: Command, wind: Vector) -> Pose {
   claim @can_fly(pose, result, wind)
   claim if pose.altitude.abs() <= 1e6 and command.altitude.abs() <= 1e6 {

@@ -7,6 +7,7 @@ import ./delivery { Clinic, Delivery, Pass }
 import ./homeward { Estimate }
 import ./parachute { Falling, Parachute }
 import ./pilot { Pilot, Sky }
+import ./terrain { Path }
 import ./vector { Vector }
 
 // The trainer's own number for a parcel.
@@ -23,11 +24,18 @@ pub type Phase =
   | approaching(Size)
   | recovered
   | lost(Loss)
+  // The operator has opened its parachute, and it's drifting down.
+  | parachuting
+  // It has come down by parachute, and stays where it is.
+  | grounded
 
 pub type Loss = out_of_energy | hit_ground
 
 // Where a parcel came down, and how many metres that is from its clinic.
 pub data Landing { spot: Vector, miss_distance: F64 }
+
+// Where an aircraft comes down by parachute, and how many metres that is from the station.
+pub data Grounding { spot: Vector, distance_from_station: F64 }
 
 pub type Cargo = aboard | falling(Falling) | landed(Landing)
 
@@ -51,9 +59,15 @@ pub type Event =
   | missed_recovery(Miss)
   | recovered
   | lost(Loss)
+  // The operator opened its parachute, which ends its delivery and frees its level and its slot.
+  | parachute_opened
+  | grounded(Grounding)
 
 // A flight gives up when it has called off this many passes.
 const max_passes = 3
+
+// A parachute needs this many metres between the aircraft and the ground beneath it.
+const min_opening_height = 30.0
 
 pub type PassCount = Int where 0 <= it <= max_passes
 
@@ -94,7 +108,9 @@ pub fn Flight.launch(sky: Sky, airfield: Airfield, model: Performance, load: Loa
   }
 }
 
-pub fn Flight.is_airborne(self) -> Bool { @phase is not (:recovered | :lost(_)) }
+pub fn Flight.is_flying(self) -> Bool {
+  @phase is :outbound | :returning | :holding(_) | :approaching(_)
+}
 
 pub fn Flight.endurance(self) -> Int {
   claim result == @energy / @pilot.model.cruise_power
@@ -115,10 +131,13 @@ pub fn Flight.level(self) -> Size? {
 pub spec fn Flight.has_flown_from(self, before: Flight, sky: Sky, airfield: Airfield) -> Bool {
   (model, from, to) = (before.pilot.model, before.pilot.pose, @pilot.pose)
   if not identical(@pilot.model, model) { return false }
-  if not before.is_airborne() {
+  if before.phase is :parachuting { return @has_drifted_from(before, sky) }
+  if not before.is_flying() {
     return identical(to, from) and @energy == before.energy and @phase == before.phase
   }
 
+  // A parachute never opens by itself.
+  if @phase is :parachuting | :grounded { return false }
   if @phase is :lost(:out_of_energy) { return identical(to, from) and @energy == 0 }
   if @energy > before.energy - model.cruise_power { return false }
   if @phase is :recovered {
@@ -131,12 +150,30 @@ pub spec fn Flight.has_flown_from(self, before: Flight, sky: Sky, airfield: Airf
   @pilot.has_flown_from(before.pilot, sky)
 }
 
-// Flies for one second, and returns what happened, if anything did.
+// **It has only sunk and drifted in the second since then, and has stopped if it met the ground.**
+spec fn Flight.has_drifted_from(self, before: Flight, sky: Sky) -> Bool {
+  (from, to, ground) = (before.pilot.pose, @pilot.pose, sky.airspace.ground)
+  (wind, sink) = (sky.wind.actual(from.position, sky.now), before.pilot.model.parachute_sink_rate)
+  if @energy != before.energy or not identical(to.heading, from.heading) { return false }
+
+  path = Path { start: from.position, altitude: from.altitude, travel: wind, descent: sink }
+  if ground.first_contact(path) is some(fraction) {
+    return @phase is :grounded
+      and identical(to.position, from.position + wind * fraction)
+      and identical(to.altitude, ground.height(to.position))
+  }
+
+  @phase is :parachuting
+    and identical(to.position, from.position + wind)
+    and identical(to.altitude, from.altitude - sink)
+}
+
+// Flies or drifts for one second, and returns what happened, if anything did.
 pub fn Flight.fly(edit self, sky: Sky, airfield: Airfield) -> Event? {
   claim @has_flown_from(old self, sky, airfield)
 
   // It's lost to the ground just when it meets it.
-  claim if (old self).is_airborne() and @phase is not (:recovered | :lost(:out_of_energy)) {
+  claim if (old self).is_flying() and @phase is not (:recovered | :lost(:out_of_energy)) {
     (@phase is :lost(:hit_ground))
       == (@pilot.pose.altitude <= sky.airspace.ground.height(@pilot.pose.position))
   }
@@ -156,7 +193,7 @@ pub fn Flight.fly(edit self, sky: Sky, airfield: Airfield) -> Event? {
   // A flight never gives itself a level or the slot, and nothing restarts one that has ended.
   claim @level() is none or @level() == (old self).level()
   claim if @phase is :approaching(_) { old @phase is :approaching(_) }
-  claim if not (old self).is_airborne() { identical(self, old self) }
+  claim if old @phase is :recovered | :lost(_) | :grounded { identical(self, old self) }
   claim @parcel == old @parcel
 
   // It gives up the slot only by being caught, missing or being lost, and says which.
@@ -182,7 +219,18 @@ pub fn Flight.fly(edit self, sky: Sky, airfield: Airfield) -> Event? {
     @phase is :outbound | :lost(_) or @has_given_up()
   }
 
-  if not @is_airborne() { return none }
+  // Coming down by parachute is reported just when it happens, with the spot and its true distance.
+  claim (result is some(:grounded(_))) == (old @phase is :parachuting and @phase is :grounded)
+  claim if result is some(:grounded(grounding)) {
+    identical(grounding.spot, @pilot.pose.position)
+      and identical(
+        grounding.distance_from_station,
+        grounding.spot.distance_to(airfield.station.at),
+      )
+  }
+
+  if @phase is :parachuting { return @drift(sky, airfield) }
+  if not @is_flying() { return none }
 
   before = @pilot
   outcome = @steer(sky, airfield)
@@ -274,6 +322,19 @@ pub fn Flight.recall(edit self) {
   @phase = :returning
 }
 
+pub fn Flight.is_too_low_for_parachute(self, sky: Sky) -> Bool {
+  // Subtracting the ground's height could round an aircraft on a 30 m wire to just under the limit.
+  @pilot.pose.altitude < sky.airspace.ground.height(@pilot.pose.position) + min_opening_height
+}
+
+pub spec fn Flight.with_parachute_open(self) -> Flight { Flight { ..self, phase: :parachuting } }
+
+pub fn Flight.open_parachute(edit self) {
+  require @is_flying()
+
+  @phase = :parachuting
+}
+
 pub fn Flight.needs_level(self, sky: Sky, airfield: Airfield) -> Bool {
   @phase is :returning and @pilot.has_reached(sky, airfield.joining_circle(sky, 0))
 }
@@ -284,6 +345,10 @@ pub fn Flight.join_stack(edit self, level: Size) {
   @phase = :holding(level)
 }
 
+pub spec fn Flight.with_slot(self, level: Size) -> Flight {
+  Flight { ..self, phase: :approaching(level) }
+}
+
 pub fn Flight.take_slot(edit self) {
   :holding(level) = @phase else panic("the slot is only offered to an aircraft in the stack")
   @phase = :approaching(level)
@@ -291,7 +356,7 @@ pub fn Flight.take_slot(edit self) {
 
 // Moves the aircraft on by one second, toward whatever its phase calls for.
 fn Flight.steer(edit self, sky: Sky, airfield: Airfield) -> Outcome? {
-  claim if (old self).is_airborne() { @pilot.has_flown_from(old @pilot, sky) }
+  claim if (old self).is_flying() { @pilot.has_flown_from(old @pilot, sky) }
 
   if @circuit is :climbing_out(approach) {
     @circuit = circuit.climb_out(sky, edit @pilot, approach)
@@ -316,10 +381,27 @@ fn Flight.steer(edit self, sky: Sky, airfield: Airfield) -> Outcome? {
     }
     :holding(level) => hold(sky, airfield, edit @pilot, level)
     :approaching(_) => return :attempt(try @circuit.fly_to_wire(sky, airfield, edit @pilot))
-    :recovered | :lost(_) => {}
+    :recovered | :lost(_) | :parachuting | :grounded => {}
   }
 
   none
+}
+
+// Lets the aircraft fall under its parachute for one second, just as a parcel would.
+fn Flight.drift(edit self, sky: Sky, airfield: Airfield) -> Event? {
+  var falling = Falling { position: @pilot.pose.position, altitude: @pilot.pose.altitude }
+  spot = @own_parachute().fall(sky, edit falling) else {
+    @pilot.drift_to(falling.position, falling.altitude)
+    return none
+  }
+
+  @pilot.drift_to(spot, sky.airspace.ground.height(spot))
+  @phase = :grounded
+  :grounded(Grounding { spot, distance_from_station: spot.distance_to(airfield.station.at) })
+}
+
+fn Flight.own_parachute(self) -> Parachute {
+  Parachute { sink_rate: @pilot.model.parachute_sink_rate, forward_throw: 0.0 }
 }
 
 fn Flight.end_attempt(edit self, attempt: Attempt) -> Event {

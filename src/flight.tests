@@ -25,7 +25,7 @@ fn Solo.step(edit self) {
 }
 
 fn Solo.finish(edit self) {
-  while @flight.is_airborne() or @flight.cargo is :falling(_) { @step() }
+  while @flight.is_flying() or @flight.cargo is :falling(_) { @step() }
 }
 
 test "it drops its parcel beyond the hills, and ends on the wire" {

@@ -1,4 +1,5 @@
-// How a parcel falls, and where it has to start to land on a given spot.
+// How a parcel falls, and where it has to start to land on a given spot. An aircraft under its own
+// parachute falls in the same way.
 
 import ./pilot { Sky }
 import ./terrain { Path }

@@ -84,6 +84,11 @@ pub fn Pilot.route_from(edit self, haven: Vector) { @haven = haven }
 // Leaves the aircraft hanging on the wire, at the height that it came in at.
 pub fn Pilot.stop_at(edit self, position: Vector) { @pose.position = position }
 
+// Moves an aircraft that's hanging from its parachute, which doesn't turn it.
+pub fn Pilot.drift_to(edit self, position: Vector, altitude: F64) {
+  @pose = Pose { ..@pose, position, altitude }
+}
+
 // Returns whether the aircraft is placed to leave a circle along a line through its centre.
 pub fn Pilot.can_leave(self, sky: Sky, circle: Circle, line: Line) -> Bool {
   is_lined_up = turn_between(@velocity().bearing(), line.bearing).abs() <= 60.0

@@ -17,6 +17,7 @@ pub const glider = Performance {
   cruise_power: 600,
   climb_power: 900,
   reserve: 300_000,
+  parachute_sink_rate: 5.0,
 }
 
 pub const paper_chute = Parachute { sink_rate: 7.0, forward_throw: 25.0 }

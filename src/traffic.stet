@@ -152,6 +152,30 @@ pub spec fn Traffic.has_left_slot_with_holder_of(self, earlier: Traffic) -> Bool
   }
 }
 
+// This flight's parachute was opened and reported. No other flight was touched, unless this one
+// had the slot and the next report gives it to one that was waiting.
+pub spec fn Traffic.has_only_opened_parachute_since(self, earlier: Traffic, number: Size) -> Bool {
+  first = earlier.reports.size
+  if @flights.size != earlier.flights.size or number >= @flights.size { return false }
+  if not (first < @reports.size <= first + 2) { return false }
+
+  is_passed_on = @reports.size == first + 2
+  @reports[first].flight == number
+    and @reports[first].event is :parachute_opened
+    and (if is_passed_on {
+      earlier.flights[number].phase is :approaching(_) and @reports[first + 1].event is :given_slot
+    })
+    and every i, before in earlier.flights {
+      if i == number {
+        identical(@flights[i], before.with_parachute_open())
+      } else if is_passed_on and @reports[first + 1].flight == i {
+        before.phase is :holding(level) and identical(@flights[i], before.with_slot(level))
+      } else {
+        identical(@flights[i], before)
+      }
+    }
+}
+
 // The slot is free although an aircraft is waiting for it.
 pub spec fn Traffic.is_slot_wasted(self) -> Bool {
   (any flight in @flights { flight.phase is :holding(_) })
@@ -186,7 +210,7 @@ pub spec fn Traffic.has_true_reports(self, sky: Sky, since: Int) -> Bool {
 }
 
 // Why a parcel isn't at the base to be loaded.
-pub type Whereabouts = in_flight | dropped | lost
+pub type Whereabouts = in_flight | dropped | lost | stranded
 
 pub fn Traffic.new() -> Traffic { Traffic {} }
 
@@ -195,7 +219,11 @@ pub fn Traffic.whereabouts(self, parcel: ParcelId) -> Whereabouts? {
   carrier =
     try @flights.first_where(flight => flight.parcel == parcel and not flight.brought_parcel_back())
   if carrier.cargo is not :aboard { return :dropped }
-  if carrier.phase is :lost(_) { :lost } else { :in_flight }
+  match carrier.phase {
+    :lost(_) => :lost
+    :grounded => :stranded
+    else => :in_flight
+  }
 }
 
 // Adds a flight that's leaving the catapult, and returns its number.
@@ -295,6 +323,15 @@ pub fn Traffic.recall(edit self, sky: Sky, number: Size) {
 
   @flights[number].recall()
   @reports.push(report(sky, number, @flights[number], :recalled))
+}
+
+// Opens a flight's parachute, and passes the slot on if it had that.
+pub fn Traffic.open_parachute(edit self, sky: Sky, number: Size) {
+  require number < @flights.size, @flights[number].is_flying()
+
+  @flights[number].open_parachute()
+  @reports.push(report(sky, number, @flights[number], :parachute_opened))
+  @offer_slot(sky)
 }
 
 // Returns the number of the flight that holds the recovery slot.

@@ -49,6 +49,7 @@ pub fn setup(spacing: f64) -> Setup {
             cruise_power: 600,
             climb_power: 900,
             reserve: 150 * JOULES_PER_WATT_HOUR,
+            parachute_sink_rate: 5.0,
         }],
         parachute: Parachute { sink_rate: 7.0, forward_throw: 25.0 },
     }
@@ -113,6 +114,10 @@ pub fn describe(report: &Report) -> String {
         Event::MissedRecovery(why) => format!("MISSED the wire ({why:?})"),
         Event::Recovered => "recovered".into(),
         Event::Lost(why) => format!("LOST ({why:?})"),
+        Event::ParachuteOpened => "PARACHUTE opened".into(),
+        Event::Grounded(grounding) => {
+            format!("came down {:.0} m from the station", grounding.distance_from_station)
+        }
     };
     let (minutes, seconds) = (report.time / 60, report.time % 60);
     let watt_hours = report.energy / JOULES_PER_WATT_HOUR;

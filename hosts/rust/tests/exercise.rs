@@ -55,6 +55,21 @@ fn a_map_with_a_hole_in_it_is_rejected() {
 }
 
 #[test]
+fn a_parachute_has_to_sink_at_1_to_60_metres_a_second() {
+    for (rate, is_allowed) in [(0.5, false), (1.0, true), (60.0, true), (61.0, false)] {
+        let mut setup = setup(200.0);
+        setup.fleet[0].parachute_sink_rate = rate;
+        match Base::new(&setup, &weather_at(0)) {
+            Ok(_) => assert!(is_allowed),
+            Err(stet::Error::Call(error)) => {
+                assert!(!is_allowed && error.kind == stet::ErrorKind::InvalidArgument)
+            }
+            Err(other) => panic!("{other}"),
+        }
+    }
+}
+
+#[test]
 fn a_bad_argument_leaves_the_exercise_running() {
     let mut base = Base::new(&setup(200.0), &weather_at(0)).unwrap();
     assert!(base.set_weather(&Weather { readings: vec![], gusts: f64::NAN }).is_err());
