@@ -8,7 +8,7 @@ import ./src/aircraft { Joules, Performance, Pose }
 import ./src/airfield { Airfield, Blocked }
 import ./src/airspace { Airspace, Clearance }
 import ./src/delivery { Clinic }
-import ./src/flight { Cargo, Flight, Load, ParcelId, Phase }
+import ./src/flight { Cargo, Flight, Grounding, Load, ParcelId, Phase }
 import ./src/homeward { Estimate }
 import ./src/parachute { Parachute }
 import ./src/pilot { Sky }
@@ -259,14 +259,12 @@ export fn Base.recall(edit self, number: Size) fails FlightRefusal {
 // Opens a flying aircraft's parachute, after which it only drifts down. If it had the recovery
 // slot, that's offered to those that are waiting.
 export fn Base.open_parachute(edit self, number: Size) fails FlightRefusal {
-  spec before = old @traffic.flights
-  spec is_flying = number < before.size
-    and before[number].phase is :outbound | :returning | :holding(_) | :approaching(_)
-
-  claim (fails :unknown_flight) == (number >= before.size)
-  claim (fails :not_flying) == (number < before.size and not is_flying)
-  claim (fails :too_low) == (is_flying and @is_under_30_metres(before[number].pilot.pose))
-  claim succeeds == (is_flying and not @is_under_30_metres(before[number].pilot.pose))
+  claim succeeds == (old self).can_open_parachute(number)
+  claim (fails :unknown_flight) == (number >= old @traffic.flights.size)
+  claim (fails :not_flying)
+    == (number < old @traffic.flights.size and not (old self).is_flying(number))
+  claim (fails :too_low)
+    == ((old self).is_flying(number) and not (old self).can_open_parachute(number))
   claim if fails { identical(self, old self) }
 
   claim identical(self, Base { ..old self, traffic: @traffic })
@@ -278,13 +276,48 @@ export fn Base.open_parachute(edit self, number: Size) fails FlightRefusal {
     and @traffic.has_true_reports(@sky, since: old @traffic.reports.size)
 
   flight = @traffic.flights.get(number) else fail :unknown_flight
-  if not flight.is_flying() { fail :not_flying }
-  if flight.is_too_low_for_parachute(@sky) { fail :too_low }
+  if parachute_refusal(@sky, flight) is some(reason) { fail reason }
   @traffic.open_parachute(@sky, number)
 }
 
-spec fn Base.is_under_30_metres(self, pose: Pose) -> Bool {
-  pose.altitude < @sky.airspace.ground.height(pose.position) + 30.0
+// Returns where the steady wind would bring an aircraft down if its parachute were opened now, or
+// will if that's already open. Gusts and later weather aren't foreseen.
+export fn Base.forecast_grounding(self, number: Size) -> Grounding fails FlightRefusal {
+  spec is_parachuting =
+    number < @traffic.flights.size and @traffic.flights[number].phase is :parachuting
+
+  claim succeeds == (is_parachuting or @can_open_parachute(number))
+  claim (fails :unknown_flight) == (number >= @traffic.flights.size)
+  claim (fails :not_flying)
+    == (number < @traffic.flights.size and not is_parachuting and not @is_flying(number))
+  claim (fails :too_low) == (@is_flying(number) and not @can_open_parachute(number))
+  claim if succeeds {
+    identical(result.distance_from_station, result.spot.distance_to(@airfield.station.at))
+  }
+
+  flight = @traffic.flights.get(number) else fail :unknown_flight
+  if flight.phase is not :parachuting and parachute_refusal(@sky, flight) is some(reason) {
+    fail reason
+  }
+
+  flight.expected_grounding(@sky, @airfield)
+}
+
+fn parachute_refusal(sky: Sky, flight: Flight) -> FlightRefusal? {
+  if not flight.is_flying() { return :not_flying }
+  if flight.is_too_low_for_parachute(sky) { :too_low } else { none }
+}
+
+spec fn Base.is_flying(self, number: Size) -> Bool {
+  number < @traffic.flights.size
+    and @traffic.flights[number].phase is :outbound | :returning | :holding(_) | :approaching(_)
+}
+
+spec fn Base.can_open_parachute(self, number: Size) -> Bool {
+  if not @is_flying(number) { return false }
+
+  pose = @traffic.flights[number].pilot.pose
+  not (pose.altitude < @sky.airspace.ground.height(pose.position) + 30.0)
 }
 
 // Flies everything for this long, one second at a time.

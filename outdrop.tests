@@ -1,5 +1,6 @@
 import ./src/delivery { ZoneRadius }
 import ./src/flight { Event, Grounding, Landing }
+import ./src/parachute { SinkRate }
 import ./src/station { Station }
 import ./src/samples {
   at, blowing, calm, glider, hills, home, map_of, needles, paper_chute, plain, ridge,
@@ -827,6 +828,7 @@ test "a parcel that was just released falls as it would have, beside its parachu
 test "a parachute can't be opened under 30 m, and asking changes nothing" {
   var base = under_way(calm, 6)
   expect base.flights()[0].pose.altitude.is_near(1528.0, 0.1)
+  expect base.forecast_grounding(0) fails :too_low
   expect base.open_parachute(0) fails :too_low
   base.advance(1)
   expect base.flights() == under_way(calm, 7).flights() and base.events_of(0) == [:launched]
@@ -860,12 +862,15 @@ test "only an aircraft that's flying has a parachute to open" {
   var base = under_way(calm, 100)
   base.recall(0)
   expect base.open_parachute(1) fails :unknown_flight
+  expect base.forecast_grounding(1) fails :unknown_flight
   _ = base.launch(order(2, energy: 0))
   base.advance(235)
 
   // Both are too low as well.
   expect base.flights().map(flight => flight.phase) == [:recovered, :lost(:out_of_energy)]
-  expect base.open_parachute(each(0, 1)) fails :not_flying
+  number = each(0, 1)
+  expect base.open_parachute(number) fails :not_flying
+  expect base.forecast_grounding(number) fails :not_flying
 }
 
 test "bringing down a doomed aircraft gives the slot to the one behind it, at once" {
@@ -916,9 +921,65 @@ fn upwind_of_wall() -> Base {
 test "a parachuting aircraft comes down on a wall that it would have passed within the second" {
   var base = upwind_of_wall()
   base.expect_at(at(1868.22, 2047.67), 1590.0)
+  forecast = base.forecast_grounding(0)
   base.open_parachute(0)
   base.advance(100)
-  _ = base.expect_grounded(165, at(2456.93, 2047.67), 1511.5)
+  expect base.expect_grounded(165, at(2456.93, 2047.67), 1511.5) == forecast
+}
+
+test "the forecast stays the same all the way down, even under 30 m" {
+  var base = under_way(blowing(270.0, 10.0), 200)
+  forecast = base.forecast_grounding(0)
+  expect forecast.spot.distance_to(at(8685.69, 8120.61)) <= 0.1
+  expect forecast.distance_from_station.is_near(4829.34, 0.1)
+
+  base.open_parachute(0)
+  for _ in 0..12 {
+    expect base.forecast_grounding(0) == forecast
+    base.advance(1)
+  }
+
+  expect base.times_of(:grounded(forecast)) == [212]
+  expect base.forecast_grounding(0) fails :not_flying
+}
+
+test "the forecast follows a change of weather, but doesn't foresee gusts" {
+  var base = under_way(blowing(270.0, 10.0), 200)
+  base.open_parachute(0)
+  base.advance(6)
+  base.set_weather(blowing(0.0, 0.0, gusts: 10.0))
+  forecast = base.forecast_grounding(0)
+  expect forecast.spot.distance_to(at(8625.69, 8120.61)) <= 0.1
+  base.advance(6)
+  expect base.flights() is [Status { phase: :grounded, pose, .. }]
+    and pose.position.distance_to(forecast.spot) > 5.0
+}
+
+type Airtime = Int where 20 <= it <= 200
+
+test "without gusts an aircraft comes down just where the forecast said, in any two winds" (
+  parachute_sink_rate: SinkRate,
+  winds: [(Bearing, WindSpeed); 2],
+  seconds: Airtime,
+) {
+  terrain = if each(false, true) { hills() } else { needles() }
+  fleet: List<Performance> = [glider, Performance { ..glider, parachute_sink_rate }]
+  var base = Base(Setup { ..setup_over(terrain), fleet }, calm)
+  _ = base.launch(order(1, clinic: 2, aircraft: 1))
+  base.advance(seconds)
+
+  readings = List.filled_by(2, index => {
+    place = base.flights()[0].pose.position + at(300.0, 0.0) * F64(index)
+    WindReading { at: place, from: winds[index].0, speed: winds[index].1 }
+  })
+
+  base.set_weather(Weather { readings, gusts: 0.0 })
+  forecast = base.forecast_grounding(0)
+  base.open_parachute(0)
+  base.advance_until(now => now.flights()[0].phase is not :parachuting)
+  expect base.flights_with(:grounded(forecast)) == [0]
+  expect base.flights()[0].pose.position == forecast.spot
+  expect base.flights()[0].pose.altitude == terrain.height(forecast.spot)
 }
 
 expect "{Refusal.parcel_unavailable(:stranded)}" == "that parcel is on the ground with its aircraft"

@@ -335,6 +335,11 @@ pub fn Flight.open_parachute(edit self) {
   @phase = :parachuting
 }
 
+// Returns where the steady wind would bring the aircraft down, if it drifted from where it is.
+pub fn Flight.expected_grounding(self, sky: Sky, airfield: Airfield) -> Grounding {
+  grounding_at(airfield, @own_parachute().expected_landing(sky, @as_falling()))
+}
+
 pub fn Flight.needs_level(self, sky: Sky, airfield: Airfield) -> Bool {
   @phase is :returning and @pilot.has_reached(sky, airfield.joining_circle(sky, 0))
 }
@@ -389,7 +394,7 @@ fn Flight.steer(edit self, sky: Sky, airfield: Airfield) -> Outcome? {
 
 // Lets the aircraft fall under its parachute for one second, just as a parcel would.
 fn Flight.drift(edit self, sky: Sky, airfield: Airfield) -> Event? {
-  var falling = Falling { position: @pilot.pose.position, altitude: @pilot.pose.altitude }
+  var falling = @as_falling()
   spot = @own_parachute().fall(sky, edit falling) else {
     @pilot.drift_to(falling.position, falling.altitude)
     return none
@@ -397,11 +402,19 @@ fn Flight.drift(edit self, sky: Sky, airfield: Airfield) -> Event? {
 
   @pilot.drift_to(spot, sky.airspace.ground.height(spot))
   @phase = :grounded
-  :grounded(Grounding { spot, distance_from_station: spot.distance_to(airfield.station.at) })
+  :grounded(grounding_at(airfield, spot))
 }
 
 fn Flight.own_parachute(self) -> Parachute {
   Parachute { sink_rate: @pilot.model.parachute_sink_rate, forward_throw: 0.0 }
+}
+
+fn Flight.as_falling(self) -> Falling {
+  Falling { position: @pilot.pose.position, altitude: @pilot.pose.altitude }
+}
+
+fn grounding_at(airfield: Airfield, spot: Vector) -> Grounding {
+  Grounding { spot, distance_from_station: spot.distance_to(airfield.station.at) }
 }
 
 fn Flight.end_attempt(edit self, attempt: Attempt) -> Event {
