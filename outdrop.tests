@@ -1012,8 +1012,13 @@ fn Base.advance_checked(edit self) {
 }
 
 fn Base.expect_flown_within_limits(self, model: Performance, was: Status, now: Status) {
-  if was.phase is :recovered | :lost(_) {
+  if was.has_ended() {
     expect (now.phase, now.pose, now.energy) == (was.phase, was.pose, was.energy)
+    return
+  }
+
+  if was.phase is :parachuting {
+    @expect_drifted(model, was, now)
     return
   }
 
@@ -1040,6 +1045,22 @@ fn Base.expect_flown_within_limits(self, model: Performance, was: Status, now: S
     expect from.distance_to(to) <= station.max_catch_speed + 1e-6
   } else {
     expect now.pose.position.distance_to(to) < 1e-6
+  }
+}
+
+fn Status.has_ended(self) -> Bool { @phase is :recovered | :lost(_) | :grounded }
+
+fn Base.expect_drifted(self, model: Performance, was: Status, now: Status) {
+  expect (now.pose.heading, now.energy) == (was.pose.heading, was.energy)
+  seconds = (was.pose.altitude - now.pose.altitude) / model.parachute_sink_rate
+  drift = @sky.wind.actual(was.pose.position, @now()) * seconds
+  expect now.pose.position.distance_to(was.pose.position + drift) < 1e-4
+
+  height = now.pose.altitude - @sky.airspace.ground.height(now.pose.position)
+  if now.phase is :parachuting {
+    expect seconds.is_near(1.0, 1e-9) and height > 0.0
+  } else {
+    expect now.phase == :grounded and -1e-6 <= seconds <= 1.0 + 1e-6 and height == 0.0
   }
 }
 
@@ -1071,6 +1092,14 @@ fn Base.expect_changes_reported(self, number: Size, was: Status, now: Status, re
       (:missed_recovery(_), :approaching(level)) => phase = :holding(level)
       (:recovered, :approaching(_)) => phase = :recovered
       (:lost(why), :outbound | :returning | :holding(_) | :approaching(_)) => phase = :lost(why)
+      (:recalled, :outbound) => phase = :returning
+      (:parachute_opened, :outbound | :returning | :holding(_) | :approaching(_)) =>
+        phase = :parachuting
+      (:grounded(grounding), :parachuting) => {
+        expect grounding.spot == now.pose.position
+        expect grounding.distance_from_station == grounding.spot.distance_to(@airfield.station.at)
+        phase = :grounded
+      }
       else => panic("{report.event} can't happen to a flight that's {phase}")
     }
   }
@@ -1079,7 +1108,7 @@ fn Base.expect_changes_reported(self, number: Size, was: Status, now: Status, re
 }
 
 fn Base.finish_checked(edit self) {
-  while @flights().any(flight => flight.phase is not (:recovered | :lost(_))) { @advance_checked() }
+  while @flights().any(flight => not flight.has_ended()) { @advance_checked() }
 }
 
 test "a battery that runs out in the second of the catch leaves the aircraft short of the wire" {
@@ -1153,32 +1182,92 @@ fn Base.expect_consistent_reports(self) {
   expect landed.size == @flights().count(flight => flight.cargo is :landed(_))
 }
 
+fn mixed_fleet_over_hills() -> Base {
+  nimble = Performance {
+    ..freighter,
+    airspeed: 22.0,
+    turn_rate: 35.0,
+    climb_rate: 5.0,
+    parachute_sink_rate: 1.5,
+  }
+
+  Base(Setup { ..setup_over(hills()), fleet: [glider, nimble] }, calm)
+}
+
+fn Base.act(edit self, action: Action) {
+  match action {
+    :send(parcel, clinic, charge) => {
+      energy = [50_000, 800_000, 1_500_000][charge]
+      _ = @launch(order(u64(parcel), energy, clinic, parcel % 2)) catch :parcel_unavailable(_)
+          | :no_way_home {
+        return
+      }
+    }
+    :change_weather(from, speed, gusts) =>
+      @set_weather(blowing(from, F64(speed) * 9.0, F64(gusts) * 6.0))
+    :storm(from, speed) => @set_weather(blowing(from, speed, gusts: speed))
+    :wait_minutes(minutes) => for _ in 0..minutes * 60 { @advance_checked() }
+  }
+}
+
+fn Base.expect_orderly_end(edit self) {
+  deadline = @now() + 4000
+  @finish_checked()
+  expect @now() <= deadline
+  @expect_consistent_reports()
+}
+
 test "whatever the trainer does, the limits hold, the reports agree and every flight ends" (
   actions: [Action; 12],
 ) {
   set_time_limit(120s)
-  nimble = Performance { ..freighter, airspeed: 22.0, turn_rate: 35.0, climb_rate: 5.0 }
-  var base = Base(Setup { ..setup_over(hills()), fleet: [glider, nimble] }, calm)
-  for action in actions {
-    match action {
-      :send(parcel, clinic, charge) => {
-        energy = [50_000, 800_000, 1_500_000][charge]
-        _ = base.launch(order(u64(parcel), energy, clinic, parcel % 2)) catch :parcel_unavailable(_)
-            | :no_way_home {
-          continue
-        }
-      }
-      :change_weather(from, speed, gusts) =>
-        base.set_weather(blowing(from, F64(speed) * 9.0, F64(gusts) * 6.0))
-      :storm(from, speed) => base.set_weather(blowing(from, speed, gusts: speed))
-      :wait_minutes(minutes) => for _ in 0..minutes * 60 { base.advance_checked() }
+  var base = mixed_fleet_over_hills()
+  for action in actions { base.act(action) }
+  base.expect_orderly_end()
+}
+
+type Number = Int where 0 <= it <= 4
+type Command = recall(Number) | open_parachute(Number) | bring_down_slot_holder
+
+// Gives a command, which has to move nothing, and to report all that it changes.
+fn Base.command_checked(edit self, command: Command) {
+  (before, seen, time) = (@flights(), @reports(0).size, @now())
+  {
+    match command {
+      :recall(number) => @recall(number)
+      :open_parachute(number) => @open_parachute(number)
+      :bring_down_slot_holder => if @slot_holder() is some(number) { @open_parachute(number) }
     }
+  } catch _ {
+    expect @flights() == before and @reports(seen).is_empty()
   }
 
-  deadline = base.now() + 4000
-  base.finish_checked()
-  expect base.now() <= deadline
-  base.expect_consistent_reports()
+  after = @flights()
+  expect @now() == time and after.size == before.size
+  expect @slot_holder() is not none or not after.any(flight => flight.phase is :holding(_))
+  for number, was in before {
+    now = after[number]
+    expect (now.pose, now.energy, now.cargo) == (was.pose, was.energy, was.cargo)
+    @expect_changes_reported(number, was, now, @reports(seen))
+  }
+}
+
+test "the same holds whatever the operator commands meanwhile" (turns: [(Action, Command); 6]) {
+  set_time_limit(120s)
+  var base = mixed_fleet_over_hills()
+
+  // Two of these turn back at once, so there's soon a stack to give commands to.
+  for parcel, energy in [1_500_000, 290_000, 280_000, 1_200_000] {
+    _ = base.launch(order(u64(parcel), energy, aircraft: parcel % 2))
+  }
+
+  base.act(:wait_minutes(1))
+  for (action, command) in turns {
+    base.act(action)
+    base.command_checked(command)
+  }
+
+  base.expect_orderly_end()
 }
 
 test "advancing in one call is the same as advancing second by second" {
