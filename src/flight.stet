@@ -182,6 +182,9 @@ pub fn Flight.fly(edit self, sky: Sky, airfield: Airfield) -> Event? {
   claim (result is some(:released)) == (old @cargo is :aboard and @cargo is not :aboard)
   claim if old @cargo is not :aboard { identical(@cargo, old @cargo) }
 
+  // Only an outbound flight releases, so one that's recalled or parachuting never does.
+  claim if result is some(:released) { old @phase is :outbound and @phase is :returning }
+
   // The parcel that falls is the one whose forecast was in the zone.
   claim if result is some(:released) {
     @cargo is :falling(parcel) and @delivery.is_forecast_in_zone(sky, parcel)
@@ -191,6 +194,7 @@ pub fn Flight.fly(edit self, sky: Sky, airfield: Airfield) -> Event? {
     and identical(@delivery.parachute, old @delivery.parachute)
 
   // A flight never gives itself a level or the slot, and nothing restarts one that has ended.
+  claim result is not some(:joined_stack(_) | :given_slot)
   claim @level() is none or @level() == (old self).level()
   claim if @phase is :approaching(_) { old @phase is :approaching(_) }
   claim if old @phase is :recovered | :lost(_) | :grounded { identical(self, old self) }
@@ -208,7 +212,7 @@ pub fn Flight.fly(edit self, sky: Sky, airfield: Airfield) -> Event? {
   }
 
   // Only calling off its last pass makes it abandon its delivery here, and the result is that pass.
-  claim result is not some(:gave_up | :turned_back(_))
+  claim result is not some(:gave_up | :turned_back(_) | :recalled | :parachute_opened)
   claim @passes_called_off
     == old @passes_called_off + if result is some(:drop_called_off) { 1 } else { 0 }
   claim if result is some(:drop_called_off) {
@@ -341,7 +345,13 @@ pub fn Flight.expected_grounding(self, sky: Sky, airfield: Airfield) -> Groundin
 }
 
 pub fn Flight.needs_level(self, sky: Sky, airfield: Airfield) -> Bool {
+  claim if result { @phase is :returning }
+
   @phase is :returning and @pilot.has_reached(sky, airfield.joining_circle(sky, 0))
+}
+
+pub spec fn Flight.holding_at(self, level: Size) -> Flight {
+  Flight { ..self, phase: :holding(level) }
 }
 
 pub fn Flight.join_stack(edit self, level: Size) {

@@ -79,6 +79,55 @@ pub type Traffic {
           and not @flights[report.flight].has_given_up()
       }
   }
+  // **A recalled drone never drops its parcel.**
+  claim every report in @reports {
+    if report.event is :recalled {
+      report.flight < @flights.size
+        and @flights[report.flight].phase is not :outbound
+        and @flights[report.flight].cargo is :aboard
+    }
+  }
+  // **The reports always say why a delivery ended,** and never give two reasons for heading home.
+  claim every number, flight in @flights {
+    match flight.phase {
+      :outbound => reasons_to_return(@reports, number) == 0
+      :returning | :holding(_) | :approaching(_) | :recovered =>
+        reasons_to_return(@reports, number) == 1
+      :lost(_) | :parachuting | :grounded => reasons_to_return(@reports, number) <= 1
+    }
+  }
+  claim every number, flight in @flights {
+    reasons_to_stop(@reports, number)
+      == if flight.phase is :lost(_) | :parachuting | :grounded { 1 } else { 0 }
+  }
+  // **Once its parachute is open, an aircraft never uses energy, or has a level or the slot.**
+  claim every report in @reports {
+    if report.event is :parachute_opened {
+      report.flight < @flights.size
+        and @flights[report.flight].phase is :parachuting | :grounded
+        and @flights[report.flight].energy == report.energy
+    }
+  }
+  // Nor does it release a parcel, or do anything else but come down.
+  claim every i, a in @reports {
+    every j, b in @reports {
+      if i < j and a.event is :parachute_opened and a.flight == b.flight {
+        b.event is :grounded(_) | :parcel_landed(_)
+      }
+    }
+  }
+
+// Returns how many times a flight is reported to have ended its delivery and set out for home.
+spec fn reasons_to_return(reports: [Report], number: Int) -> Int {
+  reports.count(report => {
+    report.flight == number and report.event is :released | :turned_back(_) | :gave_up | :recalled
+  })
+}
+
+// Returns how many times a flight is reported to have stopped flying short of the wire.
+spec fn reasons_to_stop(reports: [Report], number: Int) -> Int {
+  reports.count(report => report.flight == number and report.event is :lost(_) | :parachute_opened)
+}
 
 // Returns how many passes a flight is reported to have called off.
 spec fn calls_off(reports: [Report], number: Int) -> Int {
@@ -349,6 +398,16 @@ fn Traffic.fly(edit self, sky: Sky, airfield: Airfield, number: Size) {
     @flights[number].phase is :outbound | :lost(_) or @flights[number].has_given_up()
   }
 
+  // It never gains the slot here, and only loses it with a report.
+  claim if @flights[number].phase is :approaching(_) {
+    (old @flights)[number].phase is :approaching(_)
+  }
+
+  claim @has_left_slot_with_holder_of(old self)
+  claim every i, report in @reports {
+    i < old @reports.size or (report.flight == number and report.event is not :given_slot)
+  }
+
   // All that happens to the flight is reported, in order, and nothing else is.
   claim @has_kept_reports_of(old self)
   claim match events_of_second(sky, airfield, (old @flights)[number]) {
@@ -394,6 +453,14 @@ pub spec fn Traffic.has_added(self, earlier: Traffic, number: Size, events: [Eve
 // Gives a flight the lowest level that's free.
 fn Traffic.stack(edit self, sky: Sky, number: Size) {
   require number < @flights.size, @flights[number].phase is :returning
+
+  claim @flights.size == old @flights.size
+    and every i, before in old @flights { i == number or identical(@flights[i], before) }
+
+  claim @flights[number].phase is :holding(level)
+    and identical(@flights[number], (old @flights)[number].holding_at(level))
+    and @has_added(old self, number, [:joined_stack(level)])
+  claim @has_kept_reports_of(old self) and @has_true_reports(sky, since: old @reports.size)
 
   var level: Size = 0
   while @flights.any(flight => flight.level() == level) { level += 1 }
