@@ -5,4 +5,4 @@ set -e
 stet build --lib rust outdrop.stet -o dist/rust
 cargo test --offline --quiet --manifest-path hosts/rust/Cargo.toml
 cargo run --offline --quiet --manifest-path hosts/rust/Cargo.toml > dist/exercise.log
-grep -q recovered dist/exercise.log
+for word in recovered RECALLED PARACHUTE; do grep -q $word dist/exercise.log; done

@@ -67,10 +67,46 @@ pub fn weather_at(minute: usize) -> Weather {
     }
 }
 
+/// Gives whatever commands the flights call for. It's asked once a minute.
+pub type Operator = fn(&mut Base) -> Result<(), Box<dyn Error>>;
+
+pub fn only_watch(_: &mut Base) -> Result<(), Box<dyn Error>> {
+    Ok(())
+}
+
+/// Calls off the deliveries as the storm nears its height, and puts down each aircraft that's about
+/// to run flat. It waits for a spot near the station until there are only two minutes left.
+pub fn save_aircraft(base: &mut Base) -> Result<(), Box<dyn Error>> {
+    for (number, flight) in base.flights()?.iter().enumerate() {
+        if flight.phase == Phase::Outbound && base.now()? >= 18 * 60 {
+            base.recall(number)?;
+        }
+
+        if flight.endurance >= 180 || flight.phase == Phase::Parachuting {
+            continue;
+        }
+
+        match base.forecast_grounding(number) {
+            Ok(forecast) if forecast.distance_from_station > 1000.0 && flight.endurance >= 120 => {}
+            Ok(_) => base.open_parachute(number)?,
+            Err(stet::Error::Failed(FlightRefusal::NotFlying | FlightRefusal::TooLow)) => {}
+            Err(error) => return Err(error.into()),
+        }
+    }
+
+    Ok(())
+}
+
 /// Launches an order each minute into the storm, and flies until every aircraft is down.
-pub fn run_exercise(setup: &Setup, orders: usize) -> Result<Base, Box<dyn Error>> {
+pub fn run_exercise(
+    setup: &Setup,
+    orders: usize,
+    operator: Operator,
+) -> Result<Base, Box<dyn Error>> {
     let mut base = Base::new(setup, &weather_at(0))?;
-    let is_airborne = |flight: &Status| !matches!(flight.phase, Phase::Recovered | Phase::Lost(_));
+    let is_airborne = |flight: &Status| {
+        !matches!(flight.phase, Phase::Recovered | Phase::Lost(_) | Phase::Grounded)
+    };
     let (mut minute, mut sent) = (0, 0);
     while sent < orders || base.flights()?.iter().any(is_airborne) {
         base.set_weather(&weather_at(minute))?;
@@ -85,6 +121,7 @@ pub fn run_exercise(setup: &Setup, orders: usize) -> Result<Base, Box<dyn Error>
             sent += 1;
         }
 
+        operator(&mut base)?;
         base.advance(60)?;
         minute += 1;
     }

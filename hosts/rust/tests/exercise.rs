@@ -7,7 +7,7 @@ fn order(parcel: u64) -> Order {
 
 #[test]
 fn the_storm_brings_drops_turnbacks_a_stack_and_misses() {
-    let reports = run_exercise(&setup(100.0), 8).unwrap().reports(0).unwrap();
+    let reports = run_exercise(&setup(100.0), 8, only_watch).unwrap().reports(0).unwrap();
     let has = |wanted: fn(&Event) -> bool| reports.iter().any(|report| wanted(&report.event));
     assert!(has(|event| matches!(event, Event::ParcelLanded(_))));
     assert!(has(|event| matches!(event, Event::TurnedBack(_))));
@@ -18,8 +18,32 @@ fn the_storm_brings_drops_turnbacks_a_stack_and_misses() {
 
 #[test]
 fn an_exercise_replays_exactly() {
-    let run = || run_exercise(&setup(200.0), 4).unwrap().reports(0).unwrap();
-    assert_eq!(run(), run());
+    for (orders, operator) in [(4, only_watch as Operator), (8, save_aircraft)] {
+        let run = || run_exercise(&setup(200.0), orders, operator).unwrap().reports(0).unwrap();
+        assert_eq!(run(), run());
+    }
+}
+
+#[test]
+fn an_operator_saves_the_aircraft_that_the_storm_would_take() {
+    let count = |operator: Operator, wanted: fn(&Event) -> bool| {
+        let reports = run_exercise(&setup(100.0), 8, operator).unwrap().reports(0).unwrap();
+        reports.iter().filter(|report| wanted(&report.event)).count()
+    };
+    assert_eq!(count(only_watch, |event| matches!(event, Event::Lost(_))), 3);
+    assert_eq!(count(save_aircraft, |event| matches!(event, Event::Lost(_))), 0);
+    assert!(count(save_aircraft, |event| matches!(event, Event::Recalled)) > 0);
+    assert!(count(save_aircraft, |event| matches!(event, Event::Grounded(_))) > 0);
+}
+
+#[test]
+fn a_command_is_refused_in_words() {
+    let mut base = Base::new(&setup(200.0), &weather_at(0)).unwrap();
+    assert_eq!(base.recall(0).unwrap_err().to_string(), "there's no such flight");
+    base.launch(&order(1)).unwrap();
+    let error = base.open_parachute(0).unwrap_err();
+    assert!(matches!(error, stet::Error::Failed(FlightRefusal::TooLow)));
+    assert_eq!(error.to_string(), "that aircraft is too low for its parachute");
 }
 
 #[test]
@@ -95,11 +119,30 @@ fn of_several_consoles_sending_one_parcel_only_one_succeeds() {
     assert_eq!(base.lock().unwrap().flights().unwrap().len(), 5);
 }
 
+#[test]
+fn of_several_consoles_giving_one_command_only_one_succeeds() {
+    let mut base = Base::new(&setup(200.0), &weather_at(0)).unwrap();
+    base.launch(&order(1)).unwrap();
+    base.advance(120).unwrap();
+    let base = std::sync::Mutex::new(base);
+    std::thread::scope(|scope| {
+        for _ in 0..4 {
+            scope.spawn(|| {
+                let _ = base.lock().unwrap().recall(0);
+                let _ = base.lock().unwrap().open_parachute(0);
+            });
+        }
+    });
+    let reports = base.lock().unwrap().reports(1).unwrap();
+    let events: Vec<_> = reports.into_iter().map(|report| report.event).collect();
+    assert_eq!(events, [Event::Recalled, Event::ParachuteOpened]);
+}
+
 /// Four million heights, as in a 30 m survey of the district, and far more traffic than one wire
 /// can take.
 #[test]
 fn an_overloaded_base_on_a_fine_map_accounts_for_every_flight() {
-    let base = run_exercise(&setup(30.0), 200).unwrap();
+    let base = run_exercise(&setup(30.0), 200, only_watch).unwrap();
     let reports = base.reports(0).unwrap();
     let count = |wanted: fn(&Event) -> bool| reports.iter().filter(|r| wanted(&r.event)).count();
     assert_eq!(count(|event| matches!(event, Event::Recovered | Event::Lost(_))), 200);
@@ -108,4 +151,30 @@ fn an_overloaded_base_on_a_fine_map_accounts_for_every_flight() {
         count(|event| matches!(event, Event::Released)),
         count(|event| matches!(event, Event::ParcelLanded(_)))
     );
+}
+
+/// The longest descent that the limits allow: from 11 km up to below sea level at 1 m/s, across a
+/// 1 m grid in the strongest wind.
+#[test]
+fn the_longest_descent_ends_where_the_forecast_said() {
+    let columns = 1_000_001;
+    let heights = (0..2 * columns).map(|i| if i % columns < 5000 { 9000.0 } else { -500.0 });
+    let mut setup = setup(10_000.0);
+    setup.terrain = Terrain { columns, rows: 2, spacing: 1.0, heights: heights.collect() };
+    setup.clearance = 2000.0;
+    setup.station = Station { at: km(1.0, 0.0), bearings: vec![0.0], ..setup.station };
+    setup.clinics = vec![Clinic { at: km(4.0, 0.0), zone_radius: 25.0 }];
+    setup.fleet[0].parachute_sink_rate = 1.0;
+
+    let mut base = Base::new(&setup, &Weather { readings: vec![], gusts: 0.0 }).unwrap();
+    base.launch(&Order { energy: 1_000_000_000, ..order(1) }).unwrap();
+    base.advance(800).unwrap();
+    let gale = WindReading { at: km(0.0, 0.0), from: 270.0, speed: 100.0 };
+    base.set_weather(&Weather { readings: vec![gale], gusts: 0.0 }).unwrap();
+    let forecast = base.forecast_grounding(0).unwrap();
+    assert!(forecast.distance_from_station > 1_140_000.0);
+
+    base.open_parachute(0).unwrap();
+    base.advance(86_400).unwrap();
+    assert_eq!(base.reports(0).unwrap().pop().unwrap().event, Event::Grounded(forecast));
 }
