@@ -3,19 +3,26 @@
 A library that flies winged delivery drones for a trainer written in Rust. The trainer supplies the
 terrain, winds, clinics and aircraft. The library flies each drone over the hills, times its drop,
 decides when it has to turn back or give up, and stacks the returning aircraft over one recovery
-station.
+station. The operator can recall a drone, or bring it down by parachute.
 
 ## Run the demo
 
     stet release outdrop.stet --lib rust -o dist/rust
     cargo run --manifest-path hosts/rust/Cargo.toml
 
-It prints the log of eight deliveries in a building storm, which not every aircraft survives:
+It prints the log of eight deliveries in a building storm. Its operator recalls the last drone, and
+opens the parachutes of two that are about to run flat:
 
     11:07  flight 2   420 Wh  parcel landed 25 m from the clinic
     11:23  flight 1   379 Wh  TURNED BACK, needing 229 Wh to get home
     ...
-    33:42  flight 1   112 Wh  MISSED the wire (OffTarget)
+    18:00  flight 7   405 Wh  was RECALLED
+    ...
+    44:59  flight 5    40 Wh  MISSED the wire (OffTarget)
+    ...
+    46:00  flight 5    25 Wh  PARACHUTE opened
+    46:00  flight 4    60 Wh  was given the recovery slot
+    46:21  flight 5    25 Wh  came down 587 m from the station
 
 ## Use it
 
@@ -70,29 +77,74 @@ fn main() -> Result<(), Box<dyn std::error::Error>> {
 The same calls always give the same flights. A number that's out of range is rejected, and leaves
 the exercise as it was. NOTES.md has the rules of flight, and what isn't modelled.
 
+## Recall a drone, or bring it down
+
+Between steps, the operator has two commands and a forecast. Each takes the number that `launch`
+returned, acts at once and takes no time.
+
+```rust
+let flight = base.launch(&Order { parcel: ParcelId(2), clinic: 0, aircraft: 0, energy: 2_500_000 })?;
+base.advance(100)?;
+base.recall(flight)?; // It heads home with its parcel, as if it had turned back.
+
+base.advance(60)?;
+let forecast = base.forecast_grounding(flight)?; // This is where the steady wind would put it down.
+if forecast.distance_from_station < 2000.0 {
+    base.open_parachute(flight)?; // It gives up its level and the slot, and only drifts down.
+}
+```
+
+A refusal is a `FlightRefusal`, and changes nothing. It's the first of these that applies:
+
+| Refusal | Of | When |
+|-|-|-|
+| `UnknownFlight` | all three | No flight has that number. |
+| `NotOutbound` | `recall` | The flight isn't outbound. |
+| `NotFlying` | the other two | It isn't outbound, returning, holding or approaching. |
+| `TooLow` | the other two | It's less than 30 m above the ground beneath it. |
+
+The forecast is never refused for an aircraft that's parachuting, and gives where that will come
+down. A parcel that comes down with its aircraft is `Stranded`, and can't be sent again.
+
 ## Limits
 
+- A parachute may drift through the stack. Nothing keeps it clear of the aircraft that hold there.
 - A clinic that a hill shields from the wind may get no drop. A drone aims only at the middle of the
   zone, and brings its parcel home after three passes.
-- An aircraft can pass through ground that's narrower than a second's travel.
+- A flying aircraft can pass through ground that's narrower than a second's travel.
 - An aircraft that a change of wind leaves too fast for the wire can hold up the stack. It's given
-  the slot again after each miss while it has the least endurance, and those behind it can be lost.
+  the slot again after each miss while it has the least endurance, and those behind it can be lost,
+  unless the operator opens its parachute.
 
 ## What's proved
 
 - A drone turns back as soon as its estimate for getting home would eat into its reserve, whether
   after a second of flight, a change of weather or a launch. It abandons its delivery for no other
-  reason but a third called-off pass. Each turnback in `advance(1)` or `set_weather` is reported,
-  with the estimate that caused it. That the estimate is a good one, and that a drone then steers
-  home, are only tested.
+  reason but a third called-off pass or the operator's command. Each turnback in `advance(1)` or
+  `set_weather` is reported, with the estimate that caused it. That the estimate is a good one, and
+  that a drone then steers home, are only tested.
+- The reports always say why a delivery ended: a release, a turnback, giving up, a recall, a
+  parachute or a loss. No flight reports more than one of the first four.
+- A recall leaves its flight just as a turnback would, reports that, and changes nothing else. A
+  recalled drone is never outbound again, and never drops its parcel.
+- Opening a parachute is reported, and changes only that flight's phase, unless it had the slot.
+  That then goes to an aircraft that was waiting, if there is one, in the next report. No parachute
+  opens by itself.
+- Once its parachute is open, an aircraft never again uses energy, releases a parcel, or has a level
+  or the slot. In `advance(1)` it keeps its heading, sinks at its parachute's rate and moves with the
+  wind. If that path is found to meet the ground, it's grounded there for good, at the ground's
+  height, and reports the spot and its distance from the station. Finding that place is only tested.
+- The two commands and the forecast are refused just as the table above says, and a refusal changes
+  nothing. A forecast changes nothing, and has its spot's distance from the station. That an aircraft
+  comes down on that spot, given no gusts and no change of weather, is only tested.
 - No flight is reported as calling off more than three passes. Straight after its third, and at no
   other time, it's reported as giving up. It keeps its parcel, is never outbound again, and never
   reports a turnback.
 - At most one aircraft holds the recovery slot, and `slot_holder` names it. No other aircraft is
-  caught. It keeps the slot until it's reported as caught, missed or lost. The slot is never left
-  free while an aircraft waits in the stack, and whoever is given it has no more endurance than
-  anyone left waiting. That a returning aircraft joins the stack, and that the holder gets to the
-  wire, are only tested.
+  caught. It keeps the slot until it's reported as caught, missed or lost, or its own parachute is
+  opened. The slot is never left free while an aircraft waits in the stack, and whoever is given it
+  has no more endurance than anyone left waiting. That a returning aircraft joins the stack, and that
+  the holder gets to the wire, are only tested.
 - No parcel is reported as released twice, and a released parcel never comes back aboard, or moves
   once it has landed.
 - A launch is refused for an unknown clinic or aircraft, for a parcel that flew and wasn't brought
@@ -101,12 +153,13 @@ the exercise as it was. NOTES.md has the rules of flight, and what isn't modelle
   wind leaves slow enough for the wire. That the estimate finds every other wind that bars the way
   home is only tested.
 - No two aircraft are given the same level of the stack.
-- In `advance(1)`, every aircraft keeps to its rates of turn, climb and descent, even as it's caught.
-  It moves by its airspeed plus the wind, or stops at the station if it's caught. It pays at least
-  its cruise power, or else is lost where it was. A launch or a change of weather moves nothing.
-  That it pays no more than it should, that it's lost only when it can't pay, and that a longer
-  `advance` is the same as single seconds, are only tested.
-- An aircraft that ends a second at or below the ground is lost, unless the wire caught it first.
+- In `advance(1)`, every flying aircraft keeps to its rates of turn, climb and descent, even as it's
+  caught. It moves by its airspeed plus the wind, or stops at the station if it's caught. It pays at
+  least its cruise power, or else is lost where it was. A launch, a command or a change of weather
+  moves nothing. That it pays no more than it should, that it's lost only when it can't pay, and that
+  a longer `advance` is the same as single seconds, are only tested.
+- A flying aircraft that ends a second at or below the ground is lost, unless the wire caught it
+  first.
 - Every field of a status is the flight's own, and its endurance is the whole seconds that its energy
   would last.
 - Reports are only ever added, and all that a flight or its parcel does in a second of flying is
@@ -125,17 +178,18 @@ tested.
 
 Where the autopilot steers: clearing the hills, where parcels land, which attempts are caught, when a
 drop is called off, and keeping traffic out of occupied holding circles. So are the energy that a
-climb takes, which setups are refused, and the reports of a launch. Generated exercises check every
-second's motion, and replay its reports against the statuses.
+climb takes, which setups are refused, and the reports of a launch. Generated exercises, with and without
+the operator's commands, check every second's motion, and replay its reports against the statuses.
 
 That no parcel passes through the ground is tested on falls over generated fields of spikes, and on
 throws at thin walls.
 
 That a drone that's alone comes home with its reserve is tested in solo.tests, for generated aircraft
 in winds that differ from place to place, among sheer peaks and below the highest escarpment that a
-setup allows, and after giving up, on the batteries that leave the least to spare. It's promised only
-in the steady weather that rule 7 of NOTES.md describes. A change of wind that leaves a drone too
-fast for the wire turns it back with `NoWayHome`, and it's lost unless the wind changes again. Gusts,
-weather that worsens after it has turned back, or a long queue can bring it down too.
+setup allows, and after giving up or a recall, on the batteries that leave the least to spare. It's
+promised only in the steady weather that rule 7 of NOTES.md describes. A change of wind that leaves a
+drone too fast for the wire turns it back with `NoWayHome`, and it's lost unless the wind changes
+again or the operator opens its parachute. Gusts, weather that worsens after it has turned back, or a
+long queue can bring it down too.
 
 The Rust caller has tests of its own, in hosts/rust/tests.
