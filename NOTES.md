@@ -26,6 +26,8 @@
 11. Once its parachute is open, an aircraft only drifts down. It never again uses energy, releases a
     parcel, or has a level or the slot.
 12. With no gusts and no change of weather, an aircraft comes down just where the forecast said.
+13. Fetching a parcel moves no aircraft, and leaves every other flight as it was.
+14. A stranded parcel flies again only after it's reported as fetched.
 
 ## Other rules
 - Time moves in whole seconds. A release and a landing are placed within their second.
@@ -55,8 +57,11 @@
   reports `drop_called_off` and then `gave_up`. It's then returning, and never reports a turnback,
   even if its margin goes in that same second. A change of weather neither resets the count nor
   undoes giving up.
-- A parcel that's brought back can be sent again, and its new flight has three passes. One that went
-  down with its aircraft can't, whether that was lost or came down by parachute.
+- A parcel that's brought back or fetched can be sent again at once, to any clinic and on any type,
+  and its new flight has three passes. One that was lost with its aircraft is gone for good.
+- A parcel is only fetched on command, and only while it's aboard a grounded aircraft. One that was
+  released before the parachute opened can't be, whether it's still falling or has landed, however
+  far from its clinic. Sending it again would break rule 4.
 - A parcel lands at the first place where its path meets the ground, and the drone's forecast follows
   the same rule. That path includes the forward throw, which is level and takes no time.
 - A parcel's weight makes no difference to the energy used.
