@@ -88,6 +88,10 @@ pub type FlightRefusal =
   | not_flying
   // It's less than 30 m above the ground beneath it.
   | too_low
+  // A parcel can only be fetched from an aircraft that has come down by parachute.
+  | not_grounded
+  // The parcel isn't aboard: it was released, or has been fetched from that aircraft already.
+  | cannot_fetch
 
 FlightRefusal is Shown {
   fn text(self) -> Text {
@@ -96,6 +100,8 @@ FlightRefusal is Shown {
       :not_outbound => "that flight isn't outbound"
       :not_flying => "that aircraft isn't flying"
       :too_low => "that aircraft is too low for its parachute"
+      :not_grounded => "that aircraft isn't grounded"
+      :cannot_fetch => "that parcel can't be fetched"
     }
   }
 }
@@ -159,12 +165,14 @@ export fn Base.set_weather(edit self, weather: Weather) {
 }
 
 // Launches an aircraft now, and returns its flight's number. Flights are numbered from 0. A parcel
-// can only be sent again if its last flight brought it back.
+// can only be sent again if its last flight brought it back, or it was fetched from that flight.
 export fn Base.launch(edit self, order: Order) -> Size fails Refusal {
   spec is_in_order = order.clinic < old @clinics.size
     and order.aircraft < old @fleet.size
     and every flight in old @traffic.flights {
-      if flight.parcel == order.parcel { flight.phase is :recovered and flight.cargo is :aboard }
+      if flight.parcel == order.parcel {
+        (flight.phase, flight.cargo) is (:recovered, :aboard) | (:grounded, :fetched)
+      }
     }
 
   claim succeeds == (is_in_order and @estimate_at_launch(order) is :joules(_))
@@ -318,6 +326,15 @@ spec fn Base.can_open_parachute(self, number: Size) -> Bool {
 
   pose = @traffic.flights[number].pilot.pose
   not (pose.altitude < @sky.airspace.ground.height(pose.position) + 30.0)
+}
+
+// Says that a crew is back with a grounded aircraft's parcel, which can now be launched again. The
+// aircraft stays where it is.
+export fn Base.fetch_parcel(edit self, number: Size) fails FlightRefusal {
+  flight = @traffic.flights.get(number) else fail :unknown_flight
+  if flight.phase is not :grounded { fail :not_grounded }
+  if flight.cargo is not :aboard { fail :cannot_fetch }
+  @traffic.fetch_parcel(@sky, number)
 }
 
 // Flies everything for this long, one second at a time.

@@ -982,11 +982,207 @@ test "without gusts an aircraft comes down just where the forecast said, in any 
   expect base.flights()[0].pose.altitude == terrain.height(forecast.spot)
 }
 
+// Returns an exercise at 300 s, with parcel 1 stranded on flight 0.
+fn stranded() -> Base {
+  var base = under_way(blowing(270.0, 10.0), 200)
+  base.open_parachute(0)
+  base.advance(100)
+  base
+}
+
+// Checks that a fetch is refused for this reason, and changes nothing.
+fn Base.expect_no_fetch(edit self, number: Size, reason: FlightRefusal) {
+  before = copy @traffic
+  @fetch_parcel(number) catch refusal {
+    expect refusal == reason and @traffic == before
+    return
+  }
+
+  panic("flight {number}'s parcel was fetched")
+}
+
+// Checks that a flight released its parcel and that this landed on the clinic, at these times.
+fn Base.expect_delivered(self, number: Size, released: Size, landed: Size) {
+  :landed(landing) = @flights()[number].cargo else panic("the parcel has landed")
+  expect landing.miss_distance <= 0.1 and @times_of(:parcel_landed(landing)) == [landed]
+  expect @flights_with(:released) == [number] and @times_of(:released) == [released]
+}
+
+test "a stranded parcel is fetched, and delivered by another flight" {
+  var base = stranded()
+  grounding = base.expect_grounded(212, at(8685.69, 8120.61))
+  expect base.launch(order(1)) fails :parcel_unavailable(:stranded)
+
+  (before, seen) = (base.flights()[0], base.reports(0).size)
+  base.fetch_parcel(0)
+  expect base.reports(seen) == [
+    Report {
+      time: 300,
+      flight: 0,
+      parcel: ParcelId(1),
+      event: :parcel_fetched,
+      position: grounding.spot,
+      energy: 2_385_000,
+    },
+  ]
+  expect base.now() == 300 and base.flights() == [Status { ..before, cargo: :fetched }]
+
+  expect base.launch(order(1, 700 * watt_hour)) == 1
+  base.advance(2000)
+  base.expect_delivered(1, released: 686, landed: 695)
+  expect base.times_of(:recovered) == [1390]
+  expect base.reports(seen + 1).all(report => report.flight == 1)
+  expect base.flights()[0] == Status { ..before, cargo: :fetched }
+}
+
+test "a parcel is fetched once its aircraft is grounded, and only once" {
+  var base = under_way(blowing(270.0, 10.0), 100)
+  base.expect_no_fetch(0, :not_grounded)
+  base.advance(100)
+  base.open_parachute(0)
+  base.advance(11)
+  base.expect_no_fetch(0, :not_grounded)
+
+  base.advance(1)
+  base.expect_no_fetch(1, :unknown_flight)
+  base.fetch_parcel(0)
+  base.expect_no_fetch(0, :cannot_fetch)
+  expect base.recall(0) fails :not_outbound
+  expect base.open_parachute(0) fails :not_flying
+  expect base.forecast_grounding(0) fails :not_flying
+}
+
+test "a recalled drone's parcel can be fetched, and dropped by another flight" {
+  var base = under_way(calm, 100)
+  base.recall(0)
+  base.advance(20)
+  base.open_parachute(0)
+  base.advance(21)
+  grounding = base.expect_grounded(141, at(7039.13, 6148.21))
+  base.fetch_parcel(0)
+
+  _ = base.launch(order(1, 700 * watt_hour))
+  base.advance(1000)
+  expect base.events_of(0)
+    == [:launched, :recalled, :parachute_opened, :grounded(grounding), :parcel_fetched]
+  expect base.flights_with(:released) == [1] and base.times_of(:released) == [555]
+}
+
+test "nothing is fetched from an aircraft that's on its way home, or recovered" {
+  var base = under_way(calm, 100)
+  base.recall(0)
+  for _ in 0..235 {
+    base.expect_no_fetch(0, :not_grounded)
+    base.advance(1)
+  }
+
+  expect base.times_of(:recovered) == [335]
+  base.expect_no_fetch(0, :not_grounded)
+  expect base.launch(order(1, 700 * watt_hour)) == 1
+}
+
+test "a parcel that was lost with its aircraft is gone for good" {
+  var base = Base(Setup { ..district(), fleet: [courier] }, calm)
+  _ = base.launch(order(1, watt_hour))
+  base.advance(3)
+  expect base.times_of(:lost(:out_of_energy)) == [3]
+  base.expect_no_fetch(0, :not_grounded)
+  expect base.launch(order(1)) fails :parcel_unavailable(:lost)
+}
+
+test "a parcel that's stranded a second time is fetched from its second aircraft" {
+  var base = stranded()
+  grounding = base.expect_grounded(212, at(8685.69, 8120.61))
+  base.fetch_parcel(0)
+  _ = base.launch(order(1, 700 * watt_hour))
+  expect base.launch(order(1)) fails :parcel_unavailable(:in_flight)
+  base.advance(200)
+  base.open_parachute(1)
+  base.advance(12)
+  expect base.times_of(:grounded(grounding)) == [212, 512]
+
+  base.expect_no_fetch(0, :cannot_fetch)
+  expect base.launch(order(1)) fails :parcel_unavailable(:stranded)
+  base.fetch_parcel(1)
+  expect base.launch(order(1, 700 * watt_hour)) == 2
+  base.advance(1000)
+  base.expect_delivered(2, released: 898, landed: 907)
+  expect base.launch(order(1)) fails :parcel_unavailable(:dropped)
+}
+
+test "a fetch leaves the slot and the stack as they were" {
+  var base = Base(Setup { ..district(), fleet: [courier] }, calm)
+  for index, charge in [100, 200, 150] {
+    _ = base.launch(order(u64(index + 1), charge * watt_hour))
+  }
+
+  base.advance(60)
+  base.open_parachute(2)
+  base.advance(40)
+  expect base.reports(0).last() is some(Report { time: 91, flight: 2, event: :grounded(down), .. })
+    and down.spot.distance_to(at(5332.65, 4771.31)) <= 0.1
+
+  var undisturbed = copy base
+  base.fetch_parcel(2)
+  expect base.flights().map(flight => flight.phase) == [:approaching(0), :holding(1), :grounded]
+  base.expect_no_fetch(1, :not_grounded)
+  base.advance(300)
+  undisturbed.advance(300)
+  expect base.flights_with(:recovered) == [0, 1] and base.times_of(:recovered) == [206, 337]
+  expect base.flights()[..2] == undisturbed.flights()[..2]
+  expect base.reports(0).filter(report => report.event is not :parcel_fetched)
+    == undisturbed.reports(0)
+}
+
+test "a parcel that was released can't be fetched from its aircraft, even while it's falling" {
+  parachute = Parachute { ..paper_chute, sink_rate: 2.0 }
+  var base = Base(Setup { ..district(), fleet: [courier], parachute }, calm)
+  _ = base.launch(order(1))
+  base.advance_until(now => now.flights()[0].cargo is :falling(_))
+  base.open_parachute(0)
+  base.expect_no_fetch(0, :not_grounded)
+  base.advance(13)
+  expect base.flights() is [Status { phase: :grounded, cargo: :falling(_), .. }]
+  base.expect_no_fetch(0, :cannot_fetch)
+
+  base.advance(60)
+  expect base.flights()[0].cargo is :landed(_)
+  base.expect_no_fetch(0, :cannot_fetch)
+  expect base.launch(order(1)) fails :parcel_unavailable(:dropped)
+}
+
+test "a parcel that's fetched after its flight gave up has three more passes" {
+  var base = launched_to_shielded_clinic(700 * watt_hour)
+  base.advance(630)
+  base.open_parachute(0)
+  base.advance_until(now => now.flights()[0].phase is :grounded)
+  base.fetch_parcel(0)
+  _ = base.launch(order(1, 700 * watt_hour))
+  base.advance(2000)
+  expect base.flights_with(:gave_up) == [0, 1] and base.events_of(1) == fruitless_trip
+}
+
+test "a fetched parcel can go to another clinic, on another type of aircraft" {
+  setup = setup_over(plain())
+  var base = Base(setup, calm)
+  _ = base.launch(order(1))
+  base.advance(100)
+  base.open_parachute(0)
+  base.advance(20)
+  base.fetch_parcel(0)
+  _ = base.launch(order(1, clinic: 1, aircraft: 1))
+  base.advance(1000)
+  expect base.flights()[1].cargo is :landed(landing)
+    and landing.spot.distance_to(setup.clinics[1].at) <= 0.1
+}
+
 expect "{Refusal.parcel_unavailable(:stranded)}" == "that parcel is on the ground with its aircraft"
 expect "{FlightRefusal.not_flying}" == "that aircraft isn't flying"
 expect "{FlightRefusal.too_low}" == "that aircraft is too low for its parachute"
 expect "{FlightRefusal.unknown_flight}" == "there's no such flight"
 expect "{FlightRefusal.not_outbound}" == "that flight isn't outbound"
+expect "{FlightRefusal.not_grounded}" == "that aircraft isn't grounded"
+expect "{FlightRefusal.cannot_fetch}" == "that parcel can't be fetched"
 
 type Choice = Int where 0 <= it <= 2
 type Wait = Int where 1 <= it <= 4
@@ -1173,7 +1369,8 @@ fn Base.expect_consistent_reports(self) {
         | :turned_back(_)
         | :recalled
         | :joined_stack(_)
-        | :grounded(_) => {}
+        | :grounded(_)
+        | :parcel_fetched => {}
     }
   }
 

@@ -37,7 +37,12 @@ pub data Landing { spot: Vector, miss_distance: F64 }
 // Where an aircraft comes down by parachute, and how many metres that is from the station.
 pub data Grounding { spot: Vector, distance_from_station: F64 }
 
-pub type Cargo = aboard | falling(Falling) | landed(Landing)
+pub type Cargo =
+  | aboard
+  | falling(Falling)
+  | landed(Landing)
+  // A crew has taken it from the grounded aircraft to the base. It may have flown again since.
+  | fetched
 
 pub type Event =
   | launched
@@ -62,6 +67,8 @@ pub type Event =
   // The operator opened its parachute, which ends its delivery and frees its level and its slot.
   | parachute_opened
   | grounded(Grounding)
+  // A crew has taken its parcel to the base. The aircraft stays where it came down.
+  | parcel_fetched
 
 // A flight gives up when it has called off this many passes.
 const max_passes = 3
@@ -86,8 +93,11 @@ pub type Flight {
   earlier_haven: Vector? = none,
 }
   claim if @phase is :outbound { @cargo is :aboard }
+  claim if @cargo is :fetched { @phase is :grounded }
   // Giving up is final.
-  claim if @passes_called_off == max_passes { @phase is not :outbound and @cargo is :aboard }
+  claim if @passes_called_off == max_passes {
+    @phase is not :outbound and @cargo is :aboard | :fetched
+  }
 
 // What a second of flying can end in.
 type Outcome = pass(Pass) | attempt(Attempt)
@@ -118,7 +128,10 @@ pub fn Flight.endurance(self) -> Int {
   @pilot.model.endurance(@energy)
 }
 
-pub fn Flight.brought_parcel_back(self) -> Bool { @phase is :recovered and @cargo is :aboard }
+// Returns whether the base got its parcel back, either over the wire or from a crew.
+pub fn Flight.has_handed_parcel_back(self) -> Bool {
+  (@phase is :recovered and @cargo is :aboard) or @cargo is :fetched
+}
 
 pub fn Flight.has_given_up(self) -> Bool { @passes_called_off == max_passes }
 
@@ -337,6 +350,12 @@ pub fn Flight.open_parachute(edit self) {
   require @is_flying()
 
   @phase = :parachuting
+}
+
+pub fn Flight.fetch_parcel(edit self) {
+  require @phase is :grounded, @cargo is :aboard
+
+  @cargo = :fetched
 }
 
 // Returns where the steady wind would bring the aircraft down, if it drifted from where it is.

@@ -40,10 +40,10 @@ pub type Traffic {
       if a.event is :released and b.event is :released and a.parcel == b.parcel { i == j }
     }
   }
-  // A parcel only flies again after it has been brought back.
+  // A parcel only flies again after it has been brought back or fetched.
   claim every i, a in @flights {
     every j, b in @flights {
-      if i < j and a.parcel == b.parcel { a.brought_parcel_back() }
+      if i < j and a.parcel == b.parcel { a.has_handed_parcel_back() }
     }
   }
   // A release in the reports is one that happened.
@@ -51,7 +51,7 @@ pub type Traffic {
     if report.event is :released {
       report.flight < @flights.size
         and @flights[report.flight].parcel == report.parcel
-        and @flights[report.flight].cargo is not :aboard
+        and @flights[report.flight].cargo is :falling(_) | :landed(_)
     }
   }
   // **No flight calls off more than three passes, or stays out for a fourth.**
@@ -84,7 +84,7 @@ pub type Traffic {
     if report.event is :recalled {
       report.flight < @flights.size
         and @flights[report.flight].phase is not :outbound
-        and @flights[report.flight].cargo is :aboard
+        and @flights[report.flight].cargo is :aboard | :fetched
     }
   }
   // **The reports always say why a delivery ended,** and never give two reasons for heading home.
@@ -108,11 +108,11 @@ pub type Traffic {
         and @flights[report.flight].energy == report.energy
     }
   }
-  // Nor does it release a parcel, or do anything else but come down.
+  // Nor does it release a parcel, or do anything else but come down and have its parcel fetched.
   claim every i, a in @reports {
     every j, b in @reports {
       if i < j and a.event is :parachute_opened and a.flight == b.flight {
-        b.event is :grounded(_) | :parcel_landed(_)
+        b.event is :grounded(_) | :parcel_landed(_) | :parcel_fetched
       }
     }
   }
@@ -263,10 +263,12 @@ pub type Whereabouts = in_flight | dropped | lost | stranded
 
 pub fn Traffic.new() -> Traffic { Traffic {} }
 
-// Returns where a parcel is, or none if it's at the base: it has never flown, or was brought back.
+// Returns where a parcel is, or none if it's at the base: it has never flown, or was handed back.
 pub fn Traffic.whereabouts(self, parcel: ParcelId) -> Whereabouts? {
-  carrier =
-    try @flights.first_where(flight => flight.parcel == parcel and not flight.brought_parcel_back())
+  carrier = try @flights.first_where(flight => {
+    flight.parcel == parcel and not flight.has_handed_parcel_back()
+  })
+
   if carrier.cargo is not :aboard { return :dropped }
   match carrier.phase {
     :lost(_) => :lost
@@ -381,6 +383,15 @@ pub fn Traffic.open_parachute(edit self, sky: Sky, number: Size) {
   @flights[number].open_parachute()
   @reports.push(report(sky, number, @flights[number], :parachute_opened))
   @offer_slot(sky)
+}
+
+// Takes a stranded parcel to the base.
+pub fn Traffic.fetch_parcel(edit self, sky: Sky, number: Size) {
+  require number < @flights.size
+  require @flights[number].phase is :grounded, @flights[number].cargo is :aboard
+
+  @flights[number].fetch_parcel()
+  @reports.push(report(sky, number, @flights[number], :parcel_fetched))
 }
 
 // Returns the number of the flight that holds the recovery slot.

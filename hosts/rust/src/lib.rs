@@ -155,6 +155,7 @@ pub fn describe(report: &Report) -> String {
         Event::Grounded(grounding) => {
             format!("came down {:.0} m from the station", grounding.distance_from_station)
         }
+        Event::ParcelFetched => format!("had parcel {} FETCHED by a crew", report.parcel.0),
     };
     let (minutes, seconds) = (report.time / 60, report.time % 60);
     let watt_hours = report.energy / JOULES_PER_WATT_HOUR;
