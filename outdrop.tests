@@ -1263,6 +1263,7 @@ fn Base.expect_drifted(self, model: Performance, was: Status, now: Status) {
 // Replays a second's reports on a flight's old status, which has to lead to its new one.
 fn Base.expect_changes_reported(self, number: Size, was: Status, now: Status, reports: [Report]) {
   var phase = was.phase, is_aboard = was.cargo is :aboard, is_down = was.cargo is :landed(_)
+  var is_fetched = was.cargo is :fetched
   for report in reports {
     if report.flight != number { continue }
     expect (report.time, report.parcel) == (@now(), now.parcel)
@@ -1296,11 +1297,16 @@ fn Base.expect_changes_reported(self, number: Size, was: Status, now: Status, re
         expect grounding.distance_from_station == grounding.spot.distance_to(@airfield.station.at)
         phase = :grounded
       }
+      (:parcel_fetched, :grounded) => {
+        expect is_aboard
+        (is_aboard, is_fetched) = (false, true)
+      }
       else => panic("{report.event} can't happen to a flight that's {phase}")
     }
   }
 
   expect (phase, is_aboard, is_down) == (now.phase, now.cargo is :aboard, now.cargo is :landed(_))
+  expect is_fetched == (now.cargo is :fetched)
 }
 
 fn Base.finish_checked(edit self) {
@@ -1356,12 +1362,18 @@ test "an aircraft that's caught doesn't hit the bank behind the wire" {
 // used twice over, and that it ends where the flights are.
 fn Base.expect_consistent_reports(self) {
   var holder: Size? = none, released = Set<ParcelId>(), landed = Set<ParcelId>()
+  var away = Set<ParcelId>()
   for report in @reports(0) {
+    if report.event is :launched { expect away.add(report.parcel) }
+    if report.event is :recovered | :parcel_fetched and not released.has(report.parcel) {
+      _ = away.swap_remove(report.parcel)
+    }
+
     match report.event {
       :given_slot => expect replace(edit holder, report.flight) is none
       :recovered | :missed_recovery(_) => expect holder.take() == report.flight
       :lost(_) | :parachute_opened => if holder == report.flight { holder = none }
-      :launched => expect not released.has(report.parcel)
+      :launched | :parcel_fetched => expect not released.has(report.parcel)
       :released => expect released.add(report.parcel)
       :parcel_landed(_) => expect released.has(report.parcel) and landed.add(report.parcel)
       :drop_called_off
@@ -1369,13 +1381,12 @@ fn Base.expect_consistent_reports(self) {
         | :turned_back(_)
         | :recalled
         | :joined_stack(_)
-        | :grounded(_)
-        | :parcel_fetched => {}
+        | :grounded(_) => {}
     }
   }
 
   expect holder == @slot_holder()
-  expect released.size == @flights().count(flight => flight.cargo is not :aboard)
+  expect released.size == @flights().count(flight => flight.cargo is :falling(_) | :landed(_))
   expect landed.size == @flights().count(flight => flight.cargo is :landed(_))
 }
 
@@ -1424,7 +1435,7 @@ test "whatever the trainer does, the limits hold, the reports agree and every fl
 }
 
 type Number = Int where 0 <= it <= 4
-type Command = recall(Number) | open_parachute(Number) | bring_down_slot_holder
+type Command = recall(Number) | open_parachute(Number) | bring_down_slot_holder | fetch(Number)
 
 // Gives a command, which has to move nothing, and to report all that it changes.
 fn Base.command_checked(edit self, command: Command) {
@@ -1434,6 +1445,7 @@ fn Base.command_checked(edit self, command: Command) {
       :recall(number) => @recall(number)
       :open_parachute(number) => @open_parachute(number)
       :bring_down_slot_holder => if @slot_holder() is some(number) { @open_parachute(number) }
+      :fetch(number) => @fetch_parcel(number)
     }
   } catch _ {
     expect @flights() == before and @reports(seen).is_empty()
@@ -1444,7 +1456,8 @@ fn Base.command_checked(edit self, command: Command) {
   expect @slot_holder() is not none or not after.any(flight => flight.phase is :holding(_))
   for number, was in before {
     now = after[number]
-    expect (now.pose, now.energy, now.cargo) == (was.pose, was.energy, was.cargo)
+    expect (now.pose, now.energy) == (was.pose, was.energy)
+    expect now.cargo == was.cargo or (command == :fetch(number) and now.cargo is :fetched)
     @expect_changes_reported(number, was, now, @reports(seen))
   }
 }
@@ -1462,6 +1475,72 @@ test "the same holds whatever the operator commands meanwhile" (turns: [(Action,
   for (action, command) in turns {
     base.act(action)
     base.command_checked(command)
+  }
+
+  base.expect_orderly_end()
+}
+
+// Works out from a flight's reports alone why a fetch from it would be refused.
+fn Base.expected_fetch_refusal(self, number: Size) -> FlightRefusal? {
+  events = @events_of(number)
+  if events.is_empty() { return :unknown_flight }
+  if not events.any(event => event is :grounded(_)) { return :not_grounded }
+  if events.has(:released) or events.has(:parcel_fetched) { :cannot_fetch } else { none }
+}
+
+// Works out where a parcel is from its reports alone. That's none if it's at the base.
+fn Base.expected_whereabouts(self, parcel: ParcelId) -> Whereabouts? {
+  var place: Whereabouts? = none
+  for report in @reports(0) {
+    if report.parcel != parcel { continue }
+    match report.event {
+      :launched => place = :in_flight
+      :released => return :dropped
+      :lost(_) => place = :lost
+      :grounded(_) => place = :stranded
+      :recovered | :parcel_fetched => place = none
+      else => {}
+    }
+  }
+
+  place
+}
+
+fn Base.send_checked(edit self, parcel: u64) {
+  expected = @expected_whereabouts(ParcelId(parcel))
+  _ = @launch(order(parcel, 700 * watt_hour)) catch :parcel_unavailable(place) {
+    expect expected == place
+    return
+  }
+
+  expect expected is none
+}
+
+// How many times ten seconds pass.
+type Spell = Int where 0 <= it <= 5
+
+test "however often parcels are put down, fetched and sent, each is where its reports say" (
+  turns: [(Spell, Command); 16],
+) {
+  // The clinic is so near that some parcels are released before their aircraft are put down.
+  clinics: List<Clinic> = [Clinic { at: at(6500.0, 5000.0), zone_radius: 25.0 }]
+  var base = Base(Setup { ..district(), clinics, fleet: [courier] }, calm)
+  for parcel in 0..3 {
+    base.send_checked(u64(parcel))
+    base.advance(10)
+  }
+
+  base.open_parachute(0)
+  for (spell, command) in turns {
+    for _ in 0..spell * 10 { base.advance_checked() }
+    if command is :fetch(number) and base.expected_fetch_refusal(number) is some(reason) {
+      base.expect_no_fetch(number, reason)
+    } else {
+      base.command_checked(command)
+      if command is :fetch(number) { expect base.flights()[number].cargo is :fetched }
+    }
+
+    for parcel in 0..3 { base.send_checked(u64(parcel)) }
   }
 
   base.expect_orderly_end()
