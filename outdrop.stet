@@ -137,6 +137,10 @@ pub type Base {
   claim not @traffic.is_slot_wasted()
   // A report is never changed or removed, so the trainer can count those that it has seen.
   claim every method { @traffic.has_kept_reports_of(old @traffic) }
+  // Nothing is ever fetched by itself.
+  claim every method except [fetch_parcel] {
+    @traffic.has_fetched_nothing(since: old @traffic.reports.size)
+  }
 
 export fn Base.new(take setup: Setup, weather: Weather) -> Base fails BadSetup {
   Setup { terrain, clearance, station, clinics, fleet, parachute } = take setup
@@ -331,6 +335,29 @@ spec fn Base.can_open_parachute(self, number: Size) -> Bool {
 // Says that a crew is back with a grounded aircraft's parcel, which can now be launched again. The
 // aircraft stays where it is.
 export fn Base.fetch_parcel(edit self, number: Size) fails FlightRefusal {
+  spec before = old @traffic.flights
+  spec is_grounded = number < before.size and before[number].phase is :grounded
+
+  claim (fails :unknown_flight) == (number >= before.size)
+  claim (fails :not_grounded) == (number < before.size and not is_grounded)
+  claim (fails :cannot_fetch) == (is_grounded and before[number].cargo is not :aboard)
+  claim succeeds == (is_grounded and before[number].cargo is :aboard)
+  claim if fails { identical(self, old self) }
+
+  // **It moves no aircraft, and leaves every other flight as it was.**
+  claim identical(self, Base { ..old self, traffic: @traffic })
+  claim if succeeds {
+    @traffic.flights.size == before.size and every i, flight in @traffic.flights {
+      identical(flight, if i == number { before[i].with_parcel_fetched() } else { before[i] })
+    }
+  }
+
+  claim if succeeds { @traffic.has_added(old @traffic, number, [:parcel_fetched]) }
+  claim @traffic.has_true_reports(@sky, since: old @traffic.reports.size)
+
+  // No other flight has the parcel, so it can be launched at once.
+  claim if succeeds { @traffic.whereabouts(before[number].parcel) is none }
+
   flight = @traffic.flights.get(number) else fail :unknown_flight
   if flight.phase is not :grounded { fail :not_grounded }
   if flight.cargo is not :aboard { fail :cannot_fetch }

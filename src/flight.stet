@@ -213,6 +213,14 @@ pub fn Flight.fly(edit self, sky: Sky, airfield: Airfield) -> Event? {
   claim if old @phase is :recovered | :lost(_) | :grounded { identical(self, old self) }
   claim @parcel == old @parcel
 
+  // Its phase only changes with an event, and a loss, a catch or a miss is one that happened.
+  claim match result {
+    none => @phase == old @phase
+    some(:lost(why)) => (old self).is_flying() and @phase == :lost(why)
+    some(:recovered | :missed_recovery(_)) => old @phase is :approaching(_)
+    else => result is some(:released | :drop_called_off | :grounded(_))
+  }
+
   // It gives up the slot only by being caught, missing or being lost, and says which.
   claim if old @phase is :approaching(level) {
     match result {
@@ -287,6 +295,7 @@ pub fn Flight.let_parcel_fall(edit self, sky: Sky) -> Event? {
   claim (@cargo is :aboard) == (old @cargo is :aboard) and result is not some(:released)
   claim @phase == old @phase and @parcel == old @parcel
   claim if old @cargo is not :falling(_) { identical(self, old self) }
+  claim if old @cargo is :falling(_) { @cargo is :falling(_) | :landed(_) }
 
   // A landing is reported just when it happens, with its true distance from the clinic.
   claim if old @cargo is not :landed(_) and @cargo is :landed(landing) {
@@ -351,6 +360,8 @@ pub fn Flight.open_parachute(edit self) {
 
   @phase = :parachuting
 }
+
+pub spec fn Flight.with_parcel_fetched(self) -> Flight { Flight { ..self, cargo: :fetched } }
 
 pub fn Flight.fetch_parcel(edit self) {
   require @phase is :grounded, @cargo is :aboard
@@ -461,6 +472,8 @@ fn Flight.end_attempt(edit self, attempt: Attempt) -> Event {
 }
 
 fn Flight.lose(edit self, why: Loss) -> Event {
+  proved require @is_flying()
+
   @phase = :lost(why)
   :lost(why)
 }

@@ -46,6 +46,45 @@ pub type Traffic {
       if i < j and a.parcel == b.parcel { a.has_handed_parcel_back() }
     }
   }
+  // **A stranded parcel flies again only after it's reported as fetched** from that aircraft.
+  claim every i, a in @reports {
+    every j, b in @reports {
+      if i < j and a.event is :grounded(_) and b.event is :launched and a.parcel == b.parcel {
+        any k, c in @reports {
+          i < k < j and c.event is :parcel_fetched and c.flight == a.flight
+        }
+      }
+    }
+  }
+  // That's because it only counts as fetched once there's a report of that, after the grounding's.
+  claim every i, a in @reports {
+    if a.event is :grounded(_)
+        and a.flight < @flights.size
+        and @flights[a.flight].cargo is :fetched {
+      any k, c in @reports {
+        i < k and c.event is :parcel_fetched and c.flight == a.flight
+      }
+    }
+  }
+  // A parcel is shown as fetched just when that has been reported, which happens once at most.
+  claim every number, flight in @flights {
+    fetches(@reports, number) == if flight.cargo is :fetched { 1 } else { 0 }
+  }
+  // A parcel that was dropped, or lost with its aircraft, is never fetched or launched again.
+  claim every i, a in @reports {
+    every j, b in @reports {
+      if i < j and a.event is :released | :lost(_) and a.parcel == b.parcel {
+        b.event is not (:parcel_fetched | :launched)
+      }
+    }
+  }
+  // Each report has its flight's parcel, and a grounding or a loss in them is one that happened.
+  claim every report in @reports {
+    report.flight < @flights.size
+      and @flights[report.flight].parcel == report.parcel
+      and (if report.event is :grounded(_) { @flights[report.flight].phase is :grounded })
+      and (if report.event is :lost(_) { @flights[report.flight].phase is :lost(_) })
+  }
   // A release in the reports is one that happened.
   claim every report in @reports {
     if report.event is :released {
@@ -137,6 +176,15 @@ spec fn calls_off(reports: [Report], number: Int) -> Int {
 // Returns how many times a flight is reported to have given up.
 spec fn givings_up(reports: [Report], number: Int) -> Int {
   reports.count(report => report.flight == number and report.event is :gave_up)
+}
+
+// Returns how many times a flight is reported to have had its parcel fetched.
+spec fn fetches(reports: [Report], number: Int) -> Int {
+  reports.count(report => report.flight == number and report.event is :parcel_fetched)
+}
+
+pub spec fn Traffic.has_fetched_nothing(self, since: Int) -> Bool {
+  every i, report in @reports { i < since or report.event is not :parcel_fetched }
 }
 
 pub spec fn Traffic.outbound_can_afford_home(self, sky: Sky, airfield: Airfield) -> Bool {
@@ -293,7 +341,7 @@ pub fn Traffic.tick(edit self, sky: Sky, airfield: Airfield) {
   claim @outbound_can_afford_home(sky, airfield) and not @is_slot_wasted()
 
   claim @has_kept_reports_of(old self) and @has_true_reports(sky, since: old @reports.size)
-  claim @has_left_slot_with_holder_of(old self)
+  claim @has_left_slot_with_holder_of(old self) and @has_fetched_nothing(since: old @reports.size)
 
   claim @flights.size == old @flights.size
   claim every number, flight in @flights {
@@ -333,6 +381,7 @@ pub fn Traffic.tick(edit self, sky: Sky, airfield: Airfield) {
     }
 
     invariant @has_kept_reports_of(old self) and @has_left_slot_with_holder_of(old self)
+    invariant @has_fetched_nothing(since: old @reports.size)
 
     // The new reports stay true, since they're all of flights that have had their second.
     invariant @has_true_reports(sky, since: old @reports.size)
@@ -414,7 +463,7 @@ fn Traffic.fly(edit self, sky: Sky, airfield: Airfield, number: Size) {
     (old @flights)[number].phase is :approaching(_)
   }
 
-  claim @has_left_slot_with_holder_of(old self)
+  claim @has_left_slot_with_holder_of(old self) and @has_fetched_nothing(since: old @reports.size)
   claim every i, report in @reports {
     i < old @reports.size or (report.flight == number and report.event is not :given_slot)
   }
