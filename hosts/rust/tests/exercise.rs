@@ -37,6 +37,28 @@ fn an_operator_saves_the_aircraft_that_the_storm_would_take() {
 }
 
 #[test]
+fn the_parcels_that_a_storm_strands_are_fetched_and_delivered_after_it() {
+    let mut base = run_exercise(&setup(100.0), 8, save_aircraft).unwrap();
+    base.set_weather(&weather_at(0)).unwrap();
+    let mut delivered = 0;
+    for (number, flight) in base.flights().unwrap().into_iter().enumerate() {
+        if flight.phase != Phase::Grounded || flight.cargo != Cargo::Aboard {
+            assert!(base.fetch_parcel(number).is_err());
+            continue;
+        }
+
+        base.fetch_parcel(number).unwrap();
+        let again = base.launch(&Order { clinic: 2, ..order(flight.parcel.0) }).unwrap();
+        base.advance(3600).unwrap();
+        let flights = base.flights().unwrap();
+        assert_eq!(flights[number], Status { cargo: Cargo::Fetched, ..flight });
+        assert!(matches!(flights[again].cargo, Cargo::Landed(_)));
+        delivered += 1;
+    }
+    assert!(delivered > 0);
+}
+
+#[test]
 fn a_command_is_refused_in_words() {
     let mut base = Base::new(&setup(200.0), &weather_at(0)).unwrap();
     assert_eq!(base.recall(0).unwrap_err().to_string(), "there's no such flight");
@@ -44,6 +66,9 @@ fn a_command_is_refused_in_words() {
     let error = base.open_parachute(0).unwrap_err();
     assert!(matches!(error, stet::Error::Failed(FlightRefusal::TooLow)));
     assert_eq!(error.to_string(), "that aircraft is too low for its parachute");
+    let error = base.fetch_parcel(0).unwrap_err();
+    assert!(matches!(error, stet::Error::Failed(FlightRefusal::NotGrounded)));
+    assert_eq!(error.to_string(), "that aircraft isn't grounded");
 }
 
 #[test]
@@ -136,6 +161,52 @@ fn of_several_consoles_giving_one_command_only_one_succeeds() {
     let reports = base.lock().unwrap().reports(1).unwrap();
     let events: Vec<_> = reports.into_iter().map(|report| report.event).collect();
     assert_eq!(events, [Event::Recalled, Event::ParachuteOpened]);
+}
+
+#[test]
+fn of_several_consoles_fetching_and_sending_one_parcel_only_one_succeeds() {
+    let mut base = Base::new(&setup(200.0), &weather_at(0)).unwrap();
+    base.launch(&order(1)).unwrap();
+    base.advance(120).unwrap();
+    base.open_parachute(0).unwrap();
+    base.advance(120).unwrap();
+    let seen = base.reports(0).unwrap().len();
+    let base = std::sync::Mutex::new(base);
+    std::thread::scope(|scope| {
+        for _ in 0..4 {
+            scope.spawn(|| {
+                let _ = base.lock().unwrap().fetch_parcel(0);
+                let _ = base.lock().unwrap().launch(&order(1));
+            });
+        }
+    });
+    let reports = base.lock().unwrap().reports(seen).unwrap();
+    let events: Vec<_> = reports.into_iter().map(|report| (report.flight, report.event)).collect();
+    assert_eq!(events, [(0, Event::ParcelFetched), (1, Event::Launched)]);
+}
+
+#[test]
+fn a_parcel_that_was_stranded_a_thousand_times_is_dropped_once() {
+    let mut setup = setup(200.0);
+    setup.station.wire_height = 30.0;
+    let mut base = Base::new(&setup, &weather_at(0)).unwrap();
+    for _ in 0..1000 {
+        let number = base.launch(&order(1)).unwrap();
+        base.open_parachute(number).unwrap();
+        base.advance(10).unwrap();
+        base.fetch_parcel(number).unwrap();
+    }
+
+    base.launch(&Order { clinic: 2, ..order(1) }).unwrap();
+    base.advance(3600).unwrap();
+    for number in 0..1000 {
+        let error = base.fetch_parcel(number).unwrap_err();
+        assert!(matches!(error, stet::Error::Failed(FlightRefusal::CannotFetch)));
+    }
+    assert!(matches!(
+        base.launch(&order(1)),
+        Err(stet::Error::Failed(Refusal::ParcelUnavailable(Whereabouts::Dropped)))
+    ));
 }
 
 /// Four million heights, as in a 30 m survey of the district, and far more traffic than one wire
