@@ -3,7 +3,7 @@
 A library that flies winged delivery drones for a trainer written in Rust. The trainer supplies the
 terrain, winds, clinics and aircraft. The library flies each drone over the hills, times its drop,
 decides when it has to turn back or give up, and stacks the returning aircraft over one recovery
-station. The operator can recall a drone, or bring it down by parachute.
+station. The operator can recall a drone, or bring it down by parachute and have its parcel fetched.
 
 ## Run the demo
 
@@ -104,7 +104,31 @@ A refusal is a `FlightRefusal`, and changes nothing. It's the first of these tha
 | `TooLow` | the other two | It's less than 30 m above the ground beneath it. |
 
 The forecast is never refused for an aircraft that's parachuting, and gives where that will come
-down. A parcel that comes down with its aircraft is `Stranded`, and can't be sent again.
+down. A parcel that comes down with its aircraft is `Stranded`, and can't be sent until it's fetched.
+
+## Fetch a stranded parcel
+
+The trainer decides how long a crew takes to reach a grounded aircraft, and calls `fetch_parcel` when
+the crew is back. That acts at once, and takes no time. The flight reports `ParcelFetched`, and its
+cargo is `Fetched` from then on. The aircraft stays where it is.
+
+```rust
+base.advance(900)?; // The aircraft comes down, and a crew goes out and back.
+let status = &base.flights()?[flight];
+if status.phase == Phase::Grounded && status.cargo == Cargo::Aboard {
+    base.fetch_parcel(flight)?;
+    base.launch(&Order { parcel: status.parcel, clinic: 0, aircraft: 0, energy: 2_500_000 })?;
+}
+```
+
+The new flight is like any other, and may go to any clinic on any type. If it's grounded too, the
+parcel can be fetched from there. A refusal changes nothing, and is the first of these that applies:
+
+| Refusal | When |
+|-|-|
+| `UnknownFlight` | No flight has that number. |
+| `NotGrounded` | The flight is in any other phase. A parcel that was lost with its aircraft is gone. |
+| `CannotFetch` | The parcel isn't aboard: that aircraft released it, or it was fetched from there. |
 
 ## Limits
 
@@ -134,12 +158,17 @@ down. A parcel that comes down with its aircraft is `Stranded`, and can't be sen
   or the slot. In `advance(1)` it keeps its heading, sinks at its parachute's rate and moves with the
   wind. If that path is found to meet the ground, it's grounded there for good, at the ground's
   height, and reports the spot and its distance from the station. Finding that place is only tested.
-- The two commands and the forecast are refused just as the table above says, and a refusal changes
+- A fetch changes only that flight's cargo, and adds one report, with the present time and the
+  flight's parcel, position and energy. No flight has the parcel then. A cargo is shown as fetched
+  just when that has been reported, and nothing is fetched but by the command.
+- A stranded parcel is launched again only after it's reported as fetched from that aircraft. One
+  that was released, or lost with its aircraft, is never fetched or launched again.
+- The three commands and the forecast are refused just as the tables above say, and a refusal changes
   nothing. A forecast changes nothing, and has its spot's distance from the station. That an aircraft
   comes down on that spot, given no gusts and no change of weather, is only tested.
 - No flight is reported as calling off more than three passes. Straight after its third, and at no
-  other time, it's reported as giving up. It keeps its parcel, is never outbound again, and never
-  reports a turnback.
+  other time, it's reported as giving up. It never drops its parcel, is never outbound again, and
+  never reports a turnback.
 - At most one aircraft holds the recovery slot, and `slot_holder` names it. No other aircraft is
   caught. It keeps the slot until it's reported as caught, missed or lost, or its own parachute is
   opened. The slot is never left free while an aircraft waits in the stack, and whoever is given it
@@ -148,10 +177,10 @@ down. A parcel that comes down with its aircraft is `Stranded`, and can't be sen
 - No parcel is reported as released twice, and a released parcel never comes back aboard, or moves
   once it has landed.
 - A launch is refused for an unknown clinic or aircraft, for a parcel that flew and wasn't brought
-  back, or, failing those, because its estimate finds no way home. It's refused for nothing else,
-  and a refusal changes nothing. Otherwise it adds just the flight that was ordered, which the steady
-  wind leaves slow enough for the wire. That the estimate finds every other wind that bars the way
-  home is only tested.
+  back or fetched, or, failing those, because its estimate finds no way home. It's refused for nothing
+  else, and a refusal changes nothing. Otherwise it adds just the flight that was ordered, which the
+  steady wind leaves slow enough for the wire. That the estimate finds every other wind that bars the
+  way home is only tested.
 - No two aircraft are given the same level of the stack.
 - In `advance(1)`, every flying aircraft keeps to its rates of turn, climb and descent, even as it's
   caught. It moves by its airspeed plus the wind, or stops at the station if it's caught. It pays at
@@ -178,8 +207,9 @@ tested.
 
 Where the autopilot steers: clearing the hills, where parcels land, which attempts are caught, when a
 drop is called off, and keeping traffic out of occupied holding circles. So are the energy that a
-climb takes, which setups are refused, and the reports of a launch. Generated exercises, with and without
-the operator's commands, check every second's motion, and replay its reports against the statuses.
+climb takes, which setups are refused, the reports of a launch, and where a refused launch says that
+its parcel is. Generated exercises, with and without the operator's commands, check every second's
+motion, and replay its reports against the statuses.
 
 That no parcel passes through the ground is tested on falls over generated fields of spikes, and on
 throws at thin walls.
