@@ -142,74 +142,96 @@ parcel can be fetched from there. A refusal changes nothing, and is the first of
 
 ## What's proved
 
-- A drone turns back as soon as its estimate for getting home would eat into its reserve, whether
-  after a second of flight, a change of weather or a launch. It abandons its delivery for no other
-  reason but a third called-off pass or the operator's command. Each turnback in `advance(1)` or
-  `set_weather` is reported, with the estimate that caused it. That the estimate is a good one, and
-  that a drone then steers home, are only tested.
+The proofs cover decisions and records, and not where the autopilot steers. Nothing proves that a
+drone clears the hills, delivers its parcel or gets home. They take the wind, the ground's height,
+the geometry and the estimate for getting home as those are computed. Some are about `advance(1)`,
+and that a longer `advance` is the same as single seconds is only tested.
+
+### Launching
+- A launch is refused just when its clinic or aircraft is unknown, its parcel has flown and wasn't
+  brought back or fetched, or its estimate finds no way home. A refusal changes nothing.
+  `NoWayHome` is given only if nothing else is wrong. Which other reason is given is only tested.
+- Any other launch adds just the flight that was ordered. The steady wind at that moment leaves it
+  slow enough for the wire. That the estimate notices every other wind that bars the way home is only
+  tested.
+
+### Ending a delivery
+- A drone turns back as soon as its estimate for getting home would eat into its reserve. Each
+  turnback in `advance(1)` or `set_weather` is reported, with that estimate.
+- A drone abandons its delivery for no other reason but a third called-off pass or a command.
+- No flight calls off more than three passes. It reports giving up straight after its third, and at
+  no other time. A flight that gives up keeps its parcel, is never outbound again, and never reports
+  a turnback.
 - The reports always say why a delivery ended: a release, a turnback, giving up, a recall, a
   parachute or a loss. No flight reports more than one of the first four.
-- A recall leaves its flight just as a turnback would, reports that, and changes nothing else. A
-  recalled drone is never outbound again, and never drops its parcel.
-- Opening a parachute is reported, and changes only that flight's phase, unless it had the slot.
-  That then goes to an aircraft that was waiting, if there is one, in the next report. No parachute
-  opens by itself.
-- Once its parachute is open, an aircraft never again uses energy, releases a parcel, or has a level
-  or the slot. In `advance(1)` it keeps its heading, sinks at its parachute's rate and moves with the
-  wind. If that path is found to meet the ground, it's grounded there for good, at the ground's
-  height, and reports the spot and its distance from the station. Finding that place is only tested.
-- A fetch changes only that flight's cargo, and adds one report, with the present time and the
-  flight's parcel, position and energy. No flight has the parcel then. A cargo is shown as fetched
-  just when that has been reported, and nothing is fetched but by the command.
-- A stranded parcel is launched again only after it's reported as fetched from that aircraft. One
-  that was released, or lost with its aircraft, is never fetched or launched again.
+
+### Parcels
+- No parcel is reported as released twice. A released parcel never comes back aboard, and doesn't
+  move once it has landed.
+- Every release is checked first: the drone's forecast, which leaves out gusts, has to put the parcel
+  in the clinic's zone. That the forecast is right is only tested.
+- A stranded parcel is launched again only after it's reported as fetched from that aircraft.
+- A parcel that was released, or lost with its aircraft, is never fetched or launched again.
+
+### The stack and the slot
+- At most one aircraft holds the recovery slot, and `slot_holder` names it. No other is caught.
+- The holder keeps the slot until it's reported as caught, missed or lost, or its parachute is opened.
+- The slot is never left free while an aircraft waits in the stack. Whoever is given it has no more
+  endurance than any that's left there. That a returning aircraft joins the stack is only tested.
+- No two aircraft have the same level of the stack at once. That doesn't prove that they keep apart.
+
+### Commands
 - The three commands and the forecast are refused just as the tables above say, and a refusal changes
-  nothing. A forecast changes nothing, and has its spot's distance from the station. That an aircraft
-  comes down on that spot, given no gusts and no change of weather, is only tested.
-- No flight is reported as calling off more than three passes. Straight after its third, and at no
-  other time, it's reported as giving up. It never drops its parcel, is never outbound again, and
-  never reports a turnback.
-- At most one aircraft holds the recovery slot, and `slot_holder` names it. No other aircraft is
-  caught. It keeps the slot until it's reported as caught, missed or lost, or its own parachute is
-  opened. The slot is never left free while an aircraft waits in the stack, and whoever is given it
-  has no more endurance than anyone left waiting. That a returning aircraft joins the stack, and that
-  the holder gets to the wire, are only tested.
-- No parcel is reported as released twice, and a released parcel never comes back aboard, or moves
-  once it has landed.
-- A launch is refused for an unknown clinic or aircraft, for a parcel that flew and wasn't brought
-  back or fetched, or, failing those, because its estimate finds no way home. It's refused for nothing
-  else, and a refusal changes nothing. Otherwise it adds just the flight that was ordered, which the
-  steady wind leaves slow enough for the wire. That the estimate finds every other wind that bars the
-  way home is only tested.
-- No two aircraft are given the same level of the stack.
-- In `advance(1)`, every flying aircraft keeps to its rates of turn, climb and descent, even as it's
-  caught. It moves by its airspeed plus the wind, or stops at the station if it's caught. It pays at
-  least its cruise power, or else is lost where it was. A launch, a command or a change of weather
-  moves nothing. That it pays no more than it should, that it's lost only when it can't pay, and that
-  a longer `advance` is the same as single seconds, are only tested.
+  nothing.
+- A recall leaves its flight just as a turnback would, is reported, and changes nothing else. A
+  recalled drone is never outbound again, and never drops its parcel.
+- Opening a parachute is reported, and changes only that flight's phase. But if it had the slot, the
+  next report gives that to a waiting aircraft, if there is one. No parachute opens by itself.
+- Once its parachute is open, an aircraft never again uses energy, releases a parcel, or has a level
+  or the slot. It keeps its heading, sinks at its parachute's rate and moves with the wind.
+- Where its path is found to meet the ground, it's grounded for good, at the ground's height. It
+  reports that spot and its distance from the station. Finding the spot is only tested.
+- A forecast changes nothing, and gives the true distance from its spot to the station. That the
+  aircraft comes down there, given no gusts and no change of weather, is only tested.
+- A fetch changes only that flight's cargo. It adds one report, with the present time and the
+  flight's parcel, position and energy. No flight has the parcel then.
+- A cargo is shown as fetched just when that has been reported. Nothing is fetched by itself.
+
+### Motion and energy
+- Every flying aircraft keeps to its rates of turn, climb and descent, even as it's caught. Each
+  second it moves by its airspeed plus the wind, or stops at the station if it's caught.
+- It pays at least its cruise power for each second, or else is lost where it was. That it pays no
+  more than it should, and runs out only when it can't pay, are only tested.
 - A flying aircraft that ends a second at or below the ground is lost, unless the wire caught it
   first.
-- Every field of a status is the flight's own, and its endurance is the whole seconds that its energy
-  would last.
-- Reports are only ever added, and all that a flight or its parcel does in a second of flying is
-  passed on to them. A landing's event has its distance from the clinic. Each report from
-  `advance(1)` has that second's time, and its flight's parcel, position and energy at the end of it.
-- A parcel is only let go if the drone's forecast puts it in the clinic's zone. That the forecast is
-  right is only tested.
-- The glide and the climb-out are laid out at a slope that every type in the fleet can keep to.
-- No index or sum goes out of range. Two counters and a few assumptions, such as that a distance is
-  finite or a heading is a number, are left to be checked as the library runs.
+- A launch, a command or a change of weather moves nothing.
+- The glide and the climb-out have a slope that every type in the fleet can keep to, in a tailwind of
+  up to 40% of its airspeed.
 
-The proofs take the wind, the ground's height and the geometry as they're computed. Those are only
-tested.
+### Statuses and reports
+- Every field of a status is the flight's own, and its endurance is the whole seconds that its energy
+  would last in level flight.
+- Reports are only ever added. Every release, called-off pass, landing, miss, catch and loss gets one,
+  and a landing's has its distance from the clinic.
+- Each report from `advance(1)` has that second's time, and its flight's parcel, position and energy
+  at the end of it.
+
+### Panics
+No index or sum goes out of range, apart from two counters that are checked as the library runs. So
+are a few assumptions, such as that a distance is finite. If one of those checks failed, the exercise
+would be lost. That every call ends is only tested.
 
 ## What's only tested
 
-Where the autopilot steers: clearing the hills, where parcels land, which attempts are caught, when a
-drop is called off, and keeping traffic out of occupied holding circles. So are the energy that a
-climb takes, which setups are refused, the reports of a launch, and where a refused launch says that
-its parcel is. Generated exercises, with and without the operator's commands, check every second's
-motion, and replay its reports against the statuses.
+Where the autopilot steers is only tested: clearing the hills, where parcels land, which attempts are
+caught, when a drop is called off, and keeping traffic out of occupied holding circles. So are the
+energy that a climb takes, which setups are refused, and the reports of a launch. Generated
+exercises, with and without the operator's commands, check every second's motion, and replay its
+reports against the statuses.
+
+REVIEWS.md has cases that these tests miss. With a steep hill near the station, a lone drone in a
+steady wind can hit the hill, or use up its reserve. And a departing drone can cross an occupied
+holding circle.
 
 That no parcel passes through the ground is tested on falls over generated fields of spikes, and on
 throws at thin walls.
