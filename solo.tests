@@ -1,5 +1,6 @@
 // A drone with the sky to itself comes home with its reserve, even on the least helpful battery.
 
+import ./example { Hill, charged, courier, example, grid, small_map }
 import ./outdrop { Base, Order, Setup, Status }
 import ./src/aircraft { Airspeed, Joules, Performance, TurnRate, VerticalRate }
 import ./src/delivery { Clinic }
@@ -369,4 +370,61 @@ test "a drone that gives up at a clinic in a crater comes home with its reserve"
   while rehearsal.flights()[0].phase is :outbound { rehearsal.advance(100) }
   expect rehearsal.reports(0).any(report => report.event is :gave_up)
   expect_home_with_reserve(setup, weather)
+}
+
+fn expect_recovered_with_reserve(setup: Setup, take base: Base) {
+  flight = last_status(base)
+  expect flight.phase == :recovered
+  expect flight.energy >= setup.fleet[0].reserve
+}
+
+test "a drone that's given the slot below a hill beside the station clears it" {
+  hill = Hill { summit: at(2000.0, 2700.0), height: 1100.0, slope: 2.0 }
+  setup = small_map(hill, at(3000.0, 1000.0), 30.0)
+  expect_recovered_with_reserve(setup, launched(setup, blowing(120.0, 12.0), charged))
+}
+
+test "a drone that's recalled from the catapult clears a hill beside the station" {
+  hill = Hill { summit: at(2900.0, 3700.0), height: 600.0, slope: 2.0 }
+  setup = small_map(hill, at(6000.0, 2000.0), 30.0)
+  var base = launched(setup, blowing(200.0, 14.0), charged)
+  base.recall(0)
+  expect_recovered_with_reserve(setup, base)
+}
+
+test "a drone that's recalled in a canyon clears its walls" {
+  canyon = grid(121, 50.0, place => {
+    is_wall = (place.north - 3000.0).abs() > 500.0 and (place.east - 3000.0).abs() <= 1700.0
+    if is_wall { 1800.0 } else { 1500.0 }
+  })
+
+  setup = example(canyon, at(3000.0, 3000.0), at(3000.0, 4000.0), 90.0)
+  var base = launched(setup, blowing(130.0, 13.0), charged)
+  base.advance(33)
+  base.recall(0)
+  expect_recovered_with_reserve(setup, base)
+}
+
+// Flies on this battery, on the tightest ones, and on a range from the least to plenty.
+fn expect_home_on_any_battery(setup: Setup, weather: Weather, energy: Joules) {
+  expect_recovered_with_reserve(setup, launched(setup, weather, energy))
+  expect_home_with_reserve(setup, weather)
+  least = battery_needed(setup, launched(setup, weather, plenty).flights()[0])
+  for extra in 0..20 {
+    expect_recovered_with_reserve(setup, launched(setup, weather, least + extra * 50_000))
+  }
+}
+
+test "a drone that turns back beside a hill doesn't climb and sink by turns" {
+  (reserve, energy) = each((540_000, 1_280_000), (300_000, 1_040_000))
+  hill = Hill { summit: at(2400.0, 1600.0), height: 1200.0, slope: 2.0 }
+  fleet: List<Performance> = [Performance { ..courier, reserve }]
+  setup = Setup { ..small_map(hill, at(0.0, 5000.0), 60.0), fleet }
+  expect_home_on_any_battery(setup, blowing(100.0, 12.0), energy)
+}
+
+test "a drone that comes back from its drop past a hill keeps to its estimate" {
+  hill = Hill { summit: at(2700.0, 1100.0), height: 1200.0, slope: 1.5 }
+  setup = small_map(hill, at(5000.0, 2000.0), 40.0)
+  expect_home_on_any_battery(setup, blowing(90.0, 10.0), 1_390_000)
 }
