@@ -10,7 +10,7 @@ import ./src/samples {
 }
 import ./src/station { Station }
 import ./src/terrain { Terrain }
-import ./src/vector { Bearing, Vector }
+import ./src/vector { Bearing, Vector, toward }
 import ./src/weather { Weather, WindReading }
 
 // Returns a setup with one clinic and one type of aircraft, which flies as low as is allowed.
@@ -427,4 +427,39 @@ test "a drone that comes back from its drop past a hill keeps to its estimate" {
   hill = Hill { summit: at(2700.0, 1100.0), height: 1200.0, slope: 1.5 }
   setup = small_map(hill, at(5000.0, 2000.0), 40.0)
   expect_home_on_any_battery(setup, blowing(90.0, 10.0), 1_390_000)
+}
+
+// Hundreds of metres. The hill is this far back along the approach, and this far to one side.
+type Back = Int where -10 <= it <= 20
+type Aside = Int where 5 <= it <= 10
+type Height = Int where 3 <= it <= 14
+
+data HillByStation { bearing: Bearing, back: Back, aside: Aside, is_left: Bool, height: Height }
+
+// Returns the setup with the broadest such hill that leaves the approaches clear, if any does.
+fn HillByStation.setup(self, clinic: Vector) -> Setup? {
+  side = toward(@bearing + if @is_left { -90.0 } else { 90.0 })
+  summit = at(3000.0, 3000.0) + (side * F64(@aside) - toward(@bearing) * F64(@back)) * 100.0
+  for slope in [1.0, 2.0, 4.0] {
+    setup = small_map(Hill { summit, height: F64(@height) * 100.0, slope }, clinic, @bearing)
+    _ = Base(setup, calm) catch _ { continue }
+    return setup
+  }
+
+  none
+}
+
+test "whatever hill stands by the station, a drone comes home with its reserve in any wind" (
+  hill: HillByStation,
+  clinic: (u8, u8),
+  percent: StiffShare,
+  seconds: u8,
+) {
+  set_time_limit(120s)
+  setup = hill.setup(at(F64(clinic.0), F64(clinic.1)) * 23.0) else return
+  for turn in -80..=80 by 20 {
+    from = (hill.bearing + F64(turn)).floor_mod(360.0)
+    weather = blowing(from, courier.airspeed * F64(percent) / 100.0)
+    expect_recalled_home_with_reserve(setup, weather, Int(seconds))
+  }
 }
