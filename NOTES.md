@@ -12,8 +12,8 @@
    allows, or flies on an empty battery.
 7. In steady weather that it can fly in, a drone with the sky to itself clears the hills, and comes
    home with its reserve, whether it drops, turns back, gives up or is recalled. That supposes that
-   it had its estimate and its reserve at launch, and that its parachute isn't opened. It can fly in
-   weather where all of these hold:
+   it had its estimate and its reserve at launch, and that its parachute isn't opened. It holds
+   whatever hills stand by the station. It can fly in weather where all of these hold:
    - There are no gusts, and the wind is nowhere over 60% of its airspeed.
    - On the bearing in use, a tailwind is at most 40% of its airspeed, and leaves it slow enough for
      the wire all through its last second.
@@ -77,6 +77,9 @@
 - The slot's holder sets out for the bearing that's most into the wind, and keeps to it as the wind
   shifts. It changes only if the steady wind would leave it too fast for the wire or the glide, and
   never once it's on the final approach. After a miss it chooses afresh.
+- An aircraft only goes round the stack once it's above all the hills near the station. Below that,
+  one that's waiting climbs where it arrived. One that's leaving passes beneath the stack, and so
+  does the slot's holder, which flies in to the station and out along its approach.
 - A launch doesn't need the recovery slot. A climb-out never descends, even off a hilltop, and
   doesn't level off beneath its slope while there's higher ground to come on it.
 - A flying aircraft whose battery can't pay for its next second, or that ends a second at or below

@@ -229,19 +229,17 @@ energy that a climb takes, which setups are refused, and the reports of a launch
 exercises, with and without the operator's commands, check every second's motion, and replay its
 reports against the statuses.
 
-REVIEWS.md has cases that these tests miss. With a steep hill near the station, a lone drone in a
-steady wind can hit the hill, or use up its reserve. And a departing drone can cross an occupied
-holding circle.
+REVIEWS.md has a case that these tests miss. A departing drone can cross an occupied holding circle.
 
 That no parcel passes through the ground is tested on falls over generated fields of spikes, and on
 throws at thin walls.
 
 That a drone that's alone comes home with its reserve is tested in solo.tests, for generated aircraft
-in winds that differ from place to place, among sheer peaks and below the highest escarpment that a
-setup allows, and after giving up or a recall, on the batteries that leave the least to spare. It's
-promised only in the steady weather that rule 7 of NOTES.md describes. A change of wind that leaves a
-drone too fast for the wire turns it back with `NoWayHome`, and it's lost unless the wind changes
-again or the operator opens its parachute. Gusts, weather that worsens after it has turned back, or a
-long queue can bring it down too.
+in winds that differ from place to place, among sheer peaks, beside steep hills at the station and
+below the highest escarpment that a setup allows, and after giving up or a recall, on the batteries
+that leave the least to spare. It's promised only in the steady weather that rule 7 of NOTES.md
+describes. A change of wind that leaves a drone too fast for the wire turns it back with `NoWayHome`,
+and it's lost unless the wind changes again or the operator opens its parachute. Gusts, weather that
+worsens after it has turned back, or a long queue can bring it down too.
 
 The Rust caller has tests of its own, in hosts/rust/tests.

@@ -10,6 +10,8 @@ pub type Airfield {
   pub readonly station: Station,
   // The altitude of the lowest holding circle, which is level 0.
   pub readonly stack_floor: F64,
+  // This clears the hills all round the stack, and on the way to every gate.
+  safe_altitude: F64,
   approaches: List<Approach>,
 } where not approaches.is_empty()
 
@@ -24,17 +26,18 @@ const level_spacing = 30.0
 const keep_out = 0.75
 
 pub fn Airfield.new(airspace: Airspace, fleet: [Performance], station: Station) -> Airfield {
-  var approaches = List<Approach>(), highest = highest_under_stack(airspace, station.at)
+  var approaches = List<Approach>(), safe_altitude = highest_under_stack(airspace, station.at)
+  var highest = safe_altitude
   for index, bearing in station.bearings {
     approach = Approach.of(airspace, fleet, station, bearing) else fail Blocked { index }
 
     // An aircraft that's given the slot then never has to climb on its way to the gate.
-    on_the_way = airspace.safe_altitude_between(station.at, approach.gate)
-    highest = max(highest, max(on_the_way, approach.gate_altitude))
+    safe_altitude = max(safe_altitude, airspace.safe_altitude_between(station.at, approach.gate))
+    highest = max(highest, max(safe_altitude, approach.gate_altitude))
     approaches.push(approach)
   }
 
-  Airfield { station, stack_floor: highest + level_spacing, approaches }
+  Airfield { station, stack_floor: highest + level_spacing, safe_altitude, approaches }
 }
 
 // Returns the approach with the most headwind, or the first of them if there's a tie.
@@ -55,12 +58,26 @@ pub fn Airfield.joining_circle(self, sky: Sky, level: Size) -> Circle {
   Circle { ..@holding_circle(sky, level), radius: sky.airspace.turning_room }
 }
 
+// Returns whether an aircraft is high enough to turn as it likes near the stack. One that isn't is
+// beneath the holding circles.
+pub fn Airfield.is_above_hills(self, sky: Sky, pilot: Pilot) -> Bool {
+  sky.airspace.is_high_enough(pilot.pose.altitude, @safe_altitude)
+}
+
+// Flies to the joining circle and round it, and makes for this altitude.
+pub fn Airfield.go_round(self, sky: Sky, edit pilot: Pilot, altitude: F64, is_clockwise: Bool) {
+  claim pilot.has_flown_from(old pilot, sky)
+
+  ring = Circle { ..@joining_circle(sky, 0), altitude, is_clockwise }
+  pilot.fly_wide_circle(sky, ring, @safe_altitude)
+}
+
 // Flies level round the outside of the stack, to the side that a goal is on. It takes the shorter
 // way unless it's already going round, since turning about would swing it into the stack.
 pub fn Airfield.skirt_stack(self, sky: Sky, edit pilot: Pilot, goal: Vector) {
   altitude = max(pilot.pose.altitude, @stack_floor)
   is_clockwise = @is_going_clockwise(pilot) else (@angle_round(pilot.pose.position, goal) > 0.0)
-  pilot.fly_circle(sky, Circle { ..@joining_circle(sky, 0), altitude, is_clockwise })
+  @go_round(sky, edit pilot, altitude, is_clockwise)
 }
 
 // Returns whether an aircraft is going round the stack and away from a goal. Its shorter turn

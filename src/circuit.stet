@@ -7,7 +7,13 @@ import ./station { Approach, Station }
 import ./vector { Vector }
 
 // An aircraft that's climbing out or on final is below the safe altitude, and keeps to its path.
-pub type Circuit = climbing_out(Approach) | clear | bound_for_gate(Approach) | on_final(Approach)
+pub type Circuit =
+  | climbing_out(Approach)
+  | clear
+  // It has the slot, and is getting round the stack or beneath it.
+  | passing_stack(Approach)
+  | bound_for_gate(Approach)
+  | on_final(Approach)
 
 // Why a recovery was missed.
 pub type Miss =
@@ -22,6 +28,10 @@ pub type Attempt = caught | missed(Miss)
 
 // A climb-out goes on for this many turning rooms, which takes it out from under the stack.
 pub const climb_out_length = 2.0
+
+// Within this many turning rooms of a line, an aircraft can turn onto it from any heading without
+// leaving the ground that the line's safe altitude covers.
+const on_line = 0.25
 
 // Returns an aircraft that's leaving the catapult.
 pub fn launch(sky: Sky, model: Performance, approach: Approach) -> Pilot {
@@ -65,13 +75,13 @@ pub fn Circuit.fly_to_wire(edit self, sky: Sky, airfield: Airfield, edit pilot: 
 
   match self {
     :climbing_out(approach) => self = climb_out(sky, edit pilot, approach)
-    :clear => self = fly_to_gate(sky, airfield, edit pilot, airfield.approach_in_use(sky))
-    :bound_for_gate(chosen) => {
+    :clear => self = @set_out(sky, airfield, edit pilot, airfield.approach_in_use(sky))
+    :passing_stack(chosen) | :bound_for_gate(chosen) => {
       // If it followed every shift of a light wind, it might never reach any gate.
       wind = sky.wind.steady(airfield.station.at)
       is_usable = chosen.can_recover(airfield.station, pilot.model, wind)
       approach = if is_usable { chosen } else { airfield.approach_in_use(sky) }
-      self = fly_to_gate(sky, airfield, edit pilot, approach)
+      self = @set_out(sky, airfield, edit pilot, approach)
     }
     :on_final(approach) => {
       attempt = try glide(sky, edit pilot, airfield.station, approach)
@@ -83,20 +93,54 @@ pub fn Circuit.fly_to_wire(edit self, sky: Sky, airfield: Airfield, edit pilot: 
   none
 }
 
+// Flies for one second toward an approach's gate, and returns how the circuit then stands.
+fn Circuit.set_out(
+  self,
+  sky: Sky,
+  airfield: Airfield,
+  edit pilot: Pilot,
+  approach: Approach,
+) -> Circuit {
+  claim pilot.has_flown_from(old pilot, sky)
+
+  if airfield.is_above_hills(sky, pilot) { return round_stack(sky, airfield, edit pilot, approach) }
+
+  // Among the hills it keeps to the route that the estimate for getting home counted, which is in
+  // to the station and out along the line. It never turns back from the line, wherever circling to
+  // climb may take it.
+  (line, station) = (approach.line, airfield.station.at)
+  is_on_line = line.offset(pilot.pose.position).abs() <= on_line * sky.airspace.turning_room
+    and pilot.is_safe_on(sky, line)
+  is_at_station = pilot.haven.distance_to(station) < 1.0
+  if is_on_line or is_at_station or self == :bound_for_gate(approach) {
+    return fly_to_gate(sky, edit pilot, approach)
+  }
+
+  onward = sky.airspace.safe_altitude_between(station, approach.gate)
+  pilot.cross_hills(sky, station, max(pilot.pose.altitude, onward))
+  :passing_stack(approach)
+}
+
 // Goes round the stack, and out along the line of the approach. A short cut could pass through the
 // holding circles, or meet a hill that the estimate for getting home didn't count.
-fn fly_to_gate(sky: Sky, airfield: Airfield, edit pilot: Pilot, approach: Approach) -> Circuit {
+fn round_stack(sky: Sky, airfield: Airfield, edit pilot: Pilot, approach: Approach) -> Circuit {
   claim pilot.has_flown_from(old pilot, sky)
 
   if not airfield.is_on_side_of(sky, pilot.pose.position, approach.gate) {
     airfield.skirt_stack(sky, edit pilot, approach.gate)
-    return :bound_for_gate(approach)
+    return :passing_stack(approach)
   }
 
   if airfield.has_passed(sky, pilot, approach.gate) {
     airfield.turn_outward(sky, edit pilot)
-    return :bound_for_gate(approach)
+    return :passing_stack(approach)
   }
+
+  fly_to_gate(sky, edit pilot, approach)
+}
+
+fn fly_to_gate(sky: Sky, edit pilot: Pilot, approach: Approach) -> Circuit {
+  claim pilot.has_flown_from(old pilot, sky)
 
   gate = Circle {
     centre: approach.gate,

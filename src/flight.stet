@@ -412,7 +412,9 @@ fn Flight.steer(edit self, sky: Sky, airfield: Airfield) -> Outcome? {
     :outbound => {
       @earlier_haven = @pilot.haven
       clinic = @delivery.clinic.at
-      @is_departing = @is_departing and airfield.is_stack_between(sky, @pilot.pose.position, clinic)
+      @is_departing = @is_departing
+        and airfield.is_above_hills(sky, @pilot)
+        and airfield.is_stack_between(sky, @pilot.pose.position, clinic)
       if not @is_departing { return :pass(try @delivery.fly(sky, edit @pilot)) }
       airfield.skirt_stack(sky, edit @pilot, clinic)
     }
@@ -422,7 +424,7 @@ fn Flight.steer(edit self, sky: Sky, airfield: Airfield) -> Outcome? {
         homeward.route_from_if_cheaper(sky, airfield, edit @pilot, haven)
       }
 
-      @pilot.fly_circle(sky, airfield.joining_circle(sky, 0))
+      airfield.go_round(sky, edit @pilot, airfield.stack_floor, is_clockwise: true)
     }
     :holding(level) => hold(sky, airfield, edit @pilot, level)
     :approaching(_) => return :attempt(try @circuit.fly_to_wire(sky, airfield, edit @pilot))
@@ -480,8 +482,9 @@ fn Flight.lose(edit self, why: Loss) -> Event {
 
 fn hold(sky: Sky, airfield: Airfield, edit pilot: Pilot, level: Size) {
   own = airfield.holding_circle(sky, level)
-  pilot.fly_circle(
-    sky,
-    if pilot.is_level_at(own.altitude) { own } else { airfield.joining_circle(sky, level) },
-  )
+  if pilot.is_level_at(own.altitude) {
+    pilot.fly_circle(sky, own)
+  } else {
+    airfield.go_round(sky, edit pilot, own.altitude, is_clockwise: true)
+  }
 }

@@ -15,6 +15,10 @@ pub fn Sky.circle_radius(self) -> F64 { @airspace.turning_room / 2.0 }
 // A circle over the ground.
 pub data Circle { centre: Vector, radius: F64, altitude: F64, is_clockwise: Bool = true }
 
+fn Circle.is_in_reach_of(self, sky: Sky, place: Vector) -> Bool {
+  place.distance_to(@centre) <= @radius + 0.4 * sky.airspace.turning_room
+}
+
 pub type Pilot {
   pub readonly model: Performance,
   pub readonly pose: Pose,
@@ -45,16 +49,30 @@ pub spec fn Pilot.has_flown_from(self, before: Pilot, sky: Sky) -> Bool {
     and @model.can_fly(before.pose, @pose, sky.wind.actual(before.pose.position, sky.now))
 }
 
-// Flies to a circle over whatever hills are in the way, and then round it.
+// Flies to a tight circle over whatever hills are in the way, and then round it.
 pub fn Pilot.fly_circle(edit self, sky: Sky, circle: Circle) {
   claim @has_flown_from(old self, sky)
 
-  // The safe altitude at the centre only covers the ground under a tight circle.
-  rim = circle.centre + toward(circle.centre.bearing_to(@pose.position)) * circle.radius
-  anchor = if circle.radius <= sky.circle_radius() { circle.centre } else { rim }
-  if @has_reached(sky, circle) and @can_circle(sky, anchor) {
-    @haven = anchor
+  if @has_reached(sky, circle) and @can_circle(sky, circle.centre) {
+    @haven = circle.centre
     @orbit(sky, circle)
+  } else {
+    @cross_hills(sky, circle.centre, circle.altitude)
+  }
+}
+
+// Does the same for a wide circle, whose ground the safe altitude at its centre doesn't cover. An
+// aircraft that arrives below `safe` climbs where it is, since dodging the hills one by one could
+// swing it out of reach of its haven.
+pub fn Pilot.fly_wide_circle(edit self, sky: Sky, circle: Circle, safe: F64) {
+  claim @has_flown_from(old self, sky)
+
+  is_high_enough = sky.airspace.is_high_enough(@pose.altitude, safe)
+  if is_high_enough and @has_reached(sky, circle) {
+    @haven = circle.centre + toward(circle.centre.bearing_to(@pose.position)) * circle.radius
+    @orbit(sky, circle)
+  } else if not is_high_enough and circle.is_in_reach_of(sky, @haven) {
+    @circle_haven(sky, circle.altitude)
   } else {
     @cross_hills(sky, circle.centre, circle.altitude)
   }
@@ -62,7 +80,7 @@ pub fn Pilot.fly_circle(edit self, sky: Sky, circle: Circle) {
 
 // Returns whether the aircraft is near enough to a circle to turn onto it.
 pub fn Pilot.has_reached(self, sky: Sky, circle: Circle) -> Bool {
-  @pose.position.distance_to(circle.centre) <= circle.radius + 0.4 * sky.airspace.turning_room
+  circle.is_in_reach_of(sky, @pose.position)
 }
 
 // Closes on a line and flies along it. The caller has to know that the ground there is low enough.
@@ -117,7 +135,9 @@ fn Pilot.can_circle(self, sky: Sky, place: Vector) -> Bool {
 
 // Heads straight for the goal if the aircraft can outclimb every hill on the way. Otherwise it
 // circles where it was last safe until it can.
-fn Pilot.cross_hills(edit self, sky: Sky, goal: Vector, arrival_altitude: F64) {
+pub fn Pilot.cross_hills(edit self, sky: Sky, goal: Vector, arrival_altitude: F64) {
+  claim @has_flown_from(old self, sky)
+
   start = @route_start(sky)
   ahead = route.survey(sky.airspace, sky.wind, @model, start, goal)
   altitude = max(ahead.highest, arrival_altitude)
@@ -125,8 +145,12 @@ fn Pilot.cross_hills(edit self, sky: Sky, goal: Vector, arrival_altitude: F64) {
     @steer_along(sky, Line { through: start, bearing: start.bearing_to(goal) }, altitude)
     @haven = @pose.position.nearest_between(start, goal)
   } else {
-    @orbit(sky, Circle { centre: @haven, radius: sky.circle_radius(), altitude })
+    @circle_haven(sky, altitude)
   }
+}
+
+fn Pilot.circle_haven(edit self, sky: Sky, altitude: F64) {
+  @orbit(sky, Circle { centre: @haven, radius: sky.circle_radius(), altitude })
 }
 
 fn Pilot.steer_along(edit self, sky: Sky, line: Line, altitude: F64) {
