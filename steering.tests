@@ -52,6 +52,17 @@ test "a drone goes round after missing a low wire on level ground, or a high one
   )
 }
 
+test "a drone goes round after missing a low wire before a bank" {
+  expect_to_go_round(before_bank(2.0, 0.07))
+}
+
+test "gusts that make a drone miss a low wire don't put it into the bank" {
+  var base = launched(before_bank(2.0, 0.07), blowing(50.0, 2.0, gusts: 10.0))
+  base.advance(3000)
+  expect events(base).count(event => event is :missed_recovery(_)) >= 3
+  expect base.flights()[0].phase == :recovered
+}
+
 test "a drone gives up after three passes at a clinic in a ring of hills" {
   clinic = at(7000.0, 7000.0)
   setup = large_map(clinic, place => {
