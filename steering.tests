@@ -1,10 +1,12 @@
 // Where the autopilot steers: past the wire, along a run, and round the stack.
 
-import ./example { large_map, send }
+import ./example { courier, example, large_map, send }
 import ./outdrop { Base, Setup }
+import ./src/aircraft { Performance }
 import ./src/flight { Event }
 import ./src/samples { at, blowing, calm }
 import ./src/station { Station, WireHeight }
+import ./src/terrain { Elevation, Terrain }
 import ./src/weather { Weather }
 
 fn launched(setup: Setup, weather: Weather) -> Base {
@@ -61,6 +63,72 @@ test "gusts that make a drone miss a low wire don't put it into the bank" {
   base.advance(3000)
   expect events(base).count(event => event is :missed_recovery(_)) >= 3
   expect base.flights()[0].phase == :recovered
+}
+
+// Metres, metres per second, and percent of the airspeed.
+type LowWire = Int where 2 <= it <= 12
+type Pace = Int where 15 <= it <= 60
+type Climb = Int where 2 <= it <= 10
+type Tailwind = Int where 5 <= it <= 60
+
+// A bank rises between two distances behind the wire, which are in twenties of metres.
+type Foot = Int where 0 <= it <= 3
+type Crest = Int where 4 <= it <= 20
+
+data BankedStation { wire: LowWire, airspeed: Pace, climb: Climb, foot: Foot, crest: Crest }
+
+// Any tailwind makes its aircraft too fast for the wire.
+fn BankedStation.with_slope(self, slope: F64) -> Setup {
+  heights = List.filled_by(201 * 2, index => {
+    Elevation(1500.0 + slope * 20.0 * F64((index % 201 - 100).clamp(@foot, @crest) - @foot))
+  })
+
+  terrain = Terrain { columns: 201, rows: 2, spacing: 20.0, heights }
+  setup = example(terrain, at(2000.0, 0.0), at(0.0, 0.0), 90.0)
+  (airspeed, climb_rate, wire_height) = (F64(@airspeed), F64(@climb), F64(@wire))
+  Setup {
+    ..setup,
+    station: Station { ..setup.station, bearings: [90.0], wire_height, max_catch_speed: airspeed },
+    fleet: [Performance { ..courier, airspeed, climb_rate }],
+  }
+}
+
+fn BankedStation.steepest_accepted(self) -> Setup {
+  var accepted = 0.0, refused = 1.0
+  while refused - accepted > 0.0005 {
+    slope = (accepted + refused) / 2.0
+    _ = Base(@with_slope(slope), calm) catch _ {
+      refused = slope
+      continue
+    }
+
+    accepted = slope
+  }
+
+  @with_slope(accepted)
+}
+
+test "a drone that misses reports it, and clears the steepest bank that a setup allows" (
+  station: BankedStation,
+  tailwind: Tailwind,
+) {
+  set_time_limit(120s)
+  var rehearsal = launched(station.steepest_accepted(), calm)
+  rehearsal.recall(0)
+  var seconds = List<Base>()
+  while rehearsal.flights()[0].phase is not :recovered {
+    seconds.push(rehearsal)
+    rehearsal.advance(1)
+  }
+
+  // When the wind comes decides how far past the wire the second of the miss ends.
+  for start in seconds.last_items(8) {
+    var base = copy start
+    base.set_weather(blowing(270.0, F64(station.airspeed * tailwind) / 100.0))
+    base.advance(40)
+    expect base.flights()[0].phase == :approaching(0)
+    expect events(base).last_items(2) is [:missed_recovery(_), :given_slot]
+  }
 }
 
 test "a drone gives up after three passes at a clinic in a ring of hills" {
