@@ -28,6 +28,8 @@
 12. With no gusts and no change of weather, an aircraft comes down just where the forecast said.
 13. Fetching a parcel moves no aircraft, and leaves every other flight as it was.
 14. A stranded parcel flies again only after it's reported as fetched.
+15. At a station that's accepted, a drone that misses the wire reports it, and clears the ground just
+    behind it. README.md gives the limit on the ground, and on the tailwind.
 
 ## Other rules
 - Time moves in whole seconds. A release and a landing are placed within their second.
@@ -80,6 +82,7 @@
 - An aircraft only goes round the stack once it's above all the hills near the station. Below that,
   one that's waiting climbs where it arrived. One that's leaving passes beneath the stack, and so
   does the slot's holder, which flies in to the station and out along its approach.
+- An aircraft that misses has already begun to climb by the end of that second.
 - A launch doesn't need the recovery slot. A climb-out never descends, even off a hilltop, and
   doesn't level off beneath its slope while there's higher ground to come on it.
 - A flying aircraft whose battery can't pay for its next second, or that ends a second at or below

@@ -135,6 +135,11 @@ parcel can be fetched from there. A refusal changes nothing, and is the first of
 - A parachute may drift through the stack. Nothing keeps it clear of the aircraft that hold there.
 - A clinic that a hill shields from the wind may get no drop. A drone aims only at the middle of the
   zone, and brings its parcel home after three passes.
+- A low wire needs room behind it. For 400 m along each bearing, the ground has to stay 0.5 m under
+  the line that every type can climb from the wire in a tailwind of 60% of its airspeed. That's a
+  slope of 6.7% for the example's aircraft. Otherwise the setup is refused with `BearingBlocked`.
+  This never refuses a wire of 10 m or more. Further on, a climb-out only allows for a tailwind of
+  40%. A stronger wind than those can put a drone that has missed into rising ground.
 - A flying aircraft can pass through ground that's narrower than a second's travel.
 - An aircraft that a change of wind leaves too fast for the wire can hold up the stack. It's given
   the slot again after each miss while it has the least endurance, and those behind it can be lost,
@@ -230,6 +235,9 @@ exercises, with and without the operator's commands, check every second's motion
 reports against the statuses.
 
 REVIEWS.md has a case that these tests miss. A departing drone can cross an occupied holding circle.
+
+That a drone reports a miss and clears the ground behind the wire is tested before the steepest banks
+that a setup allows, in tailwinds of up to 60% of its airspeed.
 
 That no parcel passes through the ground is tested on falls over generated fields of spikes, and on
 throws at thin walls.

@@ -84,8 +84,16 @@ pub fn Circuit.fly_to_wire(edit self, sky: Sky, airfield: Airfield, edit pilot: 
       self = @set_out(sky, airfield, edit pilot, approach)
     }
     :on_final(approach) => {
+      before = pilot
       attempt = try glide(sky, edit pilot, airfield.station, approach)
-      if attempt is :missed(_) { self = :climbing_out(approach) }
+      if attempt is :missed(_) {
+        // It pulls up in the very second that it misses, since that may end over rising ground.
+        // The track is the same, and only the height differs.
+        pilot = before
+        _ = climb_out(sky, edit pilot, approach)
+        self = :climbing_out(approach)
+      }
+
       return attempt
     }
   }

@@ -48,6 +48,12 @@ const max_slope = 0.1
 // The length of the level part, in turning rooms, in which an aircraft settles onto the line.
 const lead_in = 1.5
 
+// It's often a tailwind that makes an aircraft miss. So for this many metres behind the wire, it
+// has to clear the ground by this many, in a tailwind of this share of its airspeed.
+const overshoot_length = 400.0
+const overshoot_margin = 0.5
+const overshoot_tailwind = 0.6
+
 spec fn can_keep_to(model: Performance, slope: F64) -> Bool {
   rate = slope * model.airspeed * 1.4
   rate <= model.descent_rate and rate <= model.climb_rate
@@ -77,6 +83,7 @@ pub fn Approach.of(
   inward = Line { through: station.at, bearing: bearing + 180.0 }
   climb = try slope_length(airspace, station, outward, slope)
   glide = try slope_length(airspace, station, inward, slope)
+  if not has_room_to_miss(airspace.ground, fleet, station, outward) { return none }
 
   wire_altitude = airspace.ground.height(station.at) + station.wire_height
   Approach {
@@ -130,13 +137,24 @@ fn slope_length(airspace: Airspace, station: Station, line: Line, slope: F64) ->
 
   // The ground has to stay below the path by half of the wire's height.
   ceiling = wire_altitude - station.wire_height / 2.0
-  is_clear = spaced(0.0, length, airspace.ground).all(distance => {
-    places_across_funnel(airspace.ground, line, distance).all(place => {
-      airspace.ground.height(place) <= ceiling + slope * line.progress(place)
+  if is_funnel_clear(airspace.ground, line, length, ceiling, slope) { length } else { none }
+}
+
+// Returns whether every type clears the ground just behind the wire, if it pulls up there.
+fn has_room_to_miss(ground: Terrain, fleet: [Performance], station: Station, line: Line) -> Bool {
+  ceiling = ground.height(station.at) + station.wire_height - overshoot_margin
+  slopes = fleet.map(model => model.climb_rate / (model.airspeed * (1.0 + overshoot_tailwind)))
+  slope = slopes.min() else return true
+  is_funnel_clear(ground, line, overshoot_length, ceiling, slope)
+}
+
+// Returns whether the ground in a funnel stays under a slope that starts from `ceiling`.
+fn is_funnel_clear(ground: Terrain, line: Line, length: F64, ceiling: F64, slope: F64) -> Bool {
+  spaced(0.0, length, ground).all(distance => {
+    places_across_funnel(ground, line, distance).all(place => {
+      ground.height(place) <= ceiling + slope * line.progress(place)
     })
   })
-
-  if is_clear { length } else { none }
 }
 
 // Returns the places to check at this distance from the wire. The tip of a spike can fall between

@@ -49,6 +49,20 @@ test "the ground has to stay half of the wire's height below the path, right acr
   expect (approach_over(terrain, 90.0) is not none) == is_clear
 }
 
+test "a low wire needs room behind it to pull up in a strong tailwind" {
+  // At 44.8 m/s the glider climbs 26.8 m in 400 m. The slope that's checked anyway rises 30 m.
+  (wire_height, rise, is_clear) =
+    each<(WireHeight, F64, Bool)>((2.0, 28.2, true), (2.0, 28.4, false), (10.0, 34.9, true))
+  station = Station { ..home(), at: at(2800.0, 2800.0), wire_height }
+  bank = map_of(place => if place.east >= 3200.0 { 1500.0 + rise } else { 1500.0 })
+  fleet = [Performance { ..glider, climb_rate: 6.0 }, glider]
+  airspace = Airspace(bank, 60.0, fleet)
+  expect (Approach.of(airspace, fleet, station, 90.0) is not none) == is_clear
+
+  // The other way, the bank is only under the glide.
+  expect Approach.of(airspace, fleet, station, 270.0) is not none
+}
+
 test "a hilltop can be approached from any side" (bearing: Bearing) {
   expect approach_over(hills(), bearing) is not none
 }
