@@ -1,6 +1,6 @@
 // Where the autopilot steers: past the wire, along a run, and round the stack.
 
-import ./example { courier, example, large_map, send }
+import ./example { Hill, courier, example, large_map, send }
 import ./outdrop { Base, Setup }
 import ./src/aircraft { Performance }
 import ./src/flight { Event }
@@ -129,6 +129,34 @@ test "a drone that misses reports it, and clears the steepest bank that a setup 
     expect base.flights()[0].phase == :approaching(0)
     expect events(base).last_items(2) is [:missed_recovery(_), :given_slot]
   }
+}
+
+fn expect_delivered(base: Base, number: Size) {
+  expect base.flights()[number].cargo is :landed(landing) and landing.miss_distance <= 25.0
+}
+
+// The hill's foot reaches the line of the run just before that run starts.
+fn launched_past_spur() -> Base {
+  hill = Hill { summit: at(4500.0, 5200.0), height: 300.0, slope: 3.0 }
+  launched(large_map(at(5800.0, 5500.0), place => hill.ground_at(place)), calm)
+}
+
+test "a hill short of the run doesn't make a drone call it off" {
+  var base = launched_past_spur()
+  base.advance(400)
+  expect times_of(base, :drop_called_off) == []
+  expect_delivered(base, 0)
+}
+
+test "a drone still has a third pass after the wind has spoiled two" {
+  var base = launched_past_spur()
+  base.advance(180)
+  base.set_weather(blowing(130.0, 5.0))
+  base.advance(90)
+  base.set_weather(calm)
+  base.advance(400)
+  expect times_of(base, :drop_called_off).size <= 2
+  expect_delivered(base, 0)
 }
 
 test "a drone gives up after three passes at a clinic in a ring of hills" {
