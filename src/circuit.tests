@@ -1,12 +1,13 @@
-import ./samples { at, blowing, calm, glider, hills, home, plain, sky_over }
-import ./vector { Bearing, toward }
+import ./samples { at, blowing, calm, glider, hills, home, map_of, plain, sky_over }
+import ./vector { Bearing, Line, toward }
 import ./weather { Weather, Wind, WindReading }
 
-// An aircraft that's launched eastward, and comes straight round to be caught.
+// An aircraft that's launched, eastward unless it's told otherwise, and comes straight round to be
+// caught.
 type Lap { sky: Sky, airfield: Airfield, pilot: Pilot, circuit: Circuit }
 
-fn Lap.new(take sky: Sky) -> Lap {
-  station = Station { ..home(), bearings: [90.0] }
+fn Lap.new(take sky: Sky, bearing: Bearing = 90.0) -> Lap {
+  station = Station { ..home(), bearings: [bearing] }
   airfield = Airfield(sky.airspace, [glider], station) catch _ { panic("the way is clear") }
   approach = airfield.approach_in_use(sky)
   Lap { pilot: launch(sky, glider, approach), circuit: :climbing_out(approach), airfield, sky }
@@ -91,6 +92,24 @@ test "wherever it is on the joining circle, it sets out for the gate outside the
 
     lap.pilot.fly_circle(lap.sky, joining)
     lap.sky.now += 1
+  }
+}
+
+test "in still air the first attempt is caught, wherever a peak stands beside the gate" (
+  bearing: Bearing,
+) {
+  across = Line { through: home().at - toward(bearing) * 1600.0, bearing: bearing + 90.0 }
+  for aside in [-1000.0, -900.0, -800.0, 800.0, 900.0, 1000.0] {
+    peak = plain().nearest_point(across.at(aside))
+    terrain = map_of(place => if place == peak { 1700.0 } else { 1500.0 })
+    var lap = Lap(sky_over(terrain, calm), bearing)
+
+    // It's as far short of the gate as an aircraft may be when it leaves the circle there.
+    approach = lap.airfield.approach_in_use(lap.sky)
+    position = approach.gate - toward(bearing) * 355.0
+    pose = Pose { position, altitude: approach.gate_altitude, heading: bearing }
+    (lap.pilot, lap.circuit) = (Pilot(lap.sky, glider, pose), :bound_for_gate(approach))
+    expect lap.attempt() == :caught
   }
 }
 

@@ -103,3 +103,25 @@ test "the first pass drops, whichever way the wind turns near the clinic" (
 ) {
   expect_drop_through_shear(at_clinic, upwind)
 }
+
+// Tens of metres.
+type Offset = Int where -90 <= it <= 90
+
+test "in still air the first pass drops, from any side of a peak that's near the start of the run" (
+  bearing: Bearing,
+  offset: (Offset, Offset),
+) {
+  peak = at(7000.0, 7000.0)
+  sky = sky_over(map_of(place => if place == peak { 1800.0 } else { 1500.0 }), calm)
+  start = peak + at(F64(offset.0), F64(offset.1)) * 10.0
+  clinic = Clinic { at: start + toward(bearing) * 1000.0, zone_radius: 25.0 }
+  first = Trip(sky, clinic.at)
+  for turn in -180..180 by 15 {
+    heading = bearing + F64(turn)
+    position = start - toward(heading) * 2000.0
+    pose = Pose { position, altitude: sky.airspace.safe_altitude(position), heading }
+    delivery = Delivery(start, clinic, paper_chute)
+    var trip = Trip { ..first, pilot: Pilot(sky, glider, pose), delivery }
+    expect trip.next_pass() is :release(_)
+  }
+}
