@@ -30,6 +30,7 @@
 14. A stranded parcel flies again only after it's reported as fetched.
 15. At a station that's accepted, a drone that misses the wire reports it, and clears the ground just
     behind it. README.md gives the limit on the ground, and on the tailwind.
+16. In still air, no drone is blown off its run or its final approach.
 
 ## Other rules
 - Time moves in whole seconds. A release and a landing are placed within their second.
@@ -53,7 +54,7 @@
   earlier, if that's cheaper. So its estimate can fall just after a turnback.
 - A margin of exactly the reserve is enough to go on. A turnback is final, even if the weather
   improves. A launch with too little energy is allowed, and turns back at once.
-- A drone aims only at the middle of the zone. It calls off a pass, and keeps its parcel, if it
+- A drone aims only at the middle of the zone. It calls off a pass, and keeps its parcel, only if it
   expects to miss the zone or is blown off its run. Gusts can still carry a released parcel outside.
 - A flight gets three passes. The second in which it calls off its third, for whatever reason,
   reports `drop_called_off` and then `gave_up`. It's then returning, and never reports a turnback,

@@ -170,7 +170,7 @@ fn glide(sky: Sky, edit pilot: Pilot, station: Station, approach: Approach) -> A
   pilot.follow(sky, line, approach.altitude_at(before + pilot.velocity()))
 
   after = pilot.pose.position
-  if not approach.covers(after) and not pilot.is_safe_on(sky, line) {
+  if not approach.covers(after) and not pilot.is_safe_from(sky, approach.gate, line) {
     return :missed(:blown_off_course)
   }
 

@@ -54,7 +54,7 @@ pub fn Delivery.fly(edit self, sky: Sky, edit pilot: Pilot) -> Pass? {
 
   before = pilot.pose.position
   pilot.follow(sky, run.line, run.altitude)
-  if not pilot.is_safe_on(sky, run.line) {
+  if not pilot.is_safe_from(sky, run.start(sky), run.line) {
     @run = none
     return :called_off
   }

@@ -122,6 +122,13 @@ pub fn Pilot.is_safe_on(self, sky: Sky, line: Line) -> Bool {
     and @can_circle(sky, sky.airspace.nearest_waypoint(line, @pose.position))
 }
 
+// Returns the same of a path that starts at a circle's centre. An aircraft may leave the circle
+// short of there, where the line was never surveyed. It's the centre's safe altitude that counts.
+pub fn Pilot.is_safe_from(self, sky: Sky, start: Vector, line: Line) -> Bool {
+  is_near = @pose.position.distance_to(start) <= sky.airspace.turning_room
+  (is_near and @can_circle(sky, start)) or @is_safe_on(sky, line)
+}
+
 // Returns where a route to a new goal would begin. That's the haven, unless the wind has carried
 // the aircraft away from it.
 pub fn Pilot.route_start(self, sky: Sky) -> Vector {
