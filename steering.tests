@@ -1,13 +1,16 @@
 // Where the autopilot steers: past the wire, along a run, and round the stack.
 
-import ./example { Hill, courier, example, large_map, send }
+import ./example { Hill, courier, example, large_map, send, small_map }
 import ./outdrop { Base, Setup }
-import ./src/aircraft { Performance }
+import ./src/aircraft { Performance, Pose }
+import ./src/airfield { Airfield }
+import ./src/airspace { Airspace }
 import ./src/flight { Event }
+import ./src/pilot { Circle, Sky }
 import ./src/samples { at, blowing, calm }
 import ./src/station { Station, WireHeight }
 import ./src/terrain { Elevation, Terrain }
-import ./src/weather { Weather }
+import ./src/weather { Weather, Wind }
 
 fn launched(setup: Setup, weather: Weather) -> Base {
   var base = Base(setup, weather) catch _ { panic("the approaches are clear") }
@@ -169,4 +172,38 @@ test "a drone gives up after three passes at a clinic in a ring of hills" {
   base.advance(2000)
   expect events(base)[1..5] == [:drop_called_off, :drop_called_off, :drop_called_off, :gave_up]
   expect base.flights()[0].phase == :recovered and base.flights()[0].cargo is :aboard
+}
+
+// Returns a setup's holding circles, from level 0 up to this many.
+fn holding_circles(setup: Setup, levels: Size) -> List<Circle> {
+  airspace = Airspace(setup.terrain, setup.clearance, setup.fleet)
+  airfield = Airfield(airspace, setup.fleet, setup.station) catch _ { panic("it was accepted") }
+  sky = Sky { airspace, wind: Wind(calm), now: 0 }
+  List.filled_by(levels, level => airfield.holding_circle(sky, level))
+}
+
+fn gap_to(circle: Circle, pose: Pose) -> F64 {
+  (pose.position.distance_to(circle.centre) - circle.radius).hypot(pose.altitude - circle.altitude)
+}
+
+test "a drone that turns back across the station as it climbs keeps out of the stack" {
+  setup = small_map(Hill { summit: at(0.0, 4200.0), height: 150.0, slope: 0.4 }, at(0.0, 4000.0))
+  circles = holding_circles(setup, 5)
+  var base = Base(setup, calm)
+  for _ in 0..5 { base.recall(send(edit base)) }
+  base.advance(170)
+  expect send(edit base) == 5
+
+  while base.flights()[5].phase is :outbound {
+    flights = base.flights()
+    for flight in flights {
+      if flight.phase is :holding(level) { expect gap_to(circles[level], flights[5].pose) >= 25.0 }
+    }
+
+    base.advance(1)
+  }
+
+  base.advance(1500)
+  expect_delivered(base, 5)
+  expect base.flights().all(flight => flight.phase is :recovered)
 }
