@@ -1,6 +1,6 @@
 // Where the autopilot steers: past the wire, along a run, and round the stack.
 
-import ./example { Hill, courier, example, large_map, send, small_map }
+import ./example { Hill, courier, example, grid, large_map, send, small_map }
 import ./outdrop { Base, Setup }
 import ./src/aircraft { Performance, Pose }
 import ./src/airfield { Airfield }
@@ -10,6 +10,7 @@ import ./src/pilot { Circle, Sky }
 import ./src/samples { at, blowing, calm }
 import ./src/station { Station, WireHeight }
 import ./src/terrain { Elevation, Terrain }
+import ./src/vector { Bearing, toward }
 import ./src/weather { Weather, Wind }
 
 fn launched(setup: Setup, weather: Weather) -> Base {
@@ -206,4 +207,68 @@ test "a drone that turns back across the station as it climbs keeps out of the s
   base.advance(1500)
   expect_delivered(base, 5)
   expect base.flights().all(flight => flight.phase is :recovered)
+}
+
+// Expects a delivery to keep 25 m from every circle that another aircraft could be holding on.
+fn expect_to_leave_clear_of_stack(setup: Setup, take base: Base) {
+  circles = holding_circles(setup, 30)
+  _ = send(edit base, 100_000_000)
+  loop {
+    flight = base.flights()[0]
+    if flight.phase is not :outbound { break }
+    if flight.pose.position.distance_to(setup.station.at) < 400.0 {
+      for circle in circles { expect gap_to(circle, flight.pose) >= 25.0 }
+    }
+
+    base.advance(1)
+    expect base.now() < 5000
+  }
+
+  expect events(base).last() is some(:released | :gave_up)
+}
+
+// Hundreds of metres. No hill this low has a run so far upwind that it ends over the station.
+type Height = Int where 1 <= it <= 6
+type Reach = Int where -4 <= it <= 4
+
+// Degrees from the bearing in use, and percent of the airspeed.
+type Veer = Int where -80 <= it <= 80
+type WindShare = Int where 0 <= it <= 60
+
+test "a departing drone keeps out of every holding circle, whichever way it's launched" (
+  toward_clinic: Bearing,
+  hill: (Height, Reach, Reach),
+  wind: (Veer, WindShare),
+  rates: (Climb, Climb),
+) {
+  set_time_limit(120s)
+  clinic = at(3000.0, 3000.0) + toward(toward_clinic) * 2500.0
+  summit = clinic + at(F64(hill.1), F64(hill.2)) * 100.0
+  map = small_map(Hill { summit, height: F64(hill.0) * 100.0, slope: 2.0 }, clinic)
+  model = Performance { ..courier, climb_rate: F64(rates.0), descent_rate: F64(rates.1) / 2.0 }
+  for turn in [0, 90, 150, 160, 170, 180, 190, 200, 210, 270] {
+    bearing = (toward_clinic + F64(turn)).floor_mod(360.0)
+    setup = Setup { ..map, station: Station { ..map.station, bearings: [bearing] }, fleet: [model] }
+    from = (bearing + F64(wind.0)).floor_mod(360.0)
+    base = Base(setup, blowing(from, model.airspeed * F64(wind.1) / 100.0)) catch _ { continue }
+    expect_to_leave_clear_of_stack(setup, base)
+  }
+}
+
+test "a run that the wind would put over the station is flown from another side" {
+  setup = small_map(Hill { summit: at(0.0, 3400.0), height: 600.0, slope: 2.0 }, at(0.0, 3000.0))
+  expect_to_leave_clear_of_stack(setup, Base(setup, blowing(90.0, 16.0)))
+}
+
+test "a fast climb-out doesn't rise into the stack for an escarpment ahead" {
+  edge = 4000.0 + F64(each(0..8)) * 20.0
+  terrain = grid(301, 20.0, place => if place.east >= edge { 1595.0 } else { 1500.0 })
+  map = example(terrain, at(3000.0, 3000.0), at(6000.0, 3000.0), 90.0)
+  setup = Setup {
+    ..map,
+    station: Station { ..map.station, bearings: [90.0] },
+    fleet: [Performance { ..courier, climb_rate: 20.0 }],
+  }
+
+  expect_to_leave_clear_of_stack(setup, Base(setup, blowing(90.0, 16.0)))
 }
