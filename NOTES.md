@@ -1,5 +1,10 @@
 # Notes
 
+## Open question
+- A high run in a strong wind can have its release point over the station, although the clinic is
+  kilometres downwind. No bearing then keeps it out of the stack. The drone flies the run, as it
+  would for a clinic right beside the station. Should it keep its parcel instead, while others hold?
+
 ## Rules that must always hold
 1. A drone turns back as soon as its estimated energy for getting home would eat into the reserve.
    It abandons its delivery only then, on calling off its third pass, or when the operator recalls it
@@ -31,6 +36,9 @@
 15. At a station that's accepted, a drone that misses the wire reports it, and clears the ground just
     behind it. README.md gives the limit on the ground, and on the tailwind.
 16. In still air, no drone is blown off its run or its final approach.
+17. With no gusts, and no wind over 60% of the slowest type's airspeed, a flying aircraft stays at
+    least 25 m from every circle that another is holding on. The exception is a run right beside the
+    station, as README.md defines that.
 
 ## Other rules
 - Time moves in whole seconds. A release and a landing are placed within their second.
@@ -56,6 +64,8 @@
   improves. A launch with too little energy is allowed, and turns back at once.
 - A drone aims only at the middle of the zone. It calls off a pass, and keeps its parcel, only if it
   expects to miss the zone or is blown off its run. Gusts can still carry a released parcel outside.
+- A run is flown in the direction from the station to the clinic. If that would take it through the
+  stack, and the clinic isn't right beside the station, it's flown across or against that direction.
 - A flight gets three passes. The second in which it calls off its third, for whatever reason,
   reports `drop_called_off` and then `gave_up`. It's then returning, and never reports a turnback,
   even if its margin goes in that same second. A change of weather neither resets the count nor
@@ -83,6 +93,7 @@
 - An aircraft only goes round the stack once it's above all the hills near the station. Below that,
   one that's waiting climbs where it arrived. One that's leaving passes beneath the stack, and so
   does the slot's holder, which flies in to the station and out along its approach.
+- A departing drone goes round the stack or beneath it, whether or not any aircraft is holding.
 - An aircraft that misses has already begun to climb by the end of that second.
 - A launch doesn't need the recovery slot. A climb-out never descends, even off a hilltop, and
   doesn't level off beneath its slope while there's higher ground to come on it.
@@ -101,5 +112,4 @@
 - It's grounded for good at the first place where its path meets the ground, and is shown there, at
   the ground's height. It isn't lost, and the wire never catches it. Distances from the station are
   measured on the map, and leave out height.
-- Aircraft never collide. They keep out of each other's holding circles, but aren't kept apart
-  elsewhere, on a run to a clinic right beside the station, or under a parachute.
+- Aircraft never collide. Nothing but rule 17 keeps them apart, and that leaves out parachutes.

@@ -132,6 +132,12 @@ parcel can be fetched from there. A refusal changes nothing, and is the first of
 
 ## Limits
 
+- Aircraft keep 25 m from each other's holding circles only where there are no gusts, and the wind is
+  nowhere over 60% of the slowest type's airspeed.
+- They don't on a run to a clinic right beside the station, which is within 20 turning radii of it,
+  or 1.6 km for the example's aircraft. Nor do they if the wind would carry a parcel so far that it
+  has to be released within 7.5 radii, or 600 m. The radius is the fleet's widest, at no more than
+  20° a second, and counts as at least 40 m.
 - A parachute may drift through the stack. Nothing keeps it clear of the aircraft that hold there.
 - A clinic that a hill shields from the wind may get no drop. A drone aims only at the middle of the
   zone, and brings its parcel home after three passes.
@@ -233,8 +239,6 @@ caught, when a drop is called off, and keeping traffic out of occupied holding c
 energy that a climb takes, which setups are refused, and the reports of a launch. Generated
 exercises, with and without the operator's commands, check every second's motion, and replay its
 reports against the statuses.
-
-REVIEWS.md has a case that these tests miss. A departing drone can cross an occupied holding circle.
 
 That a drone reports a miss and clears the ground behind the wire is tested before the steepest banks
 that a setup allows, in tailwinds of up to 60% of its airspeed.

@@ -3,6 +3,7 @@
 import ./aircraft { Performance }
 import ./airspace { Airspace }
 import ./pilot { Circle, Pilot, Sky }
+import ./route
 import ./station { Approach, Station }
 import ./vector { Line, Vector, toward, turn_between }
 
@@ -11,7 +12,7 @@ pub type Airfield {
   // The altitude of the lowest holding circle, which is level 0.
   pub readonly stack_floor: F64,
   // This clears the hills all round the stack, and on the way to every gate.
-  safe_altitude: F64,
+  pub readonly safe_altitude: F64,
   approaches: List<Approach>,
 } where not approaches.is_empty()
 
@@ -25,11 +26,23 @@ const level_spacing = 30.0
 // circles and a little inside the joining circle.
 const keep_out = 0.75
 
+// This many turning rooms from the station, an aircraft can circle or turn about, and still keep
+// out of the stack.
+const room_to_turn = 1.5
+
+// An aircraft that's this many metres under the lowest holding circle passes beneath the stack. The
+// safe altitude is a whole level under it, so this leaves a little over for rounding.
+const headroom = level_spacing - 2.0
+
 pub fn Airfield.new(airspace: Airspace, fleet: [Performance], station: Station) -> Airfield {
   var approaches = List<Approach>(), safe_altitude = highest_under_stack(airspace, station.at)
   var highest = safe_altitude
   for index, bearing in station.bearings {
     approach = Approach.of(airspace, fleet, station, bearing) else fail Blocked { index }
+
+    // A climb-out looks a turning room ahead, and mustn't climb into the stack for what it sees.
+    in_sight = approach.line.at((keep_out + 1.0) * airspace.turning_room)
+    highest = max(highest, airspace.safe_altitude_between(station.at, in_sight))
 
     // An aircraft that's given the slot then never has to climb on its way to the gate.
     safe_altitude = max(safe_altitude, airspace.safe_altitude_between(station.at, approach.gate))
@@ -72,10 +85,40 @@ pub fn Airfield.go_round(self, sky: Sky, edit pilot: Pilot, altitude: F64, is_cl
   pilot.fly_wide_circle(sky, ring, @safe_altitude)
 }
 
-// Flies level round the outside of the stack, to the side that a goal is on. It takes the shorter
-// way unless it's already going round, since turning about would swing it into the stack.
-pub fn Airfield.skirt_stack(self, sky: Sky, edit pilot: Pilot, goal: Vector) {
-  altitude = max(pilot.pose.altitude, @stack_floor)
+// Flies to a circle and round it, as a pilot does alone, but goes round the stack for as long as
+// that would take it into the holding circles. The circle has to be well clear or beneath them.
+pub fn Airfield.fly_past_stack(self, sky: Sky, edit pilot: Pilot, goal: Circle) {
+  claim pilot.has_flown_from(old pilot, sky)
+
+  if @detour_altitude(sky, pilot, goal) is some(altitude) {
+    @skirt_stack(sky, edit pilot, goal.centre, altitude)
+  } else {
+    pilot.fly_circle(sky, goal)
+  }
+}
+
+// Returns the altitude at which to go round the stack, or none if the straight way keeps out of it.
+fn Airfield.detour_altitude(self, sky: Sky, pilot: Pilot, goal: Circle) -> F64? {
+  (start, end, present) = (pilot.route_start(sky), goal.centre, pilot.pose.altitude)
+  if @is_well_clear(sky, start, end) { return none }
+
+  ahead = route.survey(sky.airspace, sky.wind, pilot.model, start, end)
+  highest = max(ahead.highest, goal.altitude)
+  if @is_beneath_stack(max(highest, present)) { return none }
+
+  // It can't circle there until it has come down.
+  if not @has_room_to_turn(sky, end) { return max(highest, @safe_altitude) }
+
+  // It climbs on the joining circle for a hill that's close, and doesn't turn about beside it.
+  must_turn =
+    not sky.airspace.is_high_enough(present, ahead.lowest_start) or @has_passed(sky, pilot, end)
+  is_hemmed_in = must_turn and not @has_room_to_turn(sky, start)
+  if is_hemmed_in or @is_stack_between(sky, start, end) { max(highest, present) } else { none }
+}
+
+// Flies round the outside of the stack, to the side that a goal is on. It takes the shorter way
+// unless it's already going round, since turning about would swing it into the stack.
+pub fn Airfield.skirt_stack(self, sky: Sky, edit pilot: Pilot, goal: Vector, altitude: F64) {
   is_clockwise = @is_going_clockwise(pilot) else (@angle_round(pilot.pose.position, goal) > 0.0)
   @go_round(sky, edit pilot, altitude, is_clockwise)
 }
@@ -105,6 +148,19 @@ pub fn Airfield.is_on_side_of(self, sky: Sky, place: Vector, goal: Vector) -> Bo
 pub fn Airfield.is_stack_between(self, sky: Sky, place: Vector, goal: Vector) -> Bool {
   @is_outside_stack(sky, goal)
     and not @is_outside_stack(sky, @station.at.nearest_between(place, goal))
+}
+
+pub fn Airfield.is_beneath_stack(self, altitude: F64) -> Bool {
+  altitude <= @stack_floor - headroom
+}
+
+// Returns whether an aircraft could circle anywhere on a straight line, and keep out of the stack.
+pub fn Airfield.is_well_clear(self, sky: Sky, from: Vector, to: Vector) -> Bool {
+  @has_room_to_turn(sky, @station.at.nearest_between(from, to))
+}
+
+fn Airfield.has_room_to_turn(self, sky: Sky, place: Vector) -> Bool {
+  place.distance_to(@station.at) >= room_to_turn * sky.airspace.turning_room
 }
 
 // Returns which way an aircraft is going round the station, or none if it's mostly going in or out.

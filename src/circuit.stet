@@ -135,7 +135,8 @@ fn round_stack(sky: Sky, airfield: Airfield, edit pilot: Pilot, approach: Approa
   claim pilot.has_flown_from(old pilot, sky)
 
   if not airfield.is_on_side_of(sky, pilot.pose.position, approach.gate) {
-    airfield.skirt_stack(sky, edit pilot, approach.gate)
+    altitude = max(pilot.pose.altitude, airfield.stack_floor)
+    airfield.skirt_stack(sky, edit pilot, approach.gate, altitude)
     return :passing_stack(approach)
   }
 

@@ -1,19 +1,20 @@
 import ./aircraft { Pose }
-import ./samples { at, blowing, calm, glider, hills, map_of, paper_chute, plain, sky_over }
+import ./samples { at, blowing, calm, glider, hills, home, map_of, paper_chute, plain, sky_over }
 import ./vector { Bearing, toward }
 import ./weather { Weather, Wind, WindReading }
 
-type Trip { sky: Sky, pilot: Pilot, delivery: Delivery }
+type Trip { sky: Sky, airfield: Airfield, pilot: Pilot, delivery: Delivery }
 
 fn Trip.new(take sky: Sky, clinic: Vector, zone_radius: ZoneRadius = 20.0) -> Trip {
   base = at(2000.0, 2000.0)
   pose = Pose { position: base, altitude: sky.airspace.safe_altitude(base), heading: 90.0 }
   delivery = Delivery(base, Clinic { at: clinic, zone_radius }, paper_chute)
-  Trip { pilot: Pilot(sky, glider, pose), delivery, sky }
+  airfield = Airfield(sky.airspace, [glider], home()) catch _ { panic("the approaches are clear") }
+  Trip { pilot: Pilot(sky, glider, pose), delivery, airfield, sky }
 }
 
 fn Trip.step(edit self) -> Pass? {
-  pass = @delivery.fly(@sky, edit @pilot)
+  pass = @delivery.fly(@sky, @airfield, edit @pilot)
   @sky.now += 1
   expect @pilot.pose.altitude >= @sky.airspace.ground.height(@pilot.pose.position) + 30.0
   expect @sky.now < 2000

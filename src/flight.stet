@@ -415,8 +415,12 @@ fn Flight.steer(edit self, sky: Sky, airfield: Airfield) -> Outcome? {
       @is_departing = @is_departing
         and airfield.is_above_hills(sky, @pilot)
         and airfield.is_stack_between(sky, @pilot.pose.position, clinic)
-      if not @is_departing { return :pass(try @delivery.fly(sky, edit @pilot)) }
-      airfield.skirt_stack(sky, edit @pilot, clinic)
+      if not @is_departing { return :pass(try @delivery.fly(sky, airfield, edit @pilot)) }
+
+      // It stays low, to pass beneath the stack if it has to, unless its run begins there anyway.
+      is_beside = @delivery.is_beside_station(sky, airfield)
+      least = if is_beside { airfield.stack_floor } else { airfield.safe_altitude }
+      airfield.skirt_stack(sky, edit @pilot, clinic, max(@pilot.pose.altitude, least))
     }
     :returning => {
       // The last second out may have put a peak across the way home.
