@@ -1,4 +1,8 @@
-import ./samples { at, blowing, calm, glider, hills, home, paper_chute, plain, ridge, sky_over }
+import ./aircraft { Pose }
+import ./samples {
+  at, blowing, calm, glider, hills, home, map_of, paper_chute, plain, ridge, sky_over,
+}
+import ./vector { Bearing, toward }
 import ./weather { Wind }
 
 // A flight with the sky to itself, which gets the slot as soon as it reaches the stack.
@@ -68,4 +72,78 @@ test "a gale blows it into the ridge" {
   solo.sky.wind = Wind(blowing(270.0, 70.0))
   solo.finish()
   expect solo.events.last() == :lost(:hit_ground)
+}
+
+// The level that a flight is given when all those below it are taken.
+const top_level = 6
+
+fn Solo.fly_clear_of_lower_levels(edit self) {
+  expect @flight.fly(@sky, @airfield) is none
+  Pose { position, altitude, .. } = @flight.pilot.pose
+  for level in 0..top_level {
+    circle = @airfield.holding_circle(@sky, level)
+    aside = position.distance_to(circle.centre) - circle.radius
+    expect aside.hypot(altitude - circle.altitude) >= 25.0
+  }
+}
+
+// Recalls it into a full stack, and tries giving it the slot in each of its first seconds there.
+fn Solo.expect_to_join_clear_of_others(edit self) {
+  @flight.recall()
+  loop {
+    @fly_clear_of_lower_levels()
+    if @flight.needs_level(@sky, @airfield) { break }
+  }
+
+  @flight.join_stack(top_level)
+  for waited in 1..=80 {
+    @fly_clear_of_lower_levels()
+    if waited > 6 and waited % 20 != 0 { continue }
+
+    var given_slot = copy self
+    given_slot.flight.take_slot()
+    for _ in 0..12 { given_slot.fly_clear_of_lower_levels() }
+  }
+}
+
+// Degrees from straight downwind, and percent of the airspeed.
+type Veer = Int where -60 <= it <= 60
+type WindShare = Int where 0 <= it <= 60
+
+// A drone leaves for a clinic that's behind the catapult, and maybe up a hill.
+data Departure { wind_from: Bearing, percent: WindShare, veer: Veer, is_uphill: Bool }
+
+fn Departure.expect_any_recall_clear_of_others(self) {
+  clinic = home().at + toward(@wind_from + 180.0 + F64(@veer)) * 2800.0
+  terrain = map_of(place => {
+    if @is_uphill and place.distance_to(clinic) < 400.0 { 1650.0 } else { 1500.0 }
+  })
+
+  sky = sky_over(terrain, blowing(@wind_from, glider.airspeed * F64(@percent) / 100.0))
+  var solo = Solo(sky, clinic, 3_000_000)
+  while solo.flight.pilot.pose.position.distance_to(clinic) > 1800.0 {
+    is_near = solo.flight.pilot.pose.position.distance_to(home().at) < 700.0
+    if is_near and solo.flight.circuit is :clear {
+      var recalled = copy solo
+      recalled.expect_to_join_clear_of_others()
+    }
+
+    solo.fly_clear_of_lower_levels()
+  }
+}
+
+test "a drone that's recalled as it passes the stack in still air keeps out of the circles" {
+  Departure {
+    wind_from: 181.0,
+    percent: 0,
+    veer: -42,
+    is_uphill: false,
+  }.expect_any_recall_clear_of_others()
+}
+
+test "wherever it's recalled, and whenever it gets the slot, it keeps out of the others' circles" (
+  departure: Departure,
+) {
+  set_time_limit(120s)
+  departure.expect_any_recall_clear_of_others()
 }
