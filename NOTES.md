@@ -80,6 +80,8 @@
 - A parcel's weight makes no difference to the energy used.
 - The stack is over the station, with levels 30 m apart. An arrival gets the lowest free level, and
   keeps it until it's recovered or lost, or its parachute is opened.
+- An aircraft only changes level outside the stack. It goes round clockwise, unless it's already
+  going the other way.
 - The slot is never taken away. An aircraft keeps it until it's caught, misses or is lost, or its own
   parachute is opened. In that case the slot is offered at once, and reported after the opening.
 - The slot goes by least endurance among those in the stack, even to one that can't last an approach

@@ -240,6 +240,9 @@ energy that a climb takes, which setups are refused, and the reports of a launch
 exercises, with and without the operator's commands, check every second's motion, and replay its
 reports against the statuses.
 
+Keeping 25 m from the holding circles is tested for departures in every direction, and for drones
+that are recalled as they pass the stack and then given the slot.
+
 That a drone reports a miss and clears the ground behind the wire is tested before the steepest banks
 that a setup allows, in tailwinds of up to 60% of its airspeed.
 

@@ -30,6 +30,9 @@ const keep_out = 0.75
 // out of the stack.
 const room_to_turn = 1.5
 
+// An arrival has to have chosen its way round by this many turning rooms from the station.
+const last_choice = 1.3
+
 // An aircraft that's this many metres under the lowest holding circle passes beneath the stack. The
 // safe altitude is a whole level under it, so this leaves a little over for rounding.
 const headroom = level_spacing - 2.0
@@ -77,12 +80,43 @@ pub fn Airfield.is_above_hills(self, sky: Sky, pilot: Pilot) -> Bool {
   sky.airspace.is_high_enough(pilot.pose.altitude, @safe_altitude)
 }
 
-// Flies to the joining circle and round it, and makes for this altitude.
-pub fn Airfield.go_round(self, sky: Sky, edit pilot: Pilot, altitude: F64, is_clockwise: Bool) {
+// Flies to the joining circle and round it, and makes for this altitude. While it's inside the
+// stack or heading in, it doesn't change level, or climb up to the lowest.
+pub fn Airfield.go_round(self, sky: Sky, edit pilot: Pilot, wanted: F64, is_clockwise: Bool) {
   claim pilot.has_flown_from(old pilot, sky)
+
+  position = pilot.pose.position
+  ahead = position + toward(pilot.velocity().bearing()) * sky.circle_radius()
+  altitude = if @is_outside_stack(sky, @station.at.nearest_between(position, ahead)) {
+    wanted
+  } else {
+    max(pilot.pose.altitude, min(wanted, @stack_floor - level_spacing))
+  }
 
   ring = Circle { ..@joining_circle(sky, 0), altitude, is_clockwise }
   pilot.fly_wide_circle(sky, ring, @safe_altitude)
+}
+
+// Does the same for an aircraft that's waiting. It goes clockwise, unless it has already begun to
+// go the other way, since turning about would swing it into the stack.
+pub fn Airfield.join(self, sky: Sky, edit pilot: Pilot, altitude: F64) {
+  claim pilot.has_flown_from(old pilot, sky)
+
+  is_clockwise = if @is_turning_in(sky, pilot) {
+    @speed_round(pilot) > 0.0
+  } else {
+    @is_going_clockwise(pilot) else true
+  }
+
+  @go_round(sky, edit pilot, altitude, is_clockwise)
+}
+
+// Returns whether an aircraft is still heading in, and too near to change which way it's turning.
+pub fn Airfield.is_turning_in(self, sky: Sky, pilot: Pilot) -> Bool {
+  outward = pilot.pose.position - @station.at
+  @is_going_clockwise(pilot) is none
+    and pilot.velocity().along(outward) < 0.0
+    and outward.length() < last_choice * sky.airspace.turning_room
 }
 
 // Flies to a circle and round it, as a pilot does alone, but goes round the stack for as long as
@@ -165,9 +199,13 @@ fn Airfield.has_room_to_turn(self, sky: Sky, place: Vector) -> Bool {
 
 // Returns which way an aircraft is going round the station, or none if it's mostly going in or out.
 fn Airfield.is_going_clockwise(self, pilot: Pilot) -> Bool? {
-  velocity = pilot.velocity()
-  speed = velocity.right_of(toward(@station.at.bearing_to(pilot.pose.position)))
-  if speed.abs() > velocity.length() / 2.0 { speed > 0.0 } else { none }
+  speed = @speed_round(pilot)
+  if speed.abs() > pilot.velocity().length() / 2.0 { speed > 0.0 } else { none }
+}
+
+// Returns how fast an aircraft is going round the station. Clockwise is positive.
+fn Airfield.speed_round(self, pilot: Pilot) -> F64 {
+  pilot.velocity().right_of(toward(@station.at.bearing_to(pilot.pose.position)))
 }
 
 fn Airfield.is_outside_stack(self, sky: Sky, place: Vector) -> Bool {

@@ -1,4 +1,4 @@
-// Flying close to the ground at the station: the climb-out, and the approach to the wire.
+// Flying at the station: the climb-out, the wait in the stack, and the approach to the wire.
 
 import ./aircraft { Performance, Pose }
 import ./airfield { Airfield }
@@ -10,6 +10,8 @@ import ./vector { Vector }
 pub type Circuit =
   | climbing_out(Approach)
   | clear
+  // It's heading in toward the stack, and has to turn aside before it can use the slot.
+  | turning_in
   // It has the slot, and is getting round the stack or beneath it.
   | passing_stack(Approach)
   | bound_for_gate(Approach)
@@ -69,12 +71,30 @@ pub fn climb_out_altitude(sky: Sky, approach: Approach, place: Vector) -> F64 {
   max(sky.airspace.safe_altitude_between(place, ahead), approach.least_altitude_out(place))
 }
 
+// Waits in the stack for one second, and returns how the circuit then stands.
+pub fn hold(sky: Sky, airfield: Airfield, edit pilot: Pilot, level: Size) -> Circuit {
+  claim pilot.has_flown_from(old pilot, sky)
+
+  own = airfield.holding_circle(sky, level)
+  if pilot.is_level_at(own.altitude) {
+    pilot.fly_circle(sky, own)
+  } else {
+    airfield.join(sky, edit pilot, own.altitude)
+  }
+
+  if airfield.is_turning_in(sky, pilot) { :turning_in } else { :clear }
+}
+
 // Flies for one second toward being caught, and returns the outcome if the attempt ends.
 pub fn Circuit.fly_to_wire(edit self, sky: Sky, airfield: Airfield, edit pilot: Pilot) -> Attempt? {
   claim pilot.has_flown_from(old pilot, sky)
 
   match self {
     :climbing_out(approach) => self = climb_out(sky, edit pilot, approach)
+    :turning_in => {
+      airfield.join(sky, edit pilot, pilot.pose.altitude)
+      if not airfield.is_turning_in(sky, pilot) { self = :clear }
+    }
     :clear => self = @set_out(sky, airfield, edit pilot, airfield.approach_in_use(sky))
     :passing_stack(chosen) | :bound_for_gate(chosen) => {
       // If it followed every shift of a light wind, it might never reach any gate.

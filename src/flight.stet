@@ -430,7 +430,7 @@ fn Flight.steer(edit self, sky: Sky, airfield: Airfield) -> Outcome? {
 
       airfield.go_round(sky, edit @pilot, airfield.stack_floor, is_clockwise: true)
     }
-    :holding(level) => hold(sky, airfield, edit @pilot, level)
+    :holding(level) => @circuit = circuit.hold(sky, airfield, edit @pilot, level)
     :approaching(_) => return :attempt(try @circuit.fly_to_wire(sky, airfield, edit @pilot))
     :recovered | :lost(_) | :parachuting | :grounded => {}
   }
@@ -482,13 +482,4 @@ fn Flight.lose(edit self, why: Loss) -> Event {
 
   @phase = :lost(why)
   :lost(why)
-}
-
-fn hold(sky: Sky, airfield: Airfield, edit pilot: Pilot, level: Size) {
-  own = airfield.holding_circle(sky, level)
-  if pilot.is_level_at(own.altitude) {
-    pilot.fly_circle(sky, own)
-  } else {
-    airfield.go_round(sky, edit pilot, own.altitude, is_clockwise: true)
-  }
 }
