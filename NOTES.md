@@ -37,8 +37,8 @@
     behind it. README.md gives the limit on the ground, and on the tailwind.
 16. In still air, no drone is blown off its run or its final approach.
 17. With no gusts, and no wind over 60% of the slowest type's airspeed, a flying aircraft stays at
-    least 25 m from every circle that another is holding on. The exception is a run right beside the
-    station, as README.md defines that.
+    least 25 m from every circle that another is holding on. The exception is a delivery whose
+    clinic or release point is right beside the station, as README.md defines that.
 
 ## Other rules
 - Time moves in whole seconds. A release and a landing are placed within their second.

@@ -134,7 +134,7 @@ parcel can be fetched from there. A refusal changes nothing, and is the first of
 
 - Aircraft keep 25 m from each other's holding circles only where there are no gusts, and the wind is
   nowhere over 60% of the slowest type's airspeed.
-- They don't on a run to a clinic right beside the station, which is within 20 turning radii of it,
+- They don't when delivering to a clinic right beside the station, which is within 20 turning radii,
   or 1.6 km for the example's aircraft. Nor do they if the wind would carry a parcel so far that it
   has to be released within 7.5 radii, or 600 m. The radius is the fleet's widest, at no more than
   20° a second, and counts as at least 40 m.

@@ -47,7 +47,7 @@ pub fn Airfield.new(airspace: Airspace, fleet: [Performance], station: Station) 
     in_sight = approach.line.at((keep_out + 1.0) * airspace.turning_room)
     highest = max(highest, airspace.safe_altitude_between(station.at, in_sight))
 
-    // An aircraft that's given the slot then never has to climb on its way to the gate.
+    // An aircraft that leaves the stack then never has to climb on its way to the gate.
     safe_altitude = max(safe_altitude, airspace.safe_altitude_between(station.at, approach.gate))
     highest = max(highest, max(safe_altitude, approach.gate_altitude))
     approaches.push(approach)
@@ -70,8 +70,8 @@ pub fn Airfield.holding_circle(self, sky: Sky, level: Size) -> Circle {
 
 // Returns the ring outside the stack, on which an aircraft climbs or descends to its level without
 // passing through the others.
-pub fn Airfield.joining_circle(self, sky: Sky, level: Size) -> Circle {
-  Circle { ..@holding_circle(sky, level), radius: sky.airspace.turning_room }
+pub fn Airfield.joining_circle(self, sky: Sky) -> Circle {
+  Circle { ..@holding_circle(sky, 0), radius: sky.airspace.turning_room }
 }
 
 // Returns whether an aircraft is high enough to turn as it likes near the stack. One that isn't is
@@ -93,7 +93,7 @@ pub fn Airfield.go_round(self, sky: Sky, edit pilot: Pilot, wanted: F64, is_cloc
     max(pilot.pose.altitude, min(wanted, @stack_floor - level_spacing))
   }
 
-  ring = Circle { ..@joining_circle(sky, 0), altitude, is_clockwise }
+  ring = Circle { ..@joining_circle(sky), altitude, is_clockwise }
   pilot.fly_wide_circle(sky, ring, @safe_altitude)
 }
 
@@ -160,7 +160,7 @@ pub fn Airfield.skirt_stack(self, sky: Sky, edit pilot: Pilot, goal: Vector, alt
 // Returns whether an aircraft is going round the stack and away from a goal. Its shorter turn
 // toward that goal may then be through the holding circles.
 pub fn Airfield.has_passed(self, sky: Sky, pilot: Pilot, goal: Vector) -> Bool {
-  pilot.has_reached(sky, @joining_circle(sky, 0))
+  pilot.has_reached(sky, @joining_circle(sky))
     and @is_going_clockwise(pilot) == (@angle_round(pilot.pose.position, goal) < 0.0)
 }
 

@@ -78,7 +78,7 @@ test "wherever it is on the joining circle, it sets out for the gate outside the
   wind_from: Bearing,
 ) {
   var lap = Lap(sky_over(plain(), blowing(wind_from, 10.0, gusts: each(0.0, 9.0))))
-  joining = lap.airfield.joining_circle(lap.sky, 0)
+  joining = lap.airfield.joining_circle(lap.sky)
   position = home().at + toward(arrives_from) * 560.0
   heading = glider.heading_for(arrives_from + 180.0, lap.sky.wind.steady(position))
   lap.pilot = Pilot(lap.sky, glider, Pose { position, altitude: joining.altitude, heading })
@@ -90,7 +90,7 @@ test "wherever it is on the joining circle, it sets out for the gate outside the
       expect given_slot.pilot.pose.position.distance_to(home().at) > 240.0
     }
 
-    lap.pilot.fly_circle(lap.sky, joining)
+    lap.airfield.join(lap.sky, edit lap.pilot, joining.altitude)
     lap.sky.now += 1
   }
 }

@@ -377,7 +377,7 @@ pub fn Flight.expected_grounding(self, sky: Sky, airfield: Airfield) -> Groundin
 pub fn Flight.needs_level(self, sky: Sky, airfield: Airfield) -> Bool {
   claim if result { @phase is :returning }
 
-  @phase is :returning and @pilot.has_reached(sky, airfield.joining_circle(sky, 0))
+  @phase is :returning and @pilot.has_reached(sky, airfield.joining_circle(sky))
 }
 
 pub spec fn Flight.holding_at(self, level: Size) -> Flight {
