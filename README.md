@@ -14,7 +14,7 @@ It prints the log of eight deliveries in a building storm. Its operator recalls 
 opens the parachutes of two that are about to run flat:
 
     11:07  flight 2   420 Wh  parcel landed 25 m from the clinic
-    11:23  flight 1   379 Wh  TURNED BACK, needing 229 Wh to get home
+    11:26  flight 1   379 Wh  TURNED BACK, needing 229 Wh to get home
     ...
     18:00  flight 7   405 Wh  was RECALLED
     ...
@@ -22,7 +22,7 @@ opens the parachutes of two that are about to run flat:
     ...
     46:00  flight 5    25 Wh  PARACHUTE opened
     46:00  flight 4    60 Wh  was given the recovery slot
-    46:21  flight 5    25 Wh  came down 587 m from the station
+    46:20  flight 5    25 Wh  came down 584 m from the station
 
 ## Use it
 

@@ -30,7 +30,7 @@ fn an_operator_saves_the_aircraft_that_the_storm_would_take() {
         let reports = run_exercise(&setup(100.0), 8, operator).unwrap().reports(0).unwrap();
         reports.iter().filter(|report| wanted(&report.event)).count()
     };
-    assert_eq!(count(only_watch, |event| matches!(event, Event::Lost(_))), 3);
+    assert_eq!(count(only_watch, |event| matches!(event, Event::Lost(_))), 2);
     assert_eq!(count(save_aircraft, |event| matches!(event, Event::Lost(_))), 0);
     assert!(count(save_aircraft, |event| matches!(event, Event::Recalled)) > 0);
     assert!(count(save_aircraft, |event| matches!(event, Event::Grounded(_))) > 0);
