@@ -102,21 +102,17 @@ pub fn Airfield.go_round(self, sky: Sky, edit pilot: Pilot, wanted: F64, is_cloc
 pub fn Airfield.join(self, sky: Sky, edit pilot: Pilot, altitude: F64) {
   claim pilot.has_flown_from(old pilot, sky)
 
-  is_clockwise = if @is_turning_in(sky, pilot) {
-    @speed_round(pilot) > 0.0
-  } else {
-    @is_going_clockwise(pilot) else true
-  }
-
+  is_clockwise = @speed_round(pilot) > 0.0
+    or not (@is_going_clockwise(pilot) == false or @is_turning_in(sky, pilot))
   @go_round(sky, edit pilot, altitude, is_clockwise)
 }
 
 // Returns whether an aircraft is still heading in, and too near to change which way it's turning.
 pub fn Airfield.is_turning_in(self, sky: Sky, pilot: Pilot) -> Bool {
   outward = pilot.pose.position - @station.at
-  @is_going_clockwise(pilot) is none
+  outward.length() < last_choice * sky.airspace.turning_room
     and pilot.velocity().along(outward) < 0.0
-    and outward.length() < last_choice * sky.airspace.turning_room
+    and @is_going_clockwise(pilot) is none
 }
 
 // Flies to a circle and round it, as a pilot does alone, but goes round the stack for as long as
