@@ -212,7 +212,6 @@ test "a drone that turns back across the station as it climbs keeps out of the s
 // Expects a delivery to keep 25 m from every circle that another aircraft could be holding on.
 fn expect_to_leave_clear_of_stack(setup: Setup, take base: Base) {
   circles = holding_circles(setup, 30)
-  _ = send(edit base, 100_000_000)
   loop {
     flight = base.flights()[0]
     if flight.phase is not :outbound { break }
@@ -250,14 +249,15 @@ test "a departing drone keeps out of every holding circle, whichever way it's la
     bearing = (toward_clinic + F64(turn)).floor_mod(360.0)
     setup = Setup { ..map, station: Station { ..map.station, bearings: [bearing] }, fleet: [model] }
     from = (bearing + F64(wind.0)).floor_mod(360.0)
-    base = Base(setup, blowing(from, model.airspeed * F64(wind.1) / 100.0)) catch _ { continue }
+    var base = Base(setup, blowing(from, model.airspeed * F64(wind.1) / 100.0)) catch _ { continue }
+    _ = send(edit base, 100_000_000)
     expect_to_leave_clear_of_stack(setup, base)
   }
 }
 
 test "a run that the wind would put over the station is flown from another side" {
   setup = small_map(Hill { summit: at(0.0, 3400.0), height: 600.0, slope: 2.0 }, at(0.0, 3000.0))
-  expect_to_leave_clear_of_stack(setup, Base(setup, blowing(90.0, 16.0)))
+  expect_to_leave_clear_of_stack(setup, launched(setup, blowing(90.0, 16.0)))
 }
 
 test "a fast climb-out doesn't rise into the stack for an escarpment ahead" {
@@ -270,5 +270,19 @@ test "a fast climb-out doesn't rise into the stack for an escarpment ahead" {
     fleet: [Performance { ..courier, climb_rate: 20.0 }],
   }
 
-  expect_to_leave_clear_of_stack(setup, Base(setup, blowing(90.0, 16.0)))
+  expect_to_leave_clear_of_stack(setup, launched(setup, blowing(90.0, 16.0)))
+}
+
+test "a drone that's beneath the stack when the wind raises its run doesn't climb until it's out" {
+  knoll = Hill { summit: at(3000.0, 3900.0), height: 100.0, slope: 2.0 }
+  terrain = grid(61, 100.0, place => {
+    if place.north >= 3600.0 and place.east <= 600.0 { 1800.0 } else { knoll.ground_at(place) }
+  })
+
+  fleet: List<Performance> = [Performance { ..courier, climb_rate: 15.0 }]
+  setup = Setup { ..example(terrain, at(3000.0, 3000.0), at(0.0, 3000.0), 90.0), fleet }
+  var base = launched(setup, calm)
+  base.advance(each(50..80))
+  base.set_weather(blowing(0.0, 14.0))
+  expect_to_leave_clear_of_stack(setup, base)
 }
