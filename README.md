@@ -133,7 +133,8 @@ parcel can be fetched from there. A refusal changes nothing, and is the first of
 ## Limits
 
 - Aircraft keep 25 m from each other's holding circles only where there are no gusts, and the wind is
-  nowhere over 60% of the slowest type's airspeed.
+  nowhere over 60% of the slowest type's airspeed. A sudden large change of wind counts as a gust,
+  and can swing an aircraft that's turning close to the stack into it.
 - They don't when delivering to a clinic right beside the station, which is within 20 turning radii,
   or 1.6 km for the example's aircraft. Nor do they if the wind would carry a parcel so far that it
   has to be released within 7.5 radii, or 600 m. The radius is the fleet's widest, at no more than

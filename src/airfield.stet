@@ -143,7 +143,11 @@ fn Airfield.detour_altitude(self, sky: Sky, pilot: Pilot, goal: Circle) -> F64? 
   must_turn =
     not sky.airspace.is_high_enough(present, ahead.lowest_start) or @has_passed(sky, pilot, end)
   is_hemmed_in = must_turn and not @has_room_to_turn(sky, start)
-  if is_hemmed_in or @is_stack_between(sky, start, end) { max(highest, present) } else { none }
+
+  // It can only be inside if it was passing beneath, and a change of wind has raised its run.
+  is_inside = not @is_outside_stack(sky, pilot.pose.position)
+  is_blocked = is_hemmed_in or is_inside or @is_stack_between(sky, start, end)
+  if is_blocked { max(highest, present) } else { none }
 }
 
 // Flies round the outside of the stack, to the side that a goal is on. It takes the shorter way
