@@ -1,10 +1,5 @@
 # Notes
 
-## Open question
-- A high run in a strong wind can have its release point over the station, although the clinic is
-  kilometres downwind. No bearing then keeps it out of the stack. The drone flies the run, as it
-  would for a clinic right beside the station. Should it keep its parcel instead, while others hold?
-
 ## Rules that must always hold
 1. A drone turns back as soon as its estimated energy for getting home would eat into the reserve.
    It abandons its delivery only then, on calling off its third pass, or when the operator recalls it
@@ -66,6 +61,8 @@
   expects to miss the zone or is blown off its run. Gusts can still carry a released parcel outside.
 - A run is flown in the direction from the station to the clinic. If that would take it through the
   stack, and the clinic isn't right beside the station, it's flown across or against that direction.
+  If no direction keeps it out, because the release point is over the station, the drone flies the
+  run anyway, and drops its parcel.
 - A flight gets three passes. The second in which it calls off its third, for whatever reason,
   reports `drop_called_off` and then `gave_up`. It's then returning, and never reports a turnback,
   even if its margin goes in that same second. A change of weather neither resets the count nor
