@@ -44,7 +44,7 @@ const courier = Performance { ..glider, reserve: 150 * watt_hour }
 // aircraft is too fast for the wire.
 fn district() -> Setup {
   Setup {
-    terrain: Terrain { columns: 3, rows: 3, spacing: 10_000.0, heights: List.filled(9, 1500.0) },
+    terrain: map_of(_ => 1500.0, columns: 3, rows: 3, spacing: 10_000.0),
     clearance: 60.0,
     station: Station { ..home(), at: at(5000.0, 5000.0) },
     clinics: [Clinic { at: at(14_000.0, 12_000.0), zone_radius: 25.0 }],
@@ -135,11 +135,10 @@ test "a drop that's called off is reported, once for each pass" {
 
 // Launches to a clinic that a cliff shields from a strong west wind.
 fn launched_to_shielded_clinic(energy: Joules) -> Base {
-  heights = List.filled_by(201 * 201, index => {
-    Elevation(if 135 <= index % 201 <= 139 and index / 201 >= 100 { 1600.0 } else { 1500.0 })
+  terrain = map_of(columns: 201, rows: 201, spacing: 100.0, height: place => {
+    if 13_500.0 <= place.east <= 13_900.0 and place.north >= 10_000.0 { 1600.0 } else { 1500.0 }
   })
 
-  terrain = Terrain { columns: 201, rows: 201, spacing: 100.0, heights }
   var base = Base(Setup { ..district(), terrain, fleet: [courier] }, blowing(270.0, 12.0))
   _ = base.launch(order(1, energy))
   base
@@ -245,13 +244,13 @@ test "passes that gusts blow off their line count too" {
 
 // Returns a setup on a 5 m grid, with a thin wall that runs north and south, west of its clinic.
 fn walled(top: Elevation, zone_radius: ZoneRadius) -> Setup {
-  heights = List.filled_by(601 * 601, index => {
-    if index % 601 * 5 == 2460 { top } else { Elevation(1500.0) }
+  terrain = map_of(columns: 601, rows: 601, spacing: 5.0, height: place => {
+    if place.east == 2460.0 { top } else { 1500.0 }
   })
 
   Setup {
     ..district(),
-    terrain: Terrain { columns: 601, rows: 601, spacing: 5.0, heights },
+    terrain,
     station: Station { ..home(), at: at(500.0, 500.0), bearings: [0.0, 180.0] },
     clinics: [Clinic { at: at(2500.0, 2500.0), zone_radius }],
     fleet: [courier],
@@ -288,13 +287,13 @@ test "a parcel clears a wall that's below its path" {
 // Flies a slow aircraft with a long throw at a wall that's 140 m above it. The run is planned to
 // open the canopy at 2,200 m east, and then the tailwind changes from 10 m/s to this.
 fn thrown_at_wall(east: Size, tailwind: WindSpeed) -> Base {
-  heights = List.filled_by(601 * 2, index => {
-    Elevation(if index % 601 * 5 == east { 1700.0 } else { 1500.0 })
+  terrain = map_of(columns: 601, rows: 2, spacing: 5.0, height: place => {
+    if place.east == F64(east) { 1700.0 } else { 1500.0 }
   })
 
   setup = Setup {
     ..district(),
-    terrain: Terrain { columns: 601, rows: 2, spacing: 5.0, heights },
+    terrain,
     station: Station { ..home(), at: at(500.0, 0.0), bearings: [0.0] },
     clinics: [Clinic { at: at(2500.0, 0.0), zone_radius: 1000.0 }],
     fleet: [Performance { ..courier, airspeed: 13.0 }],
@@ -839,7 +838,7 @@ test "a parachute can't be opened under 30 m, and asking changes nothing" {
 }
 
 fn on_high_wire(ground: Elevation, energy: Joules) -> Base {
-  terrain = Terrain { ..district().terrain, heights: List.filled(9, ground) }
+  terrain = map_of(_ => ground, columns: 3, rows: 3, spacing: 10_000.0)
   station = Station { ..district().station, wire_height: 30.0 }
   var base = Base(Setup { ..district(), terrain, station, fleet: [courier] }, calm)
   _ = base.launch(order(1, energy))

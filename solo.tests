@@ -1,12 +1,12 @@
 // A drone with the sky to itself comes home with its reserve, even on the least helpful battery.
 
-import ./example { Hill, charged, courier, example, grid, small_map }
+import ./example { charged, courier, example, small_map }
 import ./outdrop { Base, Order, Setup, Status }
 import ./src/aircraft { Airspeed, Joules, Performance, TurnRate, VerticalRate }
 import ./src/delivery { Clinic }
 import ./src/flight { ParcelId }
 import ./src/samples {
-  at, blowing, calm, glider, hills, home, map_of, needles, paper_chute, plain, ridge,
+  Hill, at, blowing, calm, glider, hills, home, map_of, needles, paper_chute, plain, ridge,
 }
 import ./src/station { Station }
 import ./src/terrain { Terrain }
@@ -393,7 +393,7 @@ test "a drone that's recalled from the catapult clears a hill beside the station
 }
 
 test "a drone that's recalled in a canyon clears its walls" {
-  canyon = grid(121, 50.0, place => {
+  canyon = map_of(columns: 121, rows: 121, spacing: 50.0, height: place => {
     is_wall = (place.north - 3000.0).abs() > 500.0 and (place.east - 3000.0).abs() <= 1700.0
     if is_wall { 1800.0 } else { 1500.0 }
   })

@@ -1,15 +1,14 @@
 // Where the autopilot steers: past the wire, along a run, and round the stack.
 
-import ./example { Hill, courier, example, grid, large_map, send, small_map }
+import ./example { courier, example, large_map, send, small_map }
 import ./outdrop { Base, Setup }
 import ./src/aircraft { Performance, Pose }
 import ./src/airfield { Airfield }
 import ./src/airspace { Airspace }
 import ./src/flight { Event }
 import ./src/pilot { Circle, Sky }
-import ./src/samples { at, blowing, calm }
+import ./src/samples { Hill, at, blowing, calm, map_of }
 import ./src/station { Station, WireHeight }
-import ./src/terrain { Elevation, Terrain }
 import ./src/vector { Bearing, toward }
 import ./src/weather { Weather, Wind }
 
@@ -83,11 +82,11 @@ data BankedStation { wire: LowWire, airspeed: Pace, climb: Climb, foot: Foot, cr
 
 // Any tailwind makes its aircraft too fast for the wire.
 fn BankedStation.with_slope(self, slope: F64) -> Setup {
-  heights = List.filled_by(201 * 2, index => {
-    Elevation(1500.0 + slope * 20.0 * F64((index % 201 - 100).clamp(@foot, @crest) - @foot))
+  (foot, crest) = (2000.0 + F64(@foot) * 20.0, 2000.0 + F64(@crest) * 20.0)
+  terrain = map_of(columns: 201, rows: 2, spacing: 20.0, height: place => {
+    1500.0 + slope * (place.east.clamp(foot, crest) - foot)
   })
 
-  terrain = Terrain { columns: 201, rows: 2, spacing: 20.0, heights }
   setup = example(terrain, at(2000.0, 0.0), at(0.0, 0.0), 90.0)
   (airspeed, climb_rate, wire_height) = (F64(@airspeed), F64(@climb), F64(@wire))
   Setup {
@@ -262,7 +261,10 @@ test "a run that the wind would put over the station is flown from another side"
 
 test "a fast climb-out doesn't rise into the stack for an escarpment ahead" {
   edge = 4000.0 + F64(each(0..8)) * 20.0
-  terrain = grid(301, 20.0, place => if place.east >= edge { 1595.0 } else { 1500.0 })
+  terrain = map_of(columns: 301, rows: 301, spacing: 20.0, height: place => {
+    if place.east >= edge { 1595.0 } else { 1500.0 }
+  })
+
   map = example(terrain, at(3000.0, 3000.0), at(6000.0, 3000.0), 90.0)
   setup = Setup {
     ..map,
@@ -275,7 +277,7 @@ test "a fast climb-out doesn't rise into the stack for an escarpment ahead" {
 
 test "a drone that's beneath the stack when the wind raises its run doesn't climb until it's out" {
   knoll = Hill { summit: at(3000.0, 3900.0), height: 100.0, slope: 2.0 }
-  terrain = grid(61, 100.0, place => {
+  terrain = map_of(spacing: 100.0, height: place => {
     if place.north >= 3600.0 and place.east <= 600.0 { 1800.0 } else { knoll.ground_at(place) }
   })
 

@@ -1,6 +1,6 @@
 import random
 import ./samples { at, blowing, calm, map_of, paper_chute, plain, sky_over }
-import ./terrain { Elevation, Terrain }
+import ./terrain { Terrain }
 import ./vector { Bearing }
 import ./weather { Weather, WindReading, WindSpeed }
 
@@ -82,11 +82,9 @@ test "a landing just past the foot of a slope is exact" {
 
 // Returns a grid of 40 points a side, of which one in four is a spike of up to 100 m.
 fn spikes(edit rng: random.Rng, spacing: Metres) -> Terrain {
-  heights = List.filled_by(40 * 40, _ => {
-    Elevation(if rng.below(4) == 0 { rng.float() * 100.0 } else { 0.0 })
+  map_of(columns: 40, rows: 40, spacing: F64(spacing), height: _ => {
+    if rng.below(4) == 0 { rng.float() * 100.0 } else { 0.0 }
   })
-
-  Terrain { columns: 40, rows: 40, spacing: F64(spacing), heights }
 }
 
 // Lets a parcel fall, and returns its landing spot. It looks at a thousand places in each second,

@@ -5,7 +5,7 @@ import ./airspace { Airspace }
 import ./parachute { Parachute }
 import ./pilot { Sky }
 import ./station { Station }
-import ./terrain { Elevation, Terrain }
+import ./terrain { Elevation, PointCount, Spacing, Terrain }
 import ./vector { Bearing, Vector }
 import ./weather { Weather, Wind, WindReading, WindSpeed }
 
@@ -35,13 +35,18 @@ pub fn home() -> Station {
   }
 }
 
-// Returns a map that's 12 km on each side.
-pub fn map_of(height: fn(Vector) -> F64) -> Terrain {
-  heights = List.filled_by(61 * 61, index => {
-    Elevation(height(at(F64(index % 61), F64(index / 61)) * 200.0))
+// Returns a map with this height at each of its points. By default it's 12 km on each side.
+pub fn map_of(
+  height: fn(Vector) -> F64,
+  columns: PointCount = 61,
+  rows: PointCount = 61,
+  spacing: Spacing = 200.0,
+) -> Terrain {
+  heights = List.filled_by(columns * rows, index => {
+    Elevation(height(at(F64(index % columns), F64(index / columns)) * spacing))
   })
 
-  Terrain { columns: 61, rows: 61, spacing: 200.0, heights }
+  Terrain { columns, rows, spacing, heights }
 }
 
 pub fn plain() -> Terrain { map_of(_ => 1500.0) }
@@ -62,6 +67,13 @@ pub fn needles() -> Terrain {
     is_needle = (place.east * 3.0 + place.north * 7.0).floor_mod(20_200.0) == 0.0
     if is_needle and place.distance_to(home().at) > 2600.0 { 2300.0 } else { 1500.0 }
   })
+}
+
+// A cone that stands on a plain at 1,500 m.
+pub data Hill { summit: Vector, height: F64, slope: F64 }
+
+pub fn Hill.ground_at(self, place: Vector) -> F64 {
+  1500.0 + max(0.0, @height - @slope * place.distance_to(@summit))
 }
 
 pub const calm = Weather { readings: [], gusts: 0.0 }

@@ -1,5 +1,5 @@
 import ./samples { at, glider, hills, home, map_of, plain }
-import ./terrain { Elevation, Terrain }
+import ./terrain { Terrain }
 
 fn approach_over(take terrain: Terrain, bearing: Bearing) -> Approach? {
   Approach.of(Airspace(terrain, 60.0, [glider]), [glider], home(), bearing)
@@ -40,12 +40,11 @@ test "a hill blocks both the glide and the climb-out on its side, but not a path
 test "the ground has to stay half of the wire's height below the path, right across the funnel" {
   // The path is at 1,553 m over this mound, which is 30 m to one side, where the funnel has 43 m.
   (height, is_clear) = each((1546.0, true), (1550.0, false))
-  place = at(each(2260.0, 3400.0), each(2800.0, 2860.0))
-  heights = List.filled_by(201 * 201, index => {
-    Elevation(if at(F64(index % 201), F64(index / 201)) * 20.0 == place { height } else { 1500.0 })
+  mound = at(each(2260.0, 3400.0), each(2800.0, 2860.0))
+  terrain = map_of(columns: 201, rows: 201, spacing: 20.0, height: place => {
+    if place == mound { height } else { 1500.0 }
   })
 
-  terrain = Terrain { columns: 201, rows: 201, spacing: 20.0, heights }
   expect (approach_over(terrain, 90.0) is not none) == is_clear
 }
 
