@@ -3,55 +3,17 @@ import ./src/flight { Event, Grounding, Landing }
 import ./src/parachute { SinkRate }
 import ./src/station { Station }
 import ./src/samples {
-  at, blowing, calm, glider, hills, home, map_of, needles, paper_chute, plain, ridge,
+  at, blowing, calm, courier, freighter, glider, hills, home, map_of, needles, paper_chute, plain,
+  racer, ridge,
 }
 import ./src/terrain { Elevation }
 import ./src/vector { Bearing, Vector, toward, turn_between }
 import ./src/weather { WindReading, WindSpeed }
-
-// This draws twice the glider's power, so the same energy lasts it half as long.
-const freighter = Performance { ..glider, cruise_power: 1200 }
+import ./tests/helpers { district, one_way, setup_over, station_at }
 
 const full = 3_000_000
 
-fn setup_over(take terrain: Terrain) -> Setup {
-  clinics = [at(9000.0, 2830.0), at(2000.0, 8000.0), at(11_000.0, 11_000.0)].map(place => {
-    Clinic { at: place, zone_radius: 25.0 }
-  })
-
-  Setup {
-    terrain,
-    clearance: 60.0,
-    station: home(),
-    clinics,
-    fleet: [glider, freighter],
-    parachute: paper_chute,
-  }
-}
-
-// Returns a setup whose station is only used eastward, so that a west wind is always a tailwind.
-fn one_way(max_catch_speed: F64 = 35.0) -> Setup {
-  station = Station { ..home(), bearings: [90.0], max_catch_speed }
-  Setup { ..setup_over(plain()), station }
-}
-
 const watt_hour = 3600
-
-// This is the aircraft of README.md's example.
-const courier = Performance { ..glider, reserve: 150 * watt_hour }
-
-// Returns a level district that's 20 km square, with one clinic. In still air, its second type of
-// aircraft is too fast for the wire.
-fn district() -> Setup {
-  Setup {
-    terrain: map_of(_ => 1500.0, columns: 3, rows: 3, spacing: 10_000.0),
-    clearance: 60.0,
-    station: Station { ..home(), at: at(5000.0, 5000.0) },
-    clinics: [Clinic { at: at(14_000.0, 12_000.0), zone_radius: 25.0 }],
-    fleet: [courier, Performance { ..courier, airspeed: 40.0 }],
-    parachute: paper_chute,
-  }
-}
 
 fn order(parcel: u64, energy: Joules = full, clinic: Size = 0, aircraft: Size = 0) -> Order {
   Order { parcel: ParcelId(parcel), clinic, aircraft, energy }
@@ -139,7 +101,7 @@ fn launched_to_shielded_clinic(energy: Joules) -> Base {
     if 13_500.0 <= place.east <= 13_900.0 and place.north >= 10_000.0 { 1600.0 } else { 1500.0 }
   })
 
-  var base = Base(Setup { ..district(), terrain, fleet: [courier] }, blowing(270.0, 12.0))
+  var base = Base(Setup { ..district(), terrain }, blowing(270.0, 12.0))
   _ = base.launch(order(1, energy))
   base
 }
@@ -248,13 +210,8 @@ fn walled(top: Elevation, zone_radius: ZoneRadius) -> Setup {
     if place.east == 2460.0 { top } else { 1500.0 }
   })
 
-  Setup {
-    ..district(),
-    terrain,
-    station: Station { ..home(), at: at(500.0, 500.0), bearings: [0.0, 180.0] },
-    clinics: [Clinic { at: at(2500.0, 2500.0), zone_radius }],
-    fleet: [courier],
-  }
+  station = station_at(at(500.0, 500.0), 0.0)
+  setup_over(terrain, [at(2500.0, 2500.0)], station, [courier], zone_radius: zone_radius)
 }
 
 fn Base.landing(self) -> Landing {
@@ -291,12 +248,10 @@ fn thrown_at_wall(east: Size, tailwind: WindSpeed) -> Base {
     if place.east == F64(east) { 1700.0 } else { 1500.0 }
   })
 
+  station = Station { ..home(), at: at(500.0, 0.0), bearings: [0.0] }
+  slow = Performance { ..courier, airspeed: 13.0 }
   setup = Setup {
-    ..district(),
-    terrain,
-    station: Station { ..home(), at: at(500.0, 0.0), bearings: [0.0] },
-    clinics: [Clinic { at: at(2500.0, 0.0), zone_radius: 1000.0 }],
-    fleet: [Performance { ..courier, airspeed: 13.0 }],
+    ..setup_over(terrain, [at(2500.0, 0.0)], station, [slow], zone_radius: 1000.0),
     parachute: Parachute { sink_rate: 2.0, forward_throw: 200.0 },
   }
 
@@ -346,7 +301,7 @@ test "a parcel that's in the air, dropped or lost can't be sent again" {
 }
 
 test "an order for an aircraft that's too fast for the wire doesn't cost another its reserve" {
-  var base = Base(district(), calm)
+  var base = Base(district([courier, racer]), calm)
   expect base.launch(order(1, 330 * watt_hour, aircraft: 1)) fails :no_way_home
   expect base.flights().is_empty() and base.reports(0).is_empty()
   expect base.launch(order(2, 330 * watt_hour)) == 0
@@ -355,7 +310,7 @@ test "an order for an aircraft that's too fast for the wire doesn't cost another
 }
 
 test "the other refusals come before having no way home" {
-  var base = Base(district(), calm)
+  var base = Base(district([courier, racer]), calm)
   _ = base.launch(order(2, 330 * watt_hour))
   expect base.launch(order(2, aircraft: 1)) fails :parcel_unavailable(:in_flight)
   expect base.launch(order(1, clinic: 9, aircraft: 1)) fails :unknown_clinic
@@ -364,7 +319,7 @@ test "the other refusals come before having no way home" {
 expect "{Refusal.no_way_home}" == "the wind leaves that aircraft no way home"
 
 test "an order that's refused for the wind is accepted once a headwind slows it enough" {
-  var base = Base(district(), blowing(90.0, 4.0))
+  var base = Base(district([courier, racer]), blowing(90.0, 4.0))
   fast = order(1, 700 * watt_hour, aircraft: 1)
   expect base.launch(fast) fails :no_way_home
   base.set_weather(blowing(90.0, 5.0))
@@ -376,7 +331,7 @@ test "an order that's refused for the wind is accepted once a headwind slows it 
 }
 
 test "a gale refuses a launch, but too little energy only turns it back" {
-  var base = Base(district(), blowing(0.0, 28.0))
+  var base = Base(district([courier, racer]), blowing(0.0, 28.0))
   expect base.launch(order(1, 700 * watt_hour)) fails :no_way_home
   base.set_weather(calm)
   _ = base.launch(order(1, watt_hour))
@@ -494,7 +449,7 @@ test "however a light wind shifts, the slot's holder is caught or misses within 
   pause: Pause,
 ) {
   station = Station { ..home(), bearings: [0.0, 90.0, 180.0, 270.0] }
-  var base = Base(Setup { ..setup_over(plain()), station }, calm)
+  var base = Base(setup_over(plain(), station: station), calm)
   _ = base.launch(order(0))
   base.advance_until(now => now.slot_holder() == 0)
   seen = base.reports(0).size
@@ -606,10 +561,8 @@ test "alone in a steady wind, a drone comes home with its reserve" (
   energy: Charge,
 ) {
   terrain = if each(false, true) { hills() } else { ridge() }
-  clinics: List<Clinic> = [
-    Clinic { at: at(F64(clinic.0), F64(clinic.1)) * 47.0, zone_radius: 25.0 },
-  ]
-  var base = Base(Setup { ..setup_over(terrain), clinics }, blowing(wind_from, each(4.0, 16.0)))
+  setup = setup_over(terrain, [at(F64(clinic.0), F64(clinic.1)) * 47.0])
+  var base = Base(setup, blowing(wind_from, each(4.0, 16.0)))
   _ = base.launch(order(1, energy))
   base.advance(3000)
   flight = base.flights()[0]
@@ -618,18 +571,15 @@ test "alone in a steady wind, a drone comes home with its reserve" (
 
 test "among needles, a drone with energy to spare always finds a way to drop" {
   clinic = at(F64(each(0..12)), F64(each(0..12))) * 970.0
-  clinics: List<Clinic> = [Clinic { at: clinic, zone_radius: 25.0 }]
-  var base = Base(Setup { ..setup_over(needles()), clinics }, calm)
+  var base = Base(setup_over(needles(), [clinic]), calm)
   _ = base.launch(order(1))
   base.advance(1500)
   expect base.flights_with(:released) == [0]
 }
 
 test "among needles, a drone that turns back comes home with its reserve" {
-  clinics: List<Clinic> = [
-    Clinic { at: at(12_000.0, F64(each(0..12)) * 1000.0), zone_radius: 25.0 },
-  ]
-  var base = Base(Setup { ..setup_over(needles()), clinics }, blowing(250.0, 10.0))
+  clinic = at(12_000.0, F64(each(0..12)) * 1000.0)
+  var base = Base(setup_over(needles(), [clinic]), blowing(250.0, 10.0))
   _ = base.launch(order(1, energy: 600_000 + each(0..20) * 30_000))
   base.advance(2000)
   flight = base.flights()[0]
@@ -693,7 +643,7 @@ test "a drone that turns back during a long climb-out still comes home with its 
 
 // Launches parcel 1 across the district with 700 Wh, and flies it for this long.
 fn under_way(weather: Weather, seconds: Seconds) -> Base {
-  var base = Base(Setup { ..district(), fleet: [courier] }, weather)
+  var base = Base(district(), weather)
   _ = base.launch(order(1, 700 * watt_hour))
   base.advance(seconds)
   base
@@ -840,7 +790,7 @@ test "a parachute can't be opened under 30 m, and asking changes nothing" {
 fn on_high_wire(ground: Elevation, energy: Joules) -> Base {
   terrain = map_of(_ => ground, columns: 3, rows: 3, spacing: 10_000.0)
   station = Station { ..district().station, wire_height: 30.0 }
-  var base = Base(Setup { ..district(), terrain, station, fleet: [courier] }, calm)
+  var base = Base(Setup { ..district(), terrain, station }, calm)
   _ = base.launch(order(1, energy))
   base
 }
@@ -873,7 +823,7 @@ test "only an aircraft that's flying has a parachute to open" {
 }
 
 test "bringing down a doomed aircraft gives the slot to the one behind it, at once" {
-  var base = Base(district(), blowing(90.0, 5.0))
+  var base = Base(district([courier, racer]), blowing(90.0, 5.0))
   _ = base.launch(order(1, 330 * watt_hour, aircraft: 1))
   _ = base.launch(order(2, 330 * watt_hour))
   base.set_weather(calm)
@@ -893,7 +843,7 @@ test "bringing down a doomed aircraft gives the slot to the one behind it, at on
 }
 
 test "a parachute frees its own aircraft's level and slot, and no other's" {
-  var base = Base(Setup { ..district(), fleet: [courier] }, calm)
+  var base = Base(district(), calm)
   for parcel, charge in [100, 200, 150] { _ = base.launch(order(u64(parcel), charge * watt_hour)) }
   base.advance(60)
   expect base.flights().map(flight => flight.phase) == [:approaching(0), :holding(1), :holding(2)]
@@ -962,8 +912,8 @@ test "without gusts an aircraft comes down just where the forecast said, in any 
   seconds: Airtime,
 ) {
   terrain = if each(false, true) { hills() } else { needles() }
-  fleet: List<Performance> = [glider, Performance { ..glider, parachute_sink_rate }]
-  var base = Base(Setup { ..setup_over(terrain), fleet }, calm)
+  fleet = [glider, Performance { ..glider, parachute_sink_rate }]
+  var base = Base(setup_over(terrain, fleet: fleet), calm)
   _ = base.launch(order(1, clinic: 2, aircraft: 1))
   base.advance(seconds)
 
@@ -1081,7 +1031,7 @@ test "nothing is fetched from an aircraft that's on its way home, or recovered" 
 }
 
 test "a parcel that was lost with its aircraft is gone for good" {
-  var base = Base(Setup { ..district(), fleet: [courier] }, calm)
+  var base = Base(district(), calm)
   _ = base.launch(order(1, watt_hour))
   base.advance(3)
   expect base.times_of(:lost(:out_of_energy)) == [3]
@@ -1110,7 +1060,7 @@ test "a parcel that's stranded a second time is fetched from its second aircraft
 }
 
 test "a fetch leaves the slot and the stack as they were" {
-  var base = Base(Setup { ..district(), fleet: [courier] }, calm)
+  var base = Base(district(), calm)
   for index, charge in [100, 200, 150] {
     _ = base.launch(order(u64(index + 1), charge * watt_hour))
   }
@@ -1135,7 +1085,7 @@ test "a fetch leaves the slot and the stack as they were" {
 
 test "a parcel that was released can't be fetched from its aircraft, even while it's falling" {
   parachute = Parachute { ..paper_chute, sink_rate: 2.0 }
-  var base = Base(Setup { ..district(), fleet: [courier], parachute }, calm)
+  var base = Base(Setup { ..district(), parachute }, calm)
   _ = base.launch(order(1))
   base.advance_until(now => now.flights()[0].cargo is :falling(_))
   base.open_parachute(0)
@@ -1335,7 +1285,7 @@ test "an aircraft that's launched on an empty battery goes nowhere" {
 
 test "an aircraft that's caught high on a wide wire doesn't drop onto it" {
   station = Station { ..home(), bearings: [90.0], catch_radius: 15.0, max_catch_speed: 100.0 }
-  var base = Base(Setup { ..setup_over(plain()), station }, calm)
+  var base = Base(setup_over(plain(), station: station), calm)
   _ = base.launch(order(0))
   base.advance_until(now => now.slot_holder() == 0 and now.flights()[0].pose.altitude < 1560.0)
 
@@ -1348,10 +1298,9 @@ test "an aircraft that's caught high on a wide wire doesn't drop onto it" {
 test "an aircraft that's caught doesn't hit the bank behind the wire" {
   bank = map_of(place => 1500.0 + 0.07 * (place.east - 2800.0).clamp(0.0, 400.0))
   station = Station { ..one_way(60.0).station, at: at(2800.0, 2800.0), wire_height: 2.0 }
-  fleet: List<Performance> = [
-    Performance { ..glider, airspeed: 50.0, climb_rate: 6.0, descent_rate: 6.0 },
-  ]
-  var base = Base(Setup { ..setup_over(bank), station, fleet }, blowing(270.0, F64(each(0..8))))
+  model = Performance { ..glider, airspeed: 50.0, climb_rate: 6.0, descent_rate: 6.0 }
+  setup = setup_over(bank, station: station, fleet: [model])
+  var base = Base(setup, blowing(270.0, F64(each(0..8))))
   _ = base.launch(order(0))
   base.finish_checked()
   expect base.flights()[0].phase == :recovered
@@ -1398,7 +1347,7 @@ fn mixed_fleet_over_hills() -> Base {
     parachute_sink_rate: 1.5,
   }
 
-  Base(Setup { ..setup_over(hills()), fleet: [glider, nimble] }, calm)
+  Base(setup_over(hills(), fleet: [glider, nimble]), calm)
 }
 
 fn Base.act(edit self, action: Action) {
@@ -1523,7 +1472,7 @@ test "however often parcels are put down, fetched and sent, each is where its re
 ) {
   // The clinic is so near that some parcels are released before their aircraft are put down.
   clinics: List<Clinic> = [Clinic { at: at(6500.0, 5000.0), zone_radius: 25.0 }]
-  var base = Base(Setup { ..district(), clinics, fleet: [courier] }, calm)
+  var base = Base(Setup { ..district(), clinics }, calm)
   for parcel in 0..3 {
     base.send_checked(u64(parcel))
     base.advance(10)

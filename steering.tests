@@ -1,16 +1,16 @@
 // Where the autopilot steers: past the wire, along a run, and round the stack.
 
-import ./example { courier, example, large_map, send, small_map }
 import ./outdrop { Base, Setup }
 import ./src/aircraft { Performance, Pose }
 import ./src/airfield { Airfield }
 import ./src/airspace { Airspace }
 import ./src/flight { Event }
 import ./src/pilot { Circle, Sky }
-import ./src/samples { Hill, at, blowing, calm, map_of }
+import ./src/samples { Hill, at, blowing, calm, courier, home, map_of }
 import ./src/station { Station, WireHeight }
 import ./src/vector { Bearing, toward }
 import ./src/weather { Weather, Wind }
+import ./tests/helpers { example, send, setup_over, station_at, with_hill }
 
 fn launched(setup: Setup, weather: Weather) -> Base {
   var base = Base(setup, weather) catch _ { panic("the approaches are clear") }
@@ -26,7 +26,7 @@ fn times_of(base: Base, event: Event) -> List<Size> {
 
 test "over level ground, a lone flight's estimate and its time leave no room for caution" {
   (weather, estimate, seconds) = each((calm, 204_587, 760), (blowing(80.0, 8.0), 220_063, 820))
-  var base = launched(large_map(at(9000.0, 7000.0), _ => 1500.0), weather)
+  var base = launched(example(at(9000.0, 7000.0), _ => 1500.0), weather)
   expect base.flights()[0].energy_to_home == :joules(estimate)
   base.advance(1000)
   expect times_of(base, :recovered) == [seconds]
@@ -34,7 +34,7 @@ test "over level ground, a lone flight's estimate and its time leave no room for
 
 // Returns a setup whose ground rises by this slope for 400 m east of the wire.
 fn before_bank(wire_height: WireHeight, slope: F64) -> Setup {
-  setup = large_map(at(9000.0, 7000.0), place => {
+  setup = example(at(9000.0, 7000.0), place => {
     1500.0 + slope * (place.east - 2000.0).clamp(0.0, 400.0)
   })
 
@@ -87,13 +87,16 @@ fn BankedStation.with_slope(self, slope: F64) -> Setup {
     1500.0 + slope * (place.east.clamp(foot, crest) - foot)
   })
 
-  setup = example(terrain, at(2000.0, 0.0), at(0.0, 0.0), 90.0)
-  (airspeed, climb_rate, wire_height) = (F64(@airspeed), F64(@climb), F64(@wire))
-  Setup {
-    ..setup,
-    station: Station { ..setup.station, bearings: [90.0], wire_height, max_catch_speed: airspeed },
-    fleet: [Performance { ..courier, airspeed, climb_rate }],
+  (airspeed, climb_rate) = (F64(@airspeed), F64(@climb))
+  station = Station {
+    ..home(),
+    at: at(2000.0, 0.0),
+    bearings: [90.0],
+    wire_height: F64(@wire),
+    max_catch_speed: airspeed,
   }
+
+  setup_over(terrain, [at(0.0, 0.0)], station, [Performance { ..courier, airspeed, climb_rate }])
 }
 
 fn BankedStation.steepest_accepted(self) -> Setup {
@@ -141,7 +144,7 @@ fn expect_delivered(base: Base, number: Size) {
 // The hill's foot reaches the line of the run just before that run starts.
 fn launched_past_spur() -> Base {
   hill = Hill { summit: at(4500.0, 5200.0), height: 300.0, slope: 3.0 }
-  launched(large_map(at(5800.0, 5500.0), place => hill.ground_at(place)), calm)
+  launched(example(at(5800.0, 5500.0), place => hill.ground_at(place)), calm)
 }
 
 test "a hill short of the run doesn't make a drone call it off" {
@@ -164,7 +167,7 @@ test "a drone still has a third pass after the wind has spoiled two" {
 
 test "a drone gives up after three passes at a clinic in a ring of hills" {
   clinic = at(7000.0, 7000.0)
-  setup = large_map(clinic, place => {
+  setup = example(clinic, place => {
     1500.0 + max(0.0, 300.0 - 1.5 * (place.distance_to(clinic) - 400.0).abs())
   })
 
@@ -187,7 +190,7 @@ fn gap_to(circle: Circle, pose: Pose) -> F64 {
 }
 
 test "a drone that turns back across the station as it climbs keeps out of the stack" {
-  setup = small_map(Hill { summit: at(0.0, 4200.0), height: 150.0, slope: 0.4 }, at(0.0, 4000.0))
+  setup = with_hill(Hill { summit: at(0.0, 4200.0), height: 150.0, slope: 0.4 }, at(0.0, 4000.0))
   circles = holding_circles(setup, 5)
   var base = Base(setup, calm)
   for _ in 0..5 { base.recall(send(edit base)) }
@@ -242,7 +245,7 @@ test "a departing drone keeps out of every holding circle, whichever way it's la
   set_time_limit(120s)
   clinic = at(3000.0, 3000.0) + toward(toward_clinic) * 2500.0
   summit = clinic + at(F64(hill.1), F64(hill.2)) * 100.0
-  map = small_map(Hill { summit, height: F64(hill.0) * 100.0, slope: 2.0 }, clinic)
+  map = with_hill(Hill { summit, height: F64(hill.0) * 100.0, slope: 2.0 }, clinic)
   model = Performance { ..courier, climb_rate: F64(rates.0), descent_rate: F64(rates.1) / 2.0 }
   for turn in [0, 90, 150, 160, 170, 180, 190, 200, 210, 270] {
     bearing = (toward_clinic + F64(turn)).floor_mod(360.0)
@@ -255,7 +258,7 @@ test "a departing drone keeps out of every holding circle, whichever way it's la
 }
 
 test "a run that the wind would put over the station is flown from another side" {
-  setup = small_map(Hill { summit: at(0.0, 3400.0), height: 600.0, slope: 2.0 }, at(0.0, 3000.0))
+  setup = with_hill(Hill { summit: at(0.0, 3400.0), height: 600.0, slope: 2.0 }, at(0.0, 3000.0))
   expect_to_leave_clear_of_stack(setup, launched(setup, blowing(90.0, 16.0)))
 }
 
@@ -265,13 +268,9 @@ test "a fast climb-out doesn't rise into the stack for an escarpment ahead" {
     if place.east >= edge { 1595.0 } else { 1500.0 }
   })
 
-  map = example(terrain, at(3000.0, 3000.0), at(6000.0, 3000.0), 90.0)
-  setup = Setup {
-    ..map,
-    station: Station { ..map.station, bearings: [90.0] },
-    fleet: [Performance { ..courier, climb_rate: 20.0 }],
-  }
-
+  station = Station { ..home(), at: at(3000.0, 3000.0), bearings: [90.0] }
+  model = Performance { ..courier, climb_rate: 20.0 }
+  setup = setup_over(terrain, [at(6000.0, 3000.0)], station, [model])
   expect_to_leave_clear_of_stack(setup, launched(setup, blowing(90.0, 16.0)))
 }
 
@@ -281,8 +280,8 @@ test "a drone that's beneath the stack when the wind raises its run doesn't clim
     if place.north >= 3600.0 and place.east <= 600.0 { 1800.0 } else { knoll.ground_at(place) }
   })
 
-  fleet: List<Performance> = [Performance { ..courier, climb_rate: 15.0 }]
-  setup = Setup { ..example(terrain, at(3000.0, 3000.0), at(0.0, 3000.0), 90.0), fleet }
+  model = Performance { ..courier, climb_rate: 15.0 }
+  setup = setup_over(terrain, [at(0.0, 3000.0)], station_at(at(3000.0, 3000.0)), [model])
   var base = launched(setup, calm)
   base.advance(each(50..80))
   base.set_weather(blowing(0.0, 14.0))

@@ -20,6 +20,15 @@ pub const glider = Performance {
   parachute_sink_rate: 5.0,
 }
 
+// This draws twice the glider's power, so the same energy lasts it half as long.
+pub const freighter = Performance { ..glider, cruise_power: 1200 }
+
+// This is the aircraft of README.md's example.
+pub const courier = Performance { ..glider, reserve: 540_000 }
+
+// In still air, this is too fast for the wire.
+pub const racer = Performance { ..courier, airspeed: 40.0 }
+
 pub const paper_chute = Parachute { sink_rate: 7.0, forward_throw: 25.0 }
 
 pub fn at(east: F64, north: F64) -> Vector { Vector { east, north } }

@@ -1,29 +1,18 @@
 // A drone with the sky to itself comes home with its reserve, even on the least helpful battery.
 
-import ./example { charged, courier, example, small_map }
-import ./outdrop { Base, Order, Setup, Status }
-import ./src/aircraft { Airspeed, Joules, Performance, TurnRate, VerticalRate }
-import ./src/delivery { Clinic }
-import ./src/flight { ParcelId }
-import ./src/samples {
-  Hill, at, blowing, calm, glider, hills, home, map_of, needles, paper_chute, plain, ridge,
+import ../outdrop { Base, Order, Setup, Status }
+import ../src/aircraft { Airspeed, Joules, Performance, TurnRate, VerticalRate }
+import ../src/flight { ParcelId }
+import ../src/samples {
+  Hill, at, blowing, calm, courier, glider, hills, home, map_of, needles, plain, ridge,
 }
-import ./src/station { Station }
-import ./src/terrain { Terrain }
-import ./src/vector { Bearing, Vector, toward }
-import ./src/weather { Weather, WindReading }
+import ../src/station { Station }
+import ../src/vector { Bearing, Vector, toward }
+import ../src/weather { Weather, WindReading }
+import ./helpers { charged, setup_over, station_at, with_hill }
 
-// Returns a setup with one clinic and one type of aircraft, which flies as low as is allowed.
-fn setup_for(model: Performance, take terrain: Terrain, clinic: Vector) -> Setup {
-  Setup {
-    terrain,
-    clearance: 20.0,
-    station: home(),
-    clinics: [Clinic { at: clinic, zone_radius: 25.0 }],
-    fleet: [model],
-    parachute: paper_chute,
-  }
-}
+// The least clearance that a setup allows.
+const lowest = 20.0
 
 fn launched(setup: Setup, weather: Weather, energy: Joules) -> Base {
   var base = Base(setup, weather) catch _ { panic("the approaches are clear") }
@@ -150,8 +139,8 @@ fn Trip.conditions(self) -> (Setup, Weather) {
     max_catch_speed: airspeed + 1.0,
   }
 
-  setup = setup_for(model, terrain, at(F64(clinic.0), F64(clinic.1)) * 47.0)
-  (Setup { ..setup, clearance: 60.0, station }, Weather { readings, gusts: 0.0 })
+  setup = setup_over(terrain, [at(F64(clinic.0), F64(clinic.1)) * 47.0], station, [model])
+  (setup, Weather { readings, gusts: 0.0 })
 }
 
 test "any aircraft comes home with its reserve, in a wind that differs from place to place" (
@@ -175,9 +164,10 @@ test "any aircraft comes home with its reserve, whenever it's recalled" (
 
 test "a drone comes home in a tailwind of two fifths of its airspeed, if the wire can take that" {
   model = Performance { ..glider, climb_rate: each(1.0, 3.0), descent_rate: each(1.0, 4.0) }
-  setup = setup_for(model, if each(false, true) { hills() } else { plain() }, at(9000.0, 7000.0))
+  terrain = if each(false, true) { hills() } else { plain() }
   station = Station { ..home(), bearings: [90.0], max_catch_speed: 40.0 }
-  expect_home_with_reserve(Setup { ..setup, station }, blowing(270.0, 11.2))
+  setup = setup_over(terrain, [at(9000.0, 7000.0)], station, [model], clearance: lowest)
+  expect_home_with_reserve(setup, blowing(270.0, 11.2))
 }
 
 test "a headwind that blows only far from the station is paid for" {
@@ -186,14 +176,14 @@ test "a headwind that blows only far from the station is paid for" {
     WindReading { at: at(each(7000.0, 11_000.0), 2830.0), from: 270.0, speed: 16.0 },
   ]
 
-  setup = setup_for(glider, plain(), at(12_000.0, 2830.0))
+  setup = setup_over(plain(), [at(12_000.0, 2830.0)], home(), [glider], clearance: lowest)
   expect_home_with_reserve(setup, Weather { readings, gusts: 0.0 })
 }
 
 test "a wire that takes just the airspeed catches a drone at once in still air" {
   station = Station { ..home(), bearings: [F64(each(0..36)) * 10.0], max_catch_speed: 28.0 }
-  setup = setup_for(glider, plain(), at(5000.0, 4000.0))
-  expect_home_with_reserve(Setup { ..setup, station }, calm)
+  setup = setup_over(plain(), [at(5000.0, 4000.0)], station, [glider], clearance: lowest)
+  expect_home_with_reserve(setup, calm)
 }
 
 test "the wind at the station picks the bearing, and decides whether the wire can be used" {
@@ -203,7 +193,7 @@ test "the wind at the station picks the bearing, and decides whether the wire ca
   )
 
   station = Station { ..home(), bearings: if each(false, true) { [90.0] } else { [270.0, 90.0] } }
-  setup = Setup { ..setup_for(glider, plain(), at(9000.0, 7000.0)), station }
+  setup = setup_over(plain(), [at(9000.0, 7000.0)], station, [glider], clearance: lowest)
   flight = fly_to_the_end(setup, Weather { readings, gusts: 0.0 }, 3_000_000)
   expect flight.phase == :recovered and flight.cargo is :landed(_)
   expect flight.pose.heading.is_near(90.0, 10.0)
@@ -211,7 +201,8 @@ test "the wind at the station picks the bearing, and decides whether the wire ca
 
 test "a drone that turns back had no more than four laps of a circle to spare" {
   valley = map_of(place => if (place.north - 2830.0).abs() < 300.0 { 1500.0 } else { 2100.0 })
-  setup = setup_for(glider, if each(false, true) { valley } else { plain() }, at(12_000.0, 2830.0))
+  terrain = if each(false, true) { valley } else { plain() }
+  setup = setup_over(terrain, [at(12_000.0, 2830.0)], home(), [glider], clearance: lowest)
   some(:joules(to_home)) =
     launched(setup, calm, 0).flights()[0].energy_to_home else panic("it's calm")
   flight = fly_to_the_end(setup, calm, to_home + glider.reserve + each(0, 20_000, 60_000))
@@ -225,8 +216,9 @@ test "a drone that turns back had no more than four laps of a circle to spare" {
 const diver = Performance { ..glider, climb_rate: 0.6, descent_rate: 18.0, climb_power: 4500 }
 
 test "a climb-out from a hilltop doesn't give away height that the way home needs" {
-  fast = setup_for(Performance { ..diver, airspeed: 65.0 }, hills(), at(2200.0, 9700.0))
-  setup = Setup { ..fast, station: Station { ..home(), bearings: [180.0], max_catch_speed: 70.0 } }
+  model = Performance { ..diver, airspeed: 65.0 }
+  station = Station { ..home(), bearings: [180.0], max_catch_speed: 70.0 }
+  setup = setup_over(hills(), [at(2200.0, 9700.0)], station, [model], clearance: lowest)
   weather = blowing(180.0, 15.0)
   some(:joules(to_home)) =
     launched(setup, weather, 0).flights()[0].energy_to_home else panic("there's a way home")
@@ -236,23 +228,25 @@ test "a climb-out from a hilltop doesn't give away height that the way home need
 }
 
 test "a second's descent doesn't cost more than the estimate allowed for" {
-  setup = setup_for(Performance { ..diver, airspeed: 32.0 }, plain(), at(3880.0, 1330.0))
+  model = Performance { ..diver, airspeed: 32.0 }
   station = Station { ..home(), bearings: [300.0], wire_height: 6.0, max_catch_speed: 52.0 }
-  expect_home_with_reserve(Setup { ..setup, station }, blowing(115.0, 15.0))
+  setup = setup_over(plain(), [at(3880.0, 1330.0)], station, [model], clearance: lowest)
+  expect_home_with_reserve(setup, blowing(115.0, 15.0))
 }
 
 // The estimate jumps in the second of the turnback.
 test "a peak that comes onto the way home all at once doesn't eat into the reserve" {
   station = Station { ..home(), bearings: [31.4, 211.4], wire_height: 2.0 }
-  setup = Setup { ..setup_for(glider, needles(), at(7820.0, 3708.0)), station }
+  setup = setup_over(needles(), [at(7820.0, 3708.0)], station, [glider], clearance: lowest)
   expect_home_with_reserve(setup, blowing(307.0, 12.9))
 }
 
 test "a climb-out in a tailwind clears an escarpment that the setup allowed" {
   escarpment = map_of(place => if place.east >= 5400.0 { 1690.0 } else { 1500.0 })
-  setup = setup_for(Performance { ..glider, turn_rate: 10.0 }, escarpment, at(9000.0, 2830.0))
+  model = Performance { ..glider, turn_rate: 10.0 }
   station = Station { ..home(), bearings: [90.0], max_catch_speed: 40.0 }
-  flight = fly_to_the_end(Setup { ..setup, station }, blowing(270.0, 11.0), 3_000_000)
+  setup = setup_over(escarpment, [at(9000.0, 2830.0)], station, [model], clearance: lowest)
+  flight = fly_to_the_end(setup, blowing(270.0, 11.0), 3_000_000)
   expect flight.phase == :recovered
 }
 
@@ -294,7 +288,7 @@ test "a drone gets over the highest escarpment that a setup allows, whether leav
   model = Performance { ..glider, turn_rate: F64(turn), climb_rate: each(3.0, 10.0), climb_power }
   bearing = each(90.0, 270.0)
   station = Station { ..home(), bearings: [bearing], max_catch_speed: 40.0 }
-  setup = Setup { ..setup_for(model, plain(), at(5000.0, 5000.0)), station }
+  setup = setup_over(plain(), [at(5000.0, 5000.0)], station, [model], clearance: lowest)
   distance = F64(radii) * model.airspeed / model.turn_rate.to_radians()
   from = if tailwind > 0 { 360.0 - bearing } else { bearing }
   weather = blowing(from, model.airspeed * F64(tailwind.abs()) / 100.0)
@@ -304,7 +298,7 @@ test "a drone gets over the highest escarpment that a setup allows, whether leav
 test "the estimate counts the height that a climb-out gains for a hill that it turns back before" {
   lifter = Performance { ..glider, turn_rate: 10.0, climb_rate: 10.0, climb_power: 20_000 }
   escarpment = map_of(place => if place.east >= 6000.0 { 1750.0 } else { 1500.0 })
-  setup = setup_for(lifter, escarpment, at(2000.0, 9000.0))
+  setup = setup_over(escarpment, [at(2000.0, 9000.0)], home(), [lifter], clearance: lowest)
   some(:joules(to_home)) =
     launched(setup, calm, 0).flights()[0].energy_to_home else panic("it's calm")
   flight = fly_to_the_end(setup, calm, to_home + lifter.reserve)
@@ -312,7 +306,8 @@ test "the estimate counts the height that a climb-out gains for a hill that it t
 }
 
 test "a drone that passes close by a peak on its way home doesn't stop to climb it" {
-  expect_home_with_reserve(setup_for(glider, needles(), at(10_500.0, 500.0)), calm)
+  setup = setup_over(needles(), [at(10_500.0, 500.0)], home(), [glider], clearance: lowest)
+  expect_home_with_reserve(setup, calm)
 }
 
 test "a drone comes home with its reserve from anywhere among sheer peaks" (
@@ -321,10 +316,10 @@ test "a drone comes home with its reserve from anywhere among sheer peaks" (
 ) {
   set_time_limit(120s)
   station = Station { ..home(), bearings: [0.0, 180.0] }
-  setup =
-    setup_for(glider, needles(), at(12_000.0, 12_000.0) - at(F64(clinic.0), F64(clinic.1)) * 47.0)
+  place = at(12_000.0, 12_000.0) - at(F64(clinic.0), F64(clinic.1)) * 47.0
+  setup = setup_over(needles(), [place], station, [glider], clearance: lowest)
   weather = blowing(breeze.from, glider.airspeed * F64(breeze.percent) / 100.0)
-  expect_home_with_reserve(Setup { ..setup, station }, weather)
+  expect_home_with_reserve(setup, weather)
 }
 
 test "a drone that's recalled among sheer peaks comes home with its reserve" (
@@ -334,9 +329,10 @@ test "a drone that's recalled among sheer peaks comes home with its reserve" (
 ) {
   set_time_limit(120s)
   station = Station { ..home(), bearings: [0.0, 180.0] }
-  setup = setup_for(glider, needles(), at(F64(clinic.0), F64(clinic.1)) * 47.0)
+  place = at(F64(clinic.0), F64(clinic.1)) * 47.0
+  setup = setup_over(needles(), [place], station, [glider], clearance: lowest)
   weather = blowing(breeze.from, glider.airspeed * F64(breeze.percent) / 100.0)
-  expect_recalled_home_with_reserve(Setup { ..setup, station }, weather, seconds)
+  expect_recalled_home_with_reserve(setup, weather, seconds)
 }
 
 // Points of the grid, well to the east of the station's approaches.
@@ -360,11 +356,8 @@ test "a drone that gives up at a clinic in a crater comes home with its reserve"
     if place.distance_to(clinic) < 300.0 { 2100.0 } else { around.height(place) }
   })
 
-  setup = Setup {
-    ..setup_for(glider, crater, clinic),
-    station: Station { ..home(), bearings: [0.0, 180.0] },
-  }
-
+  station = Station { ..home(), bearings: [0.0, 180.0] }
+  setup = setup_over(crater, [clinic], station, [glider], clearance: lowest)
   weather = blowing(from, glider.airspeed * F64(percent) / 100.0)
   var rehearsal = launched(setup, weather, plenty)
   while rehearsal.flights()[0].phase is :outbound { rehearsal.advance(100) }
@@ -380,13 +373,13 @@ fn expect_recovered_with_reserve(setup: Setup, take base: Base) {
 
 test "a drone that's given the slot below a hill beside the station clears it" {
   hill = Hill { summit: at(2000.0, 2700.0), height: 1100.0, slope: 2.0 }
-  setup = small_map(hill, at(3000.0, 1000.0), 30.0)
+  setup = with_hill(hill, at(3000.0, 1000.0), 30.0)
   expect_recovered_with_reserve(setup, launched(setup, blowing(120.0, 12.0), charged))
 }
 
 test "a drone that's recalled from the catapult clears a hill beside the station" {
   hill = Hill { summit: at(2900.0, 3700.0), height: 600.0, slope: 2.0 }
-  setup = small_map(hill, at(6000.0, 2000.0), 30.0)
+  setup = with_hill(hill, at(6000.0, 2000.0), 30.0)
   var base = launched(setup, blowing(200.0, 14.0), charged)
   base.recall(0)
   expect_recovered_with_reserve(setup, base)
@@ -398,7 +391,7 @@ test "a drone that's recalled in a canyon clears its walls" {
     if is_wall { 1800.0 } else { 1500.0 }
   })
 
-  setup = example(canyon, at(3000.0, 3000.0), at(3000.0, 4000.0), 90.0)
+  setup = setup_over(canyon, [at(3000.0, 4000.0)], station_at(at(3000.0, 3000.0)), [courier])
   var base = launched(setup, blowing(130.0, 13.0), charged)
   base.advance(33)
   base.recall(0)
@@ -419,13 +412,13 @@ test "a drone that turns back beside a hill doesn't climb and sink by turns" {
   (reserve, energy) = each((540_000, 1_280_000), (300_000, 1_040_000))
   hill = Hill { summit: at(2400.0, 1600.0), height: 1200.0, slope: 2.0 }
   fleet: List<Performance> = [Performance { ..courier, reserve }]
-  setup = Setup { ..small_map(hill, at(0.0, 5000.0), 60.0), fleet }
+  setup = Setup { ..with_hill(hill, at(0.0, 5000.0), 60.0), fleet }
   expect_home_on_any_battery(setup, blowing(100.0, 12.0), energy)
 }
 
 test "a drone that comes back from its drop past a hill keeps to its estimate" {
   hill = Hill { summit: at(2700.0, 1100.0), height: 1200.0, slope: 1.5 }
-  setup = small_map(hill, at(5000.0, 2000.0), 40.0)
+  setup = with_hill(hill, at(5000.0, 2000.0), 40.0)
   expect_home_on_any_battery(setup, blowing(90.0, 10.0), 1_390_000)
 }
 
@@ -441,7 +434,7 @@ fn HillByStation.setup(self, clinic: Vector) -> Setup? {
   side = toward(@bearing + if @is_left { -90.0 } else { 90.0 })
   summit = at(3000.0, 3000.0) + (side * F64(@aside) - toward(@bearing) * F64(@back)) * 100.0
   for slope in [1.0, 2.0, 4.0] {
-    setup = small_map(Hill { summit, height: F64(@height) * 100.0, slope }, clinic, @bearing)
+    setup = with_hill(Hill { summit, height: F64(@height) * 100.0, slope }, clinic, @bearing)
     _ = Base(setup, calm) catch _ { continue }
     return setup
   }
