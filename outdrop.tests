@@ -9,37 +9,16 @@ import ./src/samples {
 import ./src/terrain { Elevation }
 import ./src/vector { Bearing, Vector, toward, turn_between }
 import ./src/weather { WindReading, WindSpeed }
-import ./tests/helpers { district, one_way, setup_over, station_at }
-
-const full = 3_000_000
-
-const watt_hour = 3600
-
-fn order(parcel: u64, energy: Joules = full, clinic: Size = 0, aircraft: Size = 0) -> Order {
-  Order { parcel: ParcelId(parcel), clinic, aircraft, energy }
-}
-
-fn Base.events_of(self, flight: Size) -> List<Event> {
-  @reports(0).filter(report => report.flight == flight).map(report => report.event)
-}
-
-// Returns the flights that an event happened to, in the order that it happened.
-fn Base.flights_with(self, event: Event) -> List<Size> {
-  @reports(0).filter(report => report.event == event).map(report => report.flight)
-}
-
-fn Base.advance_until(edit self, is_done: fn(Base) -> Bool) {
-  while not is_done(self) {
-    @advance(1)
-    expect @now() < 10_000
-  }
+import ./tests/helpers {
+  advance_until, charged, district, events_of, expect_delivered, flights_with, full, landing_of,
+  launched, margin_of, one_way, order, setup_over, station_at, times_of, watt_hour,
 }
 
 test "a delivery is reported from launch to recovery" {
   var base = Base(setup_over(hills()), blowing(100.0, 8.0))
   expect base.launch(order(7)) == 0
   base.advance(1200)
-  expect base.events_of(0)
+  expect events_of(base, 0)
       is [:launched, :released, :parcel_landed(landing), :joined_stack(0), :given_slot, :recovered]
     and landing.spot.distance_to(at(9000.0, 2830.0)) < 2.0
 
@@ -64,35 +43,33 @@ test "a parcel that gusts carry off is reported with its distance from its own c
   clinic = each(0..3)
   _ = base.launch(order(1, clinic: clinic))
   base.advance(1500)
-  :landed(landing) = base.flights()[0].cargo else panic("it was dropped")
+  landing = landing_of(base, 0)
   expect landing.miss_distance > 1.0
   expect landing.miss_distance.is_near(landing.spot.distance_to(setup.clinics[clinic].at), 1e-9)
-  expect base.flights_with(:parcel_landed(landing)) == [0]
+  expect flights_with(base, :parcel_landed(landing)) == [0]
 }
 
 test "a landing's report has the aircraft's position and energy at the report's time" {
-  var base = Base(setup_over(plain()), calm)
-  _ = base.launch(order(1))
-  base.advance_until(now => now.flights()[0].cargo is :landed(_))
+  var base = launched(setup_over(plain()), calm, full)
+  advance_until(edit base, now => now.flights()[0].cargo is :landed(_))
   (report, flight) = (base.reports(2)[0], base.flights()[0])
   expect report.event is :parcel_landed(_) and report.time == base.now()
   expect (report.position, report.energy) == (flight.pose.position, flight.energy)
 }
 
 test "a drop that's called off is reported, once for each pass" {
-  var base = Base(setup_over(plain()), blowing(0.0, 8.0))
-  _ = base.launch(order(1))
+  var base = launched(setup_over(plain()), blowing(0.0, 8.0), full)
   for (passes, wind_from) in [(1, 180.0), (2, 0.0)] {
     // The wind swings just before the drop, which leaves the run on the wrong side of the clinic.
-    base.advance_until(now => now.flights()[0].pose.position.east < 8500.0)
-    base.advance_until(now => now.flights()[0].pose.position.east > 8800.0)
+    advance_until(edit base, now => now.flights()[0].pose.position.east < 8500.0)
+    advance_until(edit base, now => now.flights()[0].pose.position.east > 8800.0)
     base.set_weather(blowing(wind_from, 8.0))
     base.advance(20)
-    expect base.flights_with(:drop_called_off).size == passes
+    expect flights_with(base, :drop_called_off).size == passes
   }
 
   base.advance(200)
-  expect base.events_of(0)[..4] == [:launched, :drop_called_off, :drop_called_off, :released]
+  expect events_of(base, 0)[..4] == [:launched, :drop_called_off, :drop_called_off, :released]
 }
 
 // Launches to a clinic that a cliff shields from a strong west wind.
@@ -101,13 +78,7 @@ fn launched_to_shielded_clinic(energy: Joules) -> Base {
     if 13_500.0 <= place.east <= 13_900.0 and place.north >= 10_000.0 { 1600.0 } else { 1500.0 }
   })
 
-  var base = Base(Setup { ..district(), terrain }, blowing(270.0, 12.0))
-  _ = base.launch(order(1, energy))
-  base
-}
-
-fn Base.times_of(self, event: Event) -> List<Size> {
-  @reports(0).filter(report => report.event == event).map(report => report.time)
+  launched(Setup { ..district(), terrain }, blowing(270.0, 12.0), energy)
 }
 
 const fruitless_trip: List<Event> = [
@@ -122,53 +93,53 @@ const fruitless_trip: List<Event> = [
 ]
 
 test "a drone brings its parcel home after three passes at a shielded clinic" {
-  var base = launched_to_shielded_clinic(700 * watt_hour)
+  var base = launched_to_shielded_clinic(charged)
   base.advance(626)
   expect base.flights()[0].phase == :returning
   base.advance(1000)
-  expect base.events_of(0) == fruitless_trip
-  expect base.times_of(:drop_called_off) == [376, 501, 626] and base.times_of(:gave_up) == [626]
+  expect events_of(base, 0) == fruitless_trip
+  expect times_of(base, :drop_called_off) == [376, 501, 626] and times_of(base, :gave_up) == [626]
   flight = base.flights()[0]
   expect flight.phase == :recovered and flight.cargo is :aboard and flight.energy >= courier.reserve
 
-  expect base.launch(order(1, 700 * watt_hour)) == 1
+  expect base.launch(order(1, charged)) == 1
   base.advance(2000)
-  expect base.events_of(1) == fruitless_trip
+  expect events_of(base, 1) == fruitless_trip
 }
 
 test "the third pass drops if the wind has eased by then" {
-  var base = launched_to_shielded_clinic(700 * watt_hour)
+  var base = launched_to_shielded_clinic(charged)
   base.advance(510)
   base.set_weather(blowing(270.0, 3.0))
   base.advance(1000)
-  expect base.events_of(0)[..4] == [:launched, :drop_called_off, :drop_called_off, :released]
-  expect base.flights()[0].cargo is :landed(landing) and landing.miss_distance <= 25.0
-  expect base.times_of(:gave_up).is_empty()
+  expect events_of(base, 0)[..4] == [:launched, :drop_called_off, :drop_called_off, :released]
+  expect_delivered(base, 0, metres_off: 25.0)
+  expect times_of(base, :gave_up).is_empty()
 }
 
 test "no later wind undoes giving up, or turns the drone back as well" {
-  var base = launched_to_shielded_clinic(700 * watt_hour)
+  var base = launched_to_shielded_clinic(charged)
   base.advance(630)
   base.set_weather(blowing(270.0, each(3.0, 30.0)))
   base.set_weather(blowing(270.0, 3.0))
   base.advance(1000)
-  expect base.events_of(0) == fruitless_trip and base.flights()[0].cargo is :aboard
+  expect events_of(base, 0) == fruitless_trip and base.flights()[0].cargo is :aboard
 }
 
 test "setting the weather doesn't reset the count of passes" {
-  var base = launched_to_shielded_clinic(700 * watt_hour)
+  var base = launched_to_shielded_clinic(charged)
   for _ in 0..11 {
     base.advance(60)
     base.set_weather(blowing(270.0, 12.0))
   }
 
-  expect base.times_of(:gave_up) == [626]
+  expect times_of(base, :gave_up) == [626]
 }
 
 test "a drone that's short of energy before its third pass turns back, and doesn't give up" {
   var base = launched_to_shielded_clinic(390 * watt_hour)
   base.advance(2000)
-  expect base.events_of(0) is [
+  expect events_of(base, 0) is [
     :launched,
     :drop_called_off,
     :turned_back(:joules(_)),
@@ -181,27 +152,26 @@ test "a drone that's short of energy before its third pass turns back, and doesn
 test "a drone whose margin goes in the second of its third pass only gives up" {
   var rehearsal = launched_to_shielded_clinic(full)
   rehearsal.advance(625)
-  var base = launched_to_shielded_clinic(full - rehearsal.margin_of(0))
+  var base = launched_to_shielded_clinic(full - margin_of(rehearsal.flights()[0], courier))
   base.advance(626)
-  expect base.margin_of(0) < 0
+  expect margin_of(base.flights()[0], courier) < 0
   base.advance(1000)
-  expect base.events_of(0) == fruitless_trip and base.flights()[0].energy >= courier.reserve
+  expect events_of(base, 0) == fruitless_trip and base.flights()[0].energy >= courier.reserve
 }
 
 test "passes that gusts blow off their line count too" {
-  var base = Base(setup_over(plain()), calm)
-  _ = base.launch(order(1, energy: 100_000_000))
+  var base = launched(setup_over(plain()), calm, 100_000_000)
   for _ in 0..3 {
-    base.advance_until(now => now.flights()[0].pose.position.east < 8300.0)
-    base.advance_until(now => now.flights()[0].pose.position.east > 8400.0)
+    advance_until(edit base, now => now.flights()[0].pose.position.east < 8300.0)
+    advance_until(edit base, now => now.flights()[0].pose.position.east > 8400.0)
     base.set_weather(blowing(0.0, 0.0, gusts: 100.0))
     seen = base.reports(0).size
-    base.advance_until(now => now.reports(0).size > seen)
+    advance_until(edit base, now => now.reports(0).size > seen)
     base.set_weather(calm)
   }
 
   base.advance(1000)
-  expect base.events_of(0) == fruitless_trip
+  expect events_of(base, 0) == fruitless_trip
 }
 
 // Returns a setup on a 5 m grid, with a thin wall that runs north and south, west of its clinic.
@@ -214,31 +184,23 @@ fn walled(top: Elevation, zone_radius: ZoneRadius) -> Setup {
   setup_over(terrain, [at(2500.0, 2500.0)], station, [courier], zone_radius: zone_radius)
 }
 
-fn Base.landing(self) -> Landing {
-  :landed(landing) = @flights()[0].cargo else panic("the parcel has landed")
-  landing
-}
-
 test "a parcel lands on a wall that it would have drifted past within the second" {
-  var base = Base(walled(1530.0, 50.0), blowing(270.0, 15.0))
-  _ = base.launch(order(1, 520 * watt_hour))
+  var base = launched(walled(1530.0, 50.0), blowing(270.0, 15.0), 520 * watt_hour)
   base.advance(1000)
-  expect base.landing().spot.distance_to(at(2458.25, 2500.0)) <= 0.5
-  expect base.landing().miss_distance.is_near(41.75, 0.5)
+  expect landing_of(base, 0).spot.distance_to(at(2458.25, 2500.0)) <= 0.5
+  expect landing_of(base, 0).miss_distance.is_near(41.75, 0.5)
 }
 
 test "a drone keeps a parcel that a thin wall would catch outside the zone, and gives up" {
-  var base = Base(walled(1530.0, 25.0), blowing(270.0, 15.0))
-  _ = base.launch(order(1, 520 * watt_hour))
+  var base = launched(walled(1530.0, 25.0), blowing(270.0, 15.0), 520 * watt_hour)
   base.advance(2000)
-  expect base.events_of(0) == fruitless_trip
+  expect events_of(base, 0) == fruitless_trip
 }
 
 test "a parcel clears a wall that's below its path" {
-  var base = Base(walled(1515.0, 25.0), blowing(270.0, 15.0))
-  _ = base.launch(order(1, 520 * watt_hour))
+  var base = launched(walled(1515.0, 25.0), blowing(270.0, 15.0), 520 * watt_hour)
   base.advance(1000)
-  expect base.landing().miss_distance <= 0.5
+  expect landing_of(base, 0).miss_distance <= 0.5
 }
 
 // Flies a slow aircraft with a long throw at a wall that's 140 m above it. The run is planned to
@@ -255,9 +217,8 @@ fn thrown_at_wall(east: Size, tailwind: WindSpeed) -> Base {
     parachute: Parachute { sink_rate: 2.0, forward_throw: 200.0 },
   }
 
-  var base = Base(setup, blowing(270.0, 10.0))
-  _ = base.launch(order(1))
-  base.advance_until(now => now.flights()[0].pose.position.east > 1900.0)
+  var base = launched(setup, blowing(270.0, 10.0), full)
+  advance_until(edit base, now => now.flights()[0].pose.position.east > 1900.0)
   base.set_weather(blowing(270.0, tailwind))
   base.advance(45)
   base
@@ -265,13 +226,13 @@ fn thrown_at_wall(east: Size, tailwind: WindSpeed) -> Base {
 
 test "a parcel isn't thrown through a wall while its canopy opens" {
   // The wall's face is 60 m high at 2,216.5 m east.
-  expect thrown_at_wall(2220, 9.1).landing().spot.distance_to(at(2216.5, 0.0)) < 0.1
+  expect landing_of(thrown_at_wall(2220, 9.1), 0).spot.distance_to(at(2216.5, 0.0)) < 0.1
 }
 
 test "no parcel gets past a wall that's higher than its aircraft, whatever the wind does" {
   east = 2210 + each(0..9) * 10
   base = thrown_at_wall(east, 8.0 + F64(each(0..12)) / 4.0)
-  if base.flights()[0].cargo is not :aboard { expect base.landing().spot.east < F64(east) }
+  if base.flights()[0].cargo is not :aboard { expect landing_of(base, 0).spot.east < F64(east) }
 }
 
 test "a setup that can't be flown is refused" {
@@ -291,8 +252,7 @@ test "a refused order changes nothing" {
 }
 
 test "a parcel that's in the air, dropped or lost can't be sent again" {
-  var base = Base(setup_over(plain()), calm)
-  _ = base.launch(order(1))
+  var base = launched(setup_over(plain()), calm, full)
   _ = base.launch(order(2, energy: 1000))
   expect base.launch(order(1)) fails :parcel_unavailable(:in_flight)
   base.advance(1000)
@@ -320,22 +280,21 @@ expect "{Refusal.no_way_home}" == "the wind leaves that aircraft no way home"
 
 test "an order that's refused for the wind is accepted once a headwind slows it enough" {
   var base = Base(district([courier, racer]), blowing(90.0, 4.0))
-  fast = order(1, 700 * watt_hour, aircraft: 1)
+  fast = order(1, charged, aircraft: 1)
   expect base.launch(fast) fails :no_way_home
   base.set_weather(blowing(90.0, 5.0))
   expect base.launch(fast) == 0
   base.advance(3000)
-  flight = base.flights()[0]
-  expect flight.phase == :recovered
-  expect flight.cargo is :landed(landing) and landing.miss_distance <= 25.0
+  expect base.flights()[0].phase == :recovered
+  expect_delivered(base, 0, metres_off: 25.0)
 }
 
 test "a gale refuses a launch, but too little energy only turns it back" {
   var base = Base(district([courier, racer]), blowing(0.0, 28.0))
-  expect base.launch(order(1, 700 * watt_hour)) fails :no_way_home
+  expect base.launch(order(1, charged)) fails :no_way_home
   base.set_weather(calm)
   _ = base.launch(order(1, watt_hour))
-  expect base.events_of(0) is [:launched, :turned_back(:joules(_))]
+  expect events_of(base, 0) is [:launched, :turned_back(:joules(_))]
 }
 
 // Metres per second.
@@ -353,7 +312,7 @@ test "a launch is refused in just the winds that would turn it back at once with
   var base = Base(one_way(), weather), surprised = Base(one_way(), calm)
   _ = surprised.launch(order(1))
   surprised.set_weather(weather)
-  if surprised.events_of(0).has(:turned_back(:no_way_home)) {
+  if events_of(surprised, 0).has(:turned_back(:no_way_home)) {
     expect base.launch(order(1)) fails :no_way_home
   } else {
     expect base.launch(order(1)) == 0
@@ -367,15 +326,15 @@ test "the slot goes by endurance, and not by energy or launch order" {
   _ = base.launch(order(2, energy: 3_000_000, aircraft: 1))
   _ = base.launch(order(3, energy: 2_700_000))
   base.advance(1500)
-  expect base.flights_with(:given_slot) == [2, 1, 3, 0]
-  expect base.flights_with(:recovered) == [2, 1, 3, 0]
+  expect flights_with(base, :given_slot) == [2, 1, 3, 0]
+  expect flights_with(base, :recovered) == [2, 1, 3, 0]
 }
 
 test "a tie for the slot goes to the earlier launch" {
   var base = Base(setup_over(plain()), calm)
   _ = base.launch(order(0))
   _ = base.launch(order(1))
-  base.advance_until(now => now.slot_holder() is not none)
+  advance_until(edit base, now => now.slot_holder() is not none)
   expect base.flights()[0].energy == base.flights()[1].energy
   expect base.flights().map(flight => flight.phase) == [:approaching(0), :holding(1)]
 }
@@ -388,7 +347,7 @@ test "a later arrival with less endurance goes next, but doesn't take the slot a
   }
 
   base.advance(1500)
-  expect base.flights_with(:given_slot) == [0, 2, 1]
+  expect flights_with(base, :given_slot) == [0, 2, 1]
 }
 
 test "the slot passes on in the second that its holder is lost" {
@@ -397,8 +356,8 @@ test "the slot passes on in the second that its holder is lost" {
     _ = base.launch(order(u64(parcel), energy: 60_000 + parcel * 200_000))
   }
 
-  base.advance_until(now => now.slot_holder() == 0)
-  base.advance_until(now => now.slot_holder() != 0)
+  advance_until(edit base, now => now.slot_holder() == 0)
+  advance_until(edit base, now => now.slot_holder() != 0)
   expect base.slot_holder() == 1 and base.flights()[0].phase == :lost(:out_of_energy)
 }
 
@@ -409,8 +368,8 @@ test "a level is used again once its aircraft has been recovered" {
   base.advance(170)
   _ = base.launch(order(2))
   base.advance(1500)
-  expect base.flights_with(:joined_stack(0)) == [0, 2]
-    and base.flights_with(:joined_stack(1)) == [1]
+  expect flights_with(base, :joined_stack(0)) == [0, 2]
+    and flights_with(base, :joined_stack(1)) == [1]
 }
 
 test "after a miss the slot is offered afresh" {
@@ -423,12 +382,12 @@ test "after a miss the slot is offered afresh" {
     base.advance(30)
   }
 
-  base.advance_until(now => now.flights_with(:missed_recovery(:too_fast)) == [0])
+  advance_until(edit base, now => flights_with(now, :missed_recovery(:too_fast)) == [0])
   expect base.slot_holder() == 1 and base.flights()[0].phase == :holding(0)
 
   base.set_weather(calm)
   base.advance(600)
-  expect base.flights_with(:recovered) == [1, 0]
+  expect flights_with(base, :recovered) == [1, 0]
 }
 
 test "a crosswind that wavers by two degrees doesn't keep a drone from landing" {
@@ -439,7 +398,7 @@ test "a crosswind that wavers by two degrees doesn't keep a drone from landing" 
     base.advance(60)
   }
 
-  expect base.events_of(0)[3..] == [:joined_stack(0), :given_slot, :recovered]
+  expect events_of(base, 0)[3..] == [:joined_stack(0), :given_slot, :recovered]
 }
 
 type Pause = Int where 1 <= it <= 90
@@ -451,7 +410,7 @@ test "however a light wind shifts, the slot's holder is caught or misses within 
   station = Station { ..home(), bearings: [0.0, 90.0, 180.0, 270.0] }
   var base = Base(setup_over(plain(), station: station), calm)
   _ = base.launch(order(0))
-  base.advance_until(now => now.slot_holder() == 0)
+  advance_until(edit base, now => now.slot_holder() == 0)
   seen = base.reports(0).size
   for second in 0..300 {
     base.set_weather(blowing(winds[second / pause % 4], 6.0))
@@ -464,29 +423,22 @@ test "however a light wind shifts, the slot's holder is caught or misses within 
 test "the slot's holder changes to the other gate if the wind rules out its own" {
   var base = Base(setup_over(plain()), blowing(90.0, 10.0))
   _ = base.launch(order(0))
-  base.advance_until(now => now.slot_holder() == 0)
+  advance_until(edit base, now => now.slot_holder() == 0)
   base.advance(20)
   base.set_weather(blowing(270.0, 10.0))
   base.advance(300)
-  expect base.events_of(0)[4..] == [:given_slot, :recovered]
-}
-
-// Returns the joules that a flight could spend, beyond getting home, without touching its reserve.
-fn Base.margin_of(self, flight: Size) -> Int {
-  status = @flights()[flight]
-  some(:joules(needed)) = status.energy_to_home else panic("there's a way home")
-  status.energy - needed - @traffic.flights[flight].pilot.model.reserve
+  expect events_of(base, 0)[4..] == [:given_slot, :recovered]
 }
 
 test "a drone turns back in the very second that its margin goes" {
   var base = Base(setup_over(hills()), blowing(250.0, 12.0))
   _ = base.launch(order(1, energy: 900_000, clinic: 2))
   while base.flights()[0].phase is :outbound {
-    expect base.margin_of(0) >= 0
+    expect margin_of(base.flights()[0], glider) >= 0
     base.advance(1)
   }
 
-  expect base.now() > 60 and base.margin_of(0) < 0
+  expect base.now() > 60 and margin_of(base.flights()[0], glider) < 0
   expect base.reports(1) is [Report { event: :turned_back(:joules(needed)), time, .. }]
     and time == base.now()
     and base.flights()[0].energy_to_home == :joules(needed)
@@ -495,62 +447,57 @@ test "a drone turns back in the very second that its margin goes" {
 test "a margin of exactly nothing is enough to go on, and a joule less isn't" {
   var base = Base(setup_over(plain()), calm)
   _ = base.launch(order(0))
-  just_enough = full - base.margin_of(0)
+  just_enough = full - margin_of(base.flights()[0], glider)
   _ = base.launch(order(1, energy: just_enough))
   _ = base.launch(order(2, energy: just_enough - 1))
   expect base.flights().map(flight => flight.phase) == [:outbound, :outbound, :returning]
 }
 
 test "a change of weather turns a drone back at once, and for good" {
-  var base = Base(setup_over(plain()), calm)
-  _ = base.launch(order(1))
+  var base = launched(setup_over(plain()), calm, full)
   base.advance(150)
   base.set_weather(blowing(270.0, 30.0))
-  expect base.events_of(0) == [:launched, :turned_back(:no_way_home)]
+  expect events_of(base, 0) == [:launched, :turned_back(:no_way_home)]
   base.set_weather(calm)
   base.advance(600)
-  expect base.events_of(0)[2..] == [:joined_stack(0), :given_slot, :recovered]
+  expect events_of(base, 0)[2..] == [:joined_stack(0), :given_slot, :recovered]
 }
 
 test "a tailwind that's too strong for the wire turns a drone back, to be caught if it drops" {
-  var base = Base(one_way(), calm)
-  _ = base.launch(order(1))
+  var base = launched(one_way(), calm, full)
   base.set_weather(blowing(270.0, 8.0))
-  expect base.events_of(0) == [:launched, :turned_back(:no_way_home)]
+  expect events_of(base, 0) == [:launched, :turned_back(:no_way_home)]
   expect base.launch(order(2)) fails :no_way_home
-  base.advance_until(now => now.flights_with(:missed_recovery(:too_fast)) == [0])
+  advance_until(edit base, now => flights_with(now, :missed_recovery(:too_fast)) == [0])
   base.set_weather(calm)
   base.advance(600)
-  expect base.flights_with(:recovered) == [0]
+  expect flights_with(base, :recovered) == [0]
 }
 
 test "a tailwind that's too strong for the glide turns a drone back, whatever the wire can take" {
   // The glide falls 1 in 13.3, so at 4 m/s down it can be kept to at up to 53 m/s.
-  var base = Base(one_way(max_catch_speed: 200.0), calm)
-  _ = base.launch(order(1, energy: 100_000_000))
+  var base = launched(one_way(max_catch_speed: 200.0), calm, 100_000_000)
   base.set_weather(blowing(270.0, 25.5))
-  expect base.events_of(0) == [:launched, :turned_back(:no_way_home)]
+  expect events_of(base, 0) == [:launched, :turned_back(:no_way_home)]
   expect base.launch(order(2, energy: 100_000_000)) fails :no_way_home
 }
 
 test "a tailwind that the wire and the glide can just take turns nobody back" {
   (max_catch_speed, tailwind) = each((35.0, 6.9), (200.0, 25.0))
-  var base = Base(one_way(max_catch_speed), blowing(270.0, tailwind))
-  _ = base.launch(order(1, energy: 100_000_000))
+  var base = launched(one_way(max_catch_speed), blowing(270.0, tailwind), 100_000_000)
   base.advance(10_000)
-  expect base.events_of(0)
+  expect events_of(base, 0)
     is [:launched, :released, :parcel_landed(_), :joined_stack(0), :given_slot, :recovered]
 }
 
 test "a parcel that was brought back can be sent again, once it's home" {
-  var base = Base(setup_over(plain()), calm)
-  _ = base.launch(order(1, energy: 550_000))
-  base.advance_until(now => now.slot_holder() is not none)
+  var base = launched(setup_over(plain()), calm, 550_000)
+  advance_until(edit base, now => now.slot_holder() is not none)
   expect base.launch(order(1)) fails :parcel_unavailable(:in_flight)
   base.advance(300)
   expect base.launch(order(1)) == 1
   base.advance(1000)
-  expect base.flights_with(:released) == [1]
+  expect flights_with(base, :released) == [1]
 }
 
 type Charge = Int where 800_000 <= it <= 1_800_000
@@ -562,8 +509,7 @@ test "alone in a steady wind, a drone comes home with its reserve" (
 ) {
   terrain = if each(false, true) { hills() } else { ridge() }
   setup = setup_over(terrain, [at(F64(clinic.0), F64(clinic.1)) * 47.0])
-  var base = Base(setup, blowing(wind_from, each(4.0, 16.0)))
-  _ = base.launch(order(1, energy))
+  var base = launched(setup, blowing(wind_from, each(4.0, 16.0)), energy)
   base.advance(3000)
   flight = base.flights()[0]
   expect flight.phase == :recovered and flight.energy >= glider.reserve
@@ -571,10 +517,9 @@ test "alone in a steady wind, a drone comes home with its reserve" (
 
 test "among needles, a drone with energy to spare always finds a way to drop" {
   clinic = at(F64(each(0..12)), F64(each(0..12))) * 970.0
-  var base = Base(setup_over(needles(), [clinic]), calm)
-  _ = base.launch(order(1))
+  var base = launched(setup_over(needles(), [clinic]), calm, full)
   base.advance(1500)
-  expect base.flights_with(:released) == [0]
+  expect flights_with(base, :released) == [0]
 }
 
 test "among needles, a drone that turns back comes home with its reserve" {
@@ -635,7 +580,9 @@ test "a drone that turns back during a long climb-out still comes home with its 
   valley = map_of(place => if (place.north - 2830.0).abs() < 300.0 { 1500.0 } else { 2100.0 })
   var base = Base(setup_over(valley), blowing(each(90.0, 270.0), each(0.0, 10.0)))
   _ = base.launch(order(0))
-  _ = base.launch(order(1, energy: full - base.margin_of(0) + each(0, 30_000, 100_000)))
+  _ = base.launch(
+    order(1, energy: full - margin_of(base.flights()[0], glider) + each(0, 30_000, 100_000))
+  )
   base.advance(3000)
   flight = base.flights()[1]
   expect flight.phase == :recovered and flight.energy >= glider.reserve
@@ -643,8 +590,7 @@ test "a drone that turns back during a long climb-out still comes home with its 
 
 // Launches parcel 1 across the district with 700 Wh, and flies it for this long.
 fn under_way(weather: Weather, seconds: Seconds) -> Base {
-  var base = Base(district(), weather)
-  _ = base.launch(order(1, 700 * watt_hour))
+  var base = launched(district(), weather, charged)
   base.advance(seconds)
   base
 }
@@ -654,14 +600,14 @@ const recalled_trip: List<Event> = [:launched, :recalled, :joined_stack(0), :giv
 test "a recalled drone brings its parcel home, and that can be sent again" {
   var base = under_way(calm, 100)
   base.recall(0)
-  expect base.times_of(:recalled) == [100] and base.flights()[0].phase == :returning
+  expect times_of(base, :recalled) == [100] and base.flights()[0].phase == :returning
   expect base.recall(0) fails :not_outbound
   expect base.recall(1) fails :unknown_flight
   expect base.launch(order(1)) fails :parcel_unavailable(:in_flight)
 
   base.advance(235)
-  expect base.events_of(0) == recalled_trip
-  expect base.times_of(:joined_stack(0)) == [184] and base.times_of(:recovered) == [335]
+  expect events_of(base, 0) == recalled_trip
+  expect times_of(base, :joined_stack(0)) == [184] and times_of(base, :recovered) == [335]
   flight = base.flights()[0]
   expect flight.cargo is :aboard and (F64(flight.energy) / F64(watt_hour)).is_near(636.7, 0.05)
   expect base.recall(0) fails :not_outbound
@@ -673,24 +619,24 @@ test "a drone can be recalled from the catapult until the second before its rele
   var base = under_way(calm, recalled_at)
   base.recall(0)
   base.advance(1000)
-  expect base.events_of(0) == recalled_trip and base.times_of(:recovered) == [recovered_at]
+  expect events_of(base, 0) == recalled_trip and times_of(base, :recovered) == [recovered_at]
 }
 
 test "it's too late to recall a drone in the second of its release" {
   var base = under_way(calm, 414)
-  expect base.times_of(:released) == [414]
+  expect times_of(base, :released) == [414]
   expect base.recall(0) fails :not_outbound
 }
 
 test "a drone that's recalled on its third pass neither gives up nor turns back" {
-  var base = launched_to_shielded_clinic(700 * watt_hour)
+  var base = launched_to_shielded_clinic(charged)
   base.advance(625)
   base.recall(0)
   base.set_weather(blowing(270.0, 30.0))
   base.set_weather(blowing(270.0, 12.0))
   base.advance(1000)
-  expect base.events_of(0)[..3] == fruitless_trip[..3]
-  expect base.events_of(0)[3..] == recalled_trip[1..]
+  expect events_of(base, 0)[..3] == fruitless_trip[..3]
+  expect events_of(base, 0)[3..] == recalled_trip[1..]
 }
 
 test "a recalled drone flies home just as one that turned back at that moment" {
@@ -733,7 +679,7 @@ test "a parachuting aircraft drifts down for nothing, and strands its parcel" {
   base.expect_at(at(8565.69, 8120.61), 1560.0)
   heading = base.flights()[0].pose.heading
   base.open_parachute(0)
-  expect base.times_of(:parachute_opened) == [200]
+  expect times_of(base, :parachute_opened) == [200]
   base.expect_at(at(8565.69, 8120.61), 1560.0)
 
   base.advance(6)
@@ -746,7 +692,7 @@ test "a parachuting aircraft drifts down for nothing, and strands its parcel" {
   base.advance(1000)
   grounding = base.expect_grounded(212, at(8685.69, 8120.61))
   expect grounding.distance_from_station.is_near(4829.34, 0.1)
-  expect base.events_of(0) == [:launched, :parachute_opened, :grounded(grounding)]
+  expect events_of(base, 0) == [:launched, :parachute_opened, :grounded(grounding)]
   flight = base.flights()[0]
   expect flight.pose.heading == heading and flight.energy == 2_385_000 and flight.cargo is :aboard
   expect base.launch(order(1)) fails :parcel_unavailable(:stranded)
@@ -764,12 +710,12 @@ test "a parachute drifts in the wind of the moment" {
 
 test "a parcel that was just released falls as it would have, beside its parachuting aircraft" {
   var base = under_way(blowing(270.0, 10.0), 386), undisturbed = copy base
-  expect base.times_of(:released) == [386]
+  expect times_of(base, :released) == [386]
   base.open_parachute(0)
   base.advance(20)
   undisturbed.advance(20)
-  expect base.times_of(:parcel_landed(undisturbed.landing())) == [395]
-  expect base.landing().miss_distance <= 0.1
+  expect times_of(base, :parcel_landed(landing_of(undisturbed, 0))) == [395]
+  expect landing_of(base, 0).miss_distance <= 0.1
   _ = base.expect_grounded(398, at(14_029.88, 11_989.63))
   expect base.launch(order(1)) fails :parcel_unavailable(:dropped)
 }
@@ -780,7 +726,7 @@ test "a parachute can't be opened under 30 m, and asking changes nothing" {
   expect base.forecast_grounding(0) fails :too_low
   expect base.open_parachute(0) fails :too_low
   base.advance(1)
-  expect base.flights() == under_way(calm, 7).flights() and base.events_of(0) == [:launched]
+  expect base.flights() == under_way(calm, 7).flights() and events_of(base, 0) == [:launched]
   expect base.flights()[0].pose.altitude.is_near(1531.0, 0.1)
   base.open_parachute(0)
   base.advance(10)
@@ -790,13 +736,11 @@ test "a parachute can't be opened under 30 m, and asking changes nothing" {
 fn on_high_wire(ground: Elevation, energy: Joules) -> Base {
   terrain = map_of(_ => ground, columns: 3, rows: 3, spacing: 10_000.0)
   station = Station { ..district().station, wire_height: 30.0 }
-  var base = Base(Setup { ..district(), terrain, station }, calm)
-  _ = base.launch(order(1, energy))
-  base
+  launched(Setup { ..district(), terrain, station }, calm, energy)
 }
 
 test "a parachute opens on a wire that's 30 m high, and needs no energy" {
-  var base = on_high_wire(1500.0, each(700 * watt_hour, 0))
+  var base = on_high_wire(1500.0, each(charged, 0))
   base.open_parachute(0)
   base.advance(10)
   expect base.expect_grounded(6, at(5000.0, 5000.0)).distance_from_station == 0.0
@@ -828,7 +772,7 @@ test "bringing down a doomed aircraft gives the slot to the one behind it, at on
   _ = base.launch(order(2, 330 * watt_hour))
   base.set_weather(calm)
   base.advance(700)
-  expect base.events_of(0).count(event => event is :missed_recovery(_)) == 3
+  expect events_of(base, 0).count(event => event is :missed_recovery(_)) == 3
   expect base.slot_holder() == 0 and base.flights()[1].phase is :holding(_)
 
   seen = base.reports(0).size
@@ -850,7 +794,7 @@ test "a parachute frees its own aircraft's level and slot, and no other's" {
 
   (opened, holder, given_slot) = each<(Size, Size, List<Size>)>((0, 2, [0, 2]), (2, 0, [0]))
   base.open_parachute(opened)
-  expect base.slot_holder() == holder and base.flights_with(:given_slot) == given_slot
+  expect base.slot_holder() == holder and flights_with(base, :given_slot) == given_slot
 
   _ = base.launch(order(3, 100 * watt_hour))
   base.advance(1)
@@ -861,8 +805,8 @@ test "a parachute frees its own aircraft's level and slot, and no other's" {
 // Flies an aircraft whose parachute sinks slowly to a place that's upwind of a thin wall.
 fn upwind_of_wall() -> Base {
   fleet: List<Performance> = [Performance { ..courier, parachute_sink_rate: 2.0 }]
-  var base = Base(Setup { ..walled(1530.0, 50.0), fleet }, blowing(270.0, 15.0))
-  _ = base.launch(order(1, 520 * watt_hour))
+  var base =
+    launched(Setup { ..walled(1530.0, 50.0), fleet }, blowing(270.0, 15.0), 520 * watt_hour)
   base.advance(125)
   base
 }
@@ -888,7 +832,7 @@ test "the forecast stays the same all the way down, even under 30 m" {
     base.advance(1)
   }
 
-  expect base.times_of(:grounded(forecast)) == [212]
+  expect times_of(base, :grounded(forecast)) == [212]
   expect base.forecast_grounding(0) fails :not_flying
 }
 
@@ -925,8 +869,8 @@ test "without gusts an aircraft comes down just where the forecast said, in any 
   base.set_weather(Weather { readings, gusts: 0.0 })
   forecast = base.forecast_grounding(0)
   base.open_parachute(0)
-  base.advance_until(now => now.flights()[0].phase is not :parachuting)
-  expect base.flights_with(:grounded(forecast)) == [0]
+  advance_until(edit base, now => now.flights()[0].phase is not :parachuting)
+  expect flights_with(base, :grounded(forecast)) == [0]
   expect base.flights()[0].pose.position == forecast.spot
   expect base.flights()[0].pose.altitude == terrain.height(forecast.spot)
 }
@@ -950,13 +894,6 @@ fn Base.expect_no_fetch(edit self, number: Size, reason: FlightRefusal) {
   panic("flight {number}'s parcel was fetched")
 }
 
-// Checks that a flight released its parcel and that this landed on the clinic, at these times.
-fn Base.expect_delivered(self, number: Size, released: Size, landed: Size) {
-  :landed(landing) = @flights()[number].cargo else panic("the parcel has landed")
-  expect landing.miss_distance <= 0.1 and @times_of(:parcel_landed(landing)) == [landed]
-  expect @flights_with(:released) == [number] and @times_of(:released) == [released]
-}
-
 test "a stranded parcel is fetched, and delivered by another flight" {
   var base = stranded()
   grounding = base.expect_grounded(212, at(8685.69, 8120.61))
@@ -976,10 +913,12 @@ test "a stranded parcel is fetched, and delivered by another flight" {
   ]
   expect base.now() == 300 and base.flights() == [Status { ..before, cargo: :fetched }]
 
-  expect base.launch(order(1, 700 * watt_hour)) == 1
+  expect base.launch(order(1, charged)) == 1
   base.advance(2000)
-  base.expect_delivered(1, released: 686, landed: 695)
-  expect base.times_of(:recovered) == [1390]
+  expect_delivered(base, 1, metres_off: 0.1)
+  expect times_of(base, :released) == [686]
+  expect times_of(base, :parcel_landed(landing_of(base, 1))) == [695]
+  expect times_of(base, :recovered) == [1390]
   expect base.reports(seen + 1).all(report => report.flight == 1)
   expect base.flights()[0] == Status { ..before, cargo: :fetched }
 }
@@ -1010,11 +949,11 @@ test "a recalled drone's parcel can be fetched, and dropped by another flight" {
   grounding = base.expect_grounded(141, at(7039.13, 6148.21))
   base.fetch_parcel(0)
 
-  _ = base.launch(order(1, 700 * watt_hour))
+  _ = base.launch(order(1, charged))
   base.advance(1000)
-  expect base.events_of(0)
+  expect events_of(base, 0)
     == [:launched, :recalled, :parachute_opened, :grounded(grounding), :parcel_fetched]
-  expect base.flights_with(:released) == [1] and base.times_of(:released) == [555]
+  expect flights_with(base, :released) == [1] and times_of(base, :released) == [555]
 }
 
 test "nothing is fetched from an aircraft that's on its way home, or recovered" {
@@ -1025,16 +964,15 @@ test "nothing is fetched from an aircraft that's on its way home, or recovered" 
     base.advance(1)
   }
 
-  expect base.times_of(:recovered) == [335]
+  expect times_of(base, :recovered) == [335]
   base.expect_no_fetch(0, :not_grounded)
-  expect base.launch(order(1, 700 * watt_hour)) == 1
+  expect base.launch(order(1, charged)) == 1
 }
 
 test "a parcel that was lost with its aircraft is gone for good" {
-  var base = Base(district(), calm)
-  _ = base.launch(order(1, watt_hour))
+  var base = launched(district(), calm, watt_hour)
   base.advance(3)
-  expect base.times_of(:lost(:out_of_energy)) == [3]
+  expect times_of(base, :lost(:out_of_energy)) == [3]
   base.expect_no_fetch(0, :not_grounded)
   expect base.launch(order(1)) fails :parcel_unavailable(:lost)
 }
@@ -1043,19 +981,21 @@ test "a parcel that's stranded a second time is fetched from its second aircraft
   var base = stranded()
   grounding = base.expect_grounded(212, at(8685.69, 8120.61))
   base.fetch_parcel(0)
-  _ = base.launch(order(1, 700 * watt_hour))
+  _ = base.launch(order(1, charged))
   expect base.launch(order(1)) fails :parcel_unavailable(:in_flight)
   base.advance(200)
   base.open_parachute(1)
   base.advance(12)
-  expect base.times_of(:grounded(grounding)) == [212, 512]
+  expect times_of(base, :grounded(grounding)) == [212, 512]
 
   base.expect_no_fetch(0, :cannot_fetch)
   expect base.launch(order(1)) fails :parcel_unavailable(:stranded)
   base.fetch_parcel(1)
-  expect base.launch(order(1, 700 * watt_hour)) == 2
+  expect base.launch(order(1, charged)) == 2
   base.advance(1000)
-  base.expect_delivered(2, released: 898, landed: 907)
+  expect_delivered(base, 2, metres_off: 0.1)
+  expect times_of(base, :released) == [898]
+  expect times_of(base, :parcel_landed(landing_of(base, 2))) == [907]
   expect base.launch(order(1)) fails :parcel_unavailable(:dropped)
 }
 
@@ -1077,7 +1017,7 @@ test "a fetch leaves the slot and the stack as they were" {
   base.expect_no_fetch(1, :not_grounded)
   base.advance(300)
   undisturbed.advance(300)
-  expect base.flights_with(:recovered) == [0, 1] and base.times_of(:recovered) == [206, 337]
+  expect flights_with(base, :recovered) == [0, 1] and times_of(base, :recovered) == [206, 337]
   expect base.flights()[..2] == undisturbed.flights()[..2]
   expect base.reports(0).filter(report => report.event is not :parcel_fetched)
     == undisturbed.reports(0)
@@ -1085,9 +1025,8 @@ test "a fetch leaves the slot and the stack as they were" {
 
 test "a parcel that was released can't be fetched from its aircraft, even while it's falling" {
   parachute = Parachute { ..paper_chute, sink_rate: 2.0 }
-  var base = Base(Setup { ..district(), parachute }, calm)
-  _ = base.launch(order(1))
-  base.advance_until(now => now.flights()[0].cargo is :falling(_))
+  var base = launched(Setup { ..district(), parachute }, calm, full)
+  advance_until(edit base, now => now.flights()[0].cargo is :falling(_))
   base.open_parachute(0)
   base.expect_no_fetch(0, :not_grounded)
   base.advance(13)
@@ -1101,20 +1040,19 @@ test "a parcel that was released can't be fetched from its aircraft, even while 
 }
 
 test "a parcel that's fetched after its flight gave up has three more passes" {
-  var base = launched_to_shielded_clinic(700 * watt_hour)
+  var base = launched_to_shielded_clinic(charged)
   base.advance(630)
   base.open_parachute(0)
-  base.advance_until(now => now.flights()[0].phase is :grounded)
+  advance_until(edit base, now => now.flights()[0].phase is :grounded)
   base.fetch_parcel(0)
-  _ = base.launch(order(1, 700 * watt_hour))
+  _ = base.launch(order(1, charged))
   base.advance(2000)
-  expect base.flights_with(:gave_up) == [0, 1] and base.events_of(1) == fruitless_trip
+  expect flights_with(base, :gave_up) == [0, 1] and events_of(base, 1) == fruitless_trip
 }
 
 test "a fetched parcel can go to another clinic, on another type of aircraft" {
   setup = setup_over(plain())
-  var base = Base(setup, calm)
-  _ = base.launch(order(1))
+  var base = launched(setup, calm, full)
   base.advance(100)
   base.open_parachute(0)
   base.advance(20)
@@ -1222,7 +1160,7 @@ fn Base.expect_changes_reported(self, number: Size, was: Status, now: Status, re
       (:released, :outbound) => (phase, is_aboard) = (:returning, false)
       (:drop_called_off, :outbound) => {}
       (:gave_up, :outbound) => {
-        expect @events_of(number).count(event => event is :drop_called_off) == 3
+        expect events_of(self, number).count(event => event is :drop_called_off) == 3
         phase = :returning
       }
       (:parcel_landed(landing), _) => {
@@ -1287,7 +1225,10 @@ test "an aircraft that's caught high on a wide wire doesn't drop onto it" {
   station = Station { ..home(), bearings: [90.0], catch_radius: 15.0, max_catch_speed: 100.0 }
   var base = Base(setup_over(plain(), station: station), calm)
   _ = base.launch(order(0))
-  base.advance_until(now => now.slot_holder() == 0 and now.flights()[0].pose.altitude < 1560.0)
+  advance_until(
+    edit base,
+    now => now.slot_holder() == 0 and now.flights()[0].pose.altitude < 1560.0,
+  )
 
   // This tailwind brings the wire sooner than the aircraft can come down to it.
   base.set_weather(blowing(270.0, 35.0))
@@ -1430,7 +1371,7 @@ test "the same holds whatever the operator commands meanwhile" (turns: [(Action,
 
 // Works out from a flight's reports alone why a fetch from it would be refused.
 fn Base.expected_fetch_refusal(self, number: Size) -> FlightRefusal? {
-  events = @events_of(number)
+  events = events_of(self, number)
   if events.is_empty() { return :unknown_flight }
   if not events.any(event => event is :grounded(_)) { return :not_grounded }
   if events.has(:released) or events.has(:parcel_fetched) { :cannot_fetch } else { none }
@@ -1456,7 +1397,7 @@ fn Base.expected_whereabouts(self, parcel: ParcelId) -> Whereabouts? {
 
 fn Base.send_checked(edit self, parcel: u64) {
   expected = @expected_whereabouts(ParcelId(parcel))
-  _ = @launch(order(parcel, 700 * watt_hour)) catch :parcel_unavailable(place) {
+  _ = @launch(order(parcel, charged)) catch :parcel_unavailable(place) {
     expect expected == place
     return
   }

@@ -4,29 +4,19 @@ import ./outdrop { Base, Setup }
 import ./src/aircraft { Performance, Pose }
 import ./src/airfield { Airfield }
 import ./src/airspace { Airspace }
-import ./src/flight { Event }
 import ./src/pilot { Circle, Sky }
-import ./src/samples { Hill, at, blowing, calm, courier, home, map_of }
+import ./src/samples { Hill, WindShare, at, blowing, calm, courier, home, map_of }
 import ./src/station { Station, WireHeight }
 import ./src/vector { Bearing, toward }
-import ./src/weather { Weather, Wind }
-import ./tests/helpers { example, send, setup_over, station_at, with_hill }
-
-fn launched(setup: Setup, weather: Weather) -> Base {
-  var base = Base(setup, weather) catch _ { panic("the approaches are clear") }
-  _ = send(edit base)
-  base
-}
-
-fn events(base: Base) -> List<Event> { base.reports(0).map(report => report.event) }
-
-fn times_of(base: Base, event: Event) -> List<Size> {
-  base.reports(0).filter(report => report.event == event).map(report => report.time)
+import ./src/weather { Wind }
+import ./tests/helpers {
+  charged, events_of, example, expect_delivered, launched, order, setup_over, station_at, times_of,
+  with_hill,
 }
 
 test "over level ground, a lone flight's estimate and its time leave no room for caution" {
   (weather, estimate, seconds) = each((calm, 204_587, 760), (blowing(80.0, 8.0), 220_063, 820))
-  var base = launched(example(at(9000.0, 7000.0), _ => 1500.0), weather)
+  var base = launched(example(at(9000.0, 7000.0), _ => 1500.0), weather, charged)
   expect base.flights()[0].energy_to_home == :joules(estimate)
   base.advance(1000)
   expect times_of(base, :recovered) == [seconds]
@@ -43,12 +33,12 @@ fn before_bank(wire_height: WireHeight, slope: F64) -> Setup {
 
 // Expects a drone that meets a tailwind on the final approach to miss once, and then be caught.
 fn expect_to_go_round(setup: Setup) {
-  var base = launched(setup, calm)
+  var base = launched(setup, calm, charged)
   base.advance(740)
   base.set_weather(blowing(270.0, 8.0))
   base.advance(400)
   expect times_of(base, :missed_recovery(:too_fast)) == [756]
-  expect events(base).last_items(3) == [:missed_recovery(:too_fast), :given_slot, :recovered]
+  expect events_of(base, 0).last_items(3) == [:missed_recovery(:too_fast), :given_slot, :recovered]
 }
 
 test "a drone goes round after missing a low wire on level ground, or a high one before a bank" {
@@ -62,9 +52,9 @@ test "a drone goes round after missing a low wire before a bank" {
 }
 
 test "gusts that make a drone miss a low wire don't put it into the bank" {
-  var base = launched(before_bank(2.0, 0.07), blowing(50.0, 2.0, gusts: 10.0))
+  var base = launched(before_bank(2.0, 0.07), blowing(50.0, 2.0, gusts: 10.0), charged)
   base.advance(3000)
-  expect events(base).count(event => event is :missed_recovery(_)) >= 3
+  expect events_of(base, 0).count(event => event is :missed_recovery(_)) >= 3
   expect base.flights()[0].phase == :recovered
 }
 
@@ -119,7 +109,7 @@ test "a drone that misses reports it, and clears the steepest bank that a setup 
   tailwind: Tailwind,
 ) {
   set_time_limit(120s)
-  var rehearsal = launched(station.steepest_accepted(), calm)
+  var rehearsal = launched(station.steepest_accepted(), calm, charged)
   rehearsal.recall(0)
   var seconds = List<Base>()
   while rehearsal.flights()[0].phase is not :recovered {
@@ -133,25 +123,21 @@ test "a drone that misses reports it, and clears the steepest bank that a setup 
     base.set_weather(blowing(270.0, F64(station.airspeed * tailwind) / 100.0))
     base.advance(40)
     expect base.flights()[0].phase == :approaching(0)
-    expect events(base).last_items(2) is [:missed_recovery(_), :given_slot]
+    expect events_of(base, 0).last_items(2) is [:missed_recovery(_), :given_slot]
   }
-}
-
-fn expect_delivered(base: Base, number: Size) {
-  expect base.flights()[number].cargo is :landed(landing) and landing.miss_distance <= 25.0
 }
 
 // The hill's foot reaches the line of the run just before that run starts.
 fn launched_past_spur() -> Base {
   hill = Hill { summit: at(4500.0, 5200.0), height: 300.0, slope: 3.0 }
-  launched(example(at(5800.0, 5500.0), place => hill.ground_at(place)), calm)
+  launched(example(at(5800.0, 5500.0), place => hill.ground_at(place)), calm, charged)
 }
 
 test "a hill short of the run doesn't make a drone call it off" {
   var base = launched_past_spur()
   base.advance(400)
   expect times_of(base, :drop_called_off) == []
-  expect_delivered(base, 0)
+  expect_delivered(base, 0, metres_off: 25.0)
 }
 
 test "a drone still has a third pass after the wind has spoiled two" {
@@ -162,7 +148,7 @@ test "a drone still has a third pass after the wind has spoiled two" {
   base.set_weather(calm)
   base.advance(400)
   expect times_of(base, :drop_called_off).size <= 2
-  expect_delivered(base, 0)
+  expect_delivered(base, 0, metres_off: 25.0)
 }
 
 test "a drone gives up after three passes at a clinic in a ring of hills" {
@@ -171,9 +157,10 @@ test "a drone gives up after three passes at a clinic in a ring of hills" {
     1500.0 + max(0.0, 300.0 - 1.5 * (place.distance_to(clinic) - 400.0).abs())
   })
 
-  var base = launched(setup, blowing(270.0, 12.0))
+  var base = launched(setup, blowing(270.0, 12.0), charged)
   base.advance(2000)
-  expect events(base)[1..5] == [:drop_called_off, :drop_called_off, :drop_called_off, :gave_up]
+  expect events_of(base, 0)[1..5]
+    == [:drop_called_off, :drop_called_off, :drop_called_off, :gave_up]
   expect base.flights()[0].phase == :recovered and base.flights()[0].cargo is :aboard
 }
 
@@ -193,9 +180,9 @@ test "a drone that turns back across the station as it climbs keeps out of the s
   setup = with_hill(Hill { summit: at(0.0, 4200.0), height: 150.0, slope: 0.4 }, at(0.0, 4000.0))
   circles = holding_circles(setup, 5)
   var base = Base(setup, calm)
-  for _ in 0..5 { base.recall(send(edit base)) }
+  for parcel in 0..5 { base.recall(base.launch(order(u64(parcel), charged))) }
   base.advance(170)
-  expect send(edit base) == 5
+  expect base.launch(order(5, charged)) == 5
 
   while base.flights()[5].phase is :outbound {
     flights = base.flights()
@@ -207,7 +194,7 @@ test "a drone that turns back across the station as it climbs keeps out of the s
   }
 
   base.advance(1500)
-  expect_delivered(base, 5)
+  expect_delivered(base, 5, metres_off: 25.0)
   expect base.flights().all(flight => flight.phase is :recovered)
 }
 
@@ -225,16 +212,15 @@ fn expect_to_leave_clear_of_stack(setup: Setup, take base: Base) {
     expect base.now() < 5000
   }
 
-  expect events(base).last() is some(:released | :gave_up)
+  expect events_of(base, 0).last() is some(:released | :gave_up)
 }
 
 // Hundreds of metres. No hill this low has a run so far upwind that it ends over the station.
 type Height = Int where 1 <= it <= 6
 type Reach = Int where -4 <= it <= 4
 
-// Degrees from the bearing in use, and percent of the airspeed.
+// Degrees from the bearing in use.
 type Veer = Int where -80 <= it <= 80
-type WindShare = Int where 0 <= it <= 60
 
 test "a departing drone keeps out of every holding circle, whichever way it's launched" (
   toward_clinic: Bearing,
@@ -252,14 +238,14 @@ test "a departing drone keeps out of every holding circle, whichever way it's la
     setup = Setup { ..map, station: Station { ..map.station, bearings: [bearing] }, fleet: [model] }
     from = (bearing + F64(wind.0)).floor_mod(360.0)
     var base = Base(setup, blowing(from, model.airspeed * F64(wind.1) / 100.0)) catch _ { continue }
-    _ = send(edit base, 100_000_000)
+    _ = base.launch(order(1, 100_000_000))
     expect_to_leave_clear_of_stack(setup, base)
   }
 }
 
 test "a run that the wind would put over the station is flown from another side" {
   setup = with_hill(Hill { summit: at(0.0, 3400.0), height: 600.0, slope: 2.0 }, at(0.0, 3000.0))
-  expect_to_leave_clear_of_stack(setup, launched(setup, blowing(90.0, 16.0)))
+  expect_to_leave_clear_of_stack(setup, launched(setup, blowing(90.0, 16.0), charged))
 }
 
 test "a fast climb-out doesn't rise into the stack for an escarpment ahead" {
@@ -271,7 +257,7 @@ test "a fast climb-out doesn't rise into the stack for an escarpment ahead" {
   station = Station { ..home(), at: at(3000.0, 3000.0), bearings: [90.0] }
   model = Performance { ..courier, climb_rate: 20.0 }
   setup = setup_over(terrain, [at(6000.0, 3000.0)], station, [model])
-  expect_to_leave_clear_of_stack(setup, launched(setup, blowing(90.0, 16.0)))
+  expect_to_leave_clear_of_stack(setup, launched(setup, blowing(90.0, 16.0), charged))
 }
 
 test "a drone that's beneath the stack when the wind raises its run doesn't climb until it's out" {
@@ -282,7 +268,7 @@ test "a drone that's beneath the stack when the wind raises its run doesn't clim
 
   model = Performance { ..courier, climb_rate: 15.0 }
   setup = setup_over(terrain, [at(0.0, 3000.0)], station_at(at(3000.0, 3000.0)), [model])
-  var base = launched(setup, calm)
+  var base = launched(setup, calm, charged)
   base.advance(each(50..80))
   base.set_weather(blowing(0.0, 14.0))
   expect_to_leave_clear_of_stack(setup, base)

@@ -1,4 +1,4 @@
-import ./samples { at, blowing, calm, glider, hills, home, map_of, plain, sky_over }
+import ./samples { airfield_under, at, blowing, calm, glider, hills, home, map_of, plain, sky_over }
 import ./vector { Bearing, Line, toward }
 import ./weather { Weather, Wind, WindReading }
 
@@ -7,8 +7,7 @@ import ./weather { Weather, Wind, WindReading }
 type Lap { sky: Sky, airfield: Airfield, pilot: Pilot, circuit: Circuit }
 
 fn Lap.new(take sky: Sky, bearing: Bearing = 90.0) -> Lap {
-  station = Station { ..home(), bearings: [bearing] }
-  airfield = Airfield(sky.airspace, [glider], station) catch _ { panic("the way is clear") }
+  airfield = airfield_under(sky, Station { ..home(), bearings: [bearing] })
   approach = airfield.approach_in_use(sky)
   Lap { pilot: launch(sky, glider, approach), circuit: :climbing_out(approach), airfield, sky }
 }

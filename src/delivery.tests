@@ -1,5 +1,7 @@
 import ./aircraft { Pose }
-import ./samples { at, blowing, calm, glider, hills, home, map_of, paper_chute, plain, sky_over }
+import ./samples {
+  airfield_under, at, blowing, calm, glider, hills, map_of, paper_chute, plain, sky_over,
+}
 import ./vector { Bearing, toward }
 import ./weather { Weather, Wind, WindReading }
 
@@ -9,7 +11,7 @@ fn Trip.new(take sky: Sky, clinic: Vector, zone_radius: ZoneRadius = 20.0) -> Tr
   base = at(2000.0, 2000.0)
   pose = Pose { position: base, altitude: sky.airspace.safe_altitude(base), heading: 90.0 }
   delivery = Delivery(base, Clinic { at: clinic, zone_radius }, paper_chute)
-  airfield = Airfield(sky.airspace, [glider], home()) catch _ { panic("the approaches are clear") }
+  airfield = airfield_under(sky)
   Trip { pilot: Pilot(sky, glider, pose), delivery, airfield, sky }
 }
 

@@ -1,6 +1,7 @@
 import ./aircraft { Pose }
 import ./samples {
-  at, blowing, calm, glider, hills, home, map_of, paper_chute, plain, ridge, sky_over,
+  WindShare, airfield_under, at, blowing, calm, glider, hills, home, map_of, paper_chute, plain,
+  ridge, sky_over,
 }
 import ./vector { Bearing, toward }
 import ./weather { Wind }
@@ -9,7 +10,7 @@ import ./weather { Wind }
 type Solo { sky: Sky, airfield: Airfield, flight: Flight, events: List<Event> = [] }
 
 fn Solo.new(take sky: Sky, clinic: Vector, energy: Joules) -> Solo {
-  airfield = Airfield(sky.airspace, [glider], home()) catch _ { panic("the approaches are clear") }
+  airfield = airfield_under(sky)
   load = Load {
     parcel: ParcelId(1),
     clinic: Clinic { at: clinic, zone_radius: 20.0 },
@@ -106,9 +107,8 @@ fn Solo.expect_to_join_clear_of_others(edit self) {
   }
 }
 
-// Degrees from straight downwind, and percent of the airspeed.
+// Degrees from straight downwind.
 type Veer = Int where -60 <= it <= 60
-type WindShare = Int where 0 <= it <= 60
 
 // A drone leaves for a clinic that's behind the catapult, and maybe up a hill.
 data Departure { wind_from: Bearing, percent: WindShare, veer: Veer, is_uphill: Bool }

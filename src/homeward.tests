@@ -1,8 +1,8 @@
 import ./aircraft { Pose }
-import ./samples { at, blowing, calm, glider, home, plain, ridge, sky_over }
+import ./samples { airfield_under, at, blowing, calm, glider, plain, ridge, sky_over }
 
 fn estimate_from(sky: Sky, east: F64) -> Estimate {
-  airfield = Airfield(sky.airspace, [glider], home()) catch _ { panic("the approaches are clear") }
+  airfield = airfield_under(sky)
   pose = Pose { position: at(east, 2830.0), altitude: 1560.0, heading: 90.0 }
   estimate(sky, airfield, Pilot(sky, glider, pose), :clear)
 }

@@ -1,6 +1,7 @@
 // Aircraft, maps and weather that the tests share.
 
 import ./aircraft { Performance }
+import ./airfield { Airfield }
 import ./airspace { Airspace }
 import ./parachute { Parachute }
 import ./pilot { Sky }
@@ -85,6 +86,9 @@ pub fn Hill.ground_at(self, place: Vector) -> F64 {
   1500.0 + max(0.0, @height - @slope * place.distance_to(@summit))
 }
 
+// A wind's speed in percent of the airspeed, up to the most that an aircraft is promised to fly in.
+pub type WindShare = Int where 0 <= it <= 60
+
 pub const calm = Weather { readings: [], gusts: 0.0 }
 
 pub fn blowing(from: Bearing, speed: WindSpeed, gusts: WindSpeed = 0.0) -> Weather {
@@ -93,4 +97,8 @@ pub fn blowing(from: Bearing, speed: WindSpeed, gusts: WindSpeed = 0.0) -> Weath
 
 pub fn sky_over(take terrain: Terrain, weather: Weather) -> Sky {
   Sky { airspace: Airspace(terrain, 60.0, [glider]), wind: Wind(weather), now: 0 }
+}
+
+pub fn airfield_under(sky: Sky, station: Station = home()) -> Airfield {
+  Airfield(sky.airspace, [glider], station) catch _ { panic("the approaches are clear") }
 }

@@ -1,15 +1,16 @@
 // What the tests of whole exercises share. Their aircraft, maps and weather are in
 // src/samples.tests.
 
-import ../outdrop { Base, Order, Setup }
+import ../outdrop { Base, Order, Setup, Status }
 import ../src/aircraft { Joules, Performance }
 import ../src/airspace { Clearance }
 import ../src/delivery { Clinic, ZoneRadius }
-import ../src/flight { ParcelId }
+import ../src/flight { Event, Landing, ParcelId }
 import ../src/samples { Hill, at, courier, freighter, glider, home, map_of, paper_chute, plain }
 import ../src/station { CatchSpeed, Station }
 import ../src/terrain { Terrain }
 import ../src/vector { Bearing, Vector }
+import ../src/weather { Weather }
 
 // Every setup is built here.
 pub fn setup_over(
@@ -58,10 +59,56 @@ pub fn one_way(max_catch_speed: CatchSpeed = 35.0) -> Setup {
   setup_over(plain(), station: Station { ..home(), bearings: [90.0], max_catch_speed })
 }
 
-pub const charged = 2_520_000
+pub const watt_hour = 3600
 
-// Launches a new parcel to the first clinic, and returns its flight's number.
-pub fn send(edit base: Base, energy: Joules = charged) -> Size {
-  order = Order { parcel: ParcelId(u64(base.flights().size)), clinic: 0, aircraft: 0, energy }
-  base.launch(order) catch _ { panic("the order is a good one") }
+// Two batteries that are enough for any of the usual trips.
+pub const full = 3_000_000
+pub const charged = 700 * watt_hour
+
+pub fn order(parcel: u64, energy: Joules = full, clinic: Size = 0, aircraft: Size = 0) -> Order {
+  Order { parcel: ParcelId(parcel), clinic, aircraft, energy }
+}
+
+// Returns an exercise whose flight 0 is on the catapult, taking parcel 1 to the first clinic.
+pub fn launched(setup: Setup, weather: Weather, energy: Joules) -> Base {
+  var base = Base(setup, weather) catch _ { panic("the approaches are clear") }
+  _ = base.launch(order(1, energy)) catch _ { panic("the order is a good one") }
+  base
+}
+
+pub fn advance_until(edit base: Base, is_done: fn(Base) -> Bool) {
+  while not is_done(base) {
+    base.advance(1)
+    expect base.now() < 10_000
+  }
+}
+
+pub fn events_of(base: Base, flight: Size) -> List<Event> {
+  base.reports(0).filter(report => report.flight == flight).map(report => report.event)
+}
+
+// Returns the flights that an event happened to, in the order that it happened.
+pub fn flights_with(base: Base, event: Event) -> List<Size> {
+  base.reports(0).filter(report => report.event == event).map(report => report.flight)
+}
+
+pub fn times_of(base: Base, event: Event) -> List<Size> {
+  base.reports(0).filter(report => report.event == event).map(report => report.time)
+}
+
+pub fn landing_of(base: Base, flight: Size) -> Landing {
+  :landed(landing) = base.flights()[flight].cargo else panic("the parcel has landed")
+  landing
+}
+
+// Expects this flight to be the only one that released a parcel, which landed near its clinic.
+pub fn expect_delivered(base: Base, flight: Size, metres_off: F64) {
+  expect flights_with(base, :released) == [flight]
+  expect landing_of(base, flight).miss_distance <= metres_off
+}
+
+// Returns the joules that a flight could spend, beyond getting home, without touching its reserve.
+pub fn margin_of(flight: Status, model: Performance) -> Int {
+  some(:joules(needed)) = flight.energy_to_home else panic("there's a way home")
+  flight.energy - needed - model.reserve
 }

@@ -1,25 +1,17 @@
 // A drone with the sky to itself comes home with its reserve, even on the least helpful battery.
 
-import ../outdrop { Base, Order, Setup, Status }
+import ../outdrop { Base, Setup, Status }
 import ../src/aircraft { Airspeed, Joules, Performance, TurnRate, VerticalRate }
-import ../src/flight { ParcelId }
 import ../src/samples {
-  Hill, at, blowing, calm, courier, glider, hills, home, map_of, needles, plain, ridge,
+  Hill, WindShare, at, blowing, calm, courier, glider, hills, home, map_of, needles, plain, ridge,
 }
 import ../src/station { Station }
 import ../src/vector { Bearing, Vector, toward }
 import ../src/weather { Weather, WindReading }
-import ./helpers { charged, setup_over, station_at, with_hill }
+import ./helpers { charged, launched, margin_of, setup_over, station_at, with_hill }
 
 // The least clearance that a setup allows.
 const lowest = 20.0
-
-fn launched(setup: Setup, weather: Weather, energy: Joules) -> Base {
-  var base = Base(setup, weather) catch _ { panic("the approaches are clear") }
-  order = Order { parcel: ParcelId(1), clinic: 0, aircraft: 0, energy }
-  _ = base.launch(order) catch _ { panic("the order is a good one") }
-  base
-}
 
 fn fly_to_the_end(setup: Setup, weather: Weather, energy: Joules) -> Status {
   last_status(launched(setup, weather, energy))
@@ -34,8 +26,7 @@ const plenty = 1_000_000_000
 
 // Returns the battery that would leave no margin now, to a flight that was launched with plenty.
 fn battery_needed(setup: Setup, flight: Status) -> Int {
-  some(:joules(to_home)) = flight.energy_to_home else panic("there's a way home")
-  plenty - flight.energy + to_home + setup.fleet[0].reserve
+  plenty - margin_of(flight, setup.fleet[0])
 }
 
 // Rehearses the way out, and returns three batteries that leave nothing to spare. One is only just
@@ -98,8 +89,6 @@ data Handling {
   climb_power: ClimbPower,
 }
 
-// The wind at one place, in percent of the airspeed.
-type WindShare = Int where 0 <= it <= 60
 data Breeze { from: Bearing, percent: WindShare }
 
 type Ground = flat | ridged | hilly
