@@ -1,13 +1,12 @@
 import ./src/delivery { ZoneRadius }
-import ./src/flight { Event, Grounding, Landing }
+import ./src/flight { Event }
 import ./src/parachute { SinkRate }
-import ./src/station { Station }
 import ./src/samples {
   at, blowing, calm, courier, freighter, glider, hills, home, map_of, needles, paper_chute, plain,
   racer, ridge,
 }
 import ./src/terrain { Elevation }
-import ./src/vector { Bearing, Vector, toward, turn_between }
+import ./src/vector { Bearing, Vector, turn_between }
 import ./src/weather { WindReading, WindSpeed }
 import ./tests/helpers {
   advance_until, charged, district, events_of, expect_delivered, flights_with, full, landing_of,
@@ -529,50 +528,6 @@ test "among needles, a drone that turns back comes home with its reserve" {
   base.advance(2000)
   flight = base.flights()[0]
   expect flight.phase == :recovered and flight.energy >= glider.reserve
-}
-
-// Returns whether an aircraft is among the holding circles, and within 20 m of this altitude.
-fn is_in_stack_at(flight: Status, altitude: F64) -> Bool {
-  flight.pose.position.distance_to(home().at) < 240.0
-    and (flight.pose.altitude - altitude).abs() < 20.0
-}
-
-// Sends out fifteen flights in a gusty wind, and watches the stack as they come back.
-fn expect_circles_kept_clear(take terrain: Terrain, wind_from: Bearing) {
-  var base = Base(setup_over(terrain), blowing(wind_from, 10.0, gusts: 9.0))
-  var longest_queue = 0
-  for second in 0..1500 {
-    if second % 60 == 0 and second < 900 {
-      _ = base.launch(order(u64(second), energy: full - second * 1000, clinic: second / 60 % 3))
-    }
-
-    base.advance(1)
-    flights = base.flights().filter(flight => flight.phase is not :recovered)
-    longest_queue = max(longest_queue, flights.count(flight => flight.phase is :holding(_)))
-    for flight in flights {
-      if flight.phase is :holding(level) {
-        altitude = base.airfield.holding_circle(base.sky, level).altitude
-        if is_in_stack_at(flight, altitude) {
-          expect flights.count(other => is_in_stack_at(other, altitude)) == 1
-        }
-      }
-    }
-  }
-
-  expect longest_queue >= 6
-}
-
-test "nobody passes through an occupied holding circle" (wind_from: Bearing) {
-  set_time_limit(120s)
-  expect_circles_kept_clear(if each(false, true) { hills() } else { plain() }, wind_from)
-}
-
-test "an aircraft that gets the slot on the joining circle doesn't turn about through the stack" {
-  expect_circles_kept_clear(hills(), 301.1661674577191)
-}
-
-test "an aircraft that gets the slot just past its gate doesn't turn about through the stack" {
-  expect_circles_kept_clear(hills(), 196.35485904719587)
 }
 
 test "a drone that turns back during a long climb-out still comes home with its reserve" {

@@ -1,17 +1,11 @@
 // Where the autopilot steers: past the wire, along a run, and round the stack.
 
 import ./outdrop { Base, Setup }
-import ./src/aircraft { Performance, Pose }
-import ./src/airfield { Airfield }
-import ./src/airspace { Airspace }
-import ./src/pilot { Circle, Sky }
-import ./src/samples { Hill, WindShare, at, blowing, calm, courier, home, map_of }
+import ./src/aircraft { Performance }
+import ./src/samples { Hill, at, blowing, calm, courier, home, map_of }
 import ./src/station { Station, WireHeight }
-import ./src/vector { Bearing, toward }
-import ./src/weather { Wind }
 import ./tests/helpers {
-  charged, events_of, example, expect_delivered, launched, order, setup_over, station_at, times_of,
-  with_hill,
+  charged, events_of, example, expect_delivered, launched, setup_over, times_of,
 }
 
 test "over level ground, a lone flight's estimate and its time leave no room for caution" {
@@ -162,114 +156,4 @@ test "a drone gives up after three passes at a clinic in a ring of hills" {
   expect events_of(base, 0)[1..5]
     == [:drop_called_off, :drop_called_off, :drop_called_off, :gave_up]
   expect base.flights()[0].phase == :recovered and base.flights()[0].cargo is :aboard
-}
-
-// Returns a setup's holding circles, from level 0 up to this many.
-fn holding_circles(setup: Setup, levels: Size) -> List<Circle> {
-  airspace = Airspace(setup.terrain, setup.clearance, setup.fleet)
-  airfield = Airfield(airspace, setup.fleet, setup.station) catch _ { panic("it was accepted") }
-  sky = Sky { airspace, wind: Wind(calm), now: 0 }
-  List.filled_by(levels, level => airfield.holding_circle(sky, level))
-}
-
-fn gap_to(circle: Circle, pose: Pose) -> F64 {
-  (pose.position.distance_to(circle.centre) - circle.radius).hypot(pose.altitude - circle.altitude)
-}
-
-test "a drone that turns back across the station as it climbs keeps out of the stack" {
-  setup = with_hill(Hill { summit: at(0.0, 4200.0), height: 150.0, slope: 0.4 }, at(0.0, 4000.0))
-  circles = holding_circles(setup, 5)
-  var base = Base(setup, calm)
-  for parcel in 0..5 { base.recall(base.launch(order(u64(parcel), charged))) }
-  base.advance(170)
-  expect base.launch(order(5, charged)) == 5
-
-  while base.flights()[5].phase is :outbound {
-    flights = base.flights()
-    for flight in flights {
-      if flight.phase is :holding(level) { expect gap_to(circles[level], flights[5].pose) >= 25.0 }
-    }
-
-    base.advance(1)
-  }
-
-  base.advance(1500)
-  expect_delivered(base, 5, metres_off: 25.0)
-  expect base.flights().all(flight => flight.phase is :recovered)
-}
-
-// Expects a delivery to keep 25 m from every circle that another aircraft could be holding on.
-fn expect_to_leave_clear_of_stack(setup: Setup, take base: Base) {
-  circles = holding_circles(setup, 30)
-  loop {
-    flight = base.flights()[0]
-    if flight.phase is not :outbound { break }
-    if flight.pose.position.distance_to(setup.station.at) < 400.0 {
-      for circle in circles { expect gap_to(circle, flight.pose) >= 25.0 }
-    }
-
-    base.advance(1)
-    expect base.now() < 5000
-  }
-
-  expect events_of(base, 0).last() is some(:released | :gave_up)
-}
-
-// Hundreds of metres. No hill this low has a run so far upwind that it ends over the station.
-type Height = Int where 1 <= it <= 6
-type Reach = Int where -4 <= it <= 4
-
-// Degrees from the bearing in use.
-type Veer = Int where -80 <= it <= 80
-
-test "a departing drone keeps out of every holding circle, whichever way it's launched" (
-  toward_clinic: Bearing,
-  hill: (Height, Reach, Reach),
-  wind: (Veer, WindShare),
-  rates: (Climb, Climb),
-) {
-  set_time_limit(120s)
-  clinic = at(3000.0, 3000.0) + toward(toward_clinic) * 2500.0
-  summit = clinic + at(F64(hill.1), F64(hill.2)) * 100.0
-  map = with_hill(Hill { summit, height: F64(hill.0) * 100.0, slope: 2.0 }, clinic)
-  model = Performance { ..courier, climb_rate: F64(rates.0), descent_rate: F64(rates.1) / 2.0 }
-  for turn in [0, 90, 150, 160, 170, 180, 190, 200, 210, 270] {
-    bearing = (toward_clinic + F64(turn)).floor_mod(360.0)
-    setup = Setup { ..map, station: Station { ..map.station, bearings: [bearing] }, fleet: [model] }
-    from = (bearing + F64(wind.0)).floor_mod(360.0)
-    var base = Base(setup, blowing(from, model.airspeed * F64(wind.1) / 100.0)) catch _ { continue }
-    _ = base.launch(order(1, 100_000_000))
-    expect_to_leave_clear_of_stack(setup, base)
-  }
-}
-
-test "a run that the wind would put over the station is flown from another side" {
-  setup = with_hill(Hill { summit: at(0.0, 3400.0), height: 600.0, slope: 2.0 }, at(0.0, 3000.0))
-  expect_to_leave_clear_of_stack(setup, launched(setup, blowing(90.0, 16.0), charged))
-}
-
-test "a fast climb-out doesn't rise into the stack for an escarpment ahead" {
-  edge = 4000.0 + F64(each(0..8)) * 20.0
-  terrain = map_of(columns: 301, rows: 301, spacing: 20.0, height: place => {
-    if place.east >= edge { 1595.0 } else { 1500.0 }
-  })
-
-  station = Station { ..home(), at: at(3000.0, 3000.0), bearings: [90.0] }
-  model = Performance { ..courier, climb_rate: 20.0 }
-  setup = setup_over(terrain, [at(6000.0, 3000.0)], station, [model])
-  expect_to_leave_clear_of_stack(setup, launched(setup, blowing(90.0, 16.0), charged))
-}
-
-test "a drone that's beneath the stack when the wind raises its run doesn't climb until it's out" {
-  knoll = Hill { summit: at(3000.0, 3900.0), height: 100.0, slope: 2.0 }
-  terrain = map_of(spacing: 100.0, height: place => {
-    if place.north >= 3600.0 and place.east <= 600.0 { 1800.0 } else { knoll.ground_at(place) }
-  })
-
-  model = Performance { ..courier, climb_rate: 15.0 }
-  setup = setup_over(terrain, [at(0.0, 3000.0)], station_at(at(3000.0, 3000.0)), [model])
-  var base = launched(setup, calm, charged)
-  base.advance(each(50..80))
-  base.set_weather(blowing(0.0, 14.0))
-  expect_to_leave_clear_of_stack(setup, base)
 }

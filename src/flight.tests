@@ -1,7 +1,6 @@
-import ./aircraft { Pose }
 import ./samples {
-  WindShare, airfield_under, at, blowing, calm, glider, hills, home, map_of, paper_chute, plain,
-  ridge, sky_over,
+  WindShare, airfield_under, at, blowing, calm, expect_clear_of, glider, hills, home, map_of,
+  paper_chute, plain, ridge, sky_over,
 }
 import ./vector { Bearing, toward }
 import ./weather { Wind }
@@ -80,11 +79,8 @@ const top_level = 6
 
 fn Solo.fly_clear_of_lower_levels(edit self) {
   expect @flight.fly(@sky, @airfield) is none
-  Pose { position, altitude, .. } = @flight.pilot.pose
   for level in 0..top_level {
-    circle = @airfield.holding_circle(@sky, level)
-    aside = position.distance_to(circle.centre) - circle.radius
-    expect aside.hypot(altitude - circle.altitude) >= 25.0
+    expect_clear_of(@airfield.holding_circle(@sky, level), @flight.pilot.pose)
   }
 }
 

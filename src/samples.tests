@@ -1,10 +1,10 @@
 // Aircraft, maps and weather that the tests share.
 
-import ./aircraft { Performance }
+import ./aircraft { Performance, Pose }
 import ./airfield { Airfield }
 import ./airspace { Airspace }
 import ./parachute { Parachute }
-import ./pilot { Sky }
+import ./pilot { Circle, Sky }
 import ./station { Station }
 import ./terrain { Elevation, PointCount, Spacing, Terrain }
 import ./vector { Bearing, Vector }
@@ -101,4 +101,18 @@ pub fn sky_over(take terrain: Terrain, weather: Weather) -> Sky {
 
 pub fn airfield_under(sky: Sky, station: Station = home()) -> Airfield {
   Airfield(sky.airspace, [glider], station) catch _ { panic("the approaches are clear") }
+}
+
+// How many metres an aircraft is outside a circle, and above it.
+pub data Gap { outside: F64, above: F64 }
+
+pub fn gap_to(circle: Circle, pose: Pose) -> Gap {
+  outside = pose.position.distance_to(circle.centre) - circle.radius
+  Gap { outside, above: pose.altitude - circle.altitude }
+}
+
+// Expects an aircraft to be as far from a holding circle as it's promised to be without gusts.
+pub fn expect_clear_of(circle: Circle, pose: Pose) {
+  gap = gap_to(circle, pose)
+  expect gap.outside.hypot(gap.above) >= 25.0
 }
