@@ -1,4 +1,3 @@
-import ./src/delivery { ZoneRadius }
 import ./src/flight { Event }
 import ./src/parachute { SinkRate }
 import ./src/samples {
@@ -9,8 +8,9 @@ import ./src/terrain { Elevation }
 import ./src/vector { Bearing, Vector, turn_between }
 import ./src/weather { WindReading, WindSpeed }
 import ./tests/helpers {
-  advance_until, charged, district, events_of, expect_delivered, flights_with, full, landing_of,
-  launched, margin_of, one_way, order, setup_over, station_at, times_of, watt_hour,
+  advance_until, charged, district, events_of, expect_delivered, flights_with, fruitless_trip, full,
+  landing_of, launched, launched_to_shielded_clinic, margin_of, one_way, order, setup_over,
+  times_of, walled, watt_hour,
 }
 
 test "a delivery is reported from launch to recovery" {
@@ -36,286 +36,12 @@ test "a status gives the endurance of the flight's own type of aircraft" {
   expect base.flights().map(flight => flight.endurance) == [2000, 1000]
 }
 
-test "a parcel that gusts carry off is reported with its distance from its own clinic" {
-  setup = setup_over(plain())
-  var base = Base(setup, blowing(20.0, 8.0, gusts: 5.0))
-  clinic = each(0..3)
-  _ = base.launch(order(1, clinic: clinic))
-  base.advance(1500)
-  landing = landing_of(base, 0)
-  expect landing.miss_distance > 1.0
-  expect landing.miss_distance.is_near(landing.spot.distance_to(setup.clinics[clinic].at), 1e-9)
-  expect flights_with(base, :parcel_landed(landing)) == [0]
-}
-
 test "a landing's report has the aircraft's position and energy at the report's time" {
   var base = launched(setup_over(plain()), calm, full)
   advance_until(edit base, now => now.flights()[0].cargo is :landed(_))
   (report, flight) = (base.reports(2)[0], base.flights()[0])
   expect report.event is :parcel_landed(_) and report.time == base.now()
   expect (report.position, report.energy) == (flight.pose.position, flight.energy)
-}
-
-test "a drop that's called off is reported, once for each pass" {
-  var base = launched(setup_over(plain()), blowing(0.0, 8.0), full)
-  for (passes, wind_from) in [(1, 180.0), (2, 0.0)] {
-    // The wind swings just before the drop, which leaves the run on the wrong side of the clinic.
-    advance_until(edit base, now => now.flights()[0].pose.position.east < 8500.0)
-    advance_until(edit base, now => now.flights()[0].pose.position.east > 8800.0)
-    base.set_weather(blowing(wind_from, 8.0))
-    base.advance(20)
-    expect flights_with(base, :drop_called_off).size == passes
-  }
-
-  base.advance(200)
-  expect events_of(base, 0)[..4] == [:launched, :drop_called_off, :drop_called_off, :released]
-}
-
-// Launches to a clinic that a cliff shields from a strong west wind.
-fn launched_to_shielded_clinic(energy: Joules) -> Base {
-  terrain = map_of(columns: 201, rows: 201, spacing: 100.0, height: place => {
-    if 13_500.0 <= place.east <= 13_900.0 and place.north >= 10_000.0 { 1600.0 } else { 1500.0 }
-  })
-
-  launched(Setup { ..district(), terrain }, blowing(270.0, 12.0), energy)
-}
-
-const fruitless_trip: List<Event> = [
-  :launched,
-  :drop_called_off,
-  :drop_called_off,
-  :drop_called_off,
-  :gave_up,
-  :joined_stack(0),
-  :given_slot,
-  :recovered,
-]
-
-test "a drone brings its parcel home after three passes at a shielded clinic" {
-  var base = launched_to_shielded_clinic(charged)
-  base.advance(626)
-  expect base.flights()[0].phase == :returning
-  base.advance(1000)
-  expect events_of(base, 0) == fruitless_trip
-  expect times_of(base, :drop_called_off) == [376, 501, 626] and times_of(base, :gave_up) == [626]
-  flight = base.flights()[0]
-  expect flight.phase == :recovered and flight.cargo is :aboard and flight.energy >= courier.reserve
-
-  expect base.launch(order(1, charged)) == 1
-  base.advance(2000)
-  expect events_of(base, 1) == fruitless_trip
-}
-
-test "the third pass drops if the wind has eased by then" {
-  var base = launched_to_shielded_clinic(charged)
-  base.advance(510)
-  base.set_weather(blowing(270.0, 3.0))
-  base.advance(1000)
-  expect events_of(base, 0)[..4] == [:launched, :drop_called_off, :drop_called_off, :released]
-  expect_delivered(base, 0, metres_off: 25.0)
-  expect times_of(base, :gave_up).is_empty()
-}
-
-test "no later wind undoes giving up, or turns the drone back as well" {
-  var base = launched_to_shielded_clinic(charged)
-  base.advance(630)
-  base.set_weather(blowing(270.0, each(3.0, 30.0)))
-  base.set_weather(blowing(270.0, 3.0))
-  base.advance(1000)
-  expect events_of(base, 0) == fruitless_trip and base.flights()[0].cargo is :aboard
-}
-
-test "setting the weather doesn't reset the count of passes" {
-  var base = launched_to_shielded_clinic(charged)
-  for _ in 0..11 {
-    base.advance(60)
-    base.set_weather(blowing(270.0, 12.0))
-  }
-
-  expect times_of(base, :gave_up) == [626]
-}
-
-test "a drone that's short of energy before its third pass turns back, and doesn't give up" {
-  var base = launched_to_shielded_clinic(390 * watt_hour)
-  base.advance(2000)
-  expect events_of(base, 0) is [
-    :launched,
-    :drop_called_off,
-    :turned_back(:joules(_)),
-    :joined_stack(0),
-    :given_slot,
-    :recovered,
-  ]
-}
-
-test "a drone whose margin goes in the second of its third pass only gives up" {
-  var rehearsal = launched_to_shielded_clinic(full)
-  rehearsal.advance(625)
-  var base = launched_to_shielded_clinic(full - margin_of(rehearsal.flights()[0], courier))
-  base.advance(626)
-  expect margin_of(base.flights()[0], courier) < 0
-  base.advance(1000)
-  expect events_of(base, 0) == fruitless_trip and base.flights()[0].energy >= courier.reserve
-}
-
-test "passes that gusts blow off their line count too" {
-  var base = launched(setup_over(plain()), calm, 100_000_000)
-  for _ in 0..3 {
-    advance_until(edit base, now => now.flights()[0].pose.position.east < 8300.0)
-    advance_until(edit base, now => now.flights()[0].pose.position.east > 8400.0)
-    base.set_weather(blowing(0.0, 0.0, gusts: 100.0))
-    seen = base.reports(0).size
-    advance_until(edit base, now => now.reports(0).size > seen)
-    base.set_weather(calm)
-  }
-
-  base.advance(1000)
-  expect events_of(base, 0) == fruitless_trip
-}
-
-// Returns a setup on a 5 m grid, with a thin wall that runs north and south, west of its clinic.
-fn walled(top: Elevation, zone_radius: ZoneRadius) -> Setup {
-  terrain = map_of(columns: 601, rows: 601, spacing: 5.0, height: place => {
-    if place.east == 2460.0 { top } else { 1500.0 }
-  })
-
-  station = station_at(at(500.0, 500.0), 0.0)
-  setup_over(terrain, [at(2500.0, 2500.0)], station, [courier], zone_radius: zone_radius)
-}
-
-test "a parcel lands on a wall that it would have drifted past within the second" {
-  var base = launched(walled(1530.0, 50.0), blowing(270.0, 15.0), 520 * watt_hour)
-  base.advance(1000)
-  expect landing_of(base, 0).spot.distance_to(at(2458.25, 2500.0)) <= 0.5
-  expect landing_of(base, 0).miss_distance.is_near(41.75, 0.5)
-}
-
-test "a drone keeps a parcel that a thin wall would catch outside the zone, and gives up" {
-  var base = launched(walled(1530.0, 25.0), blowing(270.0, 15.0), 520 * watt_hour)
-  base.advance(2000)
-  expect events_of(base, 0) == fruitless_trip
-}
-
-test "a parcel clears a wall that's below its path" {
-  var base = launched(walled(1515.0, 25.0), blowing(270.0, 15.0), 520 * watt_hour)
-  base.advance(1000)
-  expect landing_of(base, 0).miss_distance <= 0.5
-}
-
-// Flies a slow aircraft with a long throw at a wall that's 140 m above it. The run is planned to
-// open the canopy at 2,200 m east, and then the tailwind changes from 10 m/s to this.
-fn thrown_at_wall(east: Size, tailwind: WindSpeed) -> Base {
-  terrain = map_of(columns: 601, rows: 2, spacing: 5.0, height: place => {
-    if place.east == F64(east) { 1700.0 } else { 1500.0 }
-  })
-
-  station = Station { ..home(), at: at(500.0, 0.0), bearings: [0.0] }
-  slow = Performance { ..courier, airspeed: 13.0 }
-  setup = Setup {
-    ..setup_over(terrain, [at(2500.0, 0.0)], station, [slow], zone_radius: 1000.0),
-    parachute: Parachute { sink_rate: 2.0, forward_throw: 200.0 },
-  }
-
-  var base = launched(setup, blowing(270.0, 10.0), full)
-  advance_until(edit base, now => now.flights()[0].pose.position.east > 1900.0)
-  base.set_weather(blowing(270.0, tailwind))
-  base.advance(45)
-  base
-}
-
-test "a parcel isn't thrown through a wall while its canopy opens" {
-  // The wall's face is 60 m high at 2,216.5 m east.
-  expect landing_of(thrown_at_wall(2220, 9.1), 0).spot.distance_to(at(2216.5, 0.0)) < 0.1
-}
-
-test "no parcel gets past a wall that's higher than its aircraft, whatever the wind does" {
-  east = 2210 + each(0..9) * 10
-  base = thrown_at_wall(east, 8.0 + F64(each(0..12)) / 4.0)
-  if base.flights()[0].cargo is not :aboard { expect landing_of(base, 0).spot.east < F64(east) }
-}
-
-test "a setup that can't be flown is refused" {
-  good = setup_over(plain())
-  stray = Station { ..home(), at: at(each(-1.0, F64.nan()), 0.0) }
-  expect Base(Setup { ..good, station: stray }, calm) fails :station_off_map
-  clinics = good.clinics + [Clinic { at: at(12_001.0, 0.0), zone_radius: 25.0 }]
-  expect Base(Setup { ..good, clinics }, calm) fails :clinic_off_map(3)
-  expect Base(setup_over(map_of(place => place.east * 0.2)), calm) fails :bearing_blocked(0)
-}
-
-test "a refused order changes nothing" {
-  var base = Base(setup_over(plain()), calm)
-  expect base.launch(order(1, clinic: 3)) fails :unknown_clinic
-  expect base.launch(order(1, aircraft: 2)) fails :unknown_aircraft
-  expect base.flights().is_empty() and base.reports(0).is_empty()
-}
-
-test "a parcel that's in the air, dropped or lost can't be sent again" {
-  var base = launched(setup_over(plain()), calm, full)
-  _ = base.launch(order(2, energy: 1000))
-  expect base.launch(order(1)) fails :parcel_unavailable(:in_flight)
-  base.advance(1000)
-  expect base.launch(order(1)) fails :parcel_unavailable(:dropped)
-  expect base.launch(order(2)) fails :parcel_unavailable(:lost)
-}
-
-test "an order for an aircraft that's too fast for the wire doesn't cost another its reserve" {
-  var base = Base(district([courier, racer]), calm)
-  expect base.launch(order(1, 330 * watt_hour, aircraft: 1)) fails :no_way_home
-  expect base.flights().is_empty() and base.reports(0).is_empty()
-  expect base.launch(order(2, 330 * watt_hour)) == 0
-  base.advance(3000)
-  expect base.flights() is [Status { phase: :recovered, energy, .. }] and energy >= courier.reserve
-}
-
-test "the other refusals come before having no way home" {
-  var base = Base(district([courier, racer]), calm)
-  _ = base.launch(order(2, 330 * watt_hour))
-  expect base.launch(order(2, aircraft: 1)) fails :parcel_unavailable(:in_flight)
-  expect base.launch(order(1, clinic: 9, aircraft: 1)) fails :unknown_clinic
-}
-
-expect "{Refusal.no_way_home}" == "the wind leaves that aircraft no way home"
-
-test "an order that's refused for the wind is accepted once a headwind slows it enough" {
-  var base = Base(district([courier, racer]), blowing(90.0, 4.0))
-  fast = order(1, charged, aircraft: 1)
-  expect base.launch(fast) fails :no_way_home
-  base.set_weather(blowing(90.0, 5.0))
-  expect base.launch(fast) == 0
-  base.advance(3000)
-  expect base.flights()[0].phase == :recovered
-  expect_delivered(base, 0, metres_off: 25.0)
-}
-
-test "a gale refuses a launch, but too little energy only turns it back" {
-  var base = Base(district([courier, racer]), blowing(0.0, 28.0))
-  expect base.launch(order(1, charged)) fails :no_way_home
-  base.set_weather(calm)
-  _ = base.launch(order(1, watt_hour))
-  expect events_of(base, 0) is [:launched, :turned_back(:joules(_))]
-}
-
-// Metres per second.
-type Blow = Int where 0 <= it <= 45
-
-test "a launch is refused in just the winds that would turn it back at once with no way home" (
-  from: Bearing,
-  speeds: [Blow; 2],
-) {
-  readings = [(at(3000.0, 3000.0), speeds[0]), (at(5000.0, 2000.0), speeds[1])].map(
-    ((place, speed)) => WindReading { at: place, from, speed: F64(speed) }
-  )
-
-  weather = Weather { readings, gusts: each(0.0, 30.0) }
-  var base = Base(one_way(), weather), surprised = Base(one_way(), calm)
-  _ = surprised.launch(order(1))
-  surprised.set_weather(weather)
-  if events_of(surprised, 0).has(:turned_back(:no_way_home)) {
-    expect base.launch(order(1)) fails :no_way_home
-  } else {
-    expect base.launch(order(1)) == 0
-  }
 }
 
 test "the slot goes by endurance, and not by energy or launch order" {
@@ -489,16 +215,6 @@ test "a tailwind that the wire and the glide can just take turns nobody back" {
     is [:launched, :released, :parcel_landed(_), :joined_stack(0), :given_slot, :recovered]
 }
 
-test "a parcel that was brought back can be sent again, once it's home" {
-  var base = launched(setup_over(plain()), calm, 550_000)
-  advance_until(edit base, now => now.slot_holder() is not none)
-  expect base.launch(order(1)) fails :parcel_unavailable(:in_flight)
-  base.advance(300)
-  expect base.launch(order(1)) == 1
-  base.advance(1000)
-  expect flights_with(base, :released) == [1]
-}
-
 type Charge = Int where 800_000 <= it <= 1_800_000
 
 test "alone in a steady wind, a drone comes home with its reserve" (
@@ -512,13 +228,6 @@ test "alone in a steady wind, a drone comes home with its reserve" (
   base.advance(3000)
   flight = base.flights()[0]
   expect flight.phase == :recovered and flight.energy >= glider.reserve
-}
-
-test "among needles, a drone with energy to spare always finds a way to drop" {
-  clinic = at(F64(each(0..12)), F64(each(0..12))) * 970.0
-  var base = launched(setup_over(needles(), [clinic]), calm, full)
-  base.advance(1500)
-  expect flights_with(base, :released) == [0]
 }
 
 test "among needles, a drone that turns back comes home with its reserve" {
@@ -1018,7 +727,6 @@ test "a fetched parcel can go to another clinic, on another type of aircraft" {
     and landing.spot.distance_to(setup.clinics[1].at) <= 0.1
 }
 
-expect "{Refusal.parcel_unavailable(:stranded)}" == "that parcel is on the ground with its aircraft"
 expect "{FlightRefusal.not_flying}" == "that aircraft isn't flying"
 expect "{FlightRefusal.too_low}" == "that aircraft is too low for its parachute"
 expect "{FlightRefusal.unknown_flight}" == "there's no such flight"

@@ -2,11 +2,9 @@
 
 import ./outdrop { Base, Setup }
 import ./src/aircraft { Performance }
-import ./src/samples { Hill, at, blowing, calm, courier, home, map_of }
+import ./src/samples { at, blowing, calm, courier, home, map_of }
 import ./src/station { Station, WireHeight }
-import ./tests/helpers {
-  charged, events_of, example, expect_delivered, launched, setup_over, times_of,
-}
+import ./tests/helpers { charged, events_of, example, launched, setup_over, times_of }
 
 test "over level ground, a lone flight's estimate and its time leave no room for caution" {
   (weather, estimate, seconds) = each((calm, 204_587, 760), (blowing(80.0, 8.0), 220_063, 820))
@@ -119,41 +117,4 @@ test "a drone that misses reports it, and clears the steepest bank that a setup 
     expect base.flights()[0].phase == :approaching(0)
     expect events_of(base, 0).last_items(2) is [:missed_recovery(_), :given_slot]
   }
-}
-
-// The hill's foot reaches the line of the run just before that run starts.
-fn launched_past_spur() -> Base {
-  hill = Hill { summit: at(4500.0, 5200.0), height: 300.0, slope: 3.0 }
-  launched(example(at(5800.0, 5500.0), place => hill.ground_at(place)), calm, charged)
-}
-
-test "a hill short of the run doesn't make a drone call it off" {
-  var base = launched_past_spur()
-  base.advance(400)
-  expect times_of(base, :drop_called_off) == []
-  expect_delivered(base, 0, metres_off: 25.0)
-}
-
-test "a drone still has a third pass after the wind has spoiled two" {
-  var base = launched_past_spur()
-  base.advance(180)
-  base.set_weather(blowing(130.0, 5.0))
-  base.advance(90)
-  base.set_weather(calm)
-  base.advance(400)
-  expect times_of(base, :drop_called_off).size <= 2
-  expect_delivered(base, 0, metres_off: 25.0)
-}
-
-test "a drone gives up after three passes at a clinic in a ring of hills" {
-  clinic = at(7000.0, 7000.0)
-  setup = example(clinic, place => {
-    1500.0 + max(0.0, 300.0 - 1.5 * (place.distance_to(clinic) - 400.0).abs())
-  })
-
-  var base = launched(setup, blowing(270.0, 12.0), charged)
-  base.advance(2000)
-  expect events_of(base, 0)[1..5]
-    == [:drop_called_off, :drop_called_off, :drop_called_off, :gave_up]
-  expect base.flights()[0].phase == :recovered and base.flights()[0].cargo is :aboard
 }

@@ -6,9 +6,11 @@ import ../src/aircraft { Joules, Performance }
 import ../src/airspace { Clearance }
 import ../src/delivery { Clinic, ZoneRadius }
 import ../src/flight { Event, Landing, ParcelId }
-import ../src/samples { Hill, at, courier, freighter, glider, home, map_of, paper_chute, plain }
+import ../src/samples {
+  Hill, at, blowing, courier, freighter, glider, home, map_of, paper_chute, plain,
+}
 import ../src/station { CatchSpeed, Station }
-import ../src/terrain { Terrain }
+import ../src/terrain { Elevation, Terrain }
 import ../src/vector { Bearing, Vector }
 import ../src/weather { Weather }
 
@@ -59,6 +61,16 @@ pub fn one_way(max_catch_speed: CatchSpeed = 35.0) -> Setup {
   setup_over(plain(), station: Station { ..home(), bearings: [90.0], max_catch_speed })
 }
 
+// Returns a setup on a 5 m grid, with a thin wall that runs north and south, west of its clinic.
+pub fn walled(top: Elevation, zone_radius: ZoneRadius) -> Setup {
+  terrain = map_of(columns: 601, rows: 601, spacing: 5.0, height: place => {
+    if place.east == 2460.0 { top } else { 1500.0 }
+  })
+
+  station = station_at(at(500.0, 500.0), 0.0)
+  setup_over(terrain, [at(2500.0, 2500.0)], station, [courier], zone_radius: zone_radius)
+}
+
 pub const watt_hour = 3600
 
 // Two batteries that are enough for any of the usual trips.
@@ -75,6 +87,27 @@ pub fn launched(setup: Setup, weather: Weather, energy: Joules) -> Base {
   _ = base.launch(order(1, energy)) catch _ { panic("the order is a good one") }
   base
 }
+
+// Launches to a clinic that a cliff shields from a strong west wind.
+pub fn launched_to_shielded_clinic(energy: Joules) -> Base {
+  terrain = map_of(columns: 201, rows: 201, spacing: 100.0, height: place => {
+    if 13_500.0 <= place.east <= 13_900.0 and place.north >= 10_000.0 { 1600.0 } else { 1500.0 }
+  })
+
+  launched(Setup { ..district(), terrain }, blowing(270.0, 12.0), energy)
+}
+
+// What a flight reports if it gives up on its clinic.
+pub const fruitless_trip: List<Event> = [
+  :launched,
+  :drop_called_off,
+  :drop_called_off,
+  :drop_called_off,
+  :gave_up,
+  :joined_stack(0),
+  :given_slot,
+  :recovered,
+]
 
 pub fn advance_until(edit base: Base, is_done: fn(Base) -> Bool) {
   while not is_done(base) {
