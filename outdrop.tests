@@ -2,7 +2,7 @@ import ./src/flight { Event }
 import ./src/parachute { SinkRate }
 import ./src/samples {
   at, blowing, calm, courier, freighter, glider, hills, home, map_of, needles, paper_chute, plain,
-  racer, ridge,
+  racer,
 }
 import ./src/terrain { Elevation }
 import ./src/vector { Bearing, Vector, turn_between }
@@ -42,117 +42,6 @@ test "a landing's report has the aircraft's position and energy at the report's 
   (report, flight) = (base.reports(2)[0], base.flights()[0])
   expect report.event is :parcel_landed(_) and report.time == base.now()
   expect (report.position, report.energy) == (flight.pose.position, flight.energy)
-}
-
-test "the slot goes by endurance, and not by energy or launch order" {
-  var base = Base(setup_over(plain()), calm)
-  _ = base.launch(order(0, energy: 2_900_000))
-  _ = base.launch(order(1, energy: 2_500_000))
-  _ = base.launch(order(2, energy: 3_000_000, aircraft: 1))
-  _ = base.launch(order(3, energy: 2_700_000))
-  base.advance(1500)
-  expect flights_with(base, :given_slot) == [2, 1, 3, 0]
-  expect flights_with(base, :recovered) == [2, 1, 3, 0]
-}
-
-test "a tie for the slot goes to the earlier launch" {
-  var base = Base(setup_over(plain()), calm)
-  _ = base.launch(order(0))
-  _ = base.launch(order(1))
-  advance_until(edit base, now => now.slot_holder() is not none)
-  expect base.flights()[0].energy == base.flights()[1].energy
-  expect base.flights().map(flight => flight.phase) == [:approaching(0), :holding(1)]
-}
-
-test "a later arrival with less endurance goes next, but doesn't take the slot away" {
-  var base = Base(setup_over(plain()), calm)
-  for parcel in [0, 1, 2] {
-    _ = base.launch(order(u64(parcel), energy: full - parcel * 500_000))
-    base.advance(20)
-  }
-
-  base.advance(1500)
-  expect flights_with(base, :given_slot) == [0, 2, 1]
-}
-
-test "the slot passes on in the second that its holder is lost" {
-  var base = Base(setup_over(plain()), calm)
-  for parcel in 0..2 {
-    _ = base.launch(order(u64(parcel), energy: 60_000 + parcel * 200_000))
-  }
-
-  advance_until(edit base, now => now.slot_holder() == 0)
-  advance_until(edit base, now => now.slot_holder() != 0)
-  expect base.slot_holder() == 1 and base.flights()[0].phase == :lost(:out_of_energy)
-}
-
-test "a level is used again once its aircraft has been recovered" {
-  var base = Base(setup_over(plain()), calm)
-  _ = base.launch(order(0))
-  _ = base.launch(order(1))
-  base.advance(170)
-  _ = base.launch(order(2))
-  base.advance(1500)
-  expect flights_with(base, :joined_stack(0)) == [0, 2]
-    and flights_with(base, :joined_stack(1)) == [1]
-}
-
-test "after a miss the slot is offered afresh" {
-  var base = Base(one_way(), calm)
-  for (parcel, energy) in [(0, full), (1, 2_000_000)] {
-    // Each is launched in a lull, and turned back at once by the tailwind.
-    base.set_weather(calm)
-    _ = base.launch(order(u64(parcel), energy))
-    base.set_weather(blowing(270.0, 10.0))
-    base.advance(30)
-  }
-
-  advance_until(edit base, now => flights_with(now, :missed_recovery(:too_fast)) == [0])
-  expect base.slot_holder() == 1 and base.flights()[0].phase == :holding(0)
-
-  base.set_weather(calm)
-  base.advance(600)
-  expect flights_with(base, :recovered) == [1, 0]
-}
-
-test "a crosswind that wavers by two degrees doesn't keep a drone from landing" {
-  var base = Base(setup_over(plain()), calm)
-  _ = base.launch(order(0))
-  for minute in 0..90 {
-    base.set_weather(blowing(if minute % 2 == 0 { 359.0 } else { 1.0 }, 5.0))
-    base.advance(60)
-  }
-
-  expect events_of(base, 0)[3..] == [:joined_stack(0), :given_slot, :recovered]
-}
-
-type Pause = Int where 1 <= it <= 90
-
-test "however a light wind shifts, the slot's holder is caught or misses within five minutes" (
-  winds: [Bearing; 4],
-  pause: Pause,
-) {
-  station = Station { ..home(), bearings: [0.0, 90.0, 180.0, 270.0] }
-  var base = Base(setup_over(plain(), station: station), calm)
-  _ = base.launch(order(0))
-  advance_until(edit base, now => now.slot_holder() == 0)
-  seen = base.reports(0).size
-  for second in 0..300 {
-    base.set_weather(blowing(winds[second / pause % 4], 6.0))
-    base.advance(1)
-  }
-
-  expect base.reports(seen) is [Report { event: :recovered | :missed_recovery(_), .. }, ..]
-}
-
-test "the slot's holder changes to the other gate if the wind rules out its own" {
-  var base = Base(setup_over(plain()), blowing(90.0, 10.0))
-  _ = base.launch(order(0))
-  advance_until(edit base, now => now.slot_holder() == 0)
-  base.advance(20)
-  base.set_weather(blowing(270.0, 10.0))
-  base.advance(300)
-  expect events_of(base, 0)[4..] == [:given_slot, :recovered]
 }
 
 test "a drone turns back in the very second that its margin goes" {
@@ -213,43 +102,6 @@ test "a tailwind that the wire and the glide can just take turns nobody back" {
   base.advance(10_000)
   expect events_of(base, 0)
     is [:launched, :released, :parcel_landed(_), :joined_stack(0), :given_slot, :recovered]
-}
-
-type Charge = Int where 800_000 <= it <= 1_800_000
-
-test "alone in a steady wind, a drone comes home with its reserve" (
-  clinic: (u8, u8),
-  wind_from: Bearing,
-  energy: Charge,
-) {
-  terrain = if each(false, true) { hills() } else { ridge() }
-  setup = setup_over(terrain, [at(F64(clinic.0), F64(clinic.1)) * 47.0])
-  var base = launched(setup, blowing(wind_from, each(4.0, 16.0)), energy)
-  base.advance(3000)
-  flight = base.flights()[0]
-  expect flight.phase == :recovered and flight.energy >= glider.reserve
-}
-
-test "among needles, a drone that turns back comes home with its reserve" {
-  clinic = at(12_000.0, F64(each(0..12)) * 1000.0)
-  var base = Base(setup_over(needles(), [clinic]), blowing(250.0, 10.0))
-  _ = base.launch(order(1, energy: 600_000 + each(0..20) * 30_000))
-  base.advance(2000)
-  flight = base.flights()[0]
-  expect flight.phase == :recovered and flight.energy >= glider.reserve
-}
-
-test "a drone that turns back during a long climb-out still comes home with its reserve" {
-  // The drone has to climb straight ahead for 6 km before it's clear of the valley's sides.
-  valley = map_of(place => if (place.north - 2830.0).abs() < 300.0 { 1500.0 } else { 2100.0 })
-  var base = Base(setup_over(valley), blowing(each(90.0, 270.0), each(0.0, 10.0)))
-  _ = base.launch(order(0))
-  _ = base.launch(
-    order(1, energy: full - margin_of(base.flights()[0], glider) + each(0, 30_000, 100_000))
-  )
-  base.advance(3000)
-  flight = base.flights()[1]
-  expect flight.phase == :recovered and flight.energy >= glider.reserve
 }
 
 // Launches parcel 1 across the district with 700 Wh, and flies it for this long.

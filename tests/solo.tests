@@ -8,7 +8,9 @@ import ../src/samples {
 import ../src/station { Station }
 import ../src/vector { Bearing, Vector, toward }
 import ../src/weather { Weather, WindReading }
-import ./helpers { charged, launched, margin_of, setup_over, station_at, with_hill }
+import ./helpers {
+  charged, example, full, launched, margin_of, order, setup_over, station_at, times_of, with_hill,
+}
 
 // The least clearance that a setup allows.
 const lowest = 20.0
@@ -151,6 +153,21 @@ test "any aircraft comes home with its reserve, whenever it's recalled" (
   expect_recalled_home_with_reserve(setup, weather, seconds)
 }
 
+type Charge = Int where 800_000 <= it <= 1_800_000
+
+test "alone in a steady wind, a drone comes home with its reserve" (
+  clinic: (u8, u8),
+  wind_from: Bearing,
+  energy: Charge,
+) {
+  terrain = if each(false, true) { hills() } else { ridge() }
+  setup = setup_over(terrain, [at(F64(clinic.0), F64(clinic.1)) * 47.0])
+  var base = launched(setup, blowing(wind_from, each(4.0, 16.0)), energy)
+  base.advance(3000)
+  flight = base.flights()[0]
+  expect flight.phase == :recovered and flight.energy >= glider.reserve
+}
+
 test "a drone comes home in a tailwind of two fifths of its airspeed, if the wire can take that" {
   model = Performance { ..glider, climb_rate: each(1.0, 3.0), descent_rate: each(1.0, 4.0) }
   terrain = if each(false, true) { hills() } else { plain() }
@@ -199,6 +216,27 @@ test "a drone that turns back had no more than four laps of a circle to spare" {
 
   // A lap takes 45 s.
   expect 0 <= flight.energy - glider.reserve <= 4 * 45 * glider.cruise_power
+}
+
+test "over level ground, a lone flight's estimate and its time leave no room for caution" {
+  (weather, estimate, seconds) = each((calm, 204_587, 760), (blowing(80.0, 8.0), 220_063, 820))
+  var base = launched(example(at(9000.0, 7000.0), _ => 1500.0), weather, charged)
+  expect base.flights()[0].energy_to_home == :joules(estimate)
+  base.advance(1000)
+  expect times_of(base, :recovered) == [seconds]
+}
+
+test "a drone that turns back during a long climb-out still comes home with its reserve" {
+  // The drone has to climb straight ahead for 6 km before it's clear of the valley's sides.
+  valley = map_of(place => if (place.north - 2830.0).abs() < 300.0 { 1500.0 } else { 2100.0 })
+  var base = Base(setup_over(valley), blowing(each(90.0, 270.0), each(0.0, 10.0)))
+  _ = base.launch(order(0))
+  _ = base.launch(
+    order(1, energy: full - margin_of(base.flights()[0], glider) + each(0, 30_000, 100_000))
+  )
+  base.advance(3000)
+  flight = base.flights()[1]
+  expect flight.phase == :recovered and flight.energy >= glider.reserve
 }
 
 // It takes half a minute, and a lot of energy, to regain the height that this loses in a second.
@@ -297,6 +335,15 @@ test "the estimate counts the height that a climb-out gains for a hill that it t
 test "a drone that passes close by a peak on its way home doesn't stop to climb it" {
   setup = setup_over(needles(), [at(10_500.0, 500.0)], home(), [glider], clearance: lowest)
   expect_home_with_reserve(setup, calm)
+}
+
+test "among needles, a drone that turns back comes home with its reserve" {
+  clinic = at(12_000.0, F64(each(0..12)) * 1000.0)
+  var base = Base(setup_over(needles(), [clinic]), blowing(250.0, 10.0))
+  _ = base.launch(order(1, energy: 600_000 + each(0..20) * 30_000))
+  base.advance(2000)
+  flight = base.flights()[0]
+  expect flight.phase == :recovered and flight.energy >= glider.reserve
 }
 
 test "a drone comes home with its reserve from anywhere among sheer peaks" (

@@ -1,18 +1,10 @@
-// Where the autopilot steers: past the wire, along a run, and round the stack.
+// A drone that misses the wire reports it, clears the ground behind it, and tries again.
 
-import ./outdrop { Base, Setup }
-import ./src/aircraft { Performance }
-import ./src/samples { at, blowing, calm, courier, home, map_of }
-import ./src/station { Station, WireHeight }
-import ./tests/helpers { charged, events_of, example, launched, setup_over, times_of }
-
-test "over level ground, a lone flight's estimate and its time leave no room for caution" {
-  (weather, estimate, seconds) = each((calm, 204_587, 760), (blowing(80.0, 8.0), 220_063, 820))
-  var base = launched(example(at(9000.0, 7000.0), _ => 1500.0), weather, charged)
-  expect base.flights()[0].energy_to_home == :joules(estimate)
-  base.advance(1000)
-  expect times_of(base, :recovered) == [seconds]
-}
+import ../outdrop { Base, Setup }
+import ../src/aircraft { Performance }
+import ../src/samples { at, blowing, calm, courier, home, map_of }
+import ../src/station { Station, WireHeight }
+import ./helpers { charged, events_of, example, launched, setup_over, times_of }
 
 // Returns a setup whose ground rises by this slope for 400 m east of the wire.
 fn before_bank(wire_height: WireHeight, slope: F64) -> Setup {
@@ -31,23 +23,6 @@ fn expect_to_go_round(setup: Setup) {
   base.advance(400)
   expect times_of(base, :missed_recovery(:too_fast)) == [756]
   expect events_of(base, 0).last_items(3) == [:missed_recovery(:too_fast), :given_slot, :recovered]
-}
-
-test "a drone goes round after missing a low wire on level ground, or a high one before a bank" {
-  expect_to_go_round(
-    if each(false, true) { before_bank(2.0, 0.0) } else { before_bank(10.0, 0.07) }
-  )
-}
-
-test "a drone goes round after missing a low wire before a bank" {
-  expect_to_go_round(before_bank(2.0, 0.07))
-}
-
-test "gusts that make a drone miss a low wire don't put it into the bank" {
-  var base = launched(before_bank(2.0, 0.07), blowing(50.0, 2.0, gusts: 10.0), charged)
-  base.advance(3000)
-  expect events_of(base, 0).count(event => event is :missed_recovery(_)) >= 3
-  expect base.flights()[0].phase == :recovered
 }
 
 // Metres, metres per second, and percent of the airspeed.
@@ -94,6 +69,23 @@ fn BankedStation.steepest_accepted(self) -> Setup {
   }
 
   @with_slope(accepted)
+}
+
+test "a drone goes round after missing a low wire on level ground, or a high one before a bank" {
+  expect_to_go_round(
+    if each(false, true) { before_bank(2.0, 0.0) } else { before_bank(10.0, 0.07) }
+  )
+}
+
+test "a drone goes round after missing a low wire before a bank" {
+  expect_to_go_round(before_bank(2.0, 0.07))
+}
+
+test "gusts that make a drone miss a low wire don't put it into the bank" {
+  var base = launched(before_bank(2.0, 0.07), blowing(50.0, 2.0, gusts: 10.0), charged)
+  base.advance(3000)
+  expect events_of(base, 0).count(event => event is :missed_recovery(_)) >= 3
+  expect base.flights()[0].phase == :recovered
 }
 
 test "a drone that misses reports it, and clears the steepest bank that a setup allows" (
