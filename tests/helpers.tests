@@ -1,11 +1,11 @@
 // What the tests of whole exercises share. Their aircraft, maps and weather are in
 // src/samples.tests.
 
-import ../outdrop { Base, Order, Setup, Status }
+import ../outdrop { Base, FlightRefusal, Order, Seconds, Setup, Status }
 import ../src/aircraft { Joules, Performance }
 import ../src/airspace { Clearance }
 import ../src/delivery { Clinic, ZoneRadius }
-import ../src/flight { Event, Landing, ParcelId }
+import ../src/flight { Event, Grounding, Landing, ParcelId }
 import ../src/samples {
   Hill, at, blowing, courier, freighter, glider, home, map_of, paper_chute, plain,
 }
@@ -88,6 +88,13 @@ pub fn launched(setup: Setup, weather: Weather, energy: Joules) -> Base {
   base
 }
 
+// Launches parcel 1 across the district with 700 Wh, and flies it for this long.
+pub fn under_way(weather: Weather, seconds: Seconds) -> Base {
+  var base = launched(district(), weather, charged)
+  base.advance(seconds)
+  base
+}
+
 // Launches to a clinic that a cliff shields from a strong west wind.
 pub fn launched_to_shielded_clinic(energy: Joules) -> Base {
   terrain = map_of(columns: 201, rows: 201, spacing: 100.0, height: place => {
@@ -134,14 +141,42 @@ pub fn landing_of(base: Base, flight: Size) -> Landing {
   landing
 }
 
+// Returns the joules that a flight could spend, beyond getting home, without touching its reserve.
+pub fn margin_of(flight: Status, model: Performance) -> Int {
+  some(:joules(needed)) = flight.energy_to_home else panic("there's a way home")
+  flight.energy - needed - model.reserve
+}
+
 // Expects this flight to be the only one that released a parcel, which landed near its clinic.
 pub fn expect_delivered(base: Base, flight: Size, metres_off: F64) {
   expect flights_with(base, :released) == [flight]
   expect landing_of(base, flight).miss_distance <= metres_off
 }
 
-// Returns the joules that a flight could spend, beyond getting home, without touching its reserve.
-pub fn margin_of(flight: Status, model: Performance) -> Int {
-  some(:joules(needed)) = flight.energy_to_home else panic("there's a way home")
-  flight.energy - needed - model.reserve
+// Expects flight 0 to be here, to within 0.1 m.
+pub fn expect_at(base: Base, place: Vector, altitude: F64) {
+  pose = base.flights()[0].pose
+  expect pose.position.distance_to(place) <= 0.1 and pose.altitude.is_near(altitude, 0.1)
+}
+
+// Checks that flight 0 is shown where it was reported to come down, and returns that report's news.
+pub fn expect_grounded(base: Base, time: Size, spot: Vector, altitude: F64 = 1500.0) -> Grounding {
+  [report] =
+    base.reports(0).filter(report => report.event is :grounded(_)) else panic("it came down")
+  :grounded(grounding) = report.event else panic("it came down")
+  expect report.time == time and grounding.spot == base.flights()[0].pose.position
+  expect base.flights()[0].phase == :grounded
+  expect_at(base, spot, altitude)
+  grounding
+}
+
+// Checks that a fetch is refused for this reason, and changes nothing.
+pub fn expect_no_fetch(edit base: Base, number: Size, reason: FlightRefusal) {
+  before = copy base
+  base.fetch_parcel(number) catch refusal {
+    expect refusal == reason and base == before
+    return
+  }
+
+  panic("flight {number}'s parcel was fetched")
 }
