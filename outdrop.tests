@@ -1,3 +1,6 @@
+// What the trainer is shown: statuses and reports, checked against a replay of every second. The
+// replay reads the wind and the ground from inside a Base. Other whole exercises are in tests/.
+
 import ./src/samples { at, blowing, calm, freighter, glider, hills, home, map_of, plain }
 import ./src/vector { Bearing, turn_between }
 import ./src/weather { WindSpeed }
@@ -5,47 +8,6 @@ import ./tests/helpers {
   advance_until, charged, district, events_of, expect_no_fetch, full, launched, one_way, order,
   setup_over,
 }
-
-test "a delivery is reported from launch to recovery" {
-  var base = Base(setup_over(hills()), blowing(100.0, 8.0))
-  expect base.launch(order(7)) == 0
-  base.advance(1200)
-  expect events_of(base, 0)
-      is [:launched, :released, :parcel_landed(landing), :joined_stack(0), :given_slot, :recovered]
-    and landing.spot.distance_to(at(9000.0, 2830.0)) < 2.0
-
-  last = base.reports(5)[0]
-  expect (last.parcel, last.position, last.energy)
-    == (ParcelId(7), home().at, base.flights()[0].energy)
-  expect base.reports(6).is_empty() and base.slot_holder() is none and base.now() == 1200
-}
-
-test "a status gives the endurance of the flight's own type of aircraft" {
-  var base = Base(setup_over(plain()), calm)
-  for aircraft in 0..2 {
-    _ = base.launch(order(u64(aircraft), energy: 1_200_599, aircraft: aircraft))
-  }
-
-  expect base.flights().map(flight => flight.endurance) == [2000, 1000]
-}
-
-test "a landing's report has the aircraft's position and energy at the report's time" {
-  var base = launched(setup_over(plain()), calm, full)
-  advance_until(edit base, now => now.flights()[0].cargo is :landed(_))
-  (report, flight) = (base.reports(2)[0], base.flights()[0])
-  expect report.event is :parcel_landed(_) and report.time == base.now()
-  expect (report.position, report.energy) == (flight.pose.position, flight.energy)
-}
-
-type Choice = Int where 0 <= it <= 2
-type Wait = Int where 1 <= it <= 4
-
-// Something that the trainer does. There are few parcels, so that orders often repeat one.
-type Action =
-  | send(Choice, Choice, Choice)
-  | change_weather(Bearing, Choice, Choice)
-  | storm(Bearing, WindSpeed)
-  | wait_minutes(Wait)
 
 // Advances by a second, and checks what the trainer sees of it. Parcel n flies in the fleet's type
 // n, counting round.
@@ -166,6 +128,187 @@ fn Base.finish_checked(edit self) {
   while @flights().any(flight => not flight.has_ended()) { @advance_checked() }
 }
 
+// Replays the reports, to check that they tell a story in which the slot and the parcels are never
+// used twice over, and that it ends where the flights are.
+fn Base.expect_consistent_reports(self) {
+  var holder: Size? = none, released = Set<ParcelId>(), landed = Set<ParcelId>()
+  var away = Set<ParcelId>()
+  for report in @reports(0) {
+    if report.event is :launched { expect away.add(report.parcel) }
+    if report.event is :recovered | :parcel_fetched and not released.has(report.parcel) {
+      _ = away.swap_remove(report.parcel)
+    }
+
+    match report.event {
+      :given_slot => expect replace(edit holder, report.flight) is none
+      :recovered | :missed_recovery(_) => expect holder.take() == report.flight
+      :lost(_) | :parachute_opened => if holder == report.flight { holder = none }
+      :launched | :parcel_fetched => expect not released.has(report.parcel)
+      :released => expect released.add(report.parcel)
+      :parcel_landed(_) => expect released.has(report.parcel) and landed.add(report.parcel)
+      :drop_called_off
+        | :gave_up
+        | :turned_back(_)
+        | :recalled
+        | :joined_stack(_)
+        | :grounded(_) => {}
+    }
+  }
+
+  expect holder == @slot_holder()
+  expect released.size == @flights().count(flight => flight.cargo is :falling(_) | :landed(_))
+  expect landed.size == @flights().count(flight => flight.cargo is :landed(_))
+}
+
+fn Base.expect_orderly_end(edit self) {
+  deadline = @now() + 4000
+  @finish_checked()
+  expect @now() <= deadline
+  @expect_consistent_reports()
+}
+
+// Works out from a flight's reports alone why a fetch from it would be refused.
+fn Base.expected_fetch_refusal(self, number: Size) -> FlightRefusal? {
+  events = events_of(self, number)
+  if events.is_empty() { return :unknown_flight }
+  if not events.any(event => event is :grounded(_)) { return :not_grounded }
+  if events.has(:released) or events.has(:parcel_fetched) { :cannot_fetch } else { none }
+}
+
+// Works out where a parcel is from its reports alone. That's none if it's at the base.
+fn Base.expected_whereabouts(self, parcel: ParcelId) -> Whereabouts? {
+  var place: Whereabouts? = none
+  for report in @reports(0) {
+    if report.parcel != parcel { continue }
+    match report.event {
+      :launched => place = :in_flight
+      :released => return :dropped
+      :lost(_) => place = :lost
+      :grounded(_) => place = :stranded
+      :recovered | :parcel_fetched => place = none
+      else => {}
+    }
+  }
+
+  place
+}
+
+fn Base.send_checked(edit self, parcel: u64) {
+  expected = @expected_whereabouts(ParcelId(parcel))
+  _ = @launch(order(parcel, charged)) catch :parcel_unavailable(place) {
+    expect expected == place
+    return
+  }
+
+  expect expected is none
+}
+
+type Choice = Int where 0 <= it <= 2
+type Wait = Int where 1 <= it <= 4
+
+// Something that the trainer does. There are few parcels, so that orders often repeat one.
+type Action =
+  | send(Choice, Choice, Choice)
+  | change_weather(Bearing, Choice, Choice)
+  | storm(Bearing, WindSpeed)
+  | wait_minutes(Wait)
+
+fn mixed_fleet_over_hills() -> Base {
+  nimble = Performance {
+    ..freighter,
+    airspeed: 22.0,
+    turn_rate: 35.0,
+    climb_rate: 5.0,
+    parachute_sink_rate: 1.5,
+  }
+
+  Base(setup_over(hills(), fleet: [glider, nimble]), calm)
+}
+
+fn Base.act(edit self, action: Action) {
+  match action {
+    :send(parcel, clinic, charge) => {
+      energy = [50_000, 800_000, 1_500_000][charge]
+      _ = @launch(order(u64(parcel), energy, clinic, parcel % 2)) catch :parcel_unavailable(_)
+          | :no_way_home {
+        return
+      }
+    }
+    :change_weather(from, speed, gusts) =>
+      @set_weather(blowing(from, F64(speed) * 9.0, F64(gusts) * 6.0))
+    :storm(from, speed) => @set_weather(blowing(from, speed, gusts: speed))
+    :wait_minutes(minutes) => for _ in 0..minutes * 60 { @advance_checked() }
+  }
+}
+
+type Number = Int where 0 <= it <= 4
+type Command = recall(Number) | open_parachute(Number) | bring_down_slot_holder | fetch(Number)
+
+// Gives a command, which has to move nothing, and to report all that it changes.
+fn Base.command_checked(edit self, command: Command) {
+  (before, seen, time) = (@flights(), @reports(0).size, @now())
+  {
+    match command {
+      :recall(number) => @recall(number)
+      :open_parachute(number) => @open_parachute(number)
+      :bring_down_slot_holder => if @slot_holder() is some(number) { @open_parachute(number) }
+      :fetch(number) => @fetch_parcel(number)
+    }
+  } catch _ {
+    expect @flights() == before and @reports(seen).is_empty()
+  }
+
+  after = @flights()
+  expect @now() == time and after.size == before.size
+  expect @slot_holder() is not none or not after.any(flight => flight.phase is :holding(_))
+  for number, was in before {
+    now = after[number]
+    expect (now.pose, now.energy) == (was.pose, was.energy)
+    expect now.cargo == was.cargo or (command == :fetch(number) and now.cargo is :fetched)
+    @expect_changes_reported(number, was, now, @reports(seen))
+  }
+}
+
+test "a delivery is reported from launch to recovery" {
+  var base = Base(setup_over(hills()), blowing(100.0, 8.0))
+  expect base.launch(order(7)) == 0
+  base.advance(1200)
+  expect events_of(base, 0)
+      is [:launched, :released, :parcel_landed(landing), :joined_stack(0), :given_slot, :recovered]
+    and landing.spot.distance_to(at(9000.0, 2830.0)) < 2.0
+
+  last = base.reports(5)[0]
+  expect (last.parcel, last.position, last.energy)
+    == (ParcelId(7), home().at, base.flights()[0].energy)
+  expect base.reports(6).is_empty() and base.slot_holder() is none and base.now() == 1200
+}
+
+test "a status gives the endurance of the flight's own type of aircraft" {
+  var base = Base(setup_over(plain()), calm)
+  for aircraft in 0..2 {
+    _ = base.launch(order(u64(aircraft), energy: 1_200_599, aircraft: aircraft))
+  }
+
+  expect base.flights().map(flight => flight.endurance) == [2000, 1000]
+}
+
+test "a landing's report has the aircraft's position and energy at the report's time" {
+  var base = launched(setup_over(plain()), calm, full)
+  advance_until(edit base, now => now.flights()[0].cargo is :landed(_))
+  (report, flight) = (base.reports(2)[0], base.flights()[0])
+  expect report.event is :parcel_landed(_) and report.time == base.now()
+  expect (report.position, report.energy) == (flight.pose.position, flight.energy)
+}
+
+test "advancing in one call is the same as advancing second by second" {
+  var whole = Base(setup_over(hills()), blowing(30.0, 9.0, gusts: 7.0))
+  for parcel in 0..3 { _ = whole.launch(order(u64(parcel), clinic: parcel)) }
+  var stepped = copy whole
+  whole.advance(1200)
+  for _ in 0..1200 { stepped.advance(1) }
+  expect whole.reports(0) == stepped.reports(0) and whole.flights() == stepped.flights()
+}
+
 test "a battery that runs out in the second of the catch leaves the aircraft short of the wire" {
   var rehearsal = Base(setup_over(plain()), calm), base = copy rehearsal
   _ = rehearsal.launch(order(0, energy: 200_000))
@@ -213,73 +356,6 @@ test "an aircraft that's caught doesn't hit the bank behind the wire" {
   expect base.flights()[0].phase == :recovered
 }
 
-// Replays the reports, to check that they tell a story in which the slot and the parcels are never
-// used twice over, and that it ends where the flights are.
-fn Base.expect_consistent_reports(self) {
-  var holder: Size? = none, released = Set<ParcelId>(), landed = Set<ParcelId>()
-  var away = Set<ParcelId>()
-  for report in @reports(0) {
-    if report.event is :launched { expect away.add(report.parcel) }
-    if report.event is :recovered | :parcel_fetched and not released.has(report.parcel) {
-      _ = away.swap_remove(report.parcel)
-    }
-
-    match report.event {
-      :given_slot => expect replace(edit holder, report.flight) is none
-      :recovered | :missed_recovery(_) => expect holder.take() == report.flight
-      :lost(_) | :parachute_opened => if holder == report.flight { holder = none }
-      :launched | :parcel_fetched => expect not released.has(report.parcel)
-      :released => expect released.add(report.parcel)
-      :parcel_landed(_) => expect released.has(report.parcel) and landed.add(report.parcel)
-      :drop_called_off
-        | :gave_up
-        | :turned_back(_)
-        | :recalled
-        | :joined_stack(_)
-        | :grounded(_) => {}
-    }
-  }
-
-  expect holder == @slot_holder()
-  expect released.size == @flights().count(flight => flight.cargo is :falling(_) | :landed(_))
-  expect landed.size == @flights().count(flight => flight.cargo is :landed(_))
-}
-
-fn mixed_fleet_over_hills() -> Base {
-  nimble = Performance {
-    ..freighter,
-    airspeed: 22.0,
-    turn_rate: 35.0,
-    climb_rate: 5.0,
-    parachute_sink_rate: 1.5,
-  }
-
-  Base(setup_over(hills(), fleet: [glider, nimble]), calm)
-}
-
-fn Base.act(edit self, action: Action) {
-  match action {
-    :send(parcel, clinic, charge) => {
-      energy = [50_000, 800_000, 1_500_000][charge]
-      _ = @launch(order(u64(parcel), energy, clinic, parcel % 2)) catch :parcel_unavailable(_)
-          | :no_way_home {
-        return
-      }
-    }
-    :change_weather(from, speed, gusts) =>
-      @set_weather(blowing(from, F64(speed) * 9.0, F64(gusts) * 6.0))
-    :storm(from, speed) => @set_weather(blowing(from, speed, gusts: speed))
-    :wait_minutes(minutes) => for _ in 0..minutes * 60 { @advance_checked() }
-  }
-}
-
-fn Base.expect_orderly_end(edit self) {
-  deadline = @now() + 4000
-  @finish_checked()
-  expect @now() <= deadline
-  @expect_consistent_reports()
-}
-
 test "whatever the trainer does, the limits hold, the reports agree and every flight ends" (
   actions: [Action; 12],
 ) {
@@ -287,34 +363,6 @@ test "whatever the trainer does, the limits hold, the reports agree and every fl
   var base = mixed_fleet_over_hills()
   for action in actions { base.act(action) }
   base.expect_orderly_end()
-}
-
-type Number = Int where 0 <= it <= 4
-type Command = recall(Number) | open_parachute(Number) | bring_down_slot_holder | fetch(Number)
-
-// Gives a command, which has to move nothing, and to report all that it changes.
-fn Base.command_checked(edit self, command: Command) {
-  (before, seen, time) = (@flights(), @reports(0).size, @now())
-  {
-    match command {
-      :recall(number) => @recall(number)
-      :open_parachute(number) => @open_parachute(number)
-      :bring_down_slot_holder => if @slot_holder() is some(number) { @open_parachute(number) }
-      :fetch(number) => @fetch_parcel(number)
-    }
-  } catch _ {
-    expect @flights() == before and @reports(seen).is_empty()
-  }
-
-  after = @flights()
-  expect @now() == time and after.size == before.size
-  expect @slot_holder() is not none or not after.any(flight => flight.phase is :holding(_))
-  for number, was in before {
-    now = after[number]
-    expect (now.pose, now.energy) == (was.pose, was.energy)
-    expect now.cargo == was.cargo or (command == :fetch(number) and now.cargo is :fetched)
-    @expect_changes_reported(number, was, now, @reports(seen))
-  }
 }
 
 test "the same holds whatever the operator commands meanwhile" (turns: [(Action, Command); 6]) {
@@ -333,42 +381,6 @@ test "the same holds whatever the operator commands meanwhile" (turns: [(Action,
   }
 
   base.expect_orderly_end()
-}
-
-// Works out from a flight's reports alone why a fetch from it would be refused.
-fn Base.expected_fetch_refusal(self, number: Size) -> FlightRefusal? {
-  events = events_of(self, number)
-  if events.is_empty() { return :unknown_flight }
-  if not events.any(event => event is :grounded(_)) { return :not_grounded }
-  if events.has(:released) or events.has(:parcel_fetched) { :cannot_fetch } else { none }
-}
-
-// Works out where a parcel is from its reports alone. That's none if it's at the base.
-fn Base.expected_whereabouts(self, parcel: ParcelId) -> Whereabouts? {
-  var place: Whereabouts? = none
-  for report in @reports(0) {
-    if report.parcel != parcel { continue }
-    match report.event {
-      :launched => place = :in_flight
-      :released => return :dropped
-      :lost(_) => place = :lost
-      :grounded(_) => place = :stranded
-      :recovered | :parcel_fetched => place = none
-      else => {}
-    }
-  }
-
-  place
-}
-
-fn Base.send_checked(edit self, parcel: u64) {
-  expected = @expected_whereabouts(ParcelId(parcel))
-  _ = @launch(order(parcel, charged)) catch :parcel_unavailable(place) {
-    expect expected == place
-    return
-  }
-
-  expect expected is none
 }
 
 // How many times ten seconds pass.
@@ -399,13 +411,4 @@ test "however often parcels are put down, fetched and sent, each is where its re
   }
 
   base.expect_orderly_end()
-}
-
-test "advancing in one call is the same as advancing second by second" {
-  var whole = Base(setup_over(hills()), blowing(30.0, 9.0, gusts: 7.0))
-  for parcel in 0..3 { _ = whole.launch(order(u64(parcel), clinic: parcel)) }
-  var stepped = copy whole
-  whole.advance(1200)
-  for _ in 0..1200 { stepped.advance(1) }
-  expect whole.reports(0) == stepped.reports(0) and whole.flights() == stepped.flights()
 }
