@@ -2,14 +2,15 @@
 
 import ../outdrop { Base, Setup }
 import ../src/aircraft { Performance }
+import ../src/flight { Event }
 import ../src/parachute { Parachute }
 import ../src/samples { Hill, at, blowing, calm, courier, home, map_of, needles, plain }
 import ../src/station { Station }
 import ../src/weather { WindSpeed }
 import ./helpers {
   advance_until, charged, events_of, example, expect_delivered, flights_with, fruitless_trip, full,
-  landing_of, launched, launched_to_shielded_clinic, margin_of, order, setup_over, times_of, walled,
-  watt_hour,
+  landing_of, launched, launched_to_shielded_clinic, level_example, margin_of, order, setup_over,
+  times_of, walled, watt_hour, with_hill,
 }
 
 // Flies a slow aircraft with a long throw at a wall that's 140 m above it. The run is planned to
@@ -214,4 +215,48 @@ test "a drone gives up after three passes at a clinic in a ring of hills" {
   expect events_of(base, 0)[1..5]
     == [:drop_called_off, :drop_called_off, :drop_called_off, :gave_up]
   expect base.flights()[0].phase == :recovered and base.flights()[0].cargo is :aboard
+}
+
+test "gusts can carry a parcel outside its zone, and it can't be sent again" {
+  var base = launched(level_example(), blowing(270.0, 10.0, gusts: 12.0), charged)
+  base.advance(1000)
+  landing = landing_of(base, 0)
+  expect times_of(base, :released) == [311] and times_of(base, :parcel_landed(landing)) == [320]
+  expect landing.miss_distance.is_near(55.7, 0.1)
+  expect times_of(base, :recovered) == [899]
+  expect base.launch(order(1, charged)) fails :parcel_unavailable(:dropped)
+}
+
+test "a drone that drops at the station itself joins the stack and has the slot in that second" {
+  var base = launched(level_example(at(2000.0, 2000.0)), blowing(0.0, 0.0), charged)
+  base.advance(400)
+  for event in [Event.released, :joined_stack(0), :given_slot] {
+    expect times_of(base, event) == [138]
+  }
+
+  expect times_of(base, :recovered) == [267] and base.flights()[0].energy == 2_341_751
+  expect_delivered(base, 0, metres_off: 0.1)
+}
+
+test "a drone serves a clinic that's right beside the station, and behind the catapult" {
+  var base = launched(level_example(at(500.0, 2000.0)), blowing(0.0, 0.0), charged)
+  base.advance(400)
+  expect times_of(base, :released) == [131]
+  expect times_of(base, :recovered) == [292] and base.flights()[0].energy == 2_305_702
+  expect_delivered(base, 0, metres_off: 0.1)
+}
+
+test "a drone flies a run whose release point is over the station, and drops its parcel" {
+  hill = Hill { summit: at(1000.0, 3400.0), height: 800.0, slope: 2.0 }
+  setup = with_hill(hill, at(1000.0, 3000.0), 0.0)
+  var base = launched(setup, blowing(90.0, 16.0), charged)
+  base.advance(366)
+  pose = base.flights()[0].pose
+  expect times_of(base, :released) == [366]
+  expect pose.altitude == 2360.0 and pose.position.distance_to(setup.station.at) <= 50.0
+
+  base.advance(400)
+  expect times_of(base, :parcel_landed(landing_of(base, 0))) == [489]
+  expect_delivered(base, 0, metres_off: 0.1)
+  expect times_of(base, :recovered) == [665]
 }

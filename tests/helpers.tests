@@ -44,6 +44,8 @@ pub fn example(clinic: Vector, height: fn(Vector) -> F64) -> Setup {
   setup_over(terrain, [clinic], station_at(at(2000.0, 2000.0)), [courier])
 }
 
+pub fn level_example(clinic: Vector = at(9000.0, 7000.0)) -> Setup { example(clinic, _ => 1500.0) }
+
 // Returns a setup that's 6 km across, with the station in the middle.
 pub fn with_hill(hill: Hill, clinic: Vector, bearing: Bearing = 90.0) -> Setup {
   terrain = map_of(place => hill.ground_at(place), spacing: 100.0)

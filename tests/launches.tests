@@ -7,8 +7,13 @@ import ../src/station { Station }
 import ../src/vector { Bearing }
 import ../src/weather { Weather, WindReading }
 import ./helpers {
-  advance_until, charged, district, events_of, expect_delivered, flights_with, full, launched,
-  one_way, order, setup_over, watt_hour,
+  advance_until, charged, district, events_of, example, expect_delivered, flights_with, full,
+  launched, level_example, one_way, order, setup_over, station_at, watt_hour,
+}
+
+fn refusal_of(setup: Setup) -> Text {
+  _ = Base(setup, blowing(0.0, 0.0)) catch refusal { return "{refusal}" }
+  panic("the setup was accepted")
 }
 
 test "a setup that can't be flown is refused" {
@@ -18,6 +23,15 @@ test "a setup that can't be flown is refused" {
   clinics = good.clinics + [Clinic { at: at(12_001.0, 0.0), zone_radius: 25.0 }]
   expect Base(Setup { ..good, clinics }, calm) fails :clinic_off_map(3)
   expect Base(setup_over(map_of(place => place.east * 0.2)), calm) fails :bearing_blocked(0)
+}
+
+test "a setup's refusal says what's wrong with it" {
+  good = level_example()
+  stray = Setup { ..good, station: station_at(at(-1.0, 0.0)) }
+  expect refusal_of(stray) == "the station is off the map"
+  expect refusal_of(level_example(at(10_001.0, 0.0))) == "clinic 0 is off the map"
+  expect refusal_of(example(good.clinics[0].at, place => 0.2 * place.east))
+    == "the ground is in the way on the station's bearing 0"
 }
 
 test "a refused order changes nothing" {
@@ -103,5 +117,15 @@ test "a launch is refused in just the winds that would turn it back at once with
   }
 }
 
+test "a setup with an empty fleet is accepted, and launches nothing" {
+  var base = Base(Setup { ..level_example(), fleet: [] }, blowing(0.0, 0.0))
+  expect base.launch(order(1, charged)) fails :unknown_aircraft
+  expect base.launch(order(1, charged, clinic: 1)) fails :unknown_clinic
+  base.advance(10)
+  expect base.flights().is_empty() and base.reports(0).is_empty()
+}
+
+expect "{Refusal.unknown_aircraft}" == "there's no such type of aircraft"
+expect "{Refusal.unknown_clinic}" == "there's no such clinic"
 expect "{Refusal.no_way_home}" == "the wind leaves that aircraft no way home"
 expect "{Refusal.parcel_unavailable(:stranded)}" == "that parcel is on the ground with its aircraft"

@@ -1,11 +1,15 @@
 // Who is given a level of the stack and the recovery slot, and how the holder uses that.
 
-import ../outdrop { Base }
-import ../src/samples { blowing, calm, home, plain }
+import ../outdrop { Base, Setup }
+import ../src/aircraft { Performance }
+import ../src/samples { blowing, calm, courier, home, plain }
 import ../src/station { Station }
 import ../src/traffic { Report }
 import ../src/vector { Bearing }
-import ./helpers { advance_until, events_of, flights_with, full, one_way, order, setup_over }
+import ./helpers {
+  advance_until, charged, events_of, flights_with, full, launched, level_example, one_way, order,
+  setup_over, times_of,
+}
 
 test "the slot goes by endurance, and not by energy or launch order" {
   var base = Base(setup_over(plain()), calm)
@@ -116,4 +120,35 @@ test "the slot's holder changes to the other gate if the wind rules out its own"
   base.set_weather(blowing(270.0, 10.0))
   base.advance(300)
   expect events_of(base, 0)[4..] == [:given_slot, :recovered]
+}
+
+test "an overloaded stack saves fewer aircraft" {
+  (sent, saved) = each((12, 12), (20, 7), (30, 5))
+  var base = Base(level_example(), blowing(0.0, 0.0))
+  for parcel in 0..sent { _ = base.launch(order(u64(parcel), 1_440_000)) }
+
+  // Nothing keeps them apart on the way.
+  base.advance(200)
+  flights = base.flights()
+  expect flights.all(flight => flight.pose == flights[0].pose)
+
+  base.advance(3000)
+  expect flights_with(base, :recovered).size == saved
+  expect flights_with(base, :lost(:out_of_energy)).size == sent - saved
+}
+
+test "an aircraft that's blown away keeps the slot, and the one behind it is lost" {
+  slow = Performance { ..courier, airspeed: 18.0, cruise_power: 300 }
+  var base =
+    launched(Setup { ..level_example(), fleet: [courier, slow] }, blowing(90.0, 5.0), charged)
+  base.recall(base.launch(order(2, 1_440_000, aircraft: 1)))
+  base.advance(60)
+  base.set_weather(blowing(90.0, 20.0))
+  base.advance(5000)
+  expect events_of(base, 1)
+    == [:launched, :recalled, :joined_stack(0), :given_slot, :lost(:out_of_energy)]
+  expect flights_with(base, :given_slot) == [1] and times_of(base, :given_slot) == [1]
+  expect flights_with(base, :joined_stack(1)) == [0] and times_of(base, :joined_stack(1)) == [1054]
+  expect flights_with(base, :lost(:out_of_energy)) == [0, 1]
+  expect times_of(base, :lost(:out_of_energy)) == [4140, 4740]
 }

@@ -9,7 +9,8 @@ import ../src/station { Station }
 import ../src/vector { Bearing, Vector, toward }
 import ../src/weather { Weather, WindReading }
 import ./helpers {
-  charged, example, full, launched, margin_of, order, setup_over, station_at, times_of, with_hill,
+  charged, full, launched, level_example, margin_of, order, setup_over, station_at, times_of,
+  with_hill,
 }
 
 // The least clearance that a setup allows.
@@ -220,7 +221,7 @@ test "a drone that turns back had no more than four laps of a circle to spare" {
 
 test "over level ground, a lone flight's estimate and its time leave no room for caution" {
   (weather, estimate, seconds) = each((calm, 204_587, 760), (blowing(80.0, 8.0), 220_063, 820))
-  var base = launched(example(at(9000.0, 7000.0), _ => 1500.0), weather, charged)
+  var base = launched(level_example(), weather, charged)
   expect base.flights()[0].energy_to_home == :joules(estimate)
   base.advance(1000)
   expect times_of(base, :recovered) == [seconds]

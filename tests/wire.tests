@@ -4,7 +4,7 @@ import ../outdrop { Base, Setup }
 import ../src/aircraft { Performance }
 import ../src/samples { at, blowing, calm, courier, home, map_of }
 import ../src/station { Station, WireHeight }
-import ./helpers { charged, events_of, example, launched, setup_over, times_of }
+import ./helpers { charged, events_of, example, launched, level_example, setup_over, times_of }
 
 // Returns a setup whose ground rises by this slope for 400 m east of the wire.
 fn before_bank(wire_height: WireHeight, slope: F64) -> Setup {
@@ -109,4 +109,16 @@ test "a drone that misses reports it, and clears the steepest bank that a setup 
     expect base.flights()[0].phase == :approaching(0)
     expect events_of(base, 0).last_items(2) is [:missed_recovery(_), :given_slot]
   }
+}
+
+test "a tailwind loses a drone at a station with one bearing" {
+  var setup = level_example()
+  setup.station.bearings = [90.0]
+  var base = launched(setup, blowing(0.0, 0.0), charged)
+  base.advance(500)
+  base.set_weather(blowing(270.0, 8.0))
+  base.advance(4000)
+  misses = times_of(base, :missed_recovery(:too_fast))
+  expect misses.size == 13 and misses[0] == 814
+  expect times_of(base, :lost(:out_of_energy)) == [3575]
 }
