@@ -1,18 +1,28 @@
 import ./aircraft { Pose }
+import ./circuit
 import ./samples {
-  airfield_under, at, blowing, calm, glider, hills, map_of, paper_chute, plain, sky_over,
+  airfield_under, at, blowing, calm, glider, hills, home, map_of, paper_chute, plain, sky_over,
 }
 import ./vector { Bearing, toward }
 import ./weather { Weather, Wind, WindReading }
 
+const east_clinic = home().at + at(5600.0, 0.0)
+
 type Trip { sky: Sky, airfield: Airfield, pilot: Pilot, delivery: Delivery }
 
+// Returns a trip that has just climbed out from the station.
 fn Trip.new(take sky: Sky, clinic: Vector, zone_radius: ZoneRadius = 20.0) -> Trip {
-  base = at(2000.0, 2000.0)
-  pose = Pose { position: base, altitude: sky.airspace.safe_altitude(base), heading: 90.0 }
-  delivery = Delivery(base, Clinic { at: clinic, zone_radius }, paper_chute)
   airfield = airfield_under(sky)
-  Trip { pilot: Pilot(sky, glider, pose), delivery, airfield, sky }
+  approach = airfield.approach_in_use(sky)
+  var pilot = circuit.launch(sky, glider, approach)
+  loop {
+    stage = circuit.climb_out(sky, edit pilot, approach)
+    sky.now += 1
+    if stage is :clear { break }
+  }
+
+  delivery = Delivery(home().at, Clinic { at: clinic, zone_radius }, paper_chute)
+  Trip { pilot, delivery, airfield, sky }
 }
 
 fn Trip.step(edit self) -> Pass? {
@@ -43,7 +53,7 @@ fn Trip.miss_distance(edit self) -> F64 {
 }
 
 test "the first run is straight in" {
-  var trip = Trip(sky_over(plain(), calm), at(7600.0, 2000.0))
+  var trip = Trip(sky_over(plain(), calm), east_clinic)
   expect trip.miss_distance() < 0.01
   expect trip.sky.now == 200 + 9  // It flies 5,575 m, and the parcel falls 60 m.
 }
@@ -54,18 +64,18 @@ test "in a steady wind the parcel lands on the clinic" (clinic: (u8, u8), wind_f
   expect trip.miss_distance() < 2.0
 }
 
-test "a clinic at the base itself can be served" {
-  var trip = Trip(sky_over(plain(), blowing(0.0, 8.0)), at(2000.0, 2000.0))
+test "a clinic at the station itself, or right beside it, can be served" {
+  var trip = Trip(sky_over(plain(), blowing(0.0, 8.0)), each(home().at, at(2000.0, 2000.0)))
   expect trip.miss_distance() < 2.0
 }
 
 test "gusts scatter the parcel, by no more than they can carry it" {
-  var trip = Trip(sky_over(plain(), blowing(20.0, 8.0, gusts: 5.0)), at(7600.0, 2000.0))
+  var trip = Trip(sky_over(plain(), blowing(20.0, 8.0, gusts: 5.0)), east_clinic)
   expect 1.0 < trip.miss_distance() < 20.0 + 5.0 * 60.0 / 7.0
 }
 
 test "if the wind swings during the run, it keeps the parcel and goes round" {
-  var trip = Trip(sky_over(plain(), blowing(0.0, 8.0)), at(7600.0, 2000.0))
+  var trip = Trip(sky_over(plain(), blowing(0.0, 8.0)), east_clinic)
   while trip.delivery.run is none { _ = trip.step() }
   trip.sky.wind = Wind(blowing(180.0, 8.0))
   expect trip.next_pass() == :called_off
@@ -82,13 +92,13 @@ test "it keeps a parcel that a cliff upwind would catch, until the wind changes"
 
 // Expects the first pass to hit a 5 m zone, although there's another wind 500 m upwind of it.
 fn expect_drop_through_shear(at_clinic: Bearing, upwind: Bearing) {
-  clinic = at(7600.0, 2000.0)
   readings = [
-    WindReading { at: clinic, from: at_clinic, speed: 12.0 },
-    WindReading { at: clinic + toward(at_clinic) * 500.0, from: upwind, speed: 12.0 },
+    WindReading { at: east_clinic, from: at_clinic, speed: 12.0 },
+    WindReading { at: east_clinic + toward(at_clinic) * 500.0, from: upwind, speed: 12.0 },
   ]
 
-  var trip = Trip(sky_over(plain(), Weather { readings, gusts: 0.0 }), clinic, zone_radius: 5.0)
+  sky = sky_over(plain(), Weather { readings, gusts: 0.0 })
+  var trip = Trip(sky, east_clinic, zone_radius: 5.0)
   expect trip.next_pass() is :release(_)
 }
 
