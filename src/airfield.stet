@@ -12,7 +12,7 @@ pub type Airfield {
   // The altitude of the lowest holding circle, which is level 0.
   pub readonly stack_floor: F64,
   // This clears the hills all round the stack, and on the way to every gate.
-  pub readonly safe_altitude: F64,
+  pub readonly altitude_above_hills: F64,
   approaches: List<Approach>,
 } where not approaches.is_empty()
 
@@ -33,27 +33,31 @@ const room_to_turn = 1.5
 // An arrival has to have chosen its way round by this many turning rooms from the station.
 const last_choice = 1.3
 
-// An aircraft that's this many metres under the lowest holding circle passes beneath the stack. The
-// safe altitude is a whole level under it, so this leaves a little over for rounding.
+// An aircraft that's this many metres under the lowest holding circle passes beneath the stack. A
+// whole level is left free there, so this has a little to spare for rounding.
 const headroom = level_spacing - 2.0
 
 pub fn Airfield.new(airspace: Airspace, fleet: [Performance], station: Station) -> Airfield {
-  var approaches = List<Approach>(), safe_altitude = highest_under_stack(airspace, station.at)
-  var highest = safe_altitude
+  var approaches = List<Approach>()
   for index, bearing in station.bearings {
-    approach = Approach.of(airspace, fleet, station, bearing) else fail Blocked { index }
-
-    // A climb-out looks a turning room ahead, and mustn't climb into the stack for what it sees.
-    in_sight = approach.line.at((keep_out + 1.0) * airspace.turning_room)
-    highest = max(highest, airspace.safe_altitude_between(station.at, in_sight))
-
-    // An aircraft that leaves the stack then never has to climb on its way to the gate.
-    safe_altitude = max(safe_altitude, airspace.safe_altitude_between(station.at, approach.gate))
-    highest = max(highest, max(safe_altitude, approach.gate_altitude))
-    approaches.push(approach)
+    approaches.push(Approach.of(airspace, fleet, station, bearing) else fail Blocked { index })
   }
 
-  Airfield { station, stack_floor: highest + level_spacing, safe_altitude, approaches }
+  // An aircraft that leaves the stack at this altitude never has to climb on its way to a gate.
+  var altitude_above_hills = highest_under_stack(airspace, station.at)
+  for approach in approaches {
+    to_gate = airspace.safe_altitude_between(station.at, approach.gate)
+    altitude_above_hills = max(altitude_above_hills, to_gate)
+  }
+
+  // The stack begins a whole level above everything that may have to pass beneath it.
+  var highest_beneath = altitude_above_hills
+  for approach in approaches {
+    highest_beneath = max(highest_beneath, highest_flown_on(airspace, approach))
+  }
+
+  stack_floor = highest_beneath + level_spacing
+  Airfield { station, stack_floor, altitude_above_hills, approaches }
 }
 
 // Returns the approach with the most headwind, or the first of them if there's a tie.
@@ -77,7 +81,7 @@ pub fn Airfield.joining_circle(self, sky: Sky) -> Circle {
 // Returns whether an aircraft is high enough to turn as it likes near the stack. One that isn't is
 // beneath the holding circles.
 pub fn Airfield.is_above_hills(self, sky: Sky, pilot: Pilot) -> Bool {
-  sky.airspace.is_high_enough(pilot.pose.altitude, @safe_altitude)
+  sky.airspace.is_high_enough(pilot.pose.altitude, @altitude_above_hills)
 }
 
 // Flies to the joining circle and round it, and makes for this altitude. While it's inside the
@@ -94,7 +98,7 @@ pub fn Airfield.go_round(self, sky: Sky, edit pilot: Pilot, wanted: F64, is_cloc
   }
 
   ring = Circle { ..@joining_circle(sky), altitude, is_clockwise }
-  pilot.fly_wide_circle(sky, ring, @safe_altitude)
+  pilot.fly_wide_circle(sky, ring, @altitude_above_hills)
 }
 
 // Does the same for an aircraft that's waiting. It goes clockwise, unless it has already begun to
@@ -137,7 +141,7 @@ fn Airfield.detour_altitude(self, sky: Sky, pilot: Pilot, goal: Circle) -> F64? 
   if @is_beneath_stack(max(highest, present)) { return none }
 
   // It can't circle there until it has come down.
-  if not @has_room_to_turn(sky, end) { return max(highest, @safe_altitude) }
+  if not @has_room_to_turn(sky, end) { return max(highest, @altitude_above_hills) }
 
   // It climbs on the joining circle for a hill that's close, and doesn't turn about beside it.
   must_turn =
@@ -228,4 +232,11 @@ fn highest_under_stack(airspace: Airspace, centre: Vector) -> F64 {
   }
 
   highest
+}
+
+// Returns the highest that an aircraft goes on its way in from an approach's gate, or as it climbs
+// out from under the stack. A climb-out looks a turning room ahead, and climbs for what it sees.
+fn highest_flown_on(airspace: Airspace, approach: Approach) -> F64 {
+  in_sight = approach.line.at((keep_out + 1.0) * airspace.turning_room)
+  max(approach.gate_altitude, airspace.safe_altitude_between(approach.line.through, in_sight))
 }

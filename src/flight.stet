@@ -419,7 +419,7 @@ fn Flight.steer(edit self, sky: Sky, airfield: Airfield) -> Outcome? {
 
       // It stays low, to pass beneath the stack if it has to, unless its run begins there anyway.
       is_beside = @delivery.is_beside_station(sky, airfield)
-      least = if is_beside { airfield.stack_floor } else { airfield.safe_altitude }
+      least = if is_beside { airfield.stack_floor } else { airfield.altitude_above_hills }
       airfield.skirt_stack(sky, edit @pilot, clinic, max(@pilot.pose.altitude, least))
     }
     :returning => {

@@ -79,13 +79,20 @@ pub fn Approach.of(
     slope = min(slope, slope_share * min(model.climb_rate, model.descent_rate) / model.airspeed)
   }
 
+  ground = airspace.ground
+  wire_altitude = ground.height(station.at) + station.wire_height
   outward = Line { through: station.at, bearing }
   inward = Line { through: station.at, bearing: bearing + 180.0 }
-  climb = try slope_length(airspace, station, outward, slope)
-  glide = try slope_length(airspace, station, inward, slope)
-  if not has_room_to_miss(airspace.ground, fleet, station, outward) { return none }
 
-  wire_altitude = airspace.ground.height(station.at) + station.wire_height
+  // The ground has to stay below both slopes by half of the wire's height.
+  ceiling = wire_altitude - station.wire_height / 2.0
+  climb = slope_length(airspace, outward, wire_altitude, slope)
+  if not is_funnel_clear(ground, outward, climb, ceiling, slope) { return none }
+
+  glide = slope_length(airspace, inward, wire_altitude, slope)
+  if not is_funnel_clear(ground, inward, glide, ceiling, slope) { return none }
+  if not has_room_to_miss(ground, fleet, outward, wire_altitude) { return none }
+
   Approach {
     line: outward,
     wire_altitude,
@@ -124,25 +131,20 @@ pub fn Approach.covers(self, place: Vector) -> Bool {
 fn funnel_half_width(distance: F64) -> F64 { min(15.0 + 0.05 * distance, 100.0) }
 
 // Follows a slope up from the wire, and returns the distance to the first waypoint at which it's
-// safe to level off. Returns none if the ground is in the way before then.
-fn slope_length(airspace: Airspace, station: Station, line: Line, slope: F64) -> F64? {
-  wire_altitude = airspace.ground.height(station.at) + station.wire_height
+// safe to level off.
+fn slope_length(airspace: Airspace, line: Line, wire_altitude: F64, slope: F64) -> F64 {
   var length = airspace.turning_room
   loop {
     level_end = line.at(length + lead_in * airspace.turning_room)
     safe = airspace.safe_altitude_between(line.at(length), level_end)
-    if wire_altitude + slope * length >= safe { break }
+    if wire_altitude + slope * length >= safe { return length }
     length += airspace.waypoint_spacing()
   }
-
-  // The ground has to stay below the path by half of the wire's height.
-  ceiling = wire_altitude - station.wire_height / 2.0
-  if is_funnel_clear(airspace.ground, line, length, ceiling, slope) { length } else { none }
 }
 
 // Returns whether every type clears the ground just behind the wire, if it pulls up there.
-fn has_room_to_miss(ground: Terrain, fleet: [Performance], station: Station, line: Line) -> Bool {
-  ceiling = ground.height(station.at) + station.wire_height - overshoot_margin
+fn has_room_to_miss(ground: Terrain, fleet: [Performance], line: Line, wire_altitude: F64) -> Bool {
+  ceiling = wire_altitude - overshoot_margin
   slopes = fleet.map(model => model.climb_rate / (model.airspeed * (1.0 + overshoot_tailwind)))
   slope = slopes.min() else return true
   is_funnel_clear(ground, line, overshoot_length, ceiling, slope)
