@@ -87,10 +87,12 @@ pub fn hold(sky: Sky, airfield: Airfield, edit pilot: Pilot, level: Size) -> Cir
 
 // Flies for one second toward being caught, and returns the outcome if the attempt ends.
 pub fn Circuit.fly_to_wire(edit self, sky: Sky, airfield: Airfield, edit pilot: Pilot) -> Attempt? {
+  proved require self is not :climbing_out(_)
+
   claim pilot.has_flown_from(old pilot, sky)
 
   match self {
-    :climbing_out(approach) => self = climb_out(sky, edit pilot, approach)
+    :climbing_out(_) => panic("a climb-out is flown to its end first")
     :turning_in => {
       airfield.join(sky, edit pilot, pilot.pose.altitude)
       if not airfield.is_turning_in(sky, pilot) { self = :clear }

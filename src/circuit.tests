@@ -13,7 +13,13 @@ fn Lap.new(take sky: Sky, bearing: Bearing = 90.0) -> Lap {
 }
 
 fn Lap.step(edit self) -> Attempt? {
-  attempt = @circuit.fly_to_wire(@sky, @airfield, edit @pilot)
+  var attempt: Attempt? = none
+  if @circuit is :climbing_out(approach) {
+    @circuit = climb_out(@sky, edit @pilot, approach)
+  } else {
+    attempt = @circuit.fly_to_wire(@sky, @airfield, edit @pilot)
+  }
+
   @sky.now += 1
   expect @pilot.pose.altitude > @sky.airspace.ground.height(@pilot.pose.position) + 5.0
   expect @sky.now < 20_000

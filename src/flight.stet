@@ -403,6 +403,7 @@ pub fn Flight.take_slot(edit self) {
 fn Flight.steer(edit self, sky: Sky, airfield: Airfield) -> Outcome? {
   claim if (old self).is_flying() { @pilot.has_flown_from(old @pilot, sky) }
 
+  // Whatever its phase, it isn't high enough to turn until it has climbed out.
   if @circuit is :climbing_out(approach) {
     @circuit = circuit.climb_out(sky, edit @pilot, approach)
     return none
