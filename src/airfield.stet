@@ -33,6 +33,14 @@ const room_to_turn = 1.5
 // An arrival has to have chosen its way round by this many turning rooms from the station.
 const last_choice = 1.3
 
+// An aircraft that's turning away from the station asks for no more than this many degrees at a
+// time. A wind adds to what the nose has to turn, and past 180° its shorter turn would be inward.
+const max_outward_turn = 60.0
+
+// Within this many degrees of a gate's bearing, an aircraft that has reached the joining circle is
+// within a turning room of the approach's line, and its straight way out leads away from the stack.
+const gate_side = 45.0
+
 // An aircraft that's this many metres under the lowest holding circle passes beneath the stack. A
 // whole level is left free there, so this has a little to spare for rounding.
 const headroom = level_spacing - 2.0
@@ -173,13 +181,14 @@ pub fn Airfield.turn_outward(self, sky: Sky, edit pilot: Pilot) {
   claim pilot.has_flown_from(old pilot, sky)
 
   (position, track) = (pilot.pose.position, pilot.velocity().bearing())
-  turn = turn_between(track, @station.at.bearing_to(position)).clamp(-60.0, 60.0)
+  turn =
+    turn_between(track, @station.at.bearing_to(position)).clamp(-max_outward_turn, max_outward_turn)
   pilot.follow(sky, Line { through: position, bearing: track + turn }, pilot.pose.altitude)
 }
 
 // Returns whether a place is outside the stack, and on the same side of it as a goal.
 pub fn Airfield.is_on_side_of(self, sky: Sky, place: Vector, goal: Vector) -> Bool {
-  @is_outside_stack(sky, place) and @angle_round(place, goal).abs() <= 45.0
+  @is_outside_stack(sky, place) and @angle_round(place, goal).abs() <= gate_side
 }
 
 // Returns whether the straight way to a goal beyond the stack goes through it.

@@ -35,6 +35,10 @@ pub const climb_out_length = 2.0
 // leaving the ground that the line's safe altitude covers.
 const on_line = 0.25
 
+// A haven stops at the end of its route, so one within this many metres of the station has got
+// there, and is only off by rounding.
+const haven_tolerance = 1.0
+
 // Returns an aircraft that's leaving the catapult.
 pub fn launch(sky: Sky, model: Performance, approach: Approach) -> Pilot {
   heading = model.heading_for(approach.line.bearing, sky.wind.steady(approach.line.through))
@@ -141,7 +145,7 @@ fn Circuit.set_out(
   (line, station) = (approach.line, airfield.station.at)
   is_on_line = line.offset(pilot.pose.position).abs() <= on_line * sky.airspace.turning_room
     and pilot.is_safe_on(sky, line)
-  is_at_station = pilot.haven.distance_to(station) < 1.0
+  is_at_station = pilot.haven.distance_to(station) < haven_tolerance
   if is_on_line or is_at_station or self == :bound_for_gate(approach) {
     return fly_to_gate(sky, edit pilot, approach)
   }

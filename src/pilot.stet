@@ -15,8 +15,12 @@ pub fn Sky.circle_radius(self) -> F64 { @airspace.turning_room / 2.0 }
 // A circle over the ground.
 pub data Circle { centre: Vector, radius: F64, altitude: F64, is_clockwise: Bool = true }
 
+// An aircraft can turn onto a circle from this many turning rooms outside it. That's two turning
+// radii, which leaves a tight circle's whole reach over ground that its safe altitude covers.
+const reach = 0.4
+
 fn Circle.is_in_reach_of(self, sky: Sky, place: Vector) -> Bool {
-  place.distance_to(@centre) <= @radius + 0.4 * sky.airspace.turning_room
+  place.distance_to(@centre) <= @radius + reach * sky.airspace.turning_room
 }
 
 pub type Pilot {
