@@ -2,6 +2,7 @@
 
 import ./aircraft { Performance, Pose }
 import ./airfield { Airfield }
+import ./bypass
 import ./pilot { Circle, Pilot, Sky }
 import ./station { Approach, Station }
 import ./vector { Vector }
@@ -30,14 +31,6 @@ pub type Attempt = caught | missed(Miss)
 
 // A climb-out goes on for this many turning rooms, which takes it out from under the stack.
 pub const climb_out_length = 2.0
-
-// Within this many turning rooms of a line, an aircraft can turn onto it from any heading without
-// leaving the ground that the line's safe altitude covers.
-const on_line = 0.25
-
-// A haven stops at the end of its route, so one within this many metres of the station has got
-// there, and is only off by rounding.
-const haven_tolerance = 1.0
 
 // Returns an aircraft that's leaving the catapult.
 pub fn launch(sky: Sky, model: Performance, approach: Approach) -> Pilot {
@@ -83,10 +76,10 @@ pub fn hold(sky: Sky, airfield: Airfield, edit pilot: Pilot, level: Size) -> Cir
   if pilot.is_level_at(own.altitude) {
     pilot.fly_circle(sky, own)
   } else {
-    airfield.join(sky, edit pilot, own.altitude)
+    bypass.wait_outside(sky, airfield, edit pilot, own.altitude)
   }
 
-  if airfield.is_turning_in(sky, pilot) { :turning_in } else { :clear }
+  if bypass.is_turning_in(sky, airfield, pilot) { :turning_in } else { :clear }
 }
 
 // Flies for one second toward being caught, and returns the outcome if the attempt ends.
@@ -98,8 +91,8 @@ pub fn Circuit.fly_to_wire(edit self, sky: Sky, airfield: Airfield, edit pilot: 
   match self {
     :climbing_out(_) => panic("a climb-out is flown to its end first")
     :turning_in => {
-      airfield.join(sky, edit pilot, pilot.pose.altitude)
-      if not airfield.is_turning_in(sky, pilot) { self = :clear }
+      bypass.wait_outside(sky, airfield, edit pilot, pilot.pose.altitude)
+      if not bypass.is_turning_in(sky, airfield, pilot) { self = :clear }
     }
     :clear => self = @set_out(sky, airfield, edit pilot, airfield.approach_in_use(sky))
     :passing_stack(chosen) | :bound_for_gate(chosen) => {
@@ -137,41 +130,12 @@ fn Circuit.set_out(
 ) -> Circuit {
   claim pilot.has_flown_from(old pilot, sky)
 
-  if airfield.is_above_hills(sky, pilot) { return round_stack(sky, airfield, edit pilot, approach) }
+  is_bound_for_gate = self == :bound_for_gate(approach)
+  manoeuvre = bypass.manoeuvre_before_gate(sky, airfield, pilot, approach, is_bound_for_gate)
+    else return fly_to_gate(sky, edit pilot, approach)
 
-  // Among the hills it keeps to the route that the estimate for getting home counted, which is in
-  // to the station and out along the line. It never turns back from the line, wherever circling to
-  // climb may take it.
-  (line, station) = (approach.line, airfield.station.at)
-  is_on_line = line.offset(pilot.pose.position).abs() <= on_line * sky.airspace.turning_room
-    and pilot.is_safe_on(sky, line)
-  is_at_station = pilot.haven.distance_to(station) < haven_tolerance
-  if is_on_line or is_at_station or self == :bound_for_gate(approach) {
-    return fly_to_gate(sky, edit pilot, approach)
-  }
-
-  onward = sky.airspace.safe_altitude_between(station, approach.gate)
-  pilot.cross_hills(sky, station, max(pilot.pose.altitude, onward))
+  manoeuvre.fly(sky, airfield, edit pilot, approach.gate)
   :passing_stack(approach)
-}
-
-// Goes round the stack, and out along the line of the approach. A short cut could pass through the
-// holding circles, or meet a hill that the estimate for getting home didn't count.
-fn round_stack(sky: Sky, airfield: Airfield, edit pilot: Pilot, approach: Approach) -> Circuit {
-  claim pilot.has_flown_from(old pilot, sky)
-
-  if not airfield.is_on_side_of(sky, pilot.pose.position, approach.gate) {
-    altitude = max(pilot.pose.altitude, airfield.stack_floor)
-    airfield.skirt_stack(sky, edit pilot, approach.gate, altitude)
-    return :passing_stack(approach)
-  }
-
-  if airfield.has_passed(sky, pilot, approach.gate) {
-    airfield.turn_outward(sky, edit pilot)
-    return :passing_stack(approach)
-  }
-
-  fly_to_gate(sky, edit pilot, approach)
 }
 
 fn fly_to_gate(sky: Sky, edit pilot: Pilot, approach: Approach) -> Circuit {

@@ -95,7 +95,7 @@ test "wherever it is on the joining circle, it sets out for the gate outside the
       expect given_slot.pilot.pose.position.distance_to(home().at) > 240.0
     }
 
-    lap.airfield.join(lap.sky, edit lap.pilot, joining.altitude)
+    bypass.wait_outside(lap.sky, lap.airfield, edit lap.pilot, joining.altitude)
     lap.sky.now += 1
   }
 }

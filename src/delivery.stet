@@ -1,6 +1,7 @@
 // Flies to a clinic, and times the release so that the parcel drifts onto it.
 
 import ./airfield { Airfield }
+import ./bypass
 import ./parachute { Falling, Parachute }
 import ./pilot { Circle, Pilot, Sky }
 import ./vector { Line, Vector, toward }
@@ -90,7 +91,7 @@ fn Delivery.line_up(self, sky: Sky, airfield: Airfield, edit pilot: Pilot) -> Dr
   if clear_run is none {
     pilot.fly_circle(sky, start)
   } else {
-    airfield.fly_past_stack(sky, edit pilot, start)
+    bypass.fly_past_stack(sky, airfield, edit pilot, start)
   }
 
   if pilot.can_leave(sky, start, run.line) { run } else { none }

@@ -2,6 +2,7 @@
 
 import ./aircraft { Joules, Performance }
 import ./airfield { Airfield }
+import ./bypass
 import ./circuit { Attempt, Circuit, Miss }
 import ./delivery { Clinic, Delivery, Pass }
 import ./homeward { Estimate }
@@ -414,14 +415,14 @@ fn Flight.steer(edit self, sky: Sky, airfield: Airfield) -> Outcome? {
       @earlier_haven = @pilot.haven
       clinic = @delivery.clinic.at
       @is_departing = @is_departing
-        and airfield.is_above_hills(sky, @pilot)
+        and airfield.is_above_hills(sky, @pilot.pose.altitude)
         and airfield.is_stack_between(sky, @pilot.pose.position, clinic)
       if not @is_departing { return :pass(try @delivery.fly(sky, airfield, edit @pilot)) }
 
       // It stays low, to pass beneath the stack if it has to, unless its run begins there anyway.
       is_beside = @delivery.is_beside_station(sky, airfield)
       least = if is_beside { airfield.stack_floor } else { airfield.altitude_above_hills }
-      airfield.skirt_stack(sky, edit @pilot, clinic, max(@pilot.pose.altitude, least))
+      bypass.circle_to_side_of(sky, airfield, edit @pilot, clinic, max(@pilot.pose.altitude, least))
     }
     :returning => {
       // The last second out may have put a peak across the way home.
@@ -429,7 +430,7 @@ fn Flight.steer(edit self, sky: Sky, airfield: Airfield) -> Outcome? {
         homeward.route_from_if_cheaper(sky, airfield, edit @pilot, haven)
       }
 
-      airfield.go_round(sky, edit @pilot, airfield.stack_floor, is_clockwise: true)
+      bypass.arrive(sky, airfield, edit @pilot)
     }
     :holding(level) => @circuit = circuit.hold(sky, airfield, edit @pilot, level)
     :approaching(_) => return :attempt(try @circuit.fly_to_wire(sky, airfield, edit @pilot))
