@@ -3,7 +3,6 @@
 
 import ./airfield { Airfield }
 import ./pilot { Circle, Pilot, Sky }
-import ./route
 import ./station { Approach }
 import ./vector { Line, Vector, toward, turn_between }
 
@@ -138,41 +137,6 @@ pub fn Manoeuvre.fly(self, sky: Sky, airfield: Airfield, edit pilot: Pilot, gate
       pilot.cross_hills(sky, station, max(present, onward))
     }
   }
-}
-
-// Flies to a circle and round it, as a pilot does alone, but keeps to the joining circle for as
-// long as that would take it into the stack. The circle has to be well clear or beneath that.
-pub fn fly_past_stack(sky: Sky, airfield: Airfield, edit pilot: Pilot, goal: Circle) {
-  claim pilot.has_flown_from(old pilot, sky)
-
-  if detour_altitude(sky, airfield, pilot, goal) is some(altitude) {
-    circle_to_side_of(sky, airfield, edit pilot, goal.centre, altitude)
-  } else {
-    pilot.fly_circle(sky, goal)
-  }
-}
-
-// Returns the altitude at which to go round the stack, or none if the straight way keeps out of it.
-fn detour_altitude(sky: Sky, airfield: Airfield, pilot: Pilot, goal: Circle) -> F64? {
-  (start, end, present) = (pilot.route_start(sky), goal.centre, pilot.pose.altitude)
-  if airfield.is_well_clear(sky, start, end) { return none }
-
-  ahead = route.survey(sky.airspace, sky.wind, pilot.model, start, end)
-  highest = max(ahead.highest, goal.altitude)
-  if airfield.is_beneath_stack(max(highest, present)) { return none }
-
-  // It can't circle there until it has come down.
-  if not airfield.has_room_to_turn(sky, end) { return max(highest, airfield.altitude_above_hills) }
-
-  // It climbs on the joining circle for a hill that's close, and doesn't turn about beside it.
-  must_turn = not sky.airspace.is_high_enough(present, ahead.lowest_start)
-    or is_circling_away_from(sky, airfield, pilot, end)
-  is_hemmed_in = must_turn and not airfield.has_room_to_turn(sky, start)
-
-  // It can only be inside if it was passing beneath, and a change of wind has raised its run.
-  is_inside = not airfield.is_outside_stack(sky, pilot.pose.position)
-  is_blocked = is_hemmed_in or is_inside or airfield.is_stack_between(sky, start, end)
-  if is_blocked { max(highest, present) } else { none }
 }
 
 // Flies to the joining circle and round it, and makes for this altitude. While it's inside the

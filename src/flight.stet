@@ -88,8 +88,6 @@ pub type Flight {
   pub readonly delivery: Delivery,
   pub readonly passes_called_off: PassCount = 0,
   circuit: Circuit,
-  // It has yet to get past the stack on its way out.
-  is_departing: Bool = true,
   // The pilot's haven before its latest second out, from which it could still afford to get home.
   earlier_haven: Vector? = none,
 }
@@ -413,16 +411,7 @@ fn Flight.steer(edit self, sky: Sky, airfield: Airfield) -> Outcome? {
   match @phase {
     :outbound => {
       @earlier_haven = @pilot.haven
-      clinic = @delivery.clinic.at
-      @is_departing = @is_departing
-        and airfield.is_above_hills(sky, @pilot.pose.altitude)
-        and airfield.is_stack_between(sky, @pilot.pose.position, clinic)
-      if not @is_departing { return :pass(try @delivery.fly(sky, airfield, edit @pilot)) }
-
-      // It stays low, to pass beneath the stack if it has to, unless its run begins there anyway.
-      is_beside = @delivery.is_beside_station(sky, airfield)
-      least = if is_beside { airfield.stack_floor } else { airfield.altitude_above_hills }
-      bypass.circle_to_side_of(sky, airfield, edit @pilot, clinic, max(@pilot.pose.altitude, least))
+      return :pass(try @delivery.fly(sky, airfield, edit @pilot))
     }
     :returning => {
       // The last second out may have put a peak across the way home.
