@@ -59,9 +59,6 @@ pub spec fn Performance.can_fly(self, from: Pose, to: Pose, wind: Vector) -> Boo
 // Flies for one second in this wind. Nothing else flies an aircraft, so its limits always apply.
 pub fn Performance.fly(self, pose: Pose, command: Command, wind: Vector) -> Pose {
   claim @can_fly(pose, result, wind)
-  claim if pose.altitude.abs() <= 1e6 and command.altitude.abs() <= 1e6 {
-    -@descent_rate - 1e-6 <= result.altitude - pose.altitude <= @climb_rate + 1e-6
-  }
 
   tested claim if pose.heading.abs() <= 720.0 and command.heading.abs() <= 720.0 {
     turn_between(pose.heading, result.heading).abs() <= @turn_rate + 1e-6

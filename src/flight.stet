@@ -141,6 +141,9 @@ pub fn Flight.level(self) -> Size? {
 
 // **It has kept to its aircraft's limits in the second since then, and has paid for what it flew.**
 pub spec fn Flight.has_flown_from(self, before: Flight, sky: Sky, airfield: Airfield) -> Bool {
+  // Most proofs only pass this on, and are much quicker for not looking inside.
+  opaque
+
   (model, from, to) = (before.pilot.model, before.pilot.pose, @pilot.pose)
   if not identical(@pilot.model, model) { return false }
   if before.phase is :parachuting { return @has_drifted_from(before, sky) }

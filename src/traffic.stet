@@ -22,6 +22,13 @@ pub type Traffic {
   pub readonly flights: List<Flight> = [],
   pub readonly reports: List<Report> = [],
 }
+  // # Promises about reports
+  // Each report is of a flight that exists, and has its parcel. The other claims rely on this one.
+  claim every report in @reports {
+    report.flight < @flights.size and @flights[report.flight].parcel == report.parcel
+  }
+
+  // # Promises about the stack and the slot
   // **Only one aircraft holds the recovery slot.**
   claim every i, a in @flights {
     every j, b in @flights {
@@ -34,16 +41,20 @@ pub type Traffic {
       if a.level() is not none and a.level() == b.level() { i == j }
     }
   }
+
+  // # Promises about parcels
   // **Each parcel is dropped once at most.**
   claim every i, a in @reports {
     every j, b in @reports {
       if a.event is :released and b.event is :released and a.parcel == b.parcel { i == j }
     }
   }
-  // A parcel only flies again after it has been brought back or fetched.
-  claim every i, a in @flights {
-    every j, b in @flights {
-      if i < j and a.parcel == b.parcel { a.has_handed_parcel_back() }
+  // A parcel that was dropped, or lost with its aircraft, is never fetched or launched again.
+  claim every i, a in @reports {
+    every j, b in @reports {
+      if i < j and a.event is :released | :lost(_) and a.parcel == b.parcel {
+        b.event is not (:parcel_fetched | :launched)
+      }
     }
   }
   // **A stranded parcel flies again only after it's reported as fetched** from that aircraft.
@@ -56,42 +67,24 @@ pub type Traffic {
       }
     }
   }
-  // That's because it only counts as fetched once there's a report of that, after the grounding's.
-  claim every i, a in @reports {
-    if a.event is :grounded(_)
-        and a.flight < @flights.size
-        and @flights[a.flight].cargo is :fetched {
-      any k, c in @reports {
-        i < k and c.event is :parcel_fetched and c.flight == a.flight
-      }
-    }
-  }
   // A parcel is shown as fetched just when that has been reported, which happens once at most.
   claim every number, flight in @flights {
     fetches(@reports, number) == if flight.cargo is :fetched { 1 } else { 0 }
   }
-  // A parcel that was dropped, or lost with its aircraft, is never fetched or launched again.
-  claim every i, a in @reports {
-    every j, b in @reports {
-      if i < j and a.event is :released | :lost(_) and a.parcel == b.parcel {
-        b.event is not (:parcel_fetched | :launched)
-      }
+
+  // # Promises about how a delivery ends
+  // **The reports always say why a delivery ended,** and never give two reasons for heading home.
+  claim every number, flight in @flights {
+    match flight.phase {
+      :outbound => reasons_to_return(@reports, number) == 0
+      :returning | :holding(_) | :approaching(_) | :recovered =>
+        reasons_to_return(@reports, number) == 1
+      :lost(_) | :parachuting | :grounded => reasons_to_return(@reports, number) <= 1
     }
   }
-  // Each report has its flight's parcel, and a grounding or a loss in them is one that happened.
-  claim every report in @reports {
-    report.flight < @flights.size
-      and @flights[report.flight].parcel == report.parcel
-      and (if report.event is :grounded(_) { @flights[report.flight].phase is :grounded })
-      and (if report.event is :lost(_) { @flights[report.flight].phase is :lost(_) })
-  }
-  // A release in the reports is one that happened.
-  claim every report in @reports {
-    if report.event is :released {
-      report.flight < @flights.size
-        and @flights[report.flight].parcel == report.parcel
-        and @flights[report.flight].cargo is :falling(_) | :landed(_)
-    }
+  claim every number, flight in @flights {
+    reasons_to_stop(@reports, number)
+      == if flight.phase is :lost(_) | :parachuting | :grounded { 1 } else { 0 }
   }
   // **No flight calls off more than three passes, or stays out for a fourth.**
   claim every number, flight in @flights {
@@ -112,39 +105,25 @@ pub type Traffic {
   }
   // A turnback is final, and no flight both turns back and gives up.
   claim every report in @reports {
-    report.flight < @flights.size
-      and if report.event is :turned_back(_) {
-        @flights[report.flight].phase is not :outbound
-          and not @flights[report.flight].has_given_up()
-      }
+    flight = @flights[report.flight]
+    if report.event is :turned_back(_) {
+      flight.phase is not :outbound and not flight.has_given_up()
+    }
   }
   // **A recalled drone never drops its parcel.**
   claim every report in @reports {
+    flight = @flights[report.flight]
     if report.event is :recalled {
-      report.flight < @flights.size
-        and @flights[report.flight].phase is not :outbound
-        and @flights[report.flight].cargo is :aboard | :fetched
+      flight.phase is not :outbound and flight.cargo is :aboard | :fetched
     }
   }
-  // **The reports always say why a delivery ended,** and never give two reasons for heading home.
-  claim every number, flight in @flights {
-    match flight.phase {
-      :outbound => reasons_to_return(@reports, number) == 0
-      :returning | :holding(_) | :approaching(_) | :recovered =>
-        reasons_to_return(@reports, number) == 1
-      :lost(_) | :parachuting | :grounded => reasons_to_return(@reports, number) <= 1
-    }
-  }
-  claim every number, flight in @flights {
-    reasons_to_stop(@reports, number)
-      == if flight.phase is :lost(_) | :parachuting | :grounded { 1 } else { 0 }
-  }
+
+  // # Promises about parachutes
   // **Once its parachute is open, an aircraft never uses energy, or has a level or the slot.**
   claim every report in @reports {
+    flight = @flights[report.flight]
     if report.event is :parachute_opened {
-      report.flight < @flights.size
-        and @flights[report.flight].phase is :parachuting | :grounded
-        and @flights[report.flight].energy == report.energy
+      flight.phase is :parachuting | :grounded and flight.energy == report.energy
     }
   }
   // Nor does it release a parcel, or do anything else but come down and have its parcel fetched.
@@ -155,6 +134,41 @@ pub type Traffic {
       }
     }
   }
+
+  // # What only helps to prove the promises about parcels
+  claim has_one_carrier_for_each_parcel(@flights)
+  claim every report in @reports { is_borne_out_by(report.event, @flights[report.flight]) }
+  claim has_each_fetch_after_its_grounding(@reports, @flights)
+
+// A parcel only flies again after it has been brought back or fetched.
+spec fn has_one_carrier_for_each_parcel(flights: [Flight]) -> Bool {
+  every i, a in flights {
+    every j, b in flights {
+      if i < j and a.parcel == b.parcel { a.has_handed_parcel_back() }
+    }
+  }
+}
+
+// A release, a grounding or a loss that was reported still shows in its flight.
+spec fn is_borne_out_by(event: Event, flight: Flight) -> Bool {
+  match event {
+    :released => flight.cargo is :falling(_) | :landed(_)
+    :grounded(_) => flight.phase is :grounded
+    :lost(_) => flight.phase is :lost(_)
+    else => true
+  }
+}
+
+// A parcel only counts as fetched once there's a report of that, after the grounding's.
+spec fn has_each_fetch_after_its_grounding(reports: [Report], flights: [Flight]) -> Bool {
+  every i, a in reports {
+    if a.event is :grounded(_) and flights[a.flight].cargo is :fetched {
+      any k, c in reports {
+        i < k and c.event is :parcel_fetched and c.flight == a.flight
+      }
+    }
+  }
+}
 
 // Returns how many times a flight is reported to have ended its delivery and set out for home.
 spec fn reasons_to_return(reports: [Report], number: Int) -> Int {
@@ -491,6 +505,11 @@ fn Traffic.fly(edit self, sky: Sky, airfield: Airfield, number: Size) {
   }
 
   if outcome is some(:drop_called_off) and flight.has_given_up() {
+    // This second has given no other reason to head home. That keeps the proof quick too.
+    prove every other in 0..old @flights.size {
+      reasons_to_return(@reports, other) == reasons_to_return(old @reports, other)
+    }
+
     @reports.push(report(sky, number, flight, :gave_up))
   }
 }
