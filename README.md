@@ -208,7 +208,7 @@ A call that's refused changes nothing, and returns the first `FlightRefusal` tha
   with one bearing. It turns back with `NoWayHome` if it's still outbound, and misses the wire until
   the wind changes, the operator opens its parachute or it runs flat. It's given the slot again
   after each miss while it has the least endurance, so those behind it can be lost too.
-- Gusts, or weather that worsens after a drone has turned back, can also bring it down.
+- Gusts, or weather that worsens after a drone has turned back, can also lose it.
 
 ### Aircraft can come close
 - Outside the holding circles, nothing keeps aircraft apart. Two can be in the very same spot, and
